@@ -1,0 +1,21 @@
+# Notes
+
+## Open questions
+- **Are the default outcomes the ones that chambers wants?** The spec names no conflict rules. The
+  defaults are a cautious guess, and not a statement of the Bar's code of conduct. The conflicts
+  officer should read them before relying on them.
+- **Whom does an uncertain match send to review?** We chose the barristers whose record it is,
+  always, and a colleague only if the match would affect that colleague once it's confirmed.
+  Otherwise one similar witness in an old matter would hold up all of chambers.
+- **Is an identical name a certain match?** We chose yes, since the records hold nothing else to
+  tell parties apart. So two people called John Smith count as one, and so do two companies that
+  held one name at different times. That can bar someone needlessly, but can't clear them.
+
+## Rules that must always hold
+1. An uncertain name match goes to review, and is never silently cleared.
+2. A personal bar can't be cured by an information barrier.
+3. The inquirer's explanation never contains another matter's name, parties or reference number.
+4. Nobody may act against their own current client, whatever the policy says.
+5. Nobody is barred by a colleague's case or connection.
+6. A party can't escape the check behind a former name or another company in its family.
+7. A slip in the records is refused, and never read as "no conflict".
