@@ -1,0 +1,77 @@
+// The name of a person or an organization, and when two names are certainly the same.
+import text_search
+import unicode
+
+// Two names stand for the same party if they have the same key.
+pub type Name {
+  pub readonly written: Text,
+  // The words, without case, accents or punctuation, and with each legal form abbreviated.
+  pub readonly key: Text,
+}
+
+pub Name is Shown {
+  fn text(self) -> Text { @written }
+}
+
+pub Name is FromText {
+  misfit = "must be a name, with at least one letter or digit"
+  fn read(text: Str) -> Name? { Name.of(text) }
+}
+
+// Returns none if there's no letter or digit, since such a name would match nothing and be cleared.
+pub fn Name.of(written: Str) -> Name? {
+  words = plain_words(written)
+  if words.is_empty() { return none }
+  Name { written, key: key_of(words) }
+}
+
+// Each row is a way to write a word, and the way that keys have it. A phrase has to come before any
+// shorter one that's inside it.
+const abbreviations: List<(Text, Text)> = [
+  ("public limited company", "plc"),
+  ("limited liability partnership", "llp"),
+  ("limited liability company", "llc"),
+  ("community interest company", "cic"),
+  ("limited", "ltd"),
+  ("incorporated", "inc"),
+  ("corporation", "corp"),
+  ("company", "co"),
+  ("p l c", "plc"),
+  ("l l p", "llp"),
+  ("l l c", "llc"),
+]
+
+fn key_of(words: [Text]) -> Text {
+  start = if words.size > 1 and words[0] == "the" { 1 } else { 0 }
+  var padded = " {words[start..].join(" ")} "
+  for (long, short) in abbreviations { padded = padded.replace(" {long} ", " {short} ") }
+  padded.trim()
+}
+
+fn plain_words(written: Str) -> List<Text> {
+  // These go first, since normalizing would turn some of them into letters or spaces.
+  var visible = ""
+  for c in written.chars {
+    if not is_ignored(c) { visible.push_char(c) }
+  }
+
+  folded = text_search.fold(unicode.nfkc(visible)).replace("&", " and ")
+  var words = List<Text>()
+  for word in unicode.split_where(folded, c => not is_in_word(c)) {
+    if word.chars.any(c => unicode.is_letter(c) or unicode.is_digit(c)) { words.push(word) }
+  }
+
+  words
+}
+
+// Apostrophes, trade mark signs and invisible characters don't split a word.
+fn is_ignored(c: Char) -> Bool {
+  c is '\'' | '’' | '‘' | 'ʼ' | '´' | '`' | '™' | '®' or unicode.is_default_ignorable(c)
+}
+
+// The marks that folding leaves, such as Hindi's vowel signs, are part of the spelling.
+fn is_in_word(c: Char) -> Bool {
+  unicode.is_letter(c)
+    or unicode.is_digit(c)
+    or unicode.category(c) is :nonspacing_mark | :spacing_mark
+}
