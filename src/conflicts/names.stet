@@ -1,12 +1,14 @@
-// The name of a person or an organization, and when two names are certainly the same.
+// The name of a person or an organization, and how two names compare.
 import text_search
 import unicode
+import ./similarity { Profile }
 
 // Two names stand for the same party if they have the same key.
 pub type Name {
   pub readonly written: Text,
   // The words, without case, accents or punctuation, and with each legal form abbreviated.
   pub readonly key: Text,
+  profile: Profile,
 }
 
 pub Name is Shown {
@@ -22,8 +24,12 @@ pub Name is FromText {
 pub fn Name.of(written: Str) -> Name? {
   words = plain_words(written)
   if words.is_empty() { return none }
-  Name { written, key: key_of(words) }
+  key = key_of(words)
+  Name { written, key, profile: Profile.of(key, written_out(key)) }
 }
+
+// Returns whether the two may be one party. The order doesn't matter.
+pub fn Name.resembles(self, other: Name) -> Bool { similarity.are_similar(@profile, other.profile) }
 
 // Each row is a way to write a word, and the way that keys have it. A phrase has to come before any
 // shorter one that's inside it.
@@ -45,6 +51,12 @@ fn key_of(words: [Text]) -> Text {
   start = if words.size > 1 and words[0] == "the" { 1 } else { 0 }
   var padded = " {words[start..].join(" ")} "
   for (long, short) in abbreviations { padded = padded.replace(" {long} ", " {short} ") }
+  padded.trim()
+}
+
+fn written_out(key: Str) -> Text {
+  var padded = " {key} "
+  for (long, short) in abbreviations { padded = padded.replace(" {short} ", " {long} ") }
   padded.trim()
 }
 

@@ -1,0 +1,197 @@
+// When two different names may be the same party. It errs toward saying yes, since a needless
+// review costs minutes and a missed conflict can cost a case.
+import ./typos { Spelling }
+
+// All that comparisons need to know of a name, worked out once.
+pub type Profile {
+  // The words that tell this party from others, as "acme" does in "acme holdings ltd".
+  words: List<Word>,
+  joined: Spelling,
+  // The whole name without spaces, with its legal form abbreviated and written out.
+  short_whole: Spelling,
+  long_whole: Spelling,
+  acronyms: List<List<Char>>,
+}
+
+type Word { spelling: Spelling, sound: Text?, formal_name: Text?, may_be_initials: Bool }
+
+const letters_per_typo = 4
+
+const titles = word_set(
+  "mr mrs ms miss mx dr doctor prof professor sir dame lord lady baron baroness rev hon messrs"
+)
+
+const connectives = word_set("the and of for in")
+const legal_forms = word_set("ltd plc llp llc lp cic inc corp co gmbh ag sa sarl spa bv nv pty pte")
+
+const common_words = word_set(
+  "holding holdings group international uk council borough kc qc esq jr sr deceased estate"
+    + " executors trustees liquidation administration others ors another anor"
+)
+
+// Short forms that aren't simply the start of the name, as Chris is of Christopher.
+const formal_names = first_word_by_word([
+  "alexander sandy",
+  "andrew andy drew",
+  "anthony tony",
+  "catherine katherine kate katie kathy",
+  "charles charlie",
+  "david dave",
+  "edward ted ned eddie",
+  "elizabeth liz lizzie beth betty",
+  "henry harry",
+  "james jim jimmy jamie",
+  "john jack johnny",
+  "joseph joe",
+  "margaret maggie meg peggy",
+  "michael mike mick",
+  "nicholas nick",
+  "rebecca becky",
+  "richard dick rick",
+  "robert bob bobby",
+  "stephen steven steve",
+  "susan sue",
+  "thomas tom tommy",
+  "victoria vicky",
+  "william bill billy",
+])
+
+fn word_set(words: Str) -> Set<Text> { Set.of(words_of(words)) }
+
+fn words_of(text: Str) -> List<Text> { text.split(' ').map(word => Text(word)) }
+
+fn first_word_by_word(rows: [Str]) -> Map<Text, Text> {
+  var firsts = Map<Text, Text>()
+  for row in rows {
+    words = words_of(row)
+    for word in words { firsts[word] = words[0] }
+  }
+
+  firsts
+}
+
+// Both arguments are a name's key, but `long_key` has its legal form written out.
+pub fn Profile.of(key: Str, long_key: Str) -> Profile {
+  all = words_of(key)
+  significant = without(all, connectives)
+  named = without(significant, legal_forms)
+  distinctive = without(without_titles(named), common_words)
+
+  // Too many people share two initials, so only a company's acronym can be that short.
+  shortest = if named.size < significant.size { 2 } else { 3 }
+  Profile {
+    words: distinctive.map(word => Word.of(word)),
+    joined: Spelling.of(distinctive.join("")),
+    short_whole: run_together(key),
+    long_whole: run_together(long_key),
+    acronyms: [all, significant, named, distinctive]
+      .filter(words => words.size >= shortest)
+      .map(words => acronym(words)),
+  }
+}
+
+// A key has no leading "the", unless a typo has joined it to the next word.
+fn run_together(key: Str) -> Spelling { Spelling.of(key.replace(" ", "").trim_prefix("the")) }
+
+// Keeps all of the words if none would be left.
+fn without(words: [Text], unwanted: Set<Text>) -> List<Text> {
+  kept = words.filter(word => not unwanted.has(word))
+  if kept.is_empty() { copy words } else { kept }
+}
+
+// Only leading words count as titles, and never the last, since Lord is a surname too.
+fn without_titles(words: [Text]) -> [Text] {
+  var start: Size = 0
+  while start + 1 < words.size and titles.has(words[start]) { start += 1 }
+  words[start..]
+}
+
+// A word that's already an abbreviation goes in whole, as HM does in HMRC.
+fn acronym(words: [Text]) -> List<Char> {
+  words.flat_map(word => {
+    letters = word.char_list()
+    if word == "hm" or word == "uk" { letters } else { copy letters.first_items(1) }
+  })
+}
+
+fn Word.of(text: Str) -> Word {
+  spelling = Spelling.of(text)
+  size = spelling.letters.size
+  Word {
+    spelling,
+    sound: sound_of(text),
+    formal_name: formal_names.get(text),
+    may_be_initials: size <= 2 or (size == 3 and not spelling.letters.any(is_vowel)),
+  }
+}
+
+fn is_vowel(c: Char) -> Bool { c is 'a' | 'e' | 'i' | 'o' | 'u' | 'y' }
+
+// Returns a word's consonants, roughly as they're said in English, so that Catherine sounds like
+// Kathryn. Short words have no sound, or Jane would sound like John.
+fn sound_of(word: Str) -> Text? {
+  var sound = "", previous = ' '
+  for at, letter in word.replace("ph", "f").char_list() {
+    said: Char = match letter {
+      'c' | 'q' => 'k'
+      'v' => 'f'
+      'z' => 's'
+      else => if is_vowel(letter) { 'a' } else { letter }
+    }
+
+    if said != previous and (at == 0 or said is not 'a' | 'h') { sound.push_char(said) }
+    previous = said
+  }
+
+  if word.char_count() >= 5 and sound.char_count() >= 3 { sound } else { none }
+}
+
+pub fn are_similar(a: Profile, b: Profile) -> Bool {
+  is_mistyping(a.joined, b.joined)
+    or is_mistyping(a.short_whole, b.short_whole, most: 1)
+    or is_mistyping(a.long_whole, b.long_whole, most: 1)
+    or a.acronyms.has(b.joined.letters)
+    or b.acronyms.has(a.joined.letters)
+    or share_words(a.words, b.words)
+}
+
+fn is_mistyping(a: Spelling, b: Spelling, most: Size = 2) -> Bool {
+  letters = max(a.letters.size, b.letters.size)
+  typos.are_within(a, b, min(most, letters / letters_per_typo))
+}
+
+// True if all of one name's words are in the other, in any order. Once the names share a word of
+// more than one letter, the rest may be abbreviated.
+fn share_words(a: [Word], b: [Word]) -> Bool {
+  if not a.any(word => word.is_among(b)) { return false }
+
+  only_in_a = a.filter(word => not word.is_among(b))
+  only_in_b = b.filter(word => not word.is_among(a))
+  if only_in_a.is_empty() or only_in_b.is_empty() { return true }
+
+  (has_long_word_among(a, b) or has_long_word_among(b, a))
+    and (pair_by_abbreviation(only_in_a, only_in_b) or pair_by_abbreviation(only_in_b, only_in_a))
+}
+
+fn has_long_word_among(words: [Word], others: [Word]) -> Bool {
+  words.any(word => word.spelling.letters.size > 1 and word.is_among(others))
+}
+
+fn pair_by_abbreviation(words: [Word], others: [Word]) -> Bool {
+  words.all(word => others.any(other => word.abbreviates(other) or other.abbreviates(word)))
+}
+
+fn Word.is_among(self, others: [Word]) -> Bool {
+  others.any(other => {
+    is_mistyping(@spelling, other.spelling)
+      or (@sound is not none and @sound == other.sound)
+      or (@formal_name is not none and @formal_name == other.formal_name)
+  })
+}
+
+fn Word.abbreviates(self, other: Word) -> Bool {
+  short = @spelling.letters
+  long = other.spelling.letters
+  long.first_items(short.size) == short
+    or (@may_be_initials and long.first() is some(initial) and short.has(initial))
+}

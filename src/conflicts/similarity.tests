@@ -1,0 +1,73 @@
+import ./helpers { name }
+
+fn similar(a: Str, b: Str) -> Bool {
+  answer = name(a).resembles(name(b))
+  expect name(b).resembles(name(a)) == answer
+  answer
+}
+
+test "typos, spacing and spellings that sound alike" {
+  expect similar("Harcourt Marine Ltd", "Harcort Marine Ltd")
+  expect similar("Amy Lee", "Amy Lea")
+  expect similar("North Gate Homes", "Northgate Homes")
+  expect similar("AcmeLimited", "Acme Ltd")
+  expect similar("B.B.C.", "BBC")
+  expect similar("Kathryn MacDonald", "Catherine McDonald")
+  expect similar("Mohamed Hussain", "Muhammad Hussein")
+  expect similar("王 小明", "王小明")
+  expect similar("\u{410}cme", "Acme")  // The first letter is Cyrillic.
+}
+
+test "legal forms, titles and added words" {
+  expect similar("Acme Ltd", "Acme plc")
+  expect similar("Acme Holdings Ltd", "Acme Shipping Ltd")
+  expect similar("International Group Ltd", "International Group plc")
+  expect similar("Dr Asha Rao", "Asha Rao KC")
+  expect similar("Mr Lord", "Peter Lord")
+  expect similar("Jane Smith", "Jane Smith-Okafor")
+  expect similar("John Smith (deceased)", "The Estate of John Smith")
+  expect similar("Camden Council", "London Borough of Camden")
+  expect similar("X", "X (a child)")
+}
+
+test "word order, initials, short forms and acronyms" {
+  expect similar("Smith, John", "John Smith")
+  expect similar("J. Smith", "John Smith")
+  expect similar("JR Hartley", "John Hartley")
+  expect similar("J Paul Smith", "John P Smith")
+  expect similar("Chris Okafor", "Christopher Okafor")
+  expect similar("Bill Okafor", "William Okafor")
+  expect similar("BBC", "British Broadcasting Corporation")
+  expect similar("HMRC", "HM Revenue & Customs")
+  expect similar("MoD", "Ministry of Defence")
+  expect similar("BP", "British Petroleum plc")
+}
+
+test "one word in common isn't enough" {
+  expect not similar("John Smith", "Jane Smith")
+  expect not similar("John Smith", "John Okafor")
+  expect not similar("S Smith", "John Smith")
+  expect not similar("J Smith", "J S Brown")
+  expect not similar("Acme Holdings Ltd", "Bolt Holdings Ltd")
+  expect not similar("Acme Shipping Ltd", "Bolt Shipping Ltd")
+  expect not similar("London Borough of Camden", "London Borough of Hackney")
+  expect not similar("BP", "Brian Potter")
+}
+
+test "no single typo hides a name" {
+  written = each("Amy Lee", "ABC Limited", "Dr Li Wu", "Marsh and Vale LLP", "The Bolt Company")
+  for at in 0..written.size {
+    (before, rest) = (written[..at], written[at..])
+    expect similar(written, "{before}x{rest}")
+    expect similar(written, "{before}x{rest[1..]}")
+    expect similar(written, "{before}{rest[1..]}")
+    if rest.size >= 2 {
+      expect similar(written, "{before}{rest[1..2]}{rest[..1]}{rest[2..]}")
+    }
+  }
+}
+
+test "any name resembles itself, and the order never matters" (a: Text, b: Text) {
+  expect similar("x{a}", "x{a}")
+  _ = similar("{a} x", "x {b}")
+}
