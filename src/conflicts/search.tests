@@ -1,0 +1,44 @@
+import ./helpers { family, name, renaming }
+
+fn link(party: Str, recorded: Str) -> Text {
+  book = Register.new(
+    [renaming("Zenith Ltd", ["Harcourt Marine Ltd"]), renaming("Okafor Ltd", ["Quill Ltd"])],
+    [family("Bolt Ltd", ["Zenith Ltd", "Zenith Tankers Ltd"]), family("Vale plc", ["Quill plc"])],
+  )
+
+  found = Search.new(book, name(party)).link_to(name(recorded)) else return "none"
+  "{found.certainty.name}{found.steps.map(step => ", {step.relation.phrase} {step.to}").join("")}"
+}
+
+test "a recorded link is certain" {
+  expect link("Stranger Limited", "STRANGER LTD.") == "same_party"
+  expect link("Zenith Ltd", "Harcourt Marine Limited")
+    == "same_party, was formerly Harcourt Marine Ltd"
+  expect link("Harcourt Marine Ltd", "Bolt Ltd")
+    == "same_family, was later Zenith Ltd, is a subsidiary of Bolt Ltd"
+}
+
+test "a recorded link wins over a likeness" {
+  expect link("Zenith Ltd", "Zenith Tankers Ltd")
+    == "same_family, is a subsidiary of Bolt Ltd, is a parent of Zenith Tankers Ltd"
+}
+
+test "a misspelling at either end, or both, leaves an uncertain link" {
+  expect link("Stranger Ltd", "Strangler Ltd") == "uncertain, looks like Strangler Ltd"
+  expect link("Zenith Ltd", "Harcort Marine")
+    == "uncertain, was formerly Harcourt Marine Ltd, looks like Harcort Marine"
+  expect link("Harcort Marine", "Zenith Ltd")
+    == "uncertain, looks like Harcourt Marine Ltd, was later Zenith Ltd"
+  expect link("Harcort Marine", "Zennith")
+    == "uncertain, looks like Harcourt Marine Ltd, was later Zenith Ltd, looks like Zennith"
+}
+
+test "the list of families may spell a name differently from the list of former names" {
+  expect link("Okafor Ltd", "Vale plc")
+    == "uncertain, was formerly Quill Ltd, looks like Quill plc, is a subsidiary of Vale plc"
+}
+
+test "likeness isn't passed along" {
+  expect link("Bolt Shipping", "Bolt Bakery") == "none"
+  expect link("Zenith Ltd", "Okafor Ltd") == "none"
+}
