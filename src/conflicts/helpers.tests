@@ -1,4 +1,5 @@
 // Helpers that the library's tests share.
+import time
 import ./names { Name }
 import ./register { Family, Renaming }
 
@@ -11,3 +12,5 @@ pub fn renaming(now: Str, formerly: [Str]) -> Renaming {
 pub fn family(parent: Str, subsidiaries: [Str]) -> Family {
   Family { parent: name(parent), subsidiaries: subsidiaries.map(written => name(written)) }
 }
+
+pub fn date(text: Str) -> time.Date { time.Date.read(text) else panic("a test's date is valid") }
