@@ -1,4 +1,5 @@
 // What a clerk supplies: the chambers' records, and the instruction to screen.
+import json { Json }
 import time
 import ./names { Name }
 
@@ -33,3 +34,7 @@ pub data Barrister { name: Name, connections: List<Connection> = [] }
 
 pub data Instruction { name: Text, date: time.Date, parties: List<Party> }
   where parties.any(party => party.role == :client), "needs a party whose role is client"
+
+pub Instruction is Json
+
+pub fn Instruction.from_json(text: [u8]) -> Instruction { json.decode_strict<Instruction>(text) }

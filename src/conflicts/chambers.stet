@@ -1,0 +1,77 @@
+// A chambers' records, once they're known to hang together.
+import json { Json }
+import ./policy { Policy }
+import ./records { Barrister, Matter }
+import ./register { Family, Register, Renaming }
+
+// `matters` has no default, so that a file which has lost them doesn't clear everyone.
+pub data Records {
+  barristers: List<Barrister>,
+  matters: List<Matter>,
+  former_names: List<Renaming> = [],
+  families: List<Family> = [],
+  policy: Policy = Policy {},
+}
+
+pub Records is Json
+
+// These can name a matter, so they aren't for an inquirer's eyes.
+pub type Mistake =
+  | no_barristers
+  | repeated_barrister(name: Text)
+  | repeated_reference(reference: Text)
+  | no_parties(reference: Text)
+  | unassigned(reference: Text)
+  | unknown_barrister(reference: Text, name: Text)
+
+pub Mistake is Shown {
+  fn text(self) -> Text {
+    match self {
+      :no_barristers => "no barristers are listed"
+      :repeated_barrister(name) => "the barrister {name} is listed twice"
+      :repeated_reference(reference) => "two matters have the reference {reference}"
+      :no_parties(reference) => "matter {reference} has no parties"
+      :unassigned(reference) => "matter {reference} has no barristers"
+      :unknown_barrister(reference, name) =>
+        "matter {reference} names {name}, who isn't in the list of barristers"
+    }
+  }
+}
+
+pub type Chambers { pub readonly records: Records, pub readonly register: Register }
+
+pub fn Chambers.new(take supplied: Records) -> Chambers {
+  if supplied.barristers.is_empty() { fail Mistake.no_barristers }
+
+  var members = Set<Text>()
+  for barrister in supplied.barristers {
+    if not members.add(barrister.name.key) {
+      fail Mistake.repeated_barrister(barrister.name.written)
+    }
+  }
+
+  var references = Set<Text>()
+  for matter in supplied.matters {
+    if not references.add(matter.reference) { fail Mistake.repeated_reference(matter.reference) }
+    check_matter(matter, supplied.barristers)
+  }
+
+  Chambers { register: Register.new(supplied.former_names, supplied.families), records: supplied }
+}
+
+// With its barrister missing or misspelled, a matter would count as a colleague's for everyone, and
+// a personal bar would become a barrier.
+fn check_matter(matter: Matter, barristers: [Barrister]) {
+  if matter.parties.is_empty() { fail Mistake.no_parties(matter.reference) }
+  if matter.barristers.is_empty() { fail Mistake.unassigned(matter.reference) }
+  for name in matter.barristers {
+    if not barristers.any(barrister => barrister.name.key == name.key) {
+      fail Mistake.unknown_barrister(matter.reference, name.written)
+    }
+  }
+}
+
+// An unknown field is refused, since a misspelled "connections" would otherwise drop them all.
+pub fn Chambers.from_json(text: [u8]) -> Chambers {
+  Chambers.new(json.decode_strict<Records>(text))
+}
