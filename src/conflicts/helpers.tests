@@ -1,6 +1,7 @@
 // Helpers that the library's tests share.
 import time
 import ./names { Name }
+import ./records { Barrister, Connection, Instruction, Matter, Party, Role, Tie }
 import ./register { Family, Renaming }
 
 pub fn name(written: Str) -> Name { Name.of(written) else panic("a test's name has a letter") }
@@ -14,3 +15,31 @@ pub fn family(parent: Str, subsidiaries: [Str]) -> Family {
 }
 
 pub fn date(text: Str) -> time.Date { time.Date.read(text) else panic("a test's date is valid") }
+
+pub fn barrister(written: Str, ties: [(Str, Tie)] = []) -> Barrister {
+  connections = ties.map(((other, tie)) => Connection { name: name(other), tie })
+  Barrister { name: name(written), connections }
+}
+
+fn parties(roles: [(Str, Role)]) -> List<Party> {
+  roles.map(((written, role)) => Party { name: name(written), role })
+}
+
+// Makes an open matter, unless `closed` is given.
+pub fn matter(reference: Str, counsel: [Str], roles: [(Str, Role)], closed: Str = "") -> Matter {
+  Matter {
+    reference,
+    name: "Case {reference}",
+    barristers: counsel.map(written => name(written)),
+    parties: parties(roles),
+    closed: if closed.is_empty() { none } else { date(closed) },
+  }
+}
+
+pub fn instruction(client: Str, opponent: Str) -> Instruction {
+  Instruction {
+    name: "{client} v {opponent}",
+    date: date("2027-01-07"),
+    parties: parties([(client, :client), (opponent, :opponent)]),
+  }
+}
