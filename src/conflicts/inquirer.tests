@@ -1,0 +1,25 @@
+import ./chambers { Chambers, Records }
+import ./helpers { barrister, instruction, matter }
+import ./records { Matter }
+
+fn told(asha: records.Barrister, matters: [Matter]) -> Text {
+  supplied = Records { barristers: [asha, barrister("Ben Cole")], matters: copy matters }
+  report(screening.screen(Chambers.new(supplied), instruction("Quill", "Acme Ltd")))
+}
+
+const barred_and_barrier = """
+  Asha Rao: barred
+    This barrister is unable to act. We can't give the reason.
+  Ben Cole: needs a barrier
+    This barrister can act once an information barrier is in place.
+
+  """
+
+test "the report is the same whatever the other matter is called" (reference: Text, title: Text) {
+  secret = Matter { ..matter(reference, ["Asha Rao"], [("Acme Ltd", :client)]), name: title }
+  expect told(barrister("Asha Rao"), [secret]) == barred_and_barrier
+}
+
+test "a connection can't be told from a matter" {
+  expect told(barrister("Asha Rao", [("Acme Ltd", :office)]), []) == barred_and_barrier
+}
