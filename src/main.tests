@@ -1,0 +1,77 @@
+// These tests run the real main on a simulated machine.
+import tasks
+import server/scenarios { CommandResult, run_command, write_file }
+
+const demo_records: [u8] = embed "../demo/records.json"
+const demo_instruction: [u8] = embed "../demo/instruction.json"
+
+fn with_demo(scene: fn()) {
+  scenarios.run(main, autostart: false, () => {
+    write_file("records", demo_records)
+    write_file("new", demo_instruction)
+    scene()
+  })
+}
+
+test "the inquirer is told each mark, and nothing else" with scenarios {
+  expected = """
+    Asha Rao KC: barred
+      This barrister is unable to act. We can't give the reason.
+    Ben Cole: needs review
+      Our conflicts officer must look further before we can answer.
+    Clara Okafor: needs review
+      Our conflicts officer must look further before we can answer.
+    Dafydd Pryce: needs a barrier
+      This barrister can act once an information barrier is in place.
+
+    """
+
+  with_demo(() => {
+    expect run_command("inquirer records new") == CommandResult { stdout: expected }
+  })
+}
+
+test "the officer is told why" with scenarios {
+  with_demo(() => {
+    run = run_command("officer records new")
+    expect run.exit_code == 0 and run.stderr == ""
+    expect run.stdout.contains("barred: own matter 2026/114: acting against a current client\n")
+  })
+}
+
+test "only the officer hears what's wrong with the records" with scenarios {
+  with_demo(() => {
+    write_file("records", demo_records.replace(`["Ben Cole"]`, `["B Cole"]`))
+    start = "conflicts: a mistake in the records:"
+    expect run_command("officer records new") == CommandResult {
+      exit_code: 1,
+      stderr: "{start} matter 2023/052 names B Cole, who isn't in the list of barristers\n",
+    }
+
+    expect run_command("inquirer records new")
+      == CommandResult { exit_code: 1, stderr: "{start} the officer command gives the details\n" }
+  })
+}
+
+test "a bad instruction, a missing file and a missing command are refused" with scenarios {
+  with_demo(() => {
+    write_file("new", demo_instruction.replace("client", "interested"))
+    expect run_command("officer records new") == CommandResult {
+      exit_code: 1,
+      stderr: "conflicts: a mistake in the instruction: needs a party whose role is client\n",
+    }
+
+    expect run_command("officer records x")
+      == CommandResult { exit_code: 2, stderr: "conflicts: \"x\": no such file or folder\n" }
+    expect run_command("records new").exit_code == 2
+  })
+}
+
+test "damaged records never cause a panic" (position: u16, new_byte: u8?) {
+  var damaged = copy demo_records
+  at = Int(position) % damaged.size
+  if new_byte is some(byte) { damaged[at] = byte } else { damaged.truncate(at) }
+  checked = Chambers.from_json(damaged) catch _ { return }
+  screened = screening.screen(checked, Instruction.from_json(demo_instruction))
+  expect officer.report(screened).contains("\nBarristers\n")
+}
