@@ -163,30 +163,31 @@ fn is_mistyping(a: Spelling, b: Spelling, most: Size = 2) -> Bool {
 // True if all of one name's words are in the other, in any order. Once the names share a word of
 // more than one letter, the rest may be abbreviated.
 fn share_words(a: [Word], b: [Word]) -> Bool {
-  if not a.any(word => word.is_among(b)) { return false }
+  if not a.any(word => b.any(other => are_alike(word, other))) { return false }
 
-  only_in_a = a.filter(word => not word.is_among(b))
-  only_in_b = b.filter(word => not word.is_among(a))
-  if only_in_a.is_empty() or only_in_b.is_empty() { return true }
-
-  (has_long_word_among(a, b) or has_long_word_among(b, a))
-    and (pair_by_abbreviation(only_in_a, only_in_b) or pair_by_abbreviation(only_in_b, only_in_a))
+  may_abbreviate = has_long_word_among(a, b) or has_long_word_among(b, a)
+  pair_off(a, b, may_abbreviate) or pair_off(b, a, may_abbreviate)
 }
 
 fn has_long_word_among(words: [Word], others: [Word]) -> Bool {
-  words.any(word => word.spelling.letters.size > 1 and word.is_among(others))
+  words.any(word => word.spelling.letters.size > 1 and others.any(other => are_alike(word, other)))
 }
 
-fn pair_by_abbreviation(words: [Word], others: [Word]) -> Bool {
-  words.all(word => others.any(other => word.abbreviates(other) or other.abbreviates(word)))
+// There have to be as many partners as words, or William Williams would be like every Williams.
+fn pair_off(words: [Word], others: [Word], may_abbreviate: Bool) -> Bool {
+  words.all(word => others.any(other => are_partners(word, other, may_abbreviate)))
+    and others.count(other => words.any(word => are_partners(word, other, may_abbreviate)))
+      >= words.size
 }
 
-fn Word.is_among(self, others: [Word]) -> Bool {
-  others.any(other => {
-    is_mistyping(@spelling, other.spelling)
-      or (@sound is not none and @sound == other.sound)
-      or (@formal_name is not none and @formal_name == other.formal_name)
-  })
+fn are_partners(a: Word, b: Word, may_abbreviate: Bool) -> Bool {
+  are_alike(a, b) or (may_abbreviate and (a.abbreviates(b) or b.abbreviates(a)))
+}
+
+fn are_alike(a: Word, b: Word) -> Bool {
+  is_mistyping(a.spelling, b.spelling)
+    or (a.sound is not none and a.sound == b.sound)
+    or (a.formal_name is not none and a.formal_name == b.formal_name)
 }
 
 fn Word.abbreviates(self, other: Word) -> Bool {

@@ -54,6 +54,12 @@ test "one word in common isn't enough" {
   expect not similar("BP", "Brian Potter")
 }
 
+test "a word can't stand for two" {
+  expect not similar("William Williams", "Jane Williams")
+  expect not similar("Gopemudo Boperupi Holdings plc", "Wyvex Gopemupi Ltd")
+  expect similar("William Williams", "W Williams")
+}
+
 test "no single typo hides a name" {
   written = each("Amy Lee", "ABC Limited", "Dr Li Wu", "Marsh and Vale LLP", "The Bolt Company")
   for at in 0..written.size {
