@@ -1,5 +1,4 @@
 // These tests run the real main on a simulated machine.
-import tasks
 import server/scenarios { CommandResult, run_command, write_file }
 
 const demo_records: [u8] = embed "../demo/records.json"

@@ -1,0 +1,67 @@
+#!/usr/bin/env python3
+# Screens an instruction against decades of a large chambers' work: 120 barristers, 50,000 matters
+# and a family of 500 companies with similar names. A few conflicts are planted among them.
+import json, os, random, subprocess, time
+
+rng = random.Random(1)
+
+
+def word():
+    # The planted names are made of other letters, so no filler can be mistaken for one.
+    return "".join(rng.choice("bdglmnprt") + rng.choice("aeiou") for _ in range(4)).title()
+
+
+def filler():
+    return f"{word()} {word()}" + rng.choice(["", " Ltd", " Holdings plc"])
+
+
+def matter(reference, barrister, client, opponent, closed=None):
+    parties = [{"name": client, "role": "client"}, {"name": opponent, "role": "opponent"}]
+    parties.append({"name": filler(), "role": "witness"})
+    return {"reference": reference, "name": f"{client} v {opponent}", "barristers": [barrister],
+            "parties": parties, "closed": closed}
+
+
+barristers = [f"{word()} {word()}" for _ in range(120)]
+group = [f"Wyvex {word()} Ltd" for _ in range(500)]
+matters = [matter(f"F-{n}", rng.choice(barristers), filler(), filler(), f"{1997 + n % 30}-06-01")
+           for n in range(50_000)]
+matters += [
+    matter("SECRET-1", barristers[0], "Foxwysk Ltd", filler()),
+    matter("SECRET-2", barristers[1], group[499], filler(), "2025-01-01"),
+    matter("SECRET-3", barristers[2], "Jocsyn Hawkes", filler(), "1998-01-01"),
+]
+rng.shuffle(matters)
+records = {
+    "barristers": [{"name": name} for name in barristers],
+    "matters": matters,
+    "former_names": [{"name": filler(), "formerly": [filler()]} for _ in range(2_000)]
+    + [{"name": "Wyvex Ltd", "formerly": ["Foxwysk Limited"]}],
+    "families": [{"parent": filler(), "subsidiaries": [filler() for _ in range(5)]}
+                 for _ in range(1_000)]
+    + [{"parent": "Wyvex Ltd", "subsidiaries": group}],
+}
+with open("records.json", "w") as file:
+    json.dump(records, file)
+
+
+def check(opponent, first_three, the_rest):
+    parties = [{"name": "Jocsyn Hawks", "role": "client"}, {"name": opponent, "role": "opponent"}]
+    with open("new.json", "w") as file:
+        json.dump({"name": "New", "date": "2027-01-07", "parties": parties}, file)
+
+    for reader in ["officer", "inquirer"]:
+        start = time.time()
+        command = [os.environ["PROGRAM"], reader, "records.json", "new.json"]
+        report = subprocess.run(command, check=True, capture_output=True, text=True).stdout
+        print(f"{reader}, against {opponent}: {time.time() - start:.1f} s")
+
+        lines = report.split("\nBarristers\n")[-1].splitlines()
+        marks = [line.split(": ")[1] for line in lines if not line.startswith(" ")]
+        assert marks == first_three + [the_rest] * 117, marks
+        for secret in ["SECRET-1", "SECRET-2", "SECRET-3", "Foxwysk", "Wyvex", "Hawkes"]:
+            assert (secret in report) == (reader == "officer"), secret
+
+
+check("Wyvex Limited", ["barred", "needs review", "needs review"], "needs a barrier")
+check("Wyvax", ["needs review"] * 3, "needs review")
