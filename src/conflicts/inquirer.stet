@@ -21,3 +21,15 @@ pub fn report(screened: Screening) -> Text {
 fn entry(barrister: Str, status: Status) -> Text {
   "{printf.replace_control_chars(barrister)}: {status.phrase}\n  {explanation(status)}\n"
 }
+
+// Two screenings that give the same barristers the same marks read the same, whatever their
+// matters, parties and references are.
+pub proof fn only_marks_are_revealed(a: Screening, b: Screening) {
+  require a.verdicts.size == b.verdicts.size
+  require every at, verdict in a.verdicts {
+    verdict.barrister.written == b.verdicts[at].barrister.written
+      and verdict.status == b.verdicts[at].status
+  }
+
+  claim report(a) == report(b)
+}

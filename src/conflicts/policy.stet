@@ -102,6 +102,12 @@ pub table concern_of_tie(tie: Tie) -> Concern {
 
 // Returns what a match means for a barrister whose matter or connection it is.
 pub fn Policy.own_status(self, concern: Concern?, certainty: Certainty) -> Status {
+  // A barrier is never the answer to one's own conflict, and nor is doing nothing.
+  claim result != :needs_barrier
+  claim (result == :clear) == (concern is none and certainty != :uncertain)
+  claim if certainty == :uncertain { result == :needs_review }
+  claim if concern == :against_current_client and certainty == :same_party { result == :barred }
+
   if certainty == :uncertain { return :needs_review }
   raised = concern else return :clear
   can_bar = certainty == :same_party or @family_can_bar
@@ -110,10 +116,21 @@ pub fn Policy.own_status(self, concern: Concern?, certainty: Certainty) -> Statu
 
 // Returns what a match means for everyone else in chambers.
 pub fn Policy.colleague_status(self, concern: Concern?, certainty: Certainty) -> Status {
+  claim result != :barred
+  claim if concern == :against_current_client { result != :clear }
+
   raised = concern else return :clear
   match @rule(raised).colleague {
     :clear => :clear
     :needs_barrier => if certainty == :uncertain { :needs_review } else { :needs_barrier }
     :needs_review => :needs_review
+  }
+}
+
+// Doubt never works in anyone's favor: a match that would affect a colleague if it were confirmed
+// sends them to review until it is.
+pub proof fn doubt_goes_to_review(rules: Policy, concern: Concern?, confirmed: Certainty) {
+  claim if rules.colleague_status(concern, confirmed) != :clear {
+    rules.colleague_status(concern, :uncertain) == :needs_review
   }
 }
