@@ -39,6 +39,14 @@ pub Mistake is Shown {
 }
 
 pub type Chambers { pub readonly records: Records, pub readonly register: Register }
+  // Every matter is somebody's own.
+  claim every matter in @records.matters { is_assigned(matter, @records.barristers) }
+
+spec fn is_assigned(matter: Matter, barristers: [Barrister]) -> Bool {
+  matter.barristers.size > 0 and every name in matter.barristers {
+    any barrister in barristers { barrister.name.key == name.key }
+  }
+}
 
 pub fn Chambers.new(take supplied: Records) -> Chambers {
   if supplied.barristers.is_empty() { fail Mistake.no_barristers }
@@ -62,6 +70,8 @@ pub fn Chambers.new(take supplied: Records) -> Chambers {
 // With its barrister missing or misspelled, a matter would count as a colleague's for everyone, and
 // a personal bar would become a barrier.
 fn check_matter(matter: Matter, barristers: [Barrister]) {
+  claim succeeds == (matter.parties.size > 0 and is_assigned(matter, barristers))
+
   if matter.parties.is_empty() { fail Mistake.no_parties(matter.reference) }
   if matter.barristers.is_empty() { fail Mistake.unassigned(matter.reference) }
   for name in matter.barristers {

@@ -24,24 +24,95 @@ pub fn Match.is_held_by(self, barrister: Name) -> Bool {
   @holders.any(holder => holder.key == barrister.key)
 }
 
+// True if there's no link, or `found` has a match for it.
+spec fn includes(found: [Match], link: Link?, holders: [Name], concern: Concern?) -> Bool {
+  if link is some(linked) {
+    any one in found {
+      one.link == linked and one.holders == holders and one.concern == concern
+    }
+  } else {
+    true
+  }
+}
+
+spec fn covers_matter(
+  found: [Match],
+  search: Search,
+  party: Party,
+  matter: Matter,
+  age: policy.Age,
+) -> Bool {
+  every earlier in matter.parties {
+    includes(
+      found,
+      search.link_to(earlier.name),
+      matter.barristers,
+      policy.concern_of_roles(party.role, earlier.role, age),
+    )
+  }
+}
+
+spec fn covers_private_life(found: [Match], search: Search, barrister: Barrister) -> Bool {
+  includes(found, search.link_to(barrister.name), [barrister.name], :involved_in_person)
+    and every connection in barrister.connections {
+      includes(
+        found,
+        search.link_to(connection.name),
+        [barrister.name],
+        policy.concern_of_tie(connection.tie),
+      )
+    }
+}
+
+// True if `found` has a match for each name in the records that the search links to the party.
+spec fn covers(
+  found: [Match],
+  chambers: Chambers,
+  today: time.Date,
+  party: Party,
+  search: Search,
+) -> Bool {
+  (every matter in chambers.records.matters {
+    covers_matter(found, search, party, matter, chambers.records.policy.age(matter.closed, today))
+  })
+    and every barrister in chambers.records.barristers {
+      covers_private_life(found, search, barrister)
+    }
+}
+
 pub fn find(chambers: Chambers, instruction: Instruction) -> List<Match> {
+  // No party, matter or connection is skipped.
+  claim every party in instruction.parties {
+    covers(result, chambers, instruction.date, party, Search.new(chambers.register, party.name))
+  }
+
   var found = List<Match>()
-  for party in instruction.parties {
-    search = Search.new(chambers.register, party.name)
-    for matter in chambers.records.matters {
-      age = chambers.records.policy.age(matter.closed, instruction.date)
-      found.append(in_matter(search, party, matter, age))
+  for at, party in instruction.parties {
+    invariant every done in instruction.parties[..at] {
+      covers(found, chambers, instruction.date, done, Search.new(chambers.register, done.name))
     }
 
-    for barrister in chambers.records.barristers {
-      found.append(in_private_life(search, party, barrister))
-    }
+    search = Search.new(chambers.register, party.name)
+    found.append(of_party(chambers, instruction.date, party, search))
   }
 
   found
 }
 
+fn of_party(chambers: Chambers, today: time.Date, party: Party, search: Search) -> List<Match> {
+  claim covers(result, chambers, today, party, search)
+
+  held = chambers.records
+  professional = held.matters.flat_map(matter => {
+    in_matter(search, party, matter, held.policy.age(matter.closed, today))
+  })
+
+  professional + held.barristers.flat_map(barrister => in_private_life(search, party, barrister))
+}
+
 fn in_matter(search: Search, party: Party, matter: Matter, age: policy.Age) -> List<Match> {
+  claim covers_matter(result, search, party, matter, age)
+
   matter.parties.filter_map(earlier => {
     Match {
       link: try search.link_to(earlier.name),
@@ -60,6 +131,8 @@ fn in_matter(search: Search, party: Party, matter: Matter, age: policy.Age) -> L
 }
 
 fn in_private_life(search: Search, party: Party, barrister: Barrister) -> List<Match> {
+  claim covers_private_life(result, search, barrister)
+
   var found = barrister.connections.filter_map(connection => {
     Match {
       link: try search.link_to(connection.name),

@@ -71,8 +71,14 @@ fn Policy.rule(self, concern: Concern) -> Rule {
 
 pub type Age = current | recent | past
 
+pub spec fn is_open(closed: time.Date?, today: time.Date) -> Bool {
+  if closed is some(last_day) { last_day >= today } else { true }
+}
+
 // A day on a boundary counts toward the more cautious side.
 pub fn Policy.age(self, closed: time.Date?, today: time.Date) -> Age {
+  claim (result == :current) == is_open(closed, today)
+
   last_day = closed else return :current
   if last_day >= today { return :current }
   anniversary = (Int(last_day.year) + @lookback_years, last_day.month, last_day.day)

@@ -1,9 +1,11 @@
 // Screens an instruction, and marks each barrister.
 import ./chambers { Chambers }
+import ./guarantees { is_fair, is_held_back, protects_current_client, reviews_doubt }
 import ./matches { Match }
 import ./names { Name }
 import ./policy { Policy, Status }
 import ./records { Instruction }
+import ./search { Search }
 
 // What one match means for one barrister. `match_index` is a position in the screening's matches.
 pub data Reason { match_index: Size, status: Status }
@@ -26,55 +28,36 @@ pub fn screen(chambers: Chambers, instruction: Instruction) -> Screening {
   claim every at, verdict in result.verdicts { verdict.barrister == members[at].name }
   claim every verdict in result.verdicts { is_fair(rules, verdict, result.matches) }
 
+  // These two go back to the records, so they also say that nothing in them is overlooked.
+  claim every verdict in result.verdicts {
+    every party in instruction.parties {
+      every matter in chambers.records.matters {
+        every earlier in matter.parties {
+          if Search.new(chambers.register, party.name) returns search
+              and search.link_to(earlier.name) returns link {
+            protects_current_client(verdict, party, earlier, matter, instruction.date)
+              and reviews_doubt(verdict, link, matter)
+          }
+        }
+      }
+    }
+  }
+
+  claim every at, verdict in result.verdicts {
+    every party in instruction.parties {
+      every connection in members[at].connections {
+        link = Search.new(chambers.register, party.name).link_to(connection.name)
+        if link is not none { is_held_back(verdict) }
+      }
+    }
+  }
+
   found = matches.find(chambers, instruction)
   verdicts = chambers.records.barristers.map(barrister => {
     judge(chambers.records.policy, barrister.name, found)
   })
 
   Screening { instruction, matches: found, verdicts }
-}
-
-// The rules that tie a barrister's mark to the matches that were found.
-spec fn is_fair(rules: Policy, verdict: Verdict, found: [Match]) -> Bool {
-  doubt_is_reviewed(rules, verdict, found)
-    and bars_stand(rules, verdict, found)
-    and barrier_is_only_for_colleagues(verdict, found)
-    and bar_is_personal(verdict, found)
-}
-
-spec fn doubt_is_reviewed(rules: Policy, verdict: Verdict, found: [Match]) -> Bool {
-  every one in found {
-    if one.link.certainty == :uncertain
-        and (one.is_held_by(verdict.barrister)
-          or rules.colleague_status(one.concern, :same_party) != :clear) {
-      verdict.status is :needs_review | :barred
-    }
-  }
-}
-
-spec fn bars_stand(rules: Policy, verdict: Verdict, found: [Match]) -> Bool {
-  every one in found {
-    if one.is_held_by(verdict.barrister)
-        and rules.own_status(one.concern, one.link.certainty) == :barred {
-      verdict.status == :barred
-    }
-  }
-}
-
-spec fn barrier_is_only_for_colleagues(verdict: Verdict, found: [Match]) -> Bool {
-  every one in found {
-    if one.is_held_by(verdict.barrister) and one.concern is not none {
-      verdict.status is :needs_review | :barred
-    }
-  }
-}
-
-spec fn bar_is_personal(verdict: Verdict, found: [Match]) -> Bool {
-  verdict.status != :barred or any one in found {
-    one.is_held_by(verdict.barrister)
-      and one.link.certainty != :uncertain
-      and one.concern is not none
-  }
 }
 
 fn judge(rules: Policy, barrister: Name, found: [Match]) -> Verdict {

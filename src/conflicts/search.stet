@@ -18,8 +18,13 @@ pub type Search {
   // these, one misspelling would hide a whole family.
   doubtful: Map<Text, Lead>,
 }
+  claim @certain.get(@party.key) is some(lead)
+    and lead.name == @party
+    and lead.link.certainty == :same_party
 
 pub fn Search.new(book: Register, party: Name) -> Search {
+  claim result.party == party
+
   certain = certain_leads(book, party)
   Search { party, doubtful: doubtful_leads(book, certain), certain }
 }
@@ -32,10 +37,8 @@ fn certain_leads(book: Register, party: Name) -> Map<Text, Lead> {
   for relative in relatives[1..] {
     name = book.entries[relative.id].name
     certainty: Certainty = if relative.is_same_party { :same_party } else { :same_family }
-    leads[name.key] = Lead {
-      name,
-      link: Link { certainty, steps: book.route(relatives, relative) },
-    }
+    link = Link { certainty, steps: book.route(relatives, relative) }
+    _ = leads.get_or_insert(name.key, Lead { name, link })
   }
 
   leads
@@ -73,6 +76,9 @@ fn link_by_likeness(leads: Map<Text, Lead>, name: Name) -> Link? {
 
 // Returns the surest link from the party to `name`, or none if they seem unrelated.
 pub fn Search.link_to(self, name: Name) -> Link? {
+  claim if name.key == @party.key { result is some(link) and link.certainty == :same_party }
+  claim if @party.resembles(name) { result is not none }
+
   if @certain.get(name.key) is some(lead) { return lead.link }
   if link_by_likeness(@certain, name) is some(link) { return link }
   if @doubtful.get(name.key) is some(lead) { return lead.link }

@@ -1,0 +1,83 @@
+// The promises that `screening.screen` is proved to keep, under any policy.
+import time
+import ./matches { Match }
+import ./policy { Policy }
+import ./records { Matter, Party }
+import ./screening { Verdict }
+import ./search { Link }
+
+pub spec fn is_held_back(verdict: Verdict) -> Bool { verdict.status is :needs_review | :barred }
+
+spec fn works_on(verdict: Verdict, matter: Matter) -> Bool {
+  any name in matter.barristers { name.key == verdict.barrister.key }
+}
+
+// A current client's barristers can't oppose them, and nor can a colleague without a barrier.
+pub spec fn protects_current_client(
+  verdict: Verdict,
+  party: Party,
+  earlier: Party,
+  matter: Matter,
+  today: time.Date,
+) -> Bool {
+  is_open = policy.is_open(matter.closed, today)
+  is_against_client = party.role == :opponent and earlier.role == :client
+  if is_open and is_against_client and earlier.name.key == party.name.key {
+    if works_on(verdict, matter) { verdict.status == :barred } else { verdict.status != :clear }
+  } else {
+    true
+  }
+}
+
+// An uncertain match holds back each of the matter's barristers, whatever its roles and its age.
+pub spec fn reviews_doubt(verdict: Verdict, link: Link?, matter: Matter) -> Bool {
+  is_held_back(verdict) or not works_on(verdict, matter) or link?.certainty != :uncertain
+}
+
+// The rules that tie a barrister's mark to the matches that were found.
+pub spec fn is_fair(rules: Policy, verdict: Verdict, found: [Match]) -> Bool {
+  doubt_is_reviewed(rules, verdict, found)
+    and bars_stand(rules, verdict, found)
+    and own_concern_outranks_barrier(verdict, found)
+    and bar_is_personal(verdict, found)
+    and current_client_is_never_ignored(verdict, found)
+}
+
+spec fn doubt_is_reviewed(rules: Policy, verdict: Verdict, found: [Match]) -> Bool {
+  every one in found {
+    if one.link.certainty == :uncertain
+        and (one.is_held_by(verdict.barrister)
+          or rules.colleague_status(one.concern, :same_party) != :clear) {
+      is_held_back(verdict)
+    }
+  }
+}
+
+spec fn bars_stand(rules: Policy, verdict: Verdict, found: [Match]) -> Bool {
+  every one in found {
+    if one.is_held_by(verdict.barrister)
+        and rules.own_status(one.concern, one.link.certainty) == :barred {
+      verdict.status == :barred
+    }
+  }
+}
+
+spec fn own_concern_outranks_barrier(verdict: Verdict, found: [Match]) -> Bool {
+  every one in found {
+    if one.is_held_by(verdict.barrister) and one.concern is not none { is_held_back(verdict) }
+  }
+}
+
+spec fn bar_is_personal(verdict: Verdict, found: [Match]) -> Bool {
+  verdict.status != :barred or any one in found {
+    one.is_held_by(verdict.barrister)
+      and one.link.certainty != :uncertain
+      and one.concern is not none
+  }
+}
+
+spec fn current_client_is_never_ignored(verdict: Verdict, found: [Match]) -> Bool {
+  every one in found {
+    if one.concern == :against_current_client { verdict.status != :clear }
+  }
+}
