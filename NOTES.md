@@ -19,3 +19,22 @@
 5. Nobody is barred by a colleague's case or connection.
 6. A party can't escape the check behind a former name or another company in its family.
 7. A slip in the records is refused, and never read as "no conflict".
+
+## Other rules
+- A matter is still current on the day that it closes, and still recent on the anniversary that ends
+  the lookback period.
+- Companies are family if one owns the other or they share an owner, at any depth. A joint venture
+  is in both owners' families, but doesn't make them one.
+- A link can pass through two similar names, but only with a former name or a family tie between.
+- A link that the clerk recorded wins over a likeness, so sister companies with similar names are
+  family, and not an uncertain match.
+- A barred barrister stays barred if they also have an uncertain match. The officer sees both.
+- A matter has to name its barristers as the list of barristers does, and references are unique. So
+  someone who has left chambers stays on the list for as long as their matters do.
+- A name with no letter or digit is refused.
+- The inquirer's report names every listed barrister, even one who is a party to some matter. Its
+  explanations are fixed sentences, which aren't censored if a party happens to be called, say,
+  "Information": the gap would give the party away.
+- The inquirer's command doesn't say what's wrong with a file. The officer's does.
+- Nothing records a review's outcome or a barrier that's been set up. To confirm an uncertain match,
+  list one spelling as a former name of the other.
