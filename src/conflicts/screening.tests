@@ -65,3 +65,58 @@ test "connections and a barrister's own name are screened" {
   expect statuses(supplied, "Quill", "Vale") == [:needs_review, :clear]
   expect statuses(supplied, "Quill", "Ben Cole") == [:needs_barrier, :barred]
 }
+
+// Screens an instruction against `opponent`, when Asha has an open matter for `client`.
+fn opposing(client: Str, opponent: Str) -> Screening {
+  supplied = with_matters([matter("M-1", ["Asha Rao"], [(client, :client)])])
+  screen(Chambers.new(supplied), instruction("Quill Foods Ltd", opponent))
+}
+
+// Returns Asha's status and Ben's, which don't depend on which of the names is her client's.
+fn statuses_for_pair(a: Str, b: Str) -> List<Status> {
+  found = opposing(a, b).verdicts.map(verdict => verdict.status)
+  expect opposing(b, a).verdicts.map(verdict => verdict.status) == found
+  found
+}
+
+test "a note beside each name doesn't hide a current client" {
+  (a, b) = each(
+    ("Acme Shipping Ltd (in receivership)", "Acme Shipping Ltd t/a Bolt Freight"),
+    ("Acme Shipping Ltd [First Defendant]", "Acme Shiping Ltd (a company incorporated in Jersey"),
+    ("Peter Marsh T/A Bolt Freight", "Bolt Freight Logistics Ltd"),
+    ("Peter Marsh Trading As Bolt Freight", "Bolt Freight Logistics Ltd"),
+    ("Acme Shipping (UK) Ltd", "Acme Shipping (Europe) Ltd"),
+  )
+
+  expect statuses_for_pair(a, b) == [:needs_review, :needs_review]
+  for (client, opponent) in [(a, b), (b, a)] {
+    expect opposing(client, opponent).matches.map(
+      found => (found.link.certainty.name, found.recorded_name[..], found.party.name.written[..])
+    ) == [("uncertain", client, opponent)]
+  }
+}
+
+test "the same name with the same note is still the same party" {
+  expect statuses_for_pair("Acme Shipping (UK) Ltd", "ACME SHIPPING (UK) LIMITED")
+    == [:barred, :needs_barrier]
+}
+
+test "a note in common isn't a match, and nor is the Crown" {
+  expect statuses_for_pair(
+    "Acme Shipping Ltd (First Defendant)",
+    "Vale Bakery Ltd (First Defendant)",
+  ) == [:clear, :clear]
+  expect statuses_for_pair("R (Miller)", "R (Okafor)") == [:clear, :clear]
+}
+
+test "notes don't hide a connection to the opponent's parent" {
+  names = ["Orbit Group plc (ordinary shares)", "Orbit Group plc (listed in London)"]
+  at = each(0, 1)
+  supplied = Records {
+    barristers: [barrister("Asha Rao"), barrister("Ben Cole", [(names[at], :financial)])],
+    matters: [acme_case()],
+    families: [family(names[1 - at], ["Zenith Shipping Ltd"])],
+  }
+
+  expect statuses(supplied, "Quill Foods Ltd", "Zenith Shipping Ltd") == [:clear, :needs_review]
+}
