@@ -1,0 +1,83 @@
+// Whatever a clerk copies beside two names, it mustn't hide that they match.
+import random
+import unicode
+import ./helpers { name }
+
+// Each pair matches in a different way.
+const alike: List<(Text, Text)> = [
+  ("Acme Shipping Ltd", "ACME SHIPPING LIMITED"),
+  ("Acme Shipping Ltd", "Acme Shiping Ltd"),
+  ("Acme Shipping BV", "Acme Shipping Europe Ltd"),
+  ("North Gate Homes", "Northgate Homes"),
+  ("Jane Okafor", "Jane Mary Okafor"),
+  ("Okafor, J.", "Dr Jane Okafor KC"),
+  ("Kathryn MacDonald", "Catherine McDonald"),
+  ("Bill Lord", "William Lord"),
+  ("BBC", "British Broadcasting Corporation"),
+  ("X", "X"),
+  ("王 小明", "王小明"),
+]
+
+const remarks: List<Text> = [
+  "in receivership",
+  "First Defendant",
+  "a company incorporated in Jersey",
+  "No. 2",
+  "",
+  "Émile",
+  "formerly Orbit (Europe) Ltd",
+  "see [2019] EWHC 12",
+  "t/a Bolt Freight",
+  "a director of Vale plc",
+]
+
+fn pick<T: Copy>(edit rng: random.Rng, choices: [T]) -> T { choices[rng.below(choices.size)] }
+
+// Puts up to two notes in brackets among the words, and perhaps a note that runs to the end.
+fn with_notes(edit rng: random.Rng, written: Str) -> Text {
+  var words = written.words().map(word => Text(word))
+  for _ in 0..rng.below(3) {
+    (open, close) = pick(edit rng, [("(", ")"), ("[", "]"), ("（", "）")])
+    words.insert(rng.below(words.size + 1), "{open}{pick(edit rng, remarks)}{close}")
+  }
+
+  if rng.below(2) == 0 {
+    start = pick(edit rng, ["(", "[", "t/a ", "T/A ", "trading as ", "- TRADING\u{a0} As: "])
+    words.push("{start}{pick(edit rng, remarks)}")
+  }
+
+  words.join(" ")
+}
+
+fn expect_match(a: Str, b: Str) {
+  missed = [(a, b), (b, a)].filter(((one, other)) => not name(one).resembles(name(other)))
+  expect missed == []
+}
+
+test "names that match still do with notes on either or both" (seed: u64) {
+  var rng = random.new(seed)
+  for (a, b) in alike {
+    expect_match(with_notes(edit rng, a), with_notes(edit rng, b))
+  }
+}
+
+fn without_brackets(text: Str) -> Text {
+  unicode.split_where(unicode.nfkc(text), c => c is '(' | ')' | '[' | ']').join("")
+}
+
+test "a note can say anything" (first: Text, second: Text) {
+  for (a, b) in alike {
+    expect_match("{a} t/a {first}", "{b} trading as {second}")
+    expect_match("{a} ({without_brackets(first)}", "[{without_brackets(second)}] {b}")
+  }
+}
+
+test "a trading name matches what it would alone, whoever uses it" (seed: u64) {
+  var rng = random.new(seed)
+  for (a, b) in alike {
+    trader = with_notes(edit rng, "Peter Marsh")
+    trading_name = with_notes(edit rng, a)
+    expect_match("{trader} t/a {trading_name}", with_notes(edit rng, b))
+    expect_match("Peter Marsh (trading as {a}) and partners", with_notes(edit rng, b))
+  }
+}
