@@ -19,6 +19,10 @@
 5. Nobody is barred by a colleague's case or connection.
 6. A party can't escape the check behind a former name or another company in its family.
 7. A slip in the records is refused, and never read as "no conflict".
+8. If two names match without their notes, they still match with a note on either or both, unless
+   setting the notes aside leaves nothing or only "R".
+9. Another reading of a name only adds matches. One that's found from the names as they're written
+   is still found, and is just as certain.
 
 ## Other rules
 - A matter is still current on the day that it closes, and still recent on the anniversary that ends
@@ -26,6 +30,8 @@
 - Companies are family if one owns the other or they share an owner, at any depth. A joint venture
   is in both owners' families, but doesn't make them one.
 - A link can pass through two similar names, but only with a former name or a family tie between.
+- A "t/a" inside brackets is read both ways: as ending with the brackets, and as running to the end
+  of the name. A trading name can have notes of its own, and one that's only "R" isn't used.
 - A link that the clerk recorded wins over a likeness, so sister companies with similar names are
   family, and not an uncertain match.
 - A barred barrister stays barred if they also have an uncertain match. The officer sees both.

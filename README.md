@@ -76,6 +76,16 @@ To change a row, name it in the policy. `own` is `needs_review` or `barred`, and
   It sends the record's own barristers to review, and any colleague whom it would affect if it were
   confirmed. Translations and other alphabets aren't recognized, so list those as former names.
 
+## What's beside a name
+A name is compared as it's written, and also with its notes set aside. If any reading of one name is
+the same as or similar to any reading of the other, the two are at least an uncertain match. That
+goes for connections, former names and families too. These readings never make two names the same
+party, so they bar nobody, and reports show names as they were written.
+- Anything in round or square brackets is a note. A bracket that's never closed runs to the end.
+- "t/a" or "trading as", in any case, begins a note that runs to the end. The trading name after it
+  is also a reading of its own.
+- A reading that would be empty, or only "R", isn't used. So "R (Miller)" isn't like "R (Okafor)".
+
 ## The library
 From a module in src/:
 

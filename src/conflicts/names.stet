@@ -1,6 +1,7 @@
 // The name of a person or an organization, and how two names compare.
 import text_search
 import unicode
+import ./notes
 import ./similarity { Profile }
 
 // Two names stand for the same party if they have the same key.
@@ -8,7 +9,8 @@ pub type Name {
   pub readonly written: Text,
   // The words, without case, accents or punctuation, and with each legal form abbreviated.
   pub readonly key: Text,
-  profile: Profile,
+  // Each way to read the name, starting with the way that it's written.
+  readings: List<Profile>,
 }
 
 pub Name is Shown {
@@ -22,14 +24,28 @@ pub Name is FromText {
 
 // Returns none if there's no letter or digit, since such a name would match nothing and be cleared.
 pub fn Name.of(written: Str) -> Name? {
-  words = plain_words(written)
-  if words.is_empty() { return none }
-  key = key_of(words)
-  Name { written, key, profile: Profile.of(key, written_out(key)) }
+  text = folded(written)
+  key = key_of(words_in(text))
+  if key.is_empty() { return none }
+
+  var keys: List<Text> = [key]
+  if notes.may_have_note(text) {
+    for reading in notes.set_aside(text) {
+      other = key_of(words_in(reading))
+      if is_telling(other) { _ = keys.push_unique(other) }
+    }
+  }
+
+  Name { written, key, readings: keys.map(one => Profile.of(one, written_out(one))) }
 }
 
+// R is the Crown, which would make every "R (Miller)" match every "R (Okafor)".
+fn is_telling(key: Str) -> Bool { not key.is_empty() and key != "r" }
+
 // Returns whether the two may be one party. The order doesn't matter.
-pub fn Name.resembles(self, other: Name) -> Bool { similarity.are_similar(@profile, other.profile) }
+pub fn Name.resembles(self, other: Name) -> Bool {
+  @readings.any(mine => other.readings.any(theirs => similarity.are_similar(mine, theirs)))
+}
 
 // Each row is a way to write a word, and the way that keys have it. A phrase has to come before any
 // shorter one that's inside it.
@@ -60,16 +76,20 @@ fn written_out(key: Str) -> Text {
   padded.trim()
 }
 
-fn plain_words(written: Str) -> List<Text> {
+// Drops case and accents, but keeps the punctuation that splits words.
+fn folded(written: Str) -> Text {
   // These go first, since normalizing would turn some of them into letters or spaces.
   var visible = ""
   for c in written.chars {
     if not is_ignored(c) { visible.push_char(c) }
   }
 
-  folded = text_search.fold(unicode.nfkc(visible)).replace("&", " and ")
+  text_search.fold(unicode.nfkc(visible)).replace("&", " and ")
+}
+
+fn words_in(text: Str) -> List<Text> {
   var words = List<Text>()
-  for word in unicode.split_where(folded, c => not is_in_word(c)) {
+  for word in unicode.split_where(text, c => not is_in_word(c)) {
     if word.chars.any(c => unicode.is_letter(c) or unicode.is_digit(c)) { words.push(word) }
   }
 
@@ -82,7 +102,7 @@ fn is_ignored(c: Char) -> Bool {
 }
 
 // The marks that folding leaves, such as Hindi's vowel signs, are part of the spelling.
-fn is_in_word(c: Char) -> Bool {
+pub fn is_in_word(c: Char) -> Bool {
   unicode.is_letter(c)
     or unicode.is_digit(c)
     or unicode.category(c) is :nonspacing_mark | :spacing_mark

@@ -1,3 +1,5 @@
+import ./helpers { name }
+
 fn key(written: Str) -> Text? { Name.of(written)?.key }
 
 test key {
@@ -24,4 +26,36 @@ test "a name keeps its spelling, and spaces around it don't count" (written: Tex
     expect name.written == written and not name.key.is_empty()
     expect key(" {written}\t") == name.key
   }
+}
+
+fn resemble(a: Str, b: Str) -> Bool { name(a).resembles(name(b)) }
+
+test resemble {
+  // A name is still compared as it's written.
+  "Acme (Shipping) Ltd", "ASL"                                  => true
+  "R (Miller)", "Gina Miller R"                                 => true
+  "(Acme)", "Acme Shipping Ltd"                                 => true
+  // Nothing, or only R, is no reading.
+  "(Miller)", "[Okafor]"                                        => false
+  "t/a Bolt Freight", "t/a Vale Bakery"                         => false
+  "R. [Miller]", "R Okafor"                                     => false
+  "R t/a Bolt Freight", "R (Okafor)"                            => false
+  "R (Miller) t/a Bolt Freight", "Bolt Freight Logistics Ltd"   => true
+  // A note ends at its own bracket, and is no reading by itself.
+  "Acme (x (y) z) Shipping", "Acme Bakery"                      => false
+  "Acme (a] b) Shipping", "Acme Shipping Europe"                => true
+  "Acme) Shipping (UK)", "Acme Shipping Europe"                 => true
+  "Acme Shipping (Jersey)", "Jersey Dairy"                      => false
+  "Acme(Jersey)Shipping", "Shipping by Acme"                    => true
+  // Only whole words begin a trading name.
+  "Acme Trading Associates", "Acme Bakery"                      => false
+  "Acme Daytrading AS", "Acme Bakery"                           => false
+  "Smart/A Bolt", "Bolt Freight"                                => false
+  "Acme T/Agile", "Acme Bakery"                                 => false
+  "Peter Marsh,t/a:Bolt", "Bolt Freight"                        => true
+  "Peter Marsh t/a (Bolt)", "Bolt Freight"                      => true
+  "Peter Marsh t/a Bolt t/a Vale", "Bolt Freight"               => true
+  // A "t/a" in brackets is read both ways.
+  "Peter Marsh (t/a Bolt), First Defendant", "Peter John Marsh" => true
+  "Peter Marsh (t/a Bolt), First Defendant", "Bolt Freight"     => true
 }
