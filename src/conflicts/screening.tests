@@ -120,3 +120,18 @@ test "notes don't hide a connection to the opponent's parent" {
 
   expect statuses(supplied, "Quill Foods Ltd", "Zenith Shipping Ltd") == [:clear, :needs_review]
 }
+
+test "an honour, a title or a dotted legal form doesn't hide a current client" {
+  (a, b) = each(
+    ("Jane Okafor OBE", "Jane Mary Okafor"),
+    ("Captain John Okafor", "Major John Okafor"),
+    ("Acme Shipping B.V.", "Acme Shipping Europe Ltd"),
+  )
+
+  expect statuses_for_pair(a, b) == [:needs_review, :needs_review]
+}
+
+test "an honour in common isn't a match, and a company's first word isn't a title" {
+  expect statuses_for_pair("Jane Okafor OBE", "Peter Marsh OBE") == [:clear, :clear]
+  expect statuses_for_pair("Major Foods Ltd", "Harcourt Foods Ltd") == [:clear, :clear]
+}
