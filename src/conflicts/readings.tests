@@ -81,3 +81,54 @@ test "a trading name matches what it would alone, whoever uses it" (seed: u64) {
     expect_match("Peter Marsh (trading as {a}) and partners", with_notes(edit rng, b))
   }
 }
+
+// These lists are README.md's, and not the code's. The titles and honours include some older ones.
+const titles = "Captain Major Colonel Sergeant Inspector PC DC Councillor Cllr. Judge Dr Sir Lord"
+const honours = "MBE OBE CBE DBE KBE MP JP PhD FRCS KC QC"
+const legal_forms = "Ltd plc LLP LLC LP CIC Inc Corp Co GmbH AG SA SARL SpA BV NV Pty Pte"
+
+// Some of these have a title for a surname, or initials that spell an honour or a legal form.
+const people: List<(Text, Text)> = [
+  ("Jane Okafor", "Jane Mary Okafor"),
+  ("J. Okafor", "Okafor, Jane"),
+  ("Bill Hussain", "William Hussein"),
+  ("John Major", "John Roy Major"),
+  ("Mr Judge", "Peter Judge"),
+  ("Mr Lord", "Peter Lord"),
+  ("JP Morgan", "John Morgan"),
+  ("S.A. Okafor", "Sarah Okafor"),
+]
+
+// Adds one or two honours, and up to two titles.
+fn with_honours(edit rng: random.Rng, written: Str) -> Text {
+  var text = Text(written)
+  for _ in 0..rng.below(3) { text = "{pick(edit rng, titles.words().list())} {text}" }
+  for _ in 0..=rng.below(2) { text.add(", {pick(edit rng, honours.words().list())}") }
+  text
+}
+
+test "people who match still do with titles, honours and notes" (seed: u64) {
+  var rng = random.new(seed)
+  for (a, b) in people {
+    first = with_honours(edit rng, a)
+    second = with_honours(edit rng, b)
+    expect_match(first, b)
+    expect_match(with_notes(edit rng, first), with_notes(edit rng, second))
+  }
+}
+
+test "each title is set aside, but not from a company's name" {
+  title = each(titles.words().list().first_items(10))
+  expect_match("{title} Jane Okafor", "Jane Mary Okafor")
+  form = each("Ltd", "Limited", "B.V.", "S.p.A. (in liquidation)")
+  expect not name("{title} Foods {form}").resembles(name("Harcourt Foods {form}"))
+}
+
+test "each legal form is known with dots, wherever it's known without" {
+  letters = each(legal_forms.words().list()).chars.map(c => "{c}")
+  form = letters.join(each(".", ". ")) + each(".", "")
+  expect_match("Acme Shipping {form}", "Acme Shipping Europe Ltd")
+  expect_match("{form} Acme Shipping", "Acme Shipping Europe Ltd")
+  expect_match("Peter Marsh t/a Acme Shipping {form} (in liquidation)", "Acme Shipping Europe")
+  expect not name("Acme Shipping {form}").resembles(name("Vale Bakery {form}"))
+}
