@@ -32,6 +32,10 @@
 - A link can pass through two similar names, but only with a former name or a family tie between.
 - A "t/a" inside brackets is read both ways: as ending with the brackets, and as running to the end
   of the name. A trading name can have notes of its own, and one that's only "R" isn't used.
+- Whether a name has a legal form is asked of each reading, so "Captain John Okafor (of Acme Ltd)"
+  loses its title. A title that's the only word left is a surname, as in "Mr Judge OBE".
+- Dotted letters that spell a legal form are read both as one and as initials. So "A.G. Smith", like
+  "AG Smith", is similar to every Smith, and "Captain S.A. Okafor" still loses its title.
 - A link that the clerk recorded wins over a likeness, so sister companies with similar names are
   family, and not an uncertain match.
 - A barred barrister stays barred if they also have an uncertain match. The officer sees both.

@@ -85,6 +85,16 @@ party, so they bar nobody, and reports show names as they were written.
 - "t/a" or "trading as", in any case, begins a note that runs to the end. The trading name after it
   is also a reading of its own.
 - A reading that would be empty, or only "R", isn't used. So "R (Miller)" isn't like "R (Okafor)".
+- MBE, OBE, CBE, DBE, KBE, MP, JP, PhD and FRCS at the end of a name are set aside, as KC is.
+- Captain, Major, Colonel, Sergeant, Inspector, PC, DC, Councillor, Cllr and Judge at the start are
+  set aside, as Dr is. Neither these nor the honours are set aside from a name with a legal form,
+  such as "Major Foods Ltd".
+- A legal form is also known when it's written with dots, as in "B.V." and "S.p.A.". The forms are
+  Ltd, plc, LLP, LLC, LP, CIC, Inc, Corp, Co, GmbH, AG, SA, SARL, SpA, BV, NV, Pty and Pte.
+
+No list of titles can be complete, and **other words added to both names can still hide a match.**
+"Brigadier John Okafor" isn't like "General John Okafor", and nor is "Jane Okafor O.B.E." like "Jane
+Mary Okafor". Put such words in brackets, or leave them out.
 
 ## The library
 From a module in src/:

@@ -28,15 +28,52 @@ pub fn Name.of(written: Str) -> Name? {
   key = key_of(words_in(text))
   if key.is_empty() { return none }
 
-  var keys: List<Text> = [key]
+  var keys = List<Text>()
+  add_readings(edit keys, text, key)
   if notes.may_have_note(text) {
     for reading in notes.set_aside(text) {
       other = key_of(words_in(reading))
-      if is_telling(other) { _ = keys.push_unique(other) }
+      if is_telling(other) { add_readings(edit keys, reading, other) }
     }
   }
 
   Name { written, key, readings: keys.map(one => Profile.of(one, written_out(one))) }
+}
+
+// Adds the key of `text`, and its keys without a legal form's dots and without honours. Those never
+// replace the first, since "S.A." or "JP" may be someone's initials.
+fn add_readings(edit keys: List<Text>, text: Str, key: Str) {
+  undotted = if text.has('.') { key_of(words_in(with_legal_forms_joined(text))) } else { Text(key) }
+  _ = keys.push_unique(key)
+  _ = keys.push_unique(undotted)
+  if similarity.without_honours(key, undotted) is some(plain) { _ = keys.push_unique(plain) }
+}
+
+// Turns "b.v." or "b. v." into "bv". It leaves "u.s.a." alone, though that ends in a legal form.
+fn with_legal_forms_joined(text: Str) -> Text {
+  pieces = unicode
+    .split_where(text, c => c != '.' and not is_in_word(c))
+    .filter(piece => not piece.is_empty())
+  var joined = "", at: Size = 0
+  while at < pieces.size {
+    (word, count) = legal_form_at_start(pieces[at..]) else (Text(pieces[at]), 1)
+    joined.add("{word} ")
+    at += count
+  }
+
+  joined
+}
+
+// Returns the longest form that the first pieces spell, and how many of them it takes.
+fn legal_form_at_start(pieces: [Str]) -> (Text, Size)? {
+  var letters = "", longest: (Text, Size)? = none
+  for at, piece in pieces.first_items(similarity.longest_legal_form) {
+    letters.add(piece.replace(".", ""))
+    if similarity.is_legal_form(letters) { longest = (letters, at + 1) }
+    if not piece.has('.') { break }
+  }
+
+  longest
 }
 
 // R is the Crown, which would make every "R (Miller)" match every "R (Okafor)".

@@ -59,3 +59,29 @@ test resemble {
   "Peter Marsh (t/a Bolt), First Defendant", "Peter John Marsh" => true
   "Peter Marsh (t/a Bolt), First Defendant", "Bolt Freight"     => true
 }
+
+test "honours count only at the end, and titles only at the start" {
+  expect resemble("Jane Okafor OBE and others", "Jane Mary Okafor")
+  expect resemble("Captain and Mrs Okafor", "John Okafor")
+  expect resemble("Captain John Okafor (of Acme Ltd)", "Major John Okafor (of Vale Ltd)")
+  expect not resemble("MP Okafor", "Jane Okafor")
+  expect not resemble("John Major", "John Okafor")
+  expect not resemble("Major Group", "Judge Group")
+  expect not resemble("Acme Ltd MP", "Acme Bakery Ltd")
+  expect not resemble("Major Foods S.p.A.", "Harcourt Foods S.p.A.")
+}
+
+test "a word that's set aside in one reading still counts in another" {
+  expect resemble("PC World", "PCWorld")
+  expect resemble("Major Tom", "Mr Major")
+  expect resemble("Okafor JP", "JP")
+  expect resemble("S.A. Okafor", "SAO")
+}
+
+test "only a whole legal form, written with dots, is one" {
+  expect resemble("Acme Shipping S.à r.l.", "Acme Shipping Europe")
+  expect resemble("Acme Shipping G.m.b.H.&Co.", "Acme Shipping Europe")
+  expect not resemble("A G Smith", "John Smith")
+  expect not resemble("Acme U.S.A.", "Acme Utilities Europe")
+  expect key("Acme Shipping B.V.") != key("Acme Shipping BV")
+}

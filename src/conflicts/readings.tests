@@ -120,7 +120,9 @@ test "people who match still do with titles, honours and notes" (seed: u64) {
 test "each title is set aside, but not from a company's name" {
   title = each(titles.words().list().first_items(10))
   expect_match("{title} Jane Okafor", "Jane Mary Okafor")
-  form = each("Ltd", "Limited", "B.V.", "S.p.A. (in liquidation)")
+
+  // No title begins with one of these dotted letters, which as written could be its initial.
+  form = each("Ltd", "Limited", "B.V.", "N.V. (in liquidation)")
   expect not name("{title} Foods {form}").resembles(name("Harcourt Foods {form}"))
 }
 

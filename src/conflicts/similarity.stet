@@ -21,8 +21,13 @@ const titles = word_set(
   "mr mrs ms miss mx dr doctor prof professor sir dame lord lady baron baroness rev hon messrs"
 )
 
+// Unlike `titles`, these are only set aside from a name that has no legal form.
+const ranks = word_set("captain major colonel sergeant inspector pc dc councillor cllr judge")
+const honours = word_set("mbe obe cbe dbe kbe mp jp phd frcs kc qc")
+
 const connectives = word_set("the and of for in")
 const legal_forms = word_set("ltd plc llp llc lp cic inc corp co gmbh ag sa sarl spa bv nv pty pte")
+pub const longest_legal_form: Size = legal_forms.map(form => form.size).max() else 0
 
 const common_words = word_set(
   "holding holdings group international uk council borough kc qc esq jr sr deceased estate"
@@ -104,6 +109,46 @@ fn without_titles(words: [Text]) -> [Text] {
   var start: Size = 0
   while start + 1 < words.size and titles.has(words[start]) { start += 1 }
   words[start..]
+}
+
+pub fn is_legal_form(word: Str) -> Bool { legal_forms.has(word) }
+
+// Returns `key` without the ranks at its start and the honours at its end, or none if it has none
+// or is a company's. `undotted_key` is the same, but with any "b v" that was written "B.V." as
+// "bv".
+pub fn without_honours(key: Str, undotted_key: Str) -> Text? {
+  words = words_of(key)
+  (start, end) = bounds_of_name(words)
+  has_any =
+    words[..start].any(word => ranks.has(word)) or words[end..].any(word => honours.has(word))
+  if not has_any or words.any(word => is_legal_form(word)) or has_dotted_form(undotted_key) {
+    return none
+  }
+
+  words[start..end].join(" ")
+}
+
+// Dotted letters that begin a name may be initials, as in "Captain S.A. Okafor", and don't count.
+fn has_dotted_form(undotted_key: Str) -> Bool {
+  words = words_of(undotted_key)
+  (start, end) = bounds_of_name(words)
+  words[min(start + 1, end - 1)..end].any(word => is_legal_form(word))
+}
+
+// The end is found first, and a word is always left, so that "Mr Judge OBE" keeps his surname.
+fn bounds_of_name(words: [Text]) -> (Size, Size) {
+  var start: Size = 0, end = words.size
+  while end > 1 and may_follow_name(words[end - 1]) { end -= 1 }
+  while start + 1 < end and may_precede_name(words[start]) { start += 1 }
+  (start, end)
+}
+
+fn may_precede_name(word: Str) -> Bool {
+  ranks.has(word) or titles.has(word) or connectives.has(word)
+}
+
+fn may_follow_name(word: Str) -> Bool {
+  honours.has(word) or common_words.has(word) or connectives.has(word)
 }
 
 // A word that's already an abbreviation goes in whole, as HM does in HMRC.
