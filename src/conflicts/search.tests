@@ -42,3 +42,25 @@ test "likeness isn't passed along" {
   expect link("Bolt Shipping", "Bolt Bakery") == "none"
   expect link("Zenith Ltd", "Okafor Ltd") == "none"
 }
+
+test "a note in the register counts, though the same words were seen first without brackets" {
+  spellings = ["Acme Shipping Europe Ltd", "Acme Shipping (Europe) Ltd"]
+  first = each(0, 1)
+  book = Register.new(
+    [renaming(spellings[first], ["Harcourt Ltd"])],
+    [family("Orbit plc", [spellings[1 - first]])],
+  )
+
+  other = name("Acme Shipping Asia Ltd")
+  for written in ["Orbit plc", spellings[0]] {
+    expect Search.new(book, name(written)).link_to(other)?.certainty == :uncertain
+  }
+
+  expect Search.new(book, other).link_to(name("Orbit plc"))?.certainty == :uncertain
+}
+
+test "a note doesn't use up one of a link's two similar names" {
+  expect link("Okafor Ltd (in liquidation)", "Vale plc")
+    == "uncertain, looks like Okafor Ltd, was formerly Quill Ltd, looks like Quill plc, "
+      + "is a subsidiary of Vale plc"
+}
