@@ -1,9 +1,9 @@
 // Compares whole screenings with a slow, plain model that calls nothing of the library's.
 import random
 import ./chambers { Chambers, Records }
-import ./helpers { barrister, family, instruction, matter, renaming }
+import ./helpers { barrister, family, instruction, matter, name, renaming }
 import ./policy { Policy }
-import ./records { Role, Tie }
+import ./records { Connection, Role, Tie }
 import ./screening
 
 // A name is a position in this list. Each resembles its neighbor with the same stem, and no other.
@@ -139,37 +139,90 @@ fn World.expected(self, member: Int) -> Int {
   worst
 }
 
-fn World.records(self) -> Records {
-  Records {
-    barristers: List.filled_by(members.size, member => {
-      own = @interests.filter(interest => interest.holder == member)
-      barrister(
-        members[member],
-        own.map(interest => (companies[interest.company][..], interest.tie)),
-      )
-    }),
-    matters: List.filled_by(@cases.size, at => {
-      case = @cases[at]
-      matter(
-        "M-{at}",
-        [members[case.holder]],
-        [(companies[case.company], case.role)],
-        case.closing.date,
-      )
-    }),
-    former_names: @renamed.map(((a, b)) => renaming(companies[a], [companies[b]])),
-    families: @owns.map(((a, b)) => family(companies[a], [companies[b]])),
+// Half of the time, adds one of `notes`. Each mention of a company gets its own.
+fn spelled(company: Int, notes: [Text], edit rng: random.Rng) -> Text {
+  if rng.below(2) == 0 and rng.choice(notes) is some(note) {
+    "{companies[company]} {note}"
+  } else {
+    companies[company]
+  }
+}
+
+fn World.screen(self, notes: [Text], edit rng: random.Rng) -> screening.Screening {
+  var supplied = Records {
+    barristers: members.map(member => barrister(member)),
+    matters: [],
     policy: Policy { family_can_bar: @family_can_bar },
   }
+
+  for interest in @interests {
+    company = name(spelled(interest.company, notes, edit rng))
+    supplied.barristers[interest.holder].connections.push(Connection {
+      name: company,
+      tie: interest.tie,
+    })
+  }
+
+  for at, case in @cases {
+    company = spelled(case.company, notes, edit rng)
+    supplied.matters.push(
+      matter("M-{at}", [members[case.holder]], [(company, case.role)], case.closing.date)
+    )
+  }
+
+  for (a, b) in @renamed {
+    (now, former) = (spelled(a, notes, edit rng), spelled(b, notes, edit rng))
+    supplied.former_names.push(renaming(now, [former]))
+  }
+
+  for (a, b) in @owns {
+    (parent, subsidiary) = (spelled(a, notes, edit rng), spelled(b, notes, edit rng))
+    supplied.families.push(family(parent, [subsidiary]))
+  }
+
+  (client, opponent) = (spelled(@client, notes, edit rng), spelled(@opponent, notes, edit rng))
+  screening.screen(Chambers.new(supplied), instruction(client, opponent))
 }
 
 test "screening agrees with a plain model" (seed: u64) {
   var rng = random.new(seed)
   for _ in 0..20 {
     world = World.draw(edit rng)
-    offered = instruction(companies[world.client], companies[world.opponent])
-    verdicts = screening.screen(Chambers.new(world.records()), offered).verdicts
-    expect verdicts.map(verdict => Int(verdict.status))
+    expect world.screen([], edit rng).verdicts.map(verdict => Int(verdict.status))
       == List.filled_by(members.size, member => world.expected(member))
+  }
+}
+
+// True if any chain of ties and likenesses, however long, joins the company to either party.
+fn World.is_near_a_party(self, company: Int) -> Bool {
+  var stems: List<Int> = [@client / 2, @opponent / 2]
+  for _ in 0..companies.size {
+    for (a, b) in @renamed + @owns {
+      if stems.has(a / 2) or stems.has(b / 2) {
+        _ = stems.push_unique(a / 2)
+        _ = stems.push_unique(b / 2)
+      }
+    }
+  }
+
+  stems.has(company / 2)
+}
+
+test "notes anywhere in the records clear nobody, bar nobody and join no strangers" (seed: u64) {
+  notes: List<Text> = ["[First Defendant]", "(Jersey)", "(in receivership"]
+  var rng = random.new(seed)
+  for _ in 0..20 {
+    world = World.draw(edit rng)
+    screened = world.screen(notes, edit rng)
+    for member, verdict in screened.verdicts {
+      // A note makes a match uncertain, which turns a barrier or a bar into a review.
+      without_notes = world.expected(member)
+      expect min(without_notes, 2) <= Int(verdict.status) <= max(without_notes, 2)
+    }
+
+    for found in screened.matches {
+      company = companies.find_where(plain => found.recorded_name.starts_with(plain))
+      expect company is some(at) and world.is_near_a_party(at)
+    }
   }
 }

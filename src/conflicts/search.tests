@@ -64,3 +64,30 @@ test "a note doesn't use up one of a link's two similar names" {
     == "uncertain, looks like Okafor Ltd, was formerly Quill Ltd, looks like Quill plc, "
       + "is a subsidiary of Vale plc"
 }
+
+// These differ only in punctuation, but have different readings.
+const of_one_key: List<Text> = [
+  "Acme Shipping T A Bolt B V",
+  "Acme Shipping T A Bolt B.V.",
+  "Acme Shipping t/a Bolt B V",
+  "Acme (Shipping T A) Bolt B V",
+  "Acme [Shipping T A Bolt B V",
+]
+
+test "whatever resembles any spelling of a registered name is linked to its family" {
+  listed = [each(of_one_key), each(of_one_key)]
+  book = Register.new([renaming(listed[0], ["Quill Ltd"])], [family("Vale plc", [listed[1]])])
+  others = [
+    "Acme Bakery",
+    "Acme Shipping Europe",
+    "Bolt Europe B V",
+    "Acme Shipping T A Bolt Europe",
+  ]
+  for other in others.map(written => name(written)) {
+    if not listed.any(written => name(written).resembles(other)) { continue }
+    expect Search.new(book, other).link_to(name("Vale plc")) is not none
+    for party in ["Vale plc", "Quill Limited", "Vale Ltd", of_one_key[0]] {
+      expect Search.new(book, name(party)).link_to(other) is not none
+    }
+  }
+}
