@@ -9,6 +9,8 @@ pub type Name {
   pub readonly written: Text,
   // The words, without case, accents or punctuation, and with each legal form abbreviated.
   pub readonly key: Text,
+  // The key without the name's notes. Sharing it makes two names similar, but not the same party.
+  pub readonly bare_key: Text,
   // Each way to read the name, starting with the way that it's written.
   readings: List<Profile>,
 }
@@ -28,16 +30,18 @@ pub fn Name.of(written: Str) -> Name? {
   key = key_of(words_in(text))
   if key.is_empty() { return none }
 
-  var keys = List<Text>()
+  var keys = List<Text>(), bare_key = key
   add_readings(edit keys, text, key)
   if notes.may_have_note(text) {
-    for reading in notes.set_aside(text) {
+    for at, reading in notes.set_aside(text) {
       other = key_of(words_in(reading))
-      if is_telling(other) { add_readings(edit keys, reading, other) }
+      if not is_telling(other) { continue }
+      add_readings(edit keys, reading, other)
+      if at == 0 { bare_key = other }
     }
   }
 
-  Name { written, key, readings: keys.map(one => Profile.of(one, written_out(one))) }
+  Name { written, key, bare_key, readings: keys.map(one => Profile.of(one, written_out(one))) }
 }
 
 // Adds the key of `text`, and its keys without a legal form's dots and without honours. Those never

@@ -16,8 +16,21 @@ pub table Relation | phrase: Str {
 pub data Step { relation: Relation, to: Text }
 
 pub type Id = index of Register.entries
-pub type Entry { pub readonly name: Name, edges: List<(Relation, Id)> = [] }
-pub type Register { pub readonly entries: List<Entry> = [], id_by_key: Map<Text, Id> = Map() }
+
+pub type Entry {
+  pub readonly name: Name,
+  // Each way that it was written. They share a key, but brackets and dots give them other readings.
+  pub readonly spellings: List<Name> = [],
+  edges: List<(Relation, Id)> = [],
+}
+
+// Namesakes are names that are the same once their notes are set aside. Each has a :similar_name
+// edge to and from the first of them.
+pub type Register {
+  pub readonly entries: List<Entry> = [],
+  id_by_key: Map<Text, Id> = Map(),
+  first_by_bare_key: Map<Text, Id> = Map(),
+}
 
 pub fn Register.new(renamings: [Renaming], families: [Family]) -> Register {
   var register = Register {}
@@ -45,7 +58,20 @@ fn Register.add_edge(edit self, from: Name, relation: Relation, to: Name) {
 }
 
 fn Register.enter(edit self, name: Name) -> Id {
-  if @find(name) is some(id) { return id }
+  id = @find(name) else @add_entry(name)
+  if not @entries[id].spellings.has(name) {
+    @entries[id].spellings.push(name)
+    first: Id = @first_by_bare_key.get_or_insert(name.bare_key, id)
+    if first != id {
+      @entries[id].edges.push((:similar_name, first))
+      @entries[first].edges.push((:similar_name, id))
+    }
+  }
+
+  id
+}
+
+fn Register.add_entry(edit self, name: Name) -> Id {
   @entries.push(Entry { name })
   id = Id.at(@entries, @entries.size - 1)
   @id_by_key[name.key] = id
@@ -54,6 +80,13 @@ fn Register.enter(edit self, name: Name) -> Id {
 
 pub fn Register.find(self, name: Name) -> Id? { @id_by_key.get(name.key) }
 
+// Returns the name's own entry, its entry without notes and its first namesake, where they exist.
+pub fn Register.find_namesakes(self, name: Name) -> List<Id> {
+  [@find(name), @id_by_key.get(name.bare_key), @first_by_bare_key.get(name.bare_key)].filter_map(
+    id => id
+  )
+}
+
 pub type Relative {
   pub readonly id: Id,
   pub readonly is_same_party: Bool,
@@ -61,24 +94,34 @@ pub type Relative {
   came_from: (Size, Relation)?,
 }
 
+pub fn Relative.is_namesake(self) -> Bool { @came_from is some((_, :similar_name)) }
+
 // Returns `start`, then its other names, and then the rest of its family under all of their names.
 //
 // Two companies are family if one owns the other or they share an owner, at any depth. So the walk
 // goes up and then down, and never up again: a joint venture doesn't unite its owners' families.
-pub fn Register.relatives(self, start: Id) -> List<Relative> {
+//
+// With `past_notes`, it also steps between namesakes, and so nothing that it finds is certain.
+pub fn Register.relatives(self, start: Id, past_notes: Bool = false) -> List<Relative> {
   var found: List<Relative> = [Relative { id: start, is_same_party: true, came_from: none }]
-  @spread(edit found, none)
-  @spread(edit found, :parent)
-  @spread(edit found, :subsidiary)
+  @spread(edit found, none, past_notes)
+  @spread(edit found, :parent, past_notes)
+  @spread(edit found, :subsidiary, past_notes)
   found
 }
 
 // Adds all that can be reached from `found` by changes of name and by steps in `direction`.
-fn Register.spread(self, edit found: List<Relative>, direction: Relation?) {
+fn Register.spread(self, edit found: List<Relative>, direction: Relation?, past_notes: Bool) {
   var seen = Set.of(found.map(relative => relative.id)), at: Size = 0
   while at < found.size {
     for (relation, id) in @entries[found[at].id].edges {
-      if (relation is :former_name | :later_name or direction == relation) and seen.add(id) {
+      is_followed = match relation {
+        :former_name | :later_name => true
+        :parent | :subsidiary => direction == relation
+        :similar_name => past_notes
+      }
+
+      if is_followed and seen.add(id) {
         found.push(Relative { id, is_same_party: direction is none, came_from: (at, relation) })
       }
     }

@@ -7,7 +7,7 @@ pub type Certainty = same_party | same_family | uncertain
 // `steps` lead from the party's name to the one in the records, and are empty if they're the same.
 pub data Link { certainty: Certainty, steps: List<Step> }
 
-type Lead { name: Name, link: Link }
+type Lead { spellings: List<Name>, link: Link }
 
 // The names under which one party may appear. Both maps go by a name's key.
 pub type Search {
@@ -19,60 +19,92 @@ pub type Search {
   doubtful: Map<Text, Lead>,
 }
   claim @certain.get(@party.key) is some(lead)
-    and lead.name == @party
+    and lead.spellings.has(@party)
     and lead.link.certainty == :same_party
 
 pub fn Search.new(book: Register, party: Name) -> Search {
   claim result.party == party
 
   certain = certain_leads(book, party)
-  Search { party, doubtful: doubtful_leads(book, certain), certain }
+  Search { party, doubtful: doubtful_leads(book, party, certain), certain }
 }
 
 fn certain_leads(book: Register, party: Name) -> Map<Text, Lead> {
+  start = book.find(party)
+  registered: List<Name> = if start is some(id) { book.entries[id].spellings } else { [] }
+  spellings = [party] + registered.filter(name => name != party)
   var leads = Map<Text, Lead>()
-  leads[party.key] = Lead { name: party, link: Link { certainty: :same_party, steps: [] } }
-  start = book.find(party) else return leads
-  relatives = book.relatives(start)
+  leads[party.key] = Lead { spellings, link: Link { certainty: :same_party, steps: [] } }
+  relatives = book.relatives(start else return leads)
   for relative in relatives[1..] {
-    name = book.entries[relative.id].name
+    entry = book.entries[relative.id]
     certainty: Certainty = if relative.is_same_party { :same_party } else { :same_family }
     link = Link { certainty, steps: book.route(relatives, relative) }
-    _ = leads.get_or_insert(name.key, Lead { name, link })
+    _ = leads.get_or_insert(entry.name.key, Lead { spellings: entry.spellings, link })
   }
 
   leads
 }
 
-fn doubtful_leads(book: Register, certain: Map<Text, Lead>) -> Map<Text, Lead> {
-  var leads = Map<Text, Lead>()
+fn doubtful_leads(book: Register, party: Name, certain: Map<Text, Lead>) -> Map<Text, Lead> {
+  // These would be certain if no name had a note, so their look-alikes are followed too.
+  var behind_notes = Map<Text, Lead>()
+  for id in book.find_namesakes(party) {
+    name = book.entries[id].name
+    steps: List<Step> = if name.key == party.key { [] } else { [looks_like(name)] }
+    add_relatives(edit behind_notes, book, id, steps, certain)
+  }
+
+  var leads = behind_notes
   for id: register.Id, entry in book.entries {
     if certain.has(entry.name.key) { continue }
-    first = link_by_likeness(certain, entry.name) else continue
-    relatives = book.relatives(id)
-
-    // The entry itself is left out, since a look-alike of a look-alike needn't be like the party.
-    for relative in relatives[1..] {
-      name = book.entries[relative.id].name
-      if leads.has(name.key) or certain.has(name.key) { continue }
-      steps = first.steps + book.route(relatives, relative)
-      leads[name.key] = Lead { name, link: Link { certainty: :uncertain, steps } }
+    for name in entry.spellings {
+      first =
+        link_by_likeness(certain, name) else link_by_likeness(behind_notes, name) else continue
+      add_relatives(edit leads, book, id, first.steps, certain)
+      break
     }
   }
 
   leads
 }
 
+// Adds a doubtful lead for each relative of `start` that has no lead yet. `steps` lead to `start`.
+fn add_relatives(
+  edit leads: Map<Text, Lead>,
+  book: Register,
+  start: register.Id,
+  steps: [Step],
+  certain: Map<Text, Lead>,
+) {
+  // The plain walk goes first, as the other may take a relative for a mere namesake.
+  for past_notes in [false, true] {
+    relatives = book.relatives(start, past_notes)
+
+    // The start and namesakes are left out, since a look-alike of a look-alike needn't be like the
+    // party.
+    for relative in relatives[1..] {
+      entry = book.entries[relative.id]
+      key = entry.name.key
+      if relative.is_namesake() or leads.has(key) or certain.has(key) { continue }
+      link = Link { certainty: :uncertain, steps: steps + book.route(relatives, relative) }
+      leads[key] = Lead { spellings: entry.spellings, link }
+    }
+  }
+}
+
+// A name doesn't count as a look-alike of its own lead.
 fn link_by_likeness(leads: Map<Text, Lead>, name: Name) -> Link? {
-  for _, lead in leads {
-    if lead.name.resembles(name) {
-      last = Step { relation: :similar_name, to: name.written }
-      return Link { certainty: :uncertain, steps: lead.link.steps + [last] }
+  for key, lead in leads {
+    if lead.spellings.any(spelling => spelling.resembles(name)) and key != name.key {
+      return Link { certainty: :uncertain, steps: lead.link.steps + [looks_like(name)] }
     }
   }
 
   none
 }
+
+fn looks_like(name: Name) -> Step { Step { relation: :similar_name, to: name.written } }
 
 // Returns the surest link from the party to `name`, or none if they seem unrelated.
 pub fn Search.link_to(self, name: Name) -> Link? {

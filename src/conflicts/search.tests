@@ -91,3 +91,16 @@ test "whatever resembles any spelling of a registered name is linked to its fami
     }
   }
 }
+
+test "notes neither pass a likeness along nor unite a joint venture's owners" {
+  book = Register.new(
+    [renaming("Bolt Ltd t/a Vale Bakery", ["Quill Ltd"])],
+    [family("Bolt Ltd (Jersey)", ["Harcourt Ltd"]), family("Orbit plc", ["Harcourt Ltd"])],
+  )
+
+  search = Search.new(book, name(each("Bolt Ltd", "Bolt Ltd (in liquidation)")))
+  expect search.link_to(name("Harcourt Ltd"))?.certainty == :uncertain
+  expect search.link_to(name("Quill Ltd"))?.certainty == :uncertain
+  expect search.link_to(name("Orbit plc")) is none
+  expect Search.new(book, name("Harcourt Ltd")).link_to(name("Vale Bakery")) is none
+}
