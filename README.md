@@ -132,9 +132,12 @@ For any records and any policy, whenever a screening finishes:
 ## What's only tested
 - Which names are the same or similar. This is a judgment, and a name that's different enough will
   be missed.
+- That notes, titles, honours and dotted legal forms hide no match and bar nobody. They're drawn at
+  random and added to names that match, and notes are added all through the model's records.
 - Following former names and families, the lookback period, the rest of the policy's table, and
   that a match listed as a barrister's own really is. Whole screenings are compared with a plain
   model, on generated records.
 - Reading the files, the officer's report, and that the command prints the right reader's report.
-- Size. 120 barristers, 50,000 matters and a party with a family of 500 companies take about 4
-  seconds and 250 MB. The time grows with the matters times the size of the party's family.
+- Size. 120 barristers, 50,000 matters and a party with a family of 500 companies take about 6
+  seconds and 280 MB, or 15 seconds and 580 MB with a note beside every party. The time grows with
+  the matters times the size of the party's family.

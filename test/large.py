@@ -45,12 +45,12 @@ with open("records.json", "w") as file:
     json.dump(records, file)
 
 
-def check(opponent, first_three, the_rest):
+def check(opponent, first_three, the_rest, readers=("officer", "inquirer")):
     parties = [{"name": "Jocsyn Hawks", "role": "client"}, {"name": opponent, "role": "opponent"}]
     with open("new.json", "w") as file:
         json.dump({"name": "New", "date": "2027-01-07", "parties": parties}, file)
 
-    for reader in ["officer", "inquirer"]:
+    for reader in readers:
         start = time.time()
         command = [os.environ["PROGRAM"], reader, "records.json", "new.json"]
         report = subprocess.run(command, check=True, capture_output=True, text=True).stdout
@@ -65,3 +65,13 @@ def check(opponent, first_three, the_rest):
 
 check("Wyvex Limited", ["barred", "needs review", "needs review"], "needs a barrier")
 check("Wyvax", ["needs review"] * 3, "needs review")
+
+# Again, with a note beside every party in every matter, and beside the group's parent.
+for one in matters:
+    for party in one["parties"]:
+        party["name"] += rng.choice([" (First Defendant)", " [in receivership", " t/a " + filler()])
+records["families"][-1]["parent"] += " (listed in London)"
+with open("records.json", "w") as file:
+    json.dump(records, file)
+
+check("Wyvex Limited (in receivership)", ["needs review"] * 3, "needs review", ["officer"])
