@@ -1,15 +1,9 @@
 # Notes
 
 ## Open questions
-- **Are the default outcomes the ones that chambers wants?** The spec names no conflict rules. The
-  defaults are a cautious guess, and not a statement of the Bar's code of conduct. The conflicts
-  officer should read them before relying on them.
-- **Whom does an uncertain match send to review?** We chose the barristers whose record it is,
-  always, and a colleague only if the match would affect that colleague once it's confirmed.
-  Otherwise one similar witness in an old matter would hold up all of chambers.
-- **Is an identical name a certain match?** We chose yes, since the records hold nothing else to
-  tell parties apart. So two people called John Smith count as one, and so do two companies that
-  held one name at different times. That can bar someone needlessly, but can't clear them.
+- **Should an honour that's written with dots be set aside?** We chose no, since only legal forms
+  were asked for and "K.C." never was. "Okafor, J.P." would otherwise match every Okafor, but as it
+  is, "Jane Okafor Ph.D." misses "Jane Mary Okafor".
 
 ## Rules that must always hold
 1. An uncertain name match goes to review, and is never silently cleared.
@@ -25,6 +19,11 @@
    is still found, and is just as certain.
 
 ## Other rules
+- The default policy is the table in README.md. It isn't a statement of the Bar's code of conduct.
+- An uncertain match always sends the barristers whose record it is to review, and a colleague only
+  if the match would affect that colleague once it's confirmed.
+- An identical name is the same party. So two people called John Smith count as one, and so do two
+  companies that held one name at different times.
 - A matter is still current on the day that it closes, and still recent on the anniversary that ends
   the lookback period.
 - Companies are family if one owns the other or they share an owner, at any depth. A joint venture
