@@ -2,6 +2,7 @@
 # Screens an instruction against decades of a large chambers' work: 120 barristers, 50,000 matters
 # and a family of 500 companies with similar names. A few conflicts are planted among them.
 import json, os, random, subprocess, time
+from concurrent.futures import ThreadPoolExecutor
 
 rng = random.Random(1)
 
@@ -45,12 +46,12 @@ with open("records.json", "w") as file:
     json.dump(records, file)
 
 
-def check(opponent, first_three, the_rest, readers=("officer", "inquirer")):
+def check(opponent, first_three, the_rest):
     parties = [{"name": "Jocsyn Hawks", "role": "client"}, {"name": opponent, "role": "opponent"}]
     with open("new.json", "w") as file:
         json.dump({"name": "New", "date": "2027-01-07", "parties": parties}, file)
 
-    for reader in readers:
+    def check_report(reader):
         start = time.time()
         command = [os.environ["PROGRAM"], reader, "records.json", "new.json"]
         report = subprocess.run(command, check=True, capture_output=True, text=True).stdout
@@ -61,6 +62,9 @@ def check(opponent, first_three, the_rest, readers=("officer", "inquirer")):
         assert marks == first_three + [the_rest] * 117, marks
         for secret in ["SECRET-1", "SECRET-2", "SECRET-3", "Foxwysk", "Wyvex", "Hawkes"]:
             assert (secret in report) == (reader == "officer"), secret
+
+    with ThreadPoolExecutor() as pool:
+        list(pool.map(check_report, ["officer", "inquirer"]))
 
 
 check("Wyvex Limited", ["barred", "needs review", "needs review"], "needs a barrier")
@@ -74,4 +78,4 @@ records["families"][-1]["parent"] += " (listed in London)"
 with open("records.json", "w") as file:
     json.dump(records, file)
 
-check("Wyvex Limited (in receivership)", ["needs review"] * 3, "needs review", ["officer"])
+check("Wyvex Limited (in receivership)", ["needs review"] * 3, "needs review")
