@@ -1,4 +1,5 @@
 // Helpers that the library's tests share.
+import random
 import time
 import ./names { Name }
 import ./records { Barrister, Connection, Instruction, Matter, Party, Role, Tie }
@@ -43,3 +44,5 @@ pub fn instruction(client: Str, opponent: Str) -> Instruction {
     parties: parties([(client, :client), (opponent, :opponent)]),
   }
 }
+
+pub fn pick<T: Copy>(edit rng: random.Rng, choices: [T]) -> T { choices[rng.below(choices.size)] }

@@ -1,9 +1,9 @@
 // Compares whole screenings with a slow, plain model that calls nothing of the library's.
+import json
 import random
 import ./chambers { Chambers, Records }
-import ./helpers { barrister, family, instruction, matter, name, renaming }
-import ./policy { Policy }
-import ./records { Connection, Role, Tie }
+import ./helpers { barrister, date, family, matter, name, pick, renaming }
+import ./records { Connection, Instruction, Party, Role, Tie }
 import ./screening
 
 // A name is a position in this list. Each resembles its neighbor with the same stem, and no other.
@@ -14,44 +14,84 @@ const companies: List<Text> = [
 
 const members: List<Text> = ["Asha Rao", "Ben Cole", "Clara Okafor"]
 
-table Closing | date: Str {
-  open        | ""
-  recent      | "2021-01-07"
-  old         | "2021-01-06"
+// Marks are 0 for clear, 1 for a barrier, 2 for review and 3 for a bar.
+const mark_names: List<Text> = ["clear", "needs_barrier", "needs_review", "barred"]
+
+// README.md's table, with the barrister's own mark and a colleague's.
+table Row                 | own: Int | colleague: Int | is_fixed: Bool {
+  harmless                | 0        | 0              | true
+  against_current_client  | 3        | 1              | true
+  in_person               | 3        | 1              | true
+  against_recent_client   | 3        | 1              | false
+  against_past_client     | 2        | 0              | false
+  for_current_opponent    | 2        | 1              | false
+  current_client_involved | 2        | 1              | false
+  former_client_involved  | 2        | 0              | false
+  other_involvement       | 2        | 0              | false
+  office_held             | 3        | 1              | false
+  financial_interest      | 3        | 0              | false
+  relative                | 3        | 0              | false
+  social_tie              | 2        | 0              | false
 }
 
-data Case { holder: Int, company: Int, role: Role, closing: Closing }
+data Mention { company: Int, role: Role }
+
+// A day is a number such as 20270107.
+data Case { holders: List<Int>, parties: List<Mention>, closed: Int? }
 data Interest { holder: Int, company: Int, tie: Tie }
+data ChangedRow { row: Row, own: Int, colleague: Int }
 
 data World {
-  client: Int,
-  opponent: Int,
+  today: Int,
+  parties: List<Mention>,
   cases: List<Case>,
   interests: List<Interest>,
   renamed: List<(Int, Int)>,
   owns: List<(Int, Int)>,
   family_can_bar: Bool,
+  lookback_years: Int?,
+  changed_rows: List<ChangedRow>,
+}
+
+fn draw_mentions(edit rng: random.Rng, count: Int) -> List<Mention> {
+  List.filled_by(count, _ => Mention {
+    company: rng.below(companies.size),
+    role: pick(edit rng, Role.all),
+  })
+}
+
+// The days fall on and around the ends of each lookback period that's drawn.
+fn draw_day(edit rng: random.Rng, years_ago: [Int]) -> Int {
+  (2027 - pick(edit rng, years_ago)) * 10000 + pick(edit rng, [106, 107, 108, 1201])
+}
+
+fn draw_policy_changes(edit rng: random.Rng) -> List<ChangedRow> {
+  rows = rng.sample(Row.all.filter(row => not row.is_fixed), pick(edit rng, [0, 0, 3, 10]))
+  rows.map(row => ChangedRow { row, own: 2 + rng.below(2), colleague: rng.below(3) })
 }
 
 fn World.draw(edit rng: random.Rng) -> World {
   n = companies.size
+  var parties = draw_mentions(edit rng, 1 + rng.below(4))
+  parties[rng.below(parties.size)].role = :client
   World {
-    client: rng.below(n),
-    opponent: rng.below(n),
+    today: draw_day(edit rng, [0]),
+    parties,
     cases: List.filled_by(rng.below(4), _ => Case {
+      holders: rng.sample([0, 1, 2], pick(edit rng, [1, 1, 2, 3])),
+      parties: draw_mentions(edit rng, 1 + rng.below(3)),
+      closed: if rng.below(4) == 0 { none } else { draw_day(edit rng, [-1, 0, 1, 6, 10, 30]) },
+    }),
+    interests: List.filled_by(rng.below(3), _ => Interest {
       holder: rng.below(3),
       company: rng.below(n),
-      role: Role.all[rng.below(4)],
-      closing: Closing.all[rng.below(3)],
+      tie: pick(edit rng, Tie.all),
     }),
-    interests: List.filled_by(rng.below(2), _ => Interest {
-      holder: rng.below(3),
-      company: rng.below(n),
-      tie: Tie.all[rng.below(4)],
-    }),
-    renamed: List.filled_by(rng.below(4), _ => (Int(rng.below(n)), Int(rng.below(n)))),
-    owns: List.filled_by(rng.below(5), _ => (Int(rng.below(n)), Int(rng.below(n)))),
+    renamed: List.filled_by(rng.below(4), _ => (rng.below(n), rng.below(n))),
+    owns: List.filled_by(rng.below(5), _ => (rng.below(n), rng.below(n))),
     family_can_bar: rng.below(2) == 0,
+    lookback_years: if rng.below(2) == 0 { none } else { pick(edit rng, [0, 1, 10]) },
+    changed_rows: draw_policy_changes(edit rng),
   }
 }
 
@@ -94,26 +134,35 @@ fn World.may_be_linked(self, from: Int, to: Int) -> Bool {
   false
 }
 
-// Marks are 0 for clear, 1 for a barrier, 2 for review and 3 for a bar. Each pair is the
-// barrister's own mark and a colleague's, from README.md's table.
-fn case_marks(is_opponent: Bool, case: Case) -> (Int, Int) {
-  if case.role == (if is_opponent { Role.opponent } else { Role.client }) { return (0, 0) }
-  if case.role == :client {
-    return if case.closing == :old { (2, 0) } else { (3, 1) }
+fn World.row_of_case(self, now: Role, earlier: Role, case: Case) -> Row {
+  closed = case.closed else @today
+  is_current = closed >= @today
+  is_past = closed + (@lookback_years else 6) * 10000 < @today
+  if now == earlier and now is :client | :opponent { return :harmless }
+  if now == :opponent and earlier == :client {
+    if is_current { return :against_current_client }
+    return if is_past { :against_past_client } else { :against_recent_client }
   }
 
-  if case.role == :opponent and case.closing == :open { return (2, 1) }
-  if case.closing == :old { (0, 0) } else { (2, 0) }
+  if earlier == :client {
+    return if is_current { :current_client_involved } else { :former_client_involved }
+  }
+
+  if now == :client and earlier == :opponent and is_current { return :for_current_opponent }
+  if is_past { :harmless } else { :other_involvement }
 }
 
-table tie_marks(tie: Tie) -> (Int, Int) {
-  :financial or :relative => (3, 0)
-  :office                 => (3, 1)
-  :social                 => (2, 0)
+table row_of_tie(tie: Tie) -> Row {
+  :financial => :financial_interest
+  :office    => :office_held
+  :relative  => :relative
+  :social    => :social_tie
 }
 
-fn World.mark(self, party: Int, company: Int, marks: (Int, Int), is_own: Bool) -> Int {
-  if_same = if is_own { marks.0 } else { marks.1 }
+fn World.mark(self, party: Int, company: Int, row: Row, is_own: Bool) -> Int {
+  marks = @changed_rows.first_where(changed => changed.row == row)
+    else ChangedRow { row, own: row.own, colleague: row.colleague }
+  if_same = if is_own { marks.own } else { marks.colleague }
   if @closure(party, false).has(company) { return if_same }
   if @are_family(party, company) {
     return if @family_can_bar { if_same } else { min(if_same, 2) }
@@ -124,19 +173,39 @@ fn World.mark(self, party: Int, company: Int, marks: (Int, Int), is_own: Bool) -
 
 fn World.expected(self, member: Int) -> Int {
   var worst = 0
-  for (party, is_opponent) in [(@client, false), (@opponent, true)] {
+  for party in @parties {
     for case in @cases {
-      marks = case_marks(is_opponent, case)
-      worst = max(worst, @mark(party, case.company, marks, case.holder == member))
+      for earlier in case.parties {
+        row = @row_of_case(party.role, earlier.role, case)
+        worst = max(worst, @mark(party.company, earlier.company, row, case.holders.has(member)))
+      }
     }
 
     for interest in @interests {
-      marks = tie_marks(interest.tie)
-      worst = max(worst, @mark(party, interest.company, marks, interest.holder == member))
+      row = row_of_tie(interest.tie)
+      worst = max(worst, @mark(party.company, interest.company, row, interest.holder == member))
     }
   }
 
   worst
+}
+
+fn written_day(day: Int) -> Text {
+  "{day / 10000}-{(day / 100 % 100).zero_pad(2)}-{(day % 100).zero_pad(2)}"
+}
+
+// The policy goes through JSON, so that its rows have to have the names that README.md gives them.
+fn World.bare_records(self) -> Records {
+  var fields = "\"family_can_bar\": {@family_can_bar}"
+  if @lookback_years is some(years) { fields.add(", \"lookback_years\": {years}") }
+  for changed in @changed_rows {
+    rule = json.object()
+      .put("own", mark_names[changed.own])
+      .put("colleague", mark_names[changed.colleague])
+    fields.add(", \"{changed.row.name}\": {rule.finish()}")
+  }
+
+  json.decode_strict<Records>(`{"barristers": [], "matters": [], "policy": {` + fields + "}}")
 }
 
 // Half of the time, adds one of `notes`. Each mention of a company gets its own.
@@ -148,13 +217,12 @@ fn spelled(company: Int, notes: [Text], edit rng: random.Rng) -> Text {
   }
 }
 
-fn World.screen(self, notes: [Text], edit rng: random.Rng) -> screening.Screening {
-  var supplied = Records {
-    barristers: members.map(member => barrister(member)),
-    matters: [],
-    policy: Policy { family_can_bar: @family_can_bar },
-  }
+fn spelled_parties(mentions: [Mention], notes: [Text], edit rng: random.Rng) -> List<Party> {
+  mentions.map(one => Party { name: name(spelled(one.company, notes, edit rng)), role: one.role })
+}
 
+fn World.screen(self, notes: [Text], edit rng: random.Rng) -> screening.Screening {
+  var supplied = Records { ..@bare_records(), barristers: members.map(member => barrister(member)) }
   for interest in @interests {
     company = name(spelled(interest.company, notes, edit rng))
     supplied.barristers[interest.holder].connections.push(Connection {
@@ -164,10 +232,10 @@ fn World.screen(self, notes: [Text], edit rng: random.Rng) -> screening.Screenin
   }
 
   for at, case in @cases {
-    company = spelled(case.company, notes, edit rng)
-    supplied.matters.push(
-      matter("M-{at}", [members[case.holder]], [(company, case.role)], case.closing.date)
-    )
+    counsel = case.holders.map(holder => members[holder][..])
+    var one = matter("M-{at}", counsel, [], case.closed.map(day => written_day(day)) else "")
+    one.parties = spelled_parties(case.parties, notes, edit rng)
+    supplied.matters.push(one)
   }
 
   for (a, b) in @renamed {
@@ -180,8 +248,9 @@ fn World.screen(self, notes: [Text], edit rng: random.Rng) -> screening.Screenin
     supplied.families.push(family(parent, [subsidiary]))
   }
 
-  (client, opponent) = (spelled(@client, notes, edit rng), spelled(@opponent, notes, edit rng))
-  screening.screen(Chambers.new(supplied), instruction(client, opponent))
+  parties = spelled_parties(@parties, notes, edit rng)
+  offered = Instruction { name: "New", date: date(written_day(@today)), parties }
+  screening.screen(Chambers.new(supplied), offered)
 }
 
 test "screening agrees with a plain model" (seed: u64) {
@@ -193,9 +262,9 @@ test "screening agrees with a plain model" (seed: u64) {
   }
 }
 
-// True if any chain of ties and likenesses, however long, joins the company to either party.
+// True if any chain of ties and likenesses, however long, joins the company to a party.
 fn World.is_near_a_party(self, company: Int) -> Bool {
-  var stems: List<Int> = [@client / 2, @opponent / 2]
+  var stems: List<Int> = @parties.map(party => party.company / 2)
   for _ in 0..companies.size {
     for (a, b) in @renamed + @owns {
       if stems.has(a / 2) or stems.has(b / 2) {

@@ -1,7 +1,7 @@
 // Whatever a clerk copies beside two names, it mustn't hide that they match.
 import random
 import unicode
-import ./helpers { name }
+import ./helpers { name, pick }
 
 // Each pair matches in a different way.
 const alike: List<(Text, Text)> = [
@@ -30,8 +30,6 @@ const remarks: List<Text> = [
   "t/a Bolt Freight",
   "a director of Vale plc",
 ]
-
-fn pick<T: Copy>(edit rng: random.Rng, choices: [T]) -> T { choices[rng.below(choices.size)] }
 
 // Puts up to two notes in brackets among the words, and perhaps a note that runs to the end.
 fn with_notes(edit rng: random.Rng, written: Str) -> Text {
