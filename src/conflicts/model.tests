@@ -4,7 +4,7 @@ import random
 import ./chambers { Chambers, Records }
 import ./helpers { barrister, date, family, matter, name, pick, renaming }
 import ./records { Connection, Instruction, Party, Role, Tie }
-import ./screening
+import ./screening { Screening }
 
 // A name is a position in this list. Each resembles its neighbor with the same stem, and no other.
 const companies: List<Text> = [
@@ -159,36 +159,109 @@ table row_of_tie(tie: Tie) -> Row {
   :social    => :social_tie
 }
 
-fn World.mark(self, party: Int, company: Int, row: Row, is_own: Bool) -> Int {
+// A place in the records, and what it would mean if a party were found there.
+data Place { company: Int, label: Text, holders: List<Int>, row: Row }
+
+fn World.places(self, role: Role) -> List<Place> {
+  var places = List<Place>()
+  for at, case in @cases {
+    for earlier in case.parties {
+      places.push(Place {
+        company: earlier.company,
+        label: "{earlier.role.name} in M-{at}",
+        holders: case.holders,
+        row: @row_of_case(role, earlier.role, case),
+      })
+    }
+  }
+
+  for interest in @interests {
+    places.push(Place {
+      company: interest.company,
+      label: interest.tie.name,
+      holders: [interest.holder],
+      row: row_of_tie(interest.tie),
+    })
+  }
+
+  places
+}
+
+// A match, in a form that both the model and a screening can give. `marks` has one for each member.
+data Finding {
+  party: Mention,
+  company: Int,
+  label: Text,
+  holders: List<Int>,
+  certainty: Text,
+  marks: List<Int>,
+}
+
+fn World.certainty(self, party: Int, company: Int) -> Str? {
+  if @closure(party, false).has(company) { return "same_party" }
+  if @are_family(party, company) { return "same_family" }
+  if @may_be_linked(party, company) { "uncertain" } else { none }
+}
+
+fn World.mark(self, certainty: Str, row: Row, is_own: Bool) -> Int {
   marks = @changed_rows.first_where(changed => changed.row == row)
     else ChangedRow { row, own: row.own, colleague: row.colleague }
   if_same = if is_own { marks.own } else { marks.colleague }
-  if @closure(party, false).has(company) { return if_same }
-  if @are_family(party, company) {
-    return if @family_can_bar { if_same } else { min(if_same, 2) }
+  match certainty {
+    "same_party" => if_same
+    "same_family" => if @family_can_bar { if_same } else { min(if_same, 2) }
+    else => if is_own or if_same > 0 { 2 } else { 0 }
   }
-
-  if @may_be_linked(party, company) and (is_own or if_same > 0) { 2 } else { 0 }
 }
 
-fn World.expected(self, member: Int) -> Int {
-  var worst = 0
+fn World.findings(self) -> List<Finding> {
+  var found = List<Finding>()
   for party in @parties {
-    for case in @cases {
-      for earlier in case.parties {
-        row = @row_of_case(party.role, earlier.role, case)
-        worst = max(worst, @mark(party.company, earlier.company, row, case.holders.has(member)))
-      }
-    }
-
-    for interest in @interests {
-      row = row_of_tie(interest.tie)
-      worst = max(worst, @mark(party.company, interest.company, row, interest.holder == member))
+    for place in @places(party.role) {
+      certainty = @certainty(party.company, place.company) else continue
+      marks = List.filled_by(members.size, at => @mark(certainty, place.row, place.holders.has(at)))
+      Place { company, label, holders, .. } = place
+      found.push(Finding { party, company, label, holders, certainty, marks })
     }
   }
 
-  worst
+  found
 }
+
+fn worst_mark(found: [Finding], member: Int) -> Int {
+  found.map(finding => finding.marks[member]).max() else 0
+}
+
+// Looks past any note that `spelled` added.
+fn company_of(written: Str) -> Int {
+  companies.find_last_where(plain => written.starts_with(plain)) else panic("the model wrote it")
+}
+
+// The marks come from the barristers' reasons, which are what the officer acts on.
+fn findings_of(screened: Screening) -> List<Finding> {
+  var found = screened.matches.map(one => Finding {
+    party: Mention { company: company_of(one.party.name.written), role: one.party.role },
+    company: company_of(one.recorded_name),
+    label: match one.source {
+      :matter(earlier) => "{earlier.role.name} in {earlier.reference}"
+      :connection(tie) => tie.name
+      :in_person => "in person"
+    },
+    holders: one.holders.map(holder => members.find(holder.written) else panic("it's a member")),
+    certainty: one.link.certainty.name,
+    marks: List.filled(members.size, 0),
+  })
+
+  for member, verdict in screened.verdicts {
+    for reason in verdict.reasons {
+      found[reason.match_index].marks[member] += Int(reason.status)
+    }
+  }
+
+  found
+}
+
+fn in_order(found: [Finding]) -> List<Text> { found.map(finding => "{finding}").sorted() }
 
 fn written_day(day: Int) -> Text {
   "{day / 10000}-{(day / 100 % 100).zero_pad(2)}-{(day % 100).zero_pad(2)}"
@@ -221,7 +294,7 @@ fn spelled_parties(mentions: [Mention], notes: [Text], edit rng: random.Rng) -> 
   mentions.map(one => Party { name: name(spelled(one.company, notes, edit rng)), role: one.role })
 }
 
-fn World.screen(self, notes: [Text], edit rng: random.Rng) -> screening.Screening {
+fn World.screen(self, notes: [Text], edit rng: random.Rng) -> Screening {
   var supplied = Records { ..@bare_records(), barristers: members.map(member => barrister(member)) }
   for interest in @interests {
     company = name(spelled(interest.company, notes, edit rng))
@@ -253,12 +326,15 @@ fn World.screen(self, notes: [Text], edit rng: random.Rng) -> screening.Screenin
   screening.screen(Chambers.new(supplied), offered)
 }
 
-test "screening agrees with a plain model" (seed: u64) {
+test "matches, reasons and marks agree with a plain model" (seed: u64) {
   var rng = random.new(seed)
   for _ in 0..20 {
     world = World.draw(edit rng)
-    expect world.screen([], edit rng).verdicts.map(verdict => Int(verdict.status))
-      == List.filled_by(members.size, member => world.expected(member))
+    expected = world.findings()
+    screened = world.screen([], edit rng)
+    expect in_order(findings_of(screened)) == in_order(expected)
+    expect screened.verdicts.map(verdict => Int(verdict.status))
+      == List.filled_by(members.size, member => worst_mark(expected, member))
   }
 }
 
@@ -277,21 +353,26 @@ fn World.is_near_a_party(self, company: Int) -> Bool {
   stems.has(company / 2)
 }
 
-test "notes anywhere in the records clear nobody, bar nobody and join no strangers" (seed: u64) {
+// Says what was matched to what, but not how surely.
+fn pairing(finding: Finding) -> Text {
+  "{finding.party} with {finding.company}, {finding.label} of {finding.holders}"
+}
+
+test "notes anywhere in the records hide no match, bar nobody and join no strangers" (seed: u64) {
   notes: List<Text> = ["[First Defendant]", "(Jersey)", "(in receivership"]
   var rng = random.new(seed)
   for _ in 0..20 {
     world = World.draw(edit rng)
+    expected = world.findings()
     screened = world.screen(notes, edit rng)
     for member, verdict in screened.verdicts {
       // A note makes a match uncertain, which turns a barrier or a bar into a review.
-      without_notes = world.expected(member)
+      without_notes = worst_mark(expected, member)
       expect min(without_notes, 2) <= Int(verdict.status) <= max(without_notes, 2)
     }
 
-    for found in screened.matches {
-      company = companies.find_where(plain => found.recorded_name.starts_with(plain))
-      expect company is some(at) and world.is_near_a_party(at)
-    }
+    found = findings_of(screened)
+    expect expected.map(pairing).filter(one => not found.map(pairing).has(one)) == []
+    expect found.all(finding => world.is_near_a_party(finding.company))
   }
 }
