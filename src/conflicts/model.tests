@@ -6,13 +6,33 @@ import ./helpers { barrister, date, family, matter, name, pick, renaming }
 import ./records { Connection, Instruction, Party, Role, Tie }
 import ./screening { Screening }
 
-// A name is a position in this list. Each resembles its neighbor with the same stem, and no other.
-const companies: List<Text> = [
-  "Acme Ltd", "Acme plc", "Bolt Ltd", "Bolt plc", "Quill Ltd", "Quill plc",
-  "Vale Ltd", "Vale plc", "Zenith Ltd", "Zenith plc", "Orbit Ltd", "Orbit plc",
+// A name is a position in this list. Two names are similar if they share a stem.
+// No company begins with A, S or T, since as written, "t/a" and "as" could be its initials.
+const entities: List<(Text, List<Text>)> = [
+  ("Asha Rao", ["rao"]),
+  ("Ben Cole", ["cole"]),
+  ("Clara Okafor", ["okafor"]),
+  ("Dr Asha Rao", ["rao"]),
+  ("Kestrel Ltd", ["kestrel"]),
+  ("Kestrel plc", ["kestrel"]),
+  ("Bolt Ltd", ["bolt"]),
+  ("Bolt plc", ["bolt"]),
+  ("Quill Ltd", ["quill"]),
+  ("Quill plc", ["quill"]),
+  ("Vale Ltd", ["vale"]),
+  ("Vale plc", ["vale"]),
+  ("Zenith Ltd", ["zenith"]),
+  ("Zenith plc", ["zenith"]),
+  ("Orbit Ltd", ["orbit"]),
+  ("Orbit plc", ["orbit"]),
+  ("Peter Marsh t/a Kestrel", ["marsh", "kestrel"]),
+  ("Benjamin Cole trading as Quill", ["cole", "quill"]),
 ]
 
-const members: List<Text> = ["Asha Rao", "Ben Cole", "Clara Okafor"]
+const everyone = List.filled_by(entities.size, at => Int(at))
+const members: List<Text> = entities[..3].map(entity => entity.0)
+
+fn are_similar(a: Int, b: Int) -> Bool { entities[a].1.any(stem => entities[b].1.has(stem)) }
 
 // Marks are 0 for clear, 1 for a barrier, 2 for review and 3 for a bar.
 const mark_names: List<Text> = ["clear", "needs_barrier", "needs_review", "barred"]
@@ -34,11 +54,11 @@ table Row                 | own: Int | colleague: Int | is_fixed: Bool {
   social_tie              | 2        | 0              | false
 }
 
-data Mention { company: Int, role: Role }
+data Mention { entity: Int, role: Role }
 
 // A day is a number such as 20270107.
 data Case { holders: List<Int>, parties: List<Mention>, closed: Int? }
-data Interest { holder: Int, company: Int, tie: Tie }
+data Interest { holder: Int, entity: Int, tie: Tie }
 data ChangedRow { row: Row, own: Int, colleague: Int }
 
 data World {
@@ -53,9 +73,9 @@ data World {
   changed_rows: List<ChangedRow>,
 }
 
-fn draw_mentions(edit rng: random.Rng, count: Int) -> List<Mention> {
+fn draw_mentions(edit rng: random.Rng, cast: [Int], count: Int) -> List<Mention> {
   List.filled_by(count, _ => Mention {
-    company: rng.below(companies.size),
+    entity: pick(edit rng, cast),
     role: pick(edit rng, Role.all),
   })
 }
@@ -71,34 +91,35 @@ fn draw_policy_changes(edit rng: random.Rng) -> List<ChangedRow> {
 }
 
 fn World.draw(edit rng: random.Rng) -> World {
-  n = companies.size
-  var parties = draw_mentions(edit rng, 1 + rng.below(4))
+  // With fewer names to go round, more of them are linked.
+  cast = rng.sample(everyone, 4 + rng.below(entities.size - 3))
+  var parties = draw_mentions(edit rng, cast, 1 + rng.below(4))
   parties[rng.below(parties.size)].role = :client
   World {
     today: draw_day(edit rng, [0]),
     parties,
     cases: List.filled_by(rng.below(4), _ => Case {
       holders: rng.sample([0, 1, 2], pick(edit rng, [1, 1, 2, 3])),
-      parties: draw_mentions(edit rng, 1 + rng.below(3)),
+      parties: draw_mentions(edit rng, cast, 1 + rng.below(3)),
       closed: if rng.below(4) == 0 { none } else { draw_day(edit rng, [-1, 0, 1, 6, 10, 30]) },
     }),
     interests: List.filled_by(rng.below(3), _ => Interest {
       holder: rng.below(3),
-      company: rng.below(n),
+      entity: pick(edit rng, cast),
       tie: pick(edit rng, Tie.all),
     }),
-    renamed: List.filled_by(rng.below(4), _ => (rng.below(n), rng.below(n))),
-    owns: List.filled_by(rng.below(5), _ => (rng.below(n), rng.below(n))),
+    renamed: List.filled_by(rng.below(4), _ => (pick(edit rng, cast), pick(edit rng, cast))),
+    owns: List.filled_by(rng.below(5), _ => (pick(edit rng, cast), pick(edit rng, cast))),
     family_can_bar: rng.below(2) == 0,
     lookback_years: if rng.below(2) == 0 { none } else { pick(edit rng, [0, 1, 10]) },
     changed_rows: draw_policy_changes(edit rng),
   }
 }
 
-// The company's names, and with `upward`, those of all that own it.
-fn World.closure(self, company: Int, upward: Bool) -> List<Int> {
-  var found: List<Int> = [company]
-  for _ in 0..companies.size {
+// The entity's names, and with `upward`, those of all that own it.
+fn World.closure(self, entity: Int, upward: Bool) -> List<Int> {
+  var found: List<Int> = [entity]
+  for _ in 0..@renamed.size + @owns.size {
     for (a, b) in @renamed {
       if found.has(a) or found.has(b) {
         _ = found.push_unique(a)
@@ -119,19 +140,20 @@ fn World.are_family(self, a: Int, b: Int) -> Bool {
   @closure(a, true).any(owner => owners.has(owner))
 }
 
-// True if family ties and likenesses lead from one to the other, but never two likenesses in a row.
-fn World.may_be_linked(self, from: Int, to: Int) -> Bool {
-  for near in 0..companies.size {
-    if not @are_family(from, near) { continue }
-    twin = near ^ 1
-    if twin == to { return true }
-    if @are_family(from, twin) { continue }
-    for far in 0..companies.size {
-      if far != twin and far / 2 == to / 2 and @are_family(twin, far) { return true }
-    }
+fn World.family_of(self, entity: Int) -> List<Int> {
+  everyone.filter(other => @are_family(entity, other))
+}
+
+// The names that family ties and likenesses lead to, but never two likenesses in a row.
+fn World.possible_links(self, party: Int) -> List<Int> {
+  near = @family_of(party)
+  var reached = copy near
+  for twin in everyone {
+    if near.has(twin) or not near.any(one => are_similar(one, twin)) { continue }
+    reached += @family_of(twin).filter(far => far != twin)
   }
 
-  false
+  everyone.filter(entity => reached.any(one => are_similar(one, entity)))
 }
 
 fn World.row_of_case(self, now: Role, earlier: Role, case: Case) -> Row {
@@ -160,14 +182,14 @@ table row_of_tie(tie: Tie) -> Row {
 }
 
 // A place in the records, and what it would mean if a party were found there.
-data Place { company: Int, label: Text, holders: List<Int>, row: Row }
+data Place { entity: Int, label: Text, holders: List<Int>, row: Row }
 
 fn World.places(self, role: Role) -> List<Place> {
   var places = List<Place>()
   for at, case in @cases {
     for earlier in case.parties {
       places.push(Place {
-        company: earlier.company,
+        entity: earlier.entity,
         label: "{earlier.role.name} in M-{at}",
         holders: case.holders,
         row: @row_of_case(role, earlier.role, case),
@@ -177,11 +199,15 @@ fn World.places(self, role: Role) -> List<Place> {
 
   for interest in @interests {
     places.push(Place {
-      company: interest.company,
+      entity: interest.entity,
       label: interest.tie.name,
       holders: [interest.holder],
       row: row_of_tie(interest.tie),
     })
+  }
+
+  for member in 0..members.size {
+    places.push(Place { entity: member, label: "in person", holders: [member], row: :in_person })
   }
 
   places
@@ -190,17 +216,16 @@ fn World.places(self, role: Role) -> List<Place> {
 // A match, in a form that both the model and a screening can give. `marks` has one for each member.
 data Finding {
   party: Mention,
-  company: Int,
+  entity: Int,
   label: Text,
   holders: List<Int>,
   certainty: Text,
   marks: List<Int>,
 }
 
-fn World.certainty(self, party: Int, company: Int) -> Str? {
-  if @closure(party, false).has(company) { return "same_party" }
-  if @are_family(party, company) { return "same_family" }
-  if @may_be_linked(party, company) { "uncertain" } else { none }
+fn World.certainty(self, party: Int, entity: Int) -> Str {
+  if @closure(party, false).has(entity) { return "same_party" }
+  if @are_family(party, entity) { "same_family" } else { "uncertain" }
 }
 
 fn World.mark(self, certainty: Str, row: Row, is_own: Bool) -> Int {
@@ -217,11 +242,12 @@ fn World.mark(self, certainty: Str, row: Row, is_own: Bool) -> Int {
 fn World.findings(self) -> List<Finding> {
   var found = List<Finding>()
   for party in @parties {
-    for place in @places(party.role) {
-      certainty = @certainty(party.company, place.company) else continue
+    linked = @possible_links(party.entity)
+    for place in @places(party.role).filter(one => linked.has(one.entity)) {
+      certainty = @certainty(party.entity, place.entity)
       marks = List.filled_by(members.size, at => @mark(certainty, place.row, place.holders.has(at)))
-      Place { company, label, holders, .. } = place
-      found.push(Finding { party, company, label, holders, certainty, marks })
+      Place { entity, label, holders, .. } = place
+      found.push(Finding { party, entity, label, holders, certainty, marks })
     }
   }
 
@@ -233,15 +259,15 @@ fn worst_mark(found: [Finding], member: Int) -> Int {
 }
 
 // Looks past any note that `spelled` added.
-fn company_of(written: Str) -> Int {
-  companies.find_last_where(plain => written.starts_with(plain)) else panic("the model wrote it")
+fn entity_of(written: Str) -> Int {
+  entities.find_last_where(entity => written.starts_with(entity.0)) else panic("the model wrote it")
 }
 
 // The marks come from the barristers' reasons, which are what the officer acts on.
 fn findings_of(screened: Screening) -> List<Finding> {
   var found = screened.matches.map(one => Finding {
-    party: Mention { company: company_of(one.party.name.written), role: one.party.role },
-    company: company_of(one.recorded_name),
+    party: Mention { entity: entity_of(one.party.name.written), role: one.party.role },
+    entity: entity_of(one.recorded_name),
     label: match one.source {
       :matter(earlier) => "{earlier.role.name} in {earlier.reference}"
       :connection(tie) => tie.name
@@ -281,25 +307,27 @@ fn World.bare_records(self) -> Records {
   json.decode_strict<Records>(`{"barristers": [], "matters": [], "policy": {` + fields + "}}")
 }
 
-// Half of the time, adds one of `notes`. Each mention of a company gets its own.
-fn spelled(company: Int, notes: [Text], edit rng: random.Rng) -> Text {
+const sample_notes: List<Text> = ["[First Defendant]", "(Jersey)", "(in receivership"]
+
+// Half of the time, adds one of `notes`. Each mention of an entity gets its own.
+fn spelled(entity: Int, notes: [Text], edit rng: random.Rng) -> Text {
   if rng.below(2) == 0 and rng.choice(notes) is some(note) {
-    "{companies[company]} {note}"
+    "{entities[entity].0} {note}"
   } else {
-    companies[company]
+    entities[entity].0
   }
 }
 
 fn spelled_parties(mentions: [Mention], notes: [Text], edit rng: random.Rng) -> List<Party> {
-  mentions.map(one => Party { name: name(spelled(one.company, notes, edit rng)), role: one.role })
+  mentions.map(one => Party { name: name(spelled(one.entity, notes, edit rng)), role: one.role })
 }
 
 fn World.screen(self, notes: [Text], edit rng: random.Rng) -> Screening {
   var supplied = Records { ..@bare_records(), barristers: members.map(member => barrister(member)) }
   for interest in @interests {
-    company = name(spelled(interest.company, notes, edit rng))
+    entity = name(spelled(interest.entity, notes, edit rng))
     supplied.barristers[interest.holder].connections.push(Connection {
-      name: company,
+      name: entity,
       tie: interest.tie,
     })
   }
@@ -338,33 +366,33 @@ test "matches, reasons and marks agree with a plain model" (seed: u64) {
   }
 }
 
-// True if any chain of ties and likenesses, however long, joins the company to a party.
-fn World.is_near_a_party(self, company: Int) -> Bool {
-  var stems: List<Int> = @parties.map(party => party.company / 2)
-  for _ in 0..companies.size {
-    for (a, b) in @renamed + @owns {
-      if stems.has(a / 2) or stems.has(b / 2) {
-        _ = stems.push_unique(a / 2)
-        _ = stems.push_unique(b / 2)
-      }
+// True if any chain of ties and likenesses, however long, joins the entity to a party.
+fn World.is_near_a_party(self, entity: Int) -> Bool {
+  var near = @parties.map(party => party.entity), at = 0
+  ties = @renamed + @owns
+  while at < near.size {
+    for other in everyone {
+      is_tied = ties.has((near[at], other)) or ties.has((other, near[at]))
+      if is_tied or are_similar(near[at], other) { _ = near.push_unique(other) }
     }
+
+    at += 1
   }
 
-  stems.has(company / 2)
+  near.has(entity)
 }
 
 // Says what was matched to what, but not how surely.
 fn pairing(finding: Finding) -> Text {
-  "{finding.party} with {finding.company}, {finding.label} of {finding.holders}"
+  "{finding.party} with {finding.entity}, {finding.label} of {finding.holders}"
 }
 
 test "notes anywhere in the records hide no match, bar nobody and join no strangers" (seed: u64) {
-  notes: List<Text> = ["[First Defendant]", "(Jersey)", "(in receivership"]
   var rng = random.new(seed)
   for _ in 0..20 {
     world = World.draw(edit rng)
     expected = world.findings()
-    screened = world.screen(notes, edit rng)
+    screened = world.screen(sample_notes, edit rng)
     for member, verdict in screened.verdicts {
       // A note makes a match uncertain, which turns a barrier or a bar into a review.
       without_notes = worst_mark(expected, member)
@@ -373,6 +401,16 @@ test "notes anywhere in the records hide no match, bar nobody and join no strang
 
     found = findings_of(screened)
     expect expected.map(pairing).filter(one => not found.map(pairing).has(one)) == []
-    expect found.all(finding => world.is_near_a_party(finding.company))
+    expect found.all(finding => world.is_near_a_party(finding.entity))
+  }
+}
+
+test "the model's names are similar just when it says so, whatever their notes" {
+  (a, b) = (each(everyone), each(everyone))
+  for first in [Text("")] + sample_notes {
+    for second in [Text("")] + sample_notes {
+      (one, other) = ("{entities[a].0} {first}", "{entities[b].0} {second}")
+      expect (one, other, name(one).resembles(name(other))) == (one, other, are_similar(a, b))
+    }
   }
 }
