@@ -25,12 +25,20 @@ const entities: List<(Text, List<Text>)> = [
   ("Zenith plc", ["zenith"]),
   ("Orbit Ltd", ["orbit"]),
   ("Orbit plc", ["orbit"]),
+  ("Vale Ltd t/a Bolt", ["vale", "bolt"]),
+  ("Peter Marsh", ["marsh"]),
   ("Peter Marsh t/a Kestrel", ["marsh", "kestrel"]),
   ("Benjamin Cole trading as Quill", ["cole", "quill"]),
 ]
 
 const everyone = List.filled_by(entities.size, at => Int(at))
 const members: List<Text> = entities[..3].map(entity => entity.0)
+
+// These differ only in their notes.
+const namesakes: List<(Int, Int)> = [
+  (entity_of("Vale Ltd"), entity_of("Vale Ltd t/a Bolt")),
+  (entity_of("Peter Marsh"), entity_of("Peter Marsh t/a Kestrel")),
+]
 
 fn are_similar(a: Int, b: Int) -> Bool { entities[a].1.any(stem => entities[b].1.has(stem)) }
 
@@ -144,13 +152,33 @@ fn World.family_of(self, entity: Int) -> List<Int> {
   everyone.filter(other => @are_family(entity, other))
 }
 
+fn World.is_registered(self, entity: Int) -> Bool {
+  (@renamed + @owns).any(((a, b)) => a == entity or b == entity)
+}
+
+// The names that at least one tie leads to, if names that differ only in their notes are one.
+fn World.kin_past_notes(self, entity: Int) -> List<Int> {
+  var kin = List<Int>()
+  for start in everyone {
+    if start != entity and not namesakes.has((min(start, entity), max(start, entity))) { continue }
+    bridges = namesakes.filter(((a, b)) => {
+      a != start and b != start and @is_registered(a) and @is_registered(b)
+    })
+
+    bridged = World { ..self, renamed: @renamed + bridges }
+    kin += bridged.family_of(start).filter(far => far != start)
+  }
+
+  kin
+}
+
 // The names that family ties and likenesses lead to, but never two likenesses in a row.
 fn World.possible_links(self, party: Int) -> List<Int> {
-  near = @family_of(party)
+  certain = @family_of(party)
+  near = certain + @kin_past_notes(party)
   var reached = copy near
-  for twin in everyone {
-    if near.has(twin) or not near.any(one => are_similar(one, twin)) { continue }
-    reached += @family_of(twin).filter(far => far != twin)
+  for twin in everyone.filter(one => @is_registered(one) and not certain.has(one)) {
+    if near.any(one => one != twin and are_similar(one, twin)) { reached += @kin_past_notes(twin) }
   }
 
   everyone.filter(entity => reached.any(one => are_similar(one, entity)))

@@ -80,11 +80,23 @@ fn Register.add_entry(edit self, name: Name) -> Id {
 
 pub fn Register.find(self, name: Name) -> Id? { @id_by_key.get(name.key) }
 
-// Returns the name's own entry, its entry without notes and its first namesake, where they exist.
+// Returns the name's own entry, if it has one, and then its namesakes.
 pub fn Register.find_namesakes(self, name: Name) -> List<Id> {
-  [@find(name), @id_by_key.get(name.bare_key), @first_by_bare_key.get(name.bare_key)].filter_map(
-    id => id
-  )
+  known = [@find(name), @id_by_key.get(name.bare_key), @first_by_bare_key.get(name.bare_key)]
+  var found = List<Id>(), seen = Set<Id>(), at: Size = 0
+  for one in known {
+    if one is some(id) and seen.add(id) { found.push(id) }
+  }
+
+  while at < found.size {
+    for (relation, id) in @entries[found[at]].edges {
+      if relation == :similar_name and seen.add(id) { found.push(id) }
+    }
+
+    at += 1
+  }
+
+  found
 }
 
 pub type Relative {
@@ -94,14 +106,13 @@ pub type Relative {
   came_from: (Size, Relation)?,
 }
 
-pub fn Relative.is_namesake(self) -> Bool { @came_from is some((_, :similar_name)) }
-
 // Returns `start`, then its other names, and then the rest of its family under all of their names.
 //
 // Two companies are family if one owns the other or they share an owner, at any depth. So the walk
 // goes up and then down, and never up again: a joint venture doesn't unite its owners' families.
 //
-// With `past_notes`, it also steps between namesakes, and so nothing that it finds is certain.
+// With `past_notes`, it also steps from a relative to its namesakes, and so nothing that it finds
+// is certain. It doesn't step to the start's own namesakes, since no tie would be on the way.
 pub fn Register.relatives(self, start: Id, past_notes: Bool = false) -> List<Relative> {
   var found: List<Relative> = [Relative { id: start, is_same_party: true, came_from: none }]
   @spread(edit found, none, past_notes)
@@ -118,7 +129,7 @@ fn Register.spread(self, edit found: List<Relative>, direction: Relation?, past_
       is_followed = match relation {
         :former_name | :later_name => true
         :parent | :subsidiary => direction == relation
-        :similar_name => past_notes
+        :similar_name => past_notes and at > 0
       }
 
       if is_followed and seen.add(id) {

@@ -48,25 +48,38 @@ fn certain_leads(book: Register, party: Name) -> Map<Text, Lead> {
 
 fn doubtful_leads(book: Register, party: Name, certain: Map<Text, Lead>) -> Map<Text, Lead> {
   // These would be certain if no name had a note, so their look-alikes are followed too.
-  var behind_notes = Map<Text, Lead>()
-  for id in book.find_namesakes(party) {
-    name = book.entries[id].name
-    steps: List<Step> = if name.key == party.key { [] } else { [looks_like(name)] }
-    add_relatives(edit behind_notes, book, id, steps, certain)
-  }
+  var behind_notes = Map<Text, Lead>(), walked = Set<register.Id>()
+  follow_namesakes(edit behind_notes, edit walked, book, party, [], certain)
 
   var leads = behind_notes
-  for id: register.Id, entry in book.entries {
+  for entry in book.entries {
     if certain.has(entry.name.key) { continue }
     for name in entry.spellings {
       first =
         link_by_likeness(certain, name) else link_by_likeness(behind_notes, name) else continue
-      add_relatives(edit leads, book, id, first.steps, certain)
+      follow_namesakes(edit leads, edit walked, book, name, first.steps, certain)
       break
     }
   }
 
   leads
+}
+
+// Adds the relatives of `name` and of each of its namesakes. `steps` lead to `name`.
+fn follow_namesakes(
+  edit leads: Map<Text, Lead>,
+  edit walked: Set<register.Id>,
+  book: Register,
+  name: Name,
+  steps: [Step],
+  certain: Map<Text, Lead>,
+) {
+  for start in book.find_namesakes(name) {
+    if not walked.add(start) { continue }
+    namesake = book.entries[start].name
+    last: List<Step> = if namesake.key == name.key { [] } else { [looks_like(namesake)] }
+    add_relatives(edit leads, book, start, steps + last, certain)
+  }
 }
 
 // Adds a doubtful lead for each relative of `start` that has no lead yet. `steps` lead to `start`.
@@ -77,16 +90,15 @@ fn add_relatives(
   steps: [Step],
   certain: Map<Text, Lead>,
 ) {
-  // The plain walk goes first, as the other may take a relative for a mere namesake.
+  // The plain walk goes first, so that the officer is shown recorded ties wherever they're enough.
   for past_notes in [false, true] {
     relatives = book.relatives(start, past_notes)
 
-    // The start and namesakes are left out, since a look-alike of a look-alike needn't be like the
-    // party.
+    // The start is left out, since a look-alike of a look-alike needn't be like the party.
     for relative in relatives[1..] {
       entry = book.entries[relative.id]
       key = entry.name.key
-      if relative.is_namesake() or leads.has(key) or certain.has(key) { continue }
+      if leads.has(key) or certain.has(key) { continue }
       link = Link { certainty: :uncertain, steps: steps + book.route(relatives, relative) }
       leads[key] = Lead { spellings: entry.spellings, link }
     }

@@ -102,5 +102,26 @@ test "notes neither pass a likeness along nor unite a joint venture's owners" {
   expect search.link_to(name("Harcourt Ltd"))?.certainty == :uncertain
   expect search.link_to(name("Quill Ltd"))?.certainty == :uncertain
   expect search.link_to(name("Orbit plc")) is none
-  expect Search.new(book, name("Harcourt Ltd")).link_to(name("Vale Bakery")) is none
+  expect search.link_to(name("Vale Bakery")) is none
+}
+
+test "a relative's trading name counts, though only a namesake of the relative has it" {
+  book = Register.new(
+    [renaming("Bolt Ltd t/a Vale Bakery", ["Quill Ltd"])],
+    [family("Bolt Ltd (Jersey)", ["Harcourt Ltd"])],
+  )
+
+  (party, recorded) = each(("Harcourt Ltd", "Vale Bakery"), ("Vale Bakery", "Harcourt Ltd"))
+  expect Search.new(book, name(party)).link_to(name(recorded))?.certainty == :uncertain
+}
+
+test "a note on the way doesn't hide the trading name of a relative who has a namesake" {
+  trader = family(each("Vale Ltd", "Vale Ltd (Jersey)"), ["Peter Marsh t/a Acme"])
+  (party, listed) = each(
+    ("Orbit Ltd", family("Orbit plc", ["Vale Ltd", "Peter Marsh"])),
+    ("P. Marsh", family("Peter Marsh", ["Vale Ltd"])),
+  )
+
+  search = Search.new(Register.new([], [listed, trader]), name(party))
+  expect search.link_to(name("Acme Ltd"))?.certainty == :uncertain
 }
