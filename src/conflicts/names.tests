@@ -1,4 +1,10 @@
-import ./helpers { name }
+import random
+import ./chambers { Chambers, Records }
+import ./helpers { date, name, pick }
+import ./matches { Match }
+import ./records { Barrister, Connection, Instruction, Matter, Party, Role, Tie }
+import ./register { Family, Renaming }
+import ./screening { Screening }
 
 fn key(written: Str) -> Text? { Name.of(written)?.key }
 
@@ -84,4 +90,98 @@ test "only a whole legal form, written with dots, is one" {
   expect not resemble("A G Smith", "John Smith")
   expect not resemble("Acme U.S.A.", "Acme Utilities Europe")
   expect key("Acme Shipping B.V.") != key("Acme Shipping BV")
+}
+
+// The name as it was compared before it had other readings.
+fn only_as_written(written: Str) -> Name {
+  plain = name(written).key
+  Name { written, key: plain, bare_key: plain, readings: [Profile.of(plain, written_out(plain))] }
+}
+
+// Many of these match only by a word that another reading sets aside, or share a key but not their
+// other readings.
+const awkward_names: List<Text> = [
+  "Acme (Shipping) Ltd",
+  "Acme Shipping Ltd",
+  "Acme Ltd",
+  "ASL",
+  "Shipping Ltd",
+  "Acme Shipping B.V.",
+  "Acme Shipping B V",
+  "Bolt Vale Acme Shipping",
+  "Peter Marsh t/a Bolt",
+  "Peter Marsh",
+  "Bolt Freight",
+  "Trading AS",
+  "Major Tom",
+  "Mr Major",
+  "PC World",
+  "PCWorld",
+  "Okafor JP",
+  "JP",
+  "S.A. Okafor",
+  "SAO",
+  "R (Miller)",
+  "Gina Miller R",
+  "(Jersey)",
+  "Jersey Dairy",
+  "Asha Rao",
+  "Judge Asha Rao OBE",
+]
+
+fn draw_name(edit rng: random.Rng, cast: [Text], read: fn(Str) -> Name) -> Name {
+  read(pick(edit rng, cast) + pick(edit rng, ["", "", "", " (Jersey)", " t/a Bolt", " OBE"]))
+}
+
+// The same seed gives the same records and instruction, however their names are read.
+fn screen_drawn(seed: u64, read: fn(Str) -> Name) -> Screening {
+  var rng = random.new(seed)
+  cast = rng.sample(awkward_names, 4 + rng.below(12))
+  connection = Connection { name: draw_name(edit rng, cast, read), tie: pick(edit rng, Tie.all) }
+  members: List<Name> = [read("Asha Rao KC"), read("Ben Cole")]
+  supplied = Records {
+    barristers: [
+      Barrister { name: members[0] },
+      Barrister { name: members[1], connections: [connection] },
+    ],
+    matters: List.filled_by(6, at => Matter {
+      reference: "M-{at}",
+      name: "Case {at}",
+      barristers: [pick(edit rng, members)],
+      parties: [Party { name: draw_name(edit rng, cast, read), role: pick(edit rng, Role.all) }],
+    }),
+    former_names: List.filled_by(rng.below(4), _ => Renaming {
+      name: draw_name(edit rng, cast, read),
+      formerly: [draw_name(edit rng, cast, read)],
+    }),
+    families: List.filled_by(rng.below(4), _ => Family {
+      parent: draw_name(edit rng, cast, read),
+      subsidiaries: List.filled_by(1 + rng.below(2), _ => draw_name(edit rng, cast, read)),
+    }),
+  }
+
+  parties = Role.all.map(role => Party { name: draw_name(edit rng, cast, read), role })
+  offered = Instruction { name: "New", date: date("2027-01-07"), parties }
+  screening.screen(Chambers.new(supplied), offered)
+}
+
+// Each party has its own role, and each record its own source and name, so no two of these are
+// equal.
+fn summary(found: Match) -> Text {
+  "{found.party.role}: {found.recorded_name}, {found.source}, {found.link.certainty}"
+}
+
+test "in a whole screening, other readings only add matches, and only uncertain ones" (seed: u64) {
+  var rng = random.new(seed)
+  for _ in 0..5 {
+    drawn = rng.next()
+    (before, after) = (screen_drawn(drawn, only_as_written), screen_drawn(drawn, name))
+    (was, now) = (before.matches.map(summary), after.matches.map(summary))
+    expect was.filter(one => not now.has(one)) == []
+    expect now.filter(one => not was.has(one) and not one.ends_with("uncertain")) == []
+    for at, verdict in after.verdicts {
+      earlier = before.verdicts[at].status
+      expect verdict.status == earlier or (verdict.status == :needs_review and earlier != :barred)
+    }
+  }
 }
