@@ -1,7 +1,7 @@
 // The promises that `screening.screen` is proved to keep, under any policy.
 import time
 import ./matches { Match }
-import ./policy { Policy }
+import ./policy { Policy, Status }
 import ./records { Matter, Party }
 import ./screening { Verdict }
 import ./search { Link }
@@ -79,5 +79,32 @@ spec fn bar_is_personal(verdict: Verdict, found: [Match]) -> Bool {
 spec fn current_client_is_never_ignored(verdict: Verdict, found: [Match]) -> Bool {
   every one in found {
     if one.concern == :against_current_client { verdict.status != :clear }
+  }
+}
+
+// The mark is that of the most serious reason. It's clear if there's no reason, and only then.
+pub spec fn mark_follows_reasons(verdict: Verdict) -> Bool {
+  (every reason in verdict.reasons { 0 < Int(reason.status) <= Int(verdict.status) })
+    and (verdict.status == :clear
+      or any reason in verdict.reasons { reason.status == verdict.status })
+}
+
+// Each match that affects the barrister is a reason, just once, and there are no other reasons.
+pub spec fn reasons_follow_matches(rules: Policy, verdict: Verdict, found: [Match]) -> Bool {
+  reasons = verdict.reasons
+  (every reason in reasons {
+    found.get(reason.match_index) is some(one) and reason.status == effect(rules, verdict, one)
+  })
+    and (every at, one in found {
+      effect(rules, verdict, one) == :clear or any reason in reasons { reason.match_index == at }
+    })
+    and every at in 1..reasons.size { reasons[at - 1].match_index < reasons[at].match_index }
+}
+
+spec fn effect(rules: Policy, verdict: Verdict, one: Match) -> Status {
+  if any holder in one.holders { holder.key == verdict.barrister.key } {
+    rules.own_status(one.concern, one.link.certainty)
+  } else {
+    rules.colleague_status(one.concern, one.link.certainty)
   }
 }

@@ -3,6 +3,8 @@ import json
 import random
 import ./chambers { Chambers, Records }
 import ./helpers { barrister, date, family, matter, name, pick, renaming }
+import ./officer
+import ./policy { Status }
 import ./records { Connection, Instruction, Party, Role, Tie }
 import ./screening { Screening }
 
@@ -392,6 +394,29 @@ test "matches, reasons and marks agree with a plain model" (seed: u64) {
     expect screened.verdicts.map(verdict => Int(verdict.status))
       == List.filled_by(members.size, member => worst_mark(expected, member))
   }
+}
+
+test "the officer is shown each reason once, with the one that sets the mark first" (seed: u64) {
+  var rng = random.new(seed)
+  screened = World.draw(edit rng).screen([], edit rng)
+  found = findings_of(screened)
+  var expected = List<Text>()
+  for member, written in members {
+    expected.push("{written}: {Status.all[worst_mark(found, member)].phrase}")
+    if worst_mark(found, member) == 0 { expected.push("  no match affects this barrister") }
+    for mark in reverse 1..=3 {
+      for at, finding in found {
+        if finding.marks[member] != mark { continue }
+        whose = if finding.holders.has(member) { "own" } else { "colleague's" }
+        expected.push("  [{at + 1}] {Status.all[mark].phrase}: {whose} ")
+      }
+    }
+  }
+
+  report = officer.report(screened)
+  lines = (report.cut_text("\nBarristers\n").1 else "").lines()
+  expect lines.size == expected.size
+  for at, line in lines { expect line.starts_with(expected[at]) }
 }
 
 // True if any chain of ties and likenesses, however long, joins the entity to a party.

@@ -1,6 +1,9 @@
 // Screens an instruction, and marks each barrister.
 import ./chambers { Chambers }
-import ./guarantees { is_fair, is_held_back, protects_current_client, reviews_doubt }
+import ./guarantees {
+  is_fair, is_held_back, mark_follows_reasons, protects_current_client, reasons_follow_matches,
+  reviews_doubt,
+}
 import ./matches { Match }
 import ./names { Name }
 import ./policy { Policy, Status }
@@ -27,6 +30,11 @@ pub fn screen(chambers: Chambers, instruction: Instruction) -> Screening {
   claim result.verdicts.size == members.size
   claim every at, verdict in result.verdicts { verdict.barrister == members[at].name }
   claim every verdict in result.verdicts { is_fair(rules, verdict, result.matches) }
+
+  // The officer acts on the reasons, so they have to say what the mark does.
+  claim every verdict in result.verdicts {
+    mark_follows_reasons(verdict) and reasons_follow_matches(rules, verdict, result.matches)
+  }
 
   // These two go back to the records, so they also say that nothing in them is overlooked.
   claim every verdict in result.verdicts {
@@ -70,6 +78,7 @@ fn judge(rules: Policy, barrister: Name, found: [Match]) -> Verdict {
   claim result.status == :clear
     or any one in found { status_from(rules, barrister, one) == result.status }
   claim is_fair(rules, result, found)
+  claim mark_follows_reasons(result) and reasons_follow_matches(rules, result, found)
 
   var worst: Status = :clear, reasons = List<Reason>()
   for match_index, one in found {
