@@ -1,10 +1,11 @@
 // The promises that `screening.screen` is proved to keep, under any policy.
 import time
+import ./chambers { Records }
 import ./matches { Match }
 import ./policy { Policy, Status }
 import ./records { Matter, Party }
 import ./screening { Verdict }
-import ./search { Link }
+import ./search { Link, Search }
 
 pub spec fn is_held_back(verdict: Verdict) -> Bool { verdict.status is :needs_review | :barred }
 
@@ -32,6 +33,18 @@ pub spec fn protects_current_client(
 // An uncertain match holds back each of the matter's barristers, whatever its roles and its age.
 pub spec fn reviews_doubt(verdict: Verdict, link: Link?, matter: Matter) -> Bool {
   is_held_back(verdict) or not works_on(verdict, matter) or link?.certainty != :uncertain
+}
+
+// True if the search links its party to no name in any matter, to no connection and to no
+// barrister.
+pub spec fn finds_nothing(search: Search, held: Records) -> Bool {
+  (every matter in held.matters {
+    every earlier in matter.parties { search.link_to(earlier.name) is none }
+  })
+    and every barrister in held.barristers {
+      search.link_to(barrister.name) is none
+        and every connection in barrister.connections { search.link_to(connection.name) is none }
+    }
 }
 
 // The rules that tie a barrister's mark to the matches that were found.

@@ -3,7 +3,7 @@ import time
 import ./chambers { Chambers, Records }
 import ./names { Name }
 import ./policy { Concern }
-import ./records { Barrister, Instruction, Matter, Party, Role, Tie }
+import ./records { Barrister, Connection, Instruction, Matter, Party, Role, Tie }
 import ./search { Link, Search }
 
 pub data Appearance { reference: Text, matter_name: Text, closed: time.Date?, role: Role }
@@ -24,15 +24,30 @@ pub fn Match.is_held_by(self, barrister: Name) -> Bool {
   @holders.any(holder => holder.key == barrister.key)
 }
 
-// True if there's no link, or `found` has a match for it.
-spec fn includes(found: [Match], link: Link?, holders: [Name], concern: Concern?) -> Bool {
-  if link is some(linked) {
-    any one in found {
-      one.link == linked and one.holders == holders and one.concern == concern
-    }
-  } else {
-    true
-  }
+// Each of these three says that a match is a true account of one place in the records.
+spec fn Match.is_of_matter(self, matter: Matter, earlier: Party, age: policy.Age) -> Bool {
+  @source is :matter(shown)
+    and shown.reference == matter.reference
+    and shown.matter_name == matter.name
+    and shown.closed == matter.closed
+    and shown.role == earlier.role
+    and @recorded_name == earlier.name.written
+    and @holders == matter.barristers
+    and @concern == policy.concern_of_roles(@party.role, earlier.role, age)
+}
+
+spec fn Match.is_of_connection(self, barrister: Barrister, connection: Connection) -> Bool {
+  @source == :connection(connection.tie)
+    and @recorded_name == connection.name.written
+    and @holders == [barrister.name]
+    and @concern == policy.concern_of_tie(connection.tie)
+}
+
+spec fn Match.is_of_person(self, barrister: Barrister) -> Bool {
+  @source == :in_person
+    and @recorded_name == barrister.name.written
+    and @holders == [barrister.name]
+    and @concern == :involved_in_person
 }
 
 spec fn covers_matter(
@@ -43,24 +58,28 @@ spec fn covers_matter(
   age: policy.Age,
 ) -> Bool {
   every earlier in matter.parties {
-    includes(
-      found,
-      search.link_to(earlier.name),
-      matter.barristers,
-      policy.concern_of_roles(party.role, earlier.role, age),
-    )
+    link = search.link_to(earlier.name)
+    link is none or any one in found {
+      one.party == party and one.link == link and one.is_of_matter(matter, earlier, age)
+    }
   }
 }
 
-spec fn covers_private_life(found: [Match], search: Search, barrister: Barrister) -> Bool {
-  includes(found, search.link_to(barrister.name), [barrister.name], :involved_in_person)
+spec fn covers_private_life(
+  found: [Match],
+  search: Search,
+  party: Party,
+  barrister: Barrister,
+) -> Bool {
+  own_link = search.link_to(barrister.name)
+  (own_link is none or any one in found {
+    one.party == party and one.link == own_link and one.is_of_person(barrister)
+  })
     and every connection in barrister.connections {
-      includes(
-        found,
-        search.link_to(connection.name),
-        [barrister.name],
-        policy.concern_of_tie(connection.tie),
-      )
+      link = search.link_to(connection.name)
+      link is none or any one in found {
+        one.party == party and one.link == link and one.is_of_connection(barrister, connection)
+      }
     }
 }
 
@@ -76,8 +95,29 @@ spec fn covers(
     covers_matter(found, search, party, matter, chambers.records.policy.age(matter.closed, today))
   })
     and every barrister in chambers.records.barristers {
-      covers_private_life(found, search, barrister)
+      covers_private_life(found, search, party, barrister)
     }
+}
+
+spec fn Match.is_from_matter(self, search: Search, matter: Matter, age: policy.Age) -> Bool {
+  any earlier in matter.parties {
+    @link == search.link_to(earlier.name) and @is_of_matter(matter, earlier, age)
+  }
+}
+
+spec fn Match.is_from_private_life(self, search: Search, barrister: Barrister) -> Bool {
+  (@link == search.link_to(barrister.name) and @is_of_person(barrister))
+    or any connection in barrister.connections {
+      @link == search.link_to(connection.name) and @is_of_connection(barrister, connection)
+    }
+}
+
+// True if the match is of a real record, which the search links to the party, and lists that
+// record's own barristers.
+pub spec fn Match.is_real(self, chambers: Chambers, today: time.Date, search: Search) -> Bool {
+  (any matter in chambers.records.matters {
+    @is_from_matter(search, matter, chambers.records.policy.age(matter.closed, today))
+  }) or any barrister in chambers.records.barristers { @is_from_private_life(search, barrister) }
 }
 
 pub fn find(chambers: Chambers, instruction: Instruction) -> List<Match> {
@@ -86,10 +126,21 @@ pub fn find(chambers: Chambers, instruction: Instruction) -> List<Match> {
     covers(result, chambers, instruction.date, party, Search.new(chambers.register, party.name))
   }
 
+  // No match is made up.
+  claim every one in result {
+    instruction.parties.has(one.party)
+      and one.is_real(chambers, instruction.date, Search.new(chambers.register, one.party.name))
+  }
+
   var found = List<Match>()
   for at, party in instruction.parties {
     invariant every done in instruction.parties[..at] {
       covers(found, chambers, instruction.date, done, Search.new(chambers.register, done.name))
+    }
+
+    invariant every one in found {
+      instruction.parties.has(one.party)
+        and one.is_real(chambers, instruction.date, Search.new(chambers.register, one.party.name))
     }
 
     search = Search.new(chambers.register, party.name)
@@ -101,6 +152,7 @@ pub fn find(chambers: Chambers, instruction: Instruction) -> List<Match> {
 
 fn of_party(chambers: Chambers, today: time.Date, party: Party, search: Search) -> List<Match> {
   claim covers(result, chambers, today, party, search)
+  claim every one in result { one.party == party and one.is_real(chambers, today, search) }
 
   held = chambers.records
   professional = held.matters.flat_map(matter => {
@@ -112,6 +164,9 @@ fn of_party(chambers: Chambers, today: time.Date, party: Party, search: Search) 
 
 fn in_matter(search: Search, party: Party, matter: Matter, age: policy.Age) -> List<Match> {
   claim covers_matter(result, search, party, matter, age)
+  claim every one in result {
+    one.party == party and one.is_from_matter(search, matter, age)
+  }
 
   matter.parties.filter_map(earlier => {
     Match {
@@ -131,7 +186,10 @@ fn in_matter(search: Search, party: Party, matter: Matter, age: policy.Age) -> L
 }
 
 fn in_private_life(search: Search, party: Party, barrister: Barrister) -> List<Match> {
-  claim covers_private_life(result, search, barrister)
+  claim covers_private_life(result, search, party, barrister)
+  claim every one in result {
+    one.party == party and one.is_from_private_life(search, barrister)
+  }
 
   var found = barrister.connections.filter_map(connection => {
     Match {

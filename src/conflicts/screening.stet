@@ -1,8 +1,8 @@
 // Screens an instruction, and marks each barrister.
 import ./chambers { Chambers }
 import ./guarantees {
-  is_fair, is_held_back, mark_follows_reasons, protects_current_client, reasons_follow_matches,
-  reviews_doubt,
+  finds_nothing, is_fair, is_held_back, mark_follows_reasons, protects_current_client,
+  reasons_follow_matches, reviews_doubt,
 }
 import ./matches { Match }
 import ./names { Name }
@@ -58,6 +58,18 @@ pub fn screen(chambers: Chambers, instruction: Instruction) -> Screening {
         if link is not none { is_held_back(verdict) }
       }
     }
+  }
+
+  // Every match comes from the records, so without a link to them, everyone is clear.
+  claim every one in result.matches {
+    instruction.parties.has(one.party)
+      and one.is_real(chambers, instruction.date, Search.new(chambers.register, one.party.name))
+  }
+
+  claim if every party in instruction.parties {
+    finds_nothing(Search.new(chambers.register, party.name), chambers.records)
+  } {
+    result.matches.is_empty() and every verdict in result.verdicts { verdict.status == :clear }
   }
 
   found = matches.find(chambers, instruction)
