@@ -1,5 +1,6 @@
 // A chambers' records, once they're known to hang together.
 import json { Json }
+import ./kinship
 import ./policy { Policy }
 import ./records { Barrister, Matter }
 import ./register { Family, Register, Renaming }
@@ -41,6 +42,8 @@ pub Mistake is Shown {
 pub type Chambers { pub readonly records: Records, pub readonly register: Register }
   // Every matter is somebody's own.
   claim every matter in @records.matters { is_assigned(matter, @records.barristers) }
+  // The register holds the former names and families of these records, and no others.
+  claim @register.recorded == kinship.edges_of(@records.former_names, @records.families)
 
 spec fn is_assigned(matter: Matter, barristers: [Barrister]) -> Bool {
   matter.barristers.size > 0 and every name in matter.barristers {

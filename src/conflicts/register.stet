@@ -1,4 +1,5 @@
 // What the clerk has recorded about how names belong together: former names and company families.
+import ./kinship { Edge, edges_of }
 import ./names { Name }
 
 pub data Renaming { name: Name, formerly: List<Name> }
@@ -30,34 +31,87 @@ pub type Register {
   pub readonly entries: List<Entry> = [],
   id_by_key: Map<Text, Id> = Map(),
   first_by_bare_key: Map<Text, Id> = Map(),
+  pub readonly recorded: ProofOnly<List<Edge>> = proof_only([]),
 }
-
-pub fn Register.new(renamings: [Renaming], families: [Family]) -> Register {
-  var register = Register {}
-  for renaming in renamings {
-    for former in renaming.formerly {
-      register.add_edge(renaming.name, :former_name, former)
-      register.add_edge(former, :later_name, renaming.name)
+  // Each key has one entry.
+  claim every key, id in @id_by_key { Int(id) < @entries.size and @entries[id].name.key == key }
+  claim every at, entry in @entries { @id_by_key.get(entry.name.key) is some(id) and Int(id) == at }
+  claim every _, id in @first_by_bare_key { Int(id) < @entries.size }
+  // All that was recorded is here, and nothing else is, apart from the edges between namesakes.
+  claim every edge in @recorded {
+    edge.relation != :similar_name
+      and @id_by_key.get(edge.from.key) is some(from)
+      and @id_by_key.get(edge.to.key) is some(to)
+      and @entries[from].edges.has((edge.relation, to))
+      and @entries[from].spellings.has(edge.from)
+      and @entries[to].spellings.has(edge.to)
+  }
+  claim every entry in @entries {
+    every (relation, to) in entry.edges {
+      Int(to) < @entries.size
+        and (relation == :similar_name or any edge in @recorded {
+          edge.from.key == entry.name.key
+            and edge.relation == relation
+            and edge.to.key == @entries[to].name.key
+        })
     }
   }
 
-  for family in families {
-    for subsidiary in family.subsidiaries {
-      register.add_edge(family.parent, :subsidiary, subsidiary)
-      register.add_edge(subsidiary, :parent, family.parent)
-    }
+pub fn Register.new(renamings: [Renaming], families: [Family]) -> Register {
+  claim result.recorded == edges_of(renamings, families)
+
+  var register = Register {}
+  for at, renaming in renamings {
+    invariant register.recorded == edges_of(renamings[..at], [])
+
+    register.add_renaming(renaming)
+  }
+
+  for at, family in families {
+    invariant register.recorded == edges_of(renamings, families[..at])
+
+    register.add_family(family)
   }
 
   register
 }
 
+fn Register.add_renaming(edit self, renaming: Renaming) {
+  claim @recorded == old @recorded + kinship.renamed(renaming.name, renaming.formerly)
+
+  for at, former in renaming.formerly {
+    invariant @recorded == old @recorded + kinship.renamed(renaming.name, renaming.formerly[..at])
+
+    @add_edge(renaming.name, :former_name, former)
+    @add_edge(former, :later_name, renaming.name)
+  }
+}
+
+fn Register.add_family(edit self, family: Family) {
+  claim @recorded == old @recorded + kinship.owned(family.parent, family.subsidiaries)
+
+  for at, subsidiary in family.subsidiaries {
+    invariant @recorded == old @recorded + kinship.owned(family.parent, family.subsidiaries[..at])
+
+    @add_edge(family.parent, :subsidiary, subsidiary)
+    @add_edge(subsidiary, :parent, family.parent)
+  }
+}
+
 fn Register.add_edge(edit self, from: Name, relation: Relation, to: Name) {
+  proved require relation != :similar_name
+  claim @recorded == old @recorded + [Edge { from, relation, to }]
+
   from_id = @enter(from)
   to_id = @enter(to)
   @entries[from_id].edges.push((relation, to_id))
+  @recorded = proof_only(@recorded + [Edge { from, relation, to }])
 }
 
 fn Register.enter(edit self, name: Name) -> Id {
+  claim @id_by_key.get(name.key) == result and @entries[result].spellings.has(name)
+  claim @extends(old self)
+
   id = @find(name) else @add_entry(name)
   if not @entries[id].spellings.has(name) {
     @entries[id].spellings.push(name)
@@ -72,10 +126,22 @@ fn Register.enter(edit self, name: Name) -> Id {
 }
 
 fn Register.add_entry(edit self, name: Name) -> Id {
+  proved require not @id_by_key.has(name.key)
+  claim @id_by_key.get(name.key) == result and @extends(old self)
+
   @entries.push(Entry { name })
   id = Id.at(@entries, @entries.size - 1)
   @id_by_key[name.key] = id
   id
+}
+
+spec fn Register.extends(self, before: Register) -> Bool {
+  @recorded == before.recorded
+    and @entries.size >= before.entries.size
+    and every at, entry in before.entries {
+      @entries[at].name == entry.name
+        and every name in entry.spellings { @entries[at].spellings.has(name) }
+    }
 }
 
 pub fn Register.find(self, name: Name) -> Id? { @id_by_key.get(name.key) }
