@@ -1,5 +1,5 @@
 // What the clerk has recorded about how names belong together: former names and company families.
-import ./kinship { Edge, edges_of }
+import ./kinship { Edge, are_family, are_same_party, edges_of, goes, reaches }
 import ./names { Name }
 
 pub data Renaming { name: Name, formerly: List<Name> }
@@ -148,14 +148,22 @@ pub fn Register.find(self, name: Name) -> Id? { @id_by_key.get(name.key) }
 
 // Returns the name's own entry, if it has one, and then its namesakes.
 pub fn Register.find_namesakes(self, name: Name) -> List<Id> {
+  claim every id in result { Int(id) < @entries.size }
+  claim if @find(name) is some(id) { result.has(id) }
+
   known = [@find(name), @id_by_key.get(name.bare_key), @first_by_bare_key.get(name.bare_key)]
   var found = List<Id>(), seen = Set<Id>(), at: Size = 0
   for one in known {
     if one is some(id) and seen.add(id) { found.push(id) }
   }
 
+  spec first = found
   while at < found.size {
+    invariant first.is_prefix_of(found)
+
     for (relation, id) in @entries[found[at]].edges {
+      invariant first.is_prefix_of(found)
+
       if relation == :similar_name and seen.add(id) { found.push(id) }
     }
 
@@ -180,18 +188,102 @@ pub type Relative {
 // With `past_notes`, it also steps from a relative to its namesakes, and so nothing that it finds
 // is certain. It doesn't step to the start's own namesakes, since no tie would be on the way.
 pub fn Register.relatives(self, start: Id, past_notes: Bool = false) -> List<Relative> {
+  proved require Int(start) < @entries.size
+  spec key = @entries[start].name.key
+
+  claim result.size > 0 and result[0].id == start and @has_entries(result)
+
+  // Nobody in the family is missed, and the plain walk finds nobody else.
+  claim every other: Text {
+    if are_family(@recorded, key, other) { @keys(result).has(other) }
+  }
+
+  claim past_notes or every relative in result {
+    are_family(@recorded, key, @key_of(relative))
+      and relative.is_same_party == are_same_party(@recorded, key, @key_of(relative))
+  }
+
   var found: List<Relative> = [Relative { id: start, is_same_party: true, came_from: none }]
+  proof kinship.reaches_itself(@recorded, none, key)
   @spread(edit found, none, past_notes)
+  spec own = found
+  prove past_notes or every relative in own {
+    relative.is_same_party and are_same_party(@recorded, key, @key_of(relative))
+  }
+
+  prove every other: Text {
+    if are_same_party(@recorded, key, other) { @keys(own).has(other) }
+  }
+
   @spread(edit found, :parent, past_notes)
+  spec owners = found
+  prove every other: Text {
+    if are_same_party(@recorded, key, other) { reaches(@recorded, :parent, key, other) }
+  } by {
+    kinship.same_party_is_family(@recorded, key, other)
+  }
+
+  proof kinship.reaching_is_transitive(@recorded, :parent, key)
+  prove every other: Text {
+    if reaches(@recorded, :parent, key, other) { @keys(owners).has(other) }
+  }
+
+  prove past_notes
+    or every relative in owners { reaches(@recorded, :parent, key, @key_of(relative)) }
   @spread(edit found, :subsidiary, past_notes)
   found
 }
 
+pub spec fn Register.has_entries(self, found: [Relative]) -> Bool {
+  every relative in found { Int(relative.id) < @entries.size }
+}
+
+pub spec fn Register.key_of(self, relative: Relative) -> Text {
+  @entries.get(Int(relative.id))?.name.key else ""
+}
+
+pub spec fn Register.keys(self, found: [Relative]) -> [Text] {
+  found.map(relative => @key_of(relative))
+}
+
 // Adds all that can be reached from `found` by changes of name and by steps in `direction`.
 fn Register.spread(self, edit found: List<Relative>, direction: Relation?, past_notes: Bool) {
+  proved require @has_entries(found) and direction is none | :parent | :subsidiary
+  spec before = old found
+
+  claim @is_spread_from(found, before, direction, past_notes)
+  claim every from in @keys(before) {
+    every to: Text {
+      if reaches(@recorded, direction, from, to) { @keys(found).has(to) }
+    }
+  }
+
+  prove every from in @keys(before) { reaches(@recorded, direction, from, from) } by {
+    kinship.reaches_itself(@recorded, direction, from)
+  }
+
   var seen = Set.of(found.map(relative => relative.id)), at: Size = 0
   while at < found.size {
-    for (relation, id) in @entries[found[at].id].edges {
+    invariant at <= found.size and @is_spread_from(found, before, direction, past_notes)
+    invariant every id: Id {
+      seen.has(id) == any relative in found { relative.id == id }
+    }
+
+    invariant every done in found[..at] { has_followed(@entries[done.id].edges, direction, seen) }
+
+    edges = @entries[found[at].id].edges
+    spec current = found[at]
+    for step, (relation, id) in edges {
+      invariant at < found.size
+        and found[at] == current
+        and @is_spread_from(found, before, direction, past_notes)
+      invariant every other: Id {
+        seen.has(other) == any relative in found { relative.id == other }
+      }
+
+      invariant every done in found[..at] { has_followed(@entries[done.id].edges, direction, seen) }
+      invariant has_followed(edges[..step], direction, seen)
+
       is_followed = match relation {
         :former_name | :later_name => true
         :parent | :subsidiary => direction == relation
@@ -199,12 +291,55 @@ fn Register.spread(self, edit found: List<Relative>, direction: Relation?, past_
       }
 
       if is_followed and seen.add(id) {
+        prove past_notes
+          or kinship.is_step(@recorded, direction, @key_of(current), @entries[id].name.key)
+        prove every from in @keys(before) {
+          if not past_notes and reaches(@recorded, direction, from, @key_of(current)) {
+            reaches(@recorded, direction, from, @entries[id].name.key)
+          }
+        } by {
+          kinship.reaches_one_more(
+            @recorded,
+            direction,
+            from,
+            @key_of(current),
+            @entries[id].name.key,
+          )
+        }
+
         found.push(Relative { id, is_same_party: direction is none, came_from: (at, relation) })
       }
     }
 
     at += 1
   }
+
+  proof kinship.stays_inside(@recorded, direction, @keys(found))
+}
+
+spec fn has_followed(edges: [(Relation, Id)], direction: Relation?, seen: Set<Id>) -> Bool {
+  every (relation, id) in edges {
+    if goes(relation, direction) { seen.has(id) }
+  }
+}
+
+// `found` begins with `before`, and the rest are new.
+spec fn Register.is_spread_from(
+  self,
+  found: [Relative],
+  before: [Relative],
+  direction: Relation?,
+  past_notes: Bool,
+) -> Bool {
+  before.is_prefix_of(found)
+    and @has_entries(found)
+    and (every at in before.size..found.size {
+      found[at].is_same_party == (direction is none)
+        and every earlier in before { earlier.id != found[at].id }
+    })
+    and (past_notes or every relative in found {
+      any from in @keys(before) { reaches(@recorded, direction, from, @key_of(relative)) }
+    })
 }
 
 // Returns the steps from the first of `relatives` to one of the others.

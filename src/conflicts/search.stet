@@ -90,6 +90,8 @@ fn add_relatives(
   steps: [Step],
   certain: Map<Text, Lead>,
 ) {
+  proved require Int(start) < book.entries.size
+
   // The plain walk goes first, so that the officer is shown recorded ties wherever they're enough.
   for past_notes in [false, true] {
     relatives = book.relatives(start, past_notes)
