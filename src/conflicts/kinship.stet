@@ -5,7 +5,7 @@ import ./names { Name }
 import ./register { Family, Relation, Renaming }
 
 // One recorded fact, read in one direction.
-pub data Edge { from: Name, relation: Relation, to: Name }
+pub spec data Edge { from: Name, relation: Relation, to: Name }
 
 pub spec fn edges_of(renamings: [Renaming], families: [Family]) -> [Edge] {
   renamings.flat_map(one => renamed(one.name, one.formerly))
@@ -35,6 +35,11 @@ pub spec fn are_family(edges: [Edge], a: Str, b: Str) -> Bool {
   any top: Text {
     reaches(edges, :parent, a, top) and reaches(edges, :subsidiary, top, b)
   }
+}
+
+// True if the name is spelled just so somewhere in the former names or families.
+pub spec fn is_recorded(edges: [Edge], name: Name) -> Bool {
+  any edge in edges { edge.to == name }
 }
 
 spec data Chain { keys: List<Text> }

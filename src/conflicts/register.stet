@@ -217,12 +217,7 @@ pub fn Register.relatives(self, start: Id, past_notes: Bool = false) -> List<Rel
 
   @spread(edit found, :parent, past_notes)
   spec owners = found
-  prove every other: Text {
-    if are_same_party(@recorded, key, other) { reaches(@recorded, :parent, key, other) }
-  } by {
-    kinship.same_party_is_family(@recorded, key, other)
-  }
-
+  proof kinship.same_party_is_family(@recorded, key)
   proof kinship.reaching_is_transitive(@recorded, :parent, key)
   prove every other: Text {
     if reaches(@recorded, :parent, key, other) { @keys(owners).has(other) }

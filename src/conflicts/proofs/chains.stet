@@ -85,17 +85,22 @@ proof fn renaming_is_route(edges: [Edge], direction: Relation?, from: Str, via: 
   }
 }
 
-pub proof fn same_party_is_family(edges: [Edge], a: Text, b: Text) {
-  require are_same_party(edges, a, b)
-  claim reaches(edges, :parent, a, b) and are_family(edges, a, b)
-
-  prove every chain: Chain {
-    if is_route(edges, none, a, chain.keys, b) { reaches(edges, :parent, a, b) }
-  } by {
-    renaming_is_route(edges, :parent, a, chain.keys, b)
+pub proof fn same_party_is_family(edges: [Edge], a: Text) {
+  claim every b: Text {
+    if are_same_party(edges, a, b) { reaches(edges, :parent, a, b) and are_family(edges, a, b) }
   }
 
-  reaches_itself(edges, :subsidiary, b)
+  prove every b: Text {
+    every chain: Chain {
+      if is_route(edges, none, a, chain.keys, b) {
+        reaches(edges, :parent, a, b) and are_family(edges, a, b)
+      }
+    }
+  } by {
+    renaming_is_route(edges, :parent, a, chain.keys, b)
+    route_reaches(edges, :parent, a, chain, b)
+    reaches_itself(edges, :subsidiary, b)
+  }
 }
 
 proof fn route_joins(edges: [Edge], direction: Relation?, a: Str, b: Text, via: [Text], c: Text) {
