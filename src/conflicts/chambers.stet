@@ -42,6 +42,8 @@ pub Mistake is Shown {
 pub type Chambers { pub readonly records: Records, pub readonly register: Register }
   // Every matter is somebody's own.
   claim every matter in @records.matters { is_assigned(matter, @records.barristers) }
+  // No two barristers have the same name, so nobody's connection counts as another's own.
+  claim @records.barristers.all_distinct(barrister => barrister.name.key)
   // The register holds the former names and families of these records, and no others.
   claim @register.recorded == kinship.edges_of(@records.former_names, @records.families)
 

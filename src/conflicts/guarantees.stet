@@ -1,11 +1,13 @@
 // The promises that `screening.screen` is proved to keep, under any policy.
 import time
-import ./chambers { Records }
+import ./chambers { Chambers, Records }
+import ./kinship { are_family, are_same_party }
 import ./matches { Match }
+import ./names { Name }
 import ./policy { Policy, Status }
-import ./records { Matter, Party }
-import ./screening { Verdict }
-import ./search { Link, Search }
+import ./records { Barrister, Matter, Party }
+import ./screening { Screening, Verdict }
+import ./search { Certainty, Link, Search }
 
 pub spec fn is_held_back(verdict: Verdict) -> Bool { verdict.status is :needs_review | :barred }
 
@@ -13,8 +15,19 @@ spec fn works_on(verdict: Verdict, matter: Matter) -> Bool {
   any name in matter.barristers { name.key == verdict.barrister.key }
 }
 
-// A current client's barristers can't oppose them, and nor can a colleague without a barrier.
+pub spec fn is_same_party(held: Records, party: Party, name: Name) -> Bool {
+  are_same_party(kinship.edges_of(held.former_names, held.families), party.name.key, name.key)
+}
+
+// This is also true of the party itself, under any of its names.
+pub spec fn is_in_family(held: Records, party: Party, name: Name) -> Bool {
+  are_family(kinship.edges_of(held.former_names, held.families), party.name.key, name.key)
+}
+
+// A current client's barristers can't oppose them under any name, or oppose their family without a
+// review. Nor can a colleague without a barrier.
 pub spec fn protects_current_client(
+  held: Records,
   verdict: Verdict,
   party: Party,
   earlier: Party,
@@ -22,12 +35,66 @@ pub spec fn protects_current_client(
   today: time.Date,
 ) -> Bool {
   is_open = policy.is_open(matter.closed, today)
-  is_against_client = party.role == :opponent and earlier.role == :client
-  if is_open and is_against_client and earlier.name.key == party.name.key {
+  if not (is_open and party.role == :opponent and earlier.role == :client) { return true }
+  if earlier.name.key == party.name.key or is_same_party(held, party, earlier.name) {
     if works_on(verdict, matter) { verdict.status == :barred } else { verdict.status != :clear }
+  } else if is_in_family(held, party, earlier.name) {
+    if works_on(verdict, matter) { is_held_back(verdict) } else { verdict.status != :clear }
   } else {
     true
   }
+}
+
+// Under any name, or as any company in its family, a party is shown to the officer in each matter
+// that it's in. If the roles clash, the matter's barristers are held back.
+pub spec fn sees_through_names(
+  held: Records,
+  screened: Screening,
+  party: Party,
+  earlier: Party,
+  matter: Matter,
+) -> Bool {
+  age = held.policy.age(matter.closed, screened.instruction.date)
+  not is_in_family(held, party, earlier.name) or any one in screened.matches {
+    one.party == party
+      and one.is_of_matter(matter, earlier, age)
+      and one.link.certainty
+        == (if is_same_party(held, party, earlier.name) {
+          Certainty.same_party
+        } else {
+          Certainty.same_family
+        })
+      and every verdict in screened.verdicts {
+        one.concern is none or not works_on(verdict, matter) or is_held_back(verdict)
+      }
+  }
+}
+
+// True if the party is the barrister or one of their connections, or is in the same family as one.
+pub spec fn is_close_to(held: Records, party: Party, barrister: Barrister) -> Bool {
+  is_in_family(held, party, barrister.name)
+    or any connection in barrister.connections { is_in_family(held, party, connection.name) }
+}
+
+spec fn can_bar(held: Records, party: Party, name: Name) -> Bool {
+  is_same_party(held, party, name)
+    or (held.policy.family_can_bar and is_in_family(held, party, name))
+}
+
+// True if the party certainly is the barrister, one of their connections or in one of their
+// matters.
+pub spec fn has_own_ground(
+  held: Records,
+  verdict: Verdict,
+  barrister: Barrister,
+  party: Party,
+) -> Bool {
+  can_bar(held, party, barrister.name)
+    or (any connection in barrister.connections { can_bar(held, party, connection.name) })
+    or any matter in held.matters {
+      works_on(verdict, matter)
+        and any earlier in matter.parties { can_bar(held, party, earlier.name) }
+    }
 }
 
 // An uncertain match holds back each of the matter's barristers, whatever its roles and its age.
@@ -52,7 +119,7 @@ pub spec fn is_fair(rules: Policy, verdict: Verdict, found: [Match]) -> Bool {
   doubt_is_reviewed(rules, verdict, found)
     and bars_stand(rules, verdict, found)
     and own_concern_outranks_barrier(verdict, found)
-    and bar_is_personal(verdict, found)
+    and bar_is_personal(rules, verdict, found)
     and current_client_is_never_ignored(verdict, found)
 }
 
@@ -81,12 +148,14 @@ spec fn own_concern_outranks_barrier(verdict: Verdict, found: [Match]) -> Bool {
   }
 }
 
-spec fn bar_is_personal(verdict: Verdict, found: [Match]) -> Bool {
+spec fn bar_is_personal(rules: Policy, verdict: Verdict, found: [Match]) -> Bool {
   verdict.status != :barred or any one in found {
-    one.is_held_by(verdict.barrister)
-      and one.link.certainty != :uncertain
-      and one.concern is not none
+    one.is_held_by(verdict.barrister) and may_bar(rules, one.link) and one.concern is not none
   }
+}
+
+pub spec fn may_bar(rules: Policy, link: Link) -> Bool {
+  link.certainty == :same_party or (link.certainty == :same_family and rules.family_can_bar)
 }
 
 spec fn current_client_is_never_ignored(verdict: Verdict, found: [Match]) -> Bool {
@@ -119,5 +188,25 @@ spec fn effect(rules: Policy, verdict: Verdict, one: Match) -> Status {
     rules.own_status(one.concern, one.link.certainty)
   } else {
     rules.colleague_status(one.concern, one.link.certainty)
+  }
+}
+
+// A match that could bar a barrister is of one of their own records.
+pub proof fn bar_has_own_ground(
+  chambers: Chambers,
+  today: time.Date,
+  search: Search,
+  one: Match,
+  verdict: Verdict,
+  at: Size,
+) {
+  spec held = chambers.records
+
+  require search.party == one.party.name, search.recorded == chambers.register.recorded
+  require one.is_real(chambers, today, search)
+  require at < held.barristers.size, verdict.barrister == held.barristers[at].name
+
+  claim if one.is_held_by(verdict.barrister) and may_bar(held.policy, one.link) {
+    has_own_ground(held, verdict, held.barristers[at], one.party)
   }
 }

@@ -25,7 +25,7 @@ pub fn Match.is_held_by(self, barrister: Name) -> Bool {
 }
 
 // Each of these three says that a match is a true account of one place in the records.
-spec fn Match.is_of_matter(self, matter: Matter, earlier: Party, age: policy.Age) -> Bool {
+pub spec fn Match.is_of_matter(self, matter: Matter, earlier: Party, age: policy.Age) -> Bool {
   @source is :matter(shown)
     and shown.reference == matter.reference
     and shown.matter_name == matter.name
@@ -50,6 +50,15 @@ spec fn Match.is_of_person(self, barrister: Barrister) -> Bool {
     and @concern == :involved_in_person
 }
 
+// A proof only knows what a search promises once its call has returned, so these say that it did.
+spec fn is_unlinked(search: Search, name: Name) -> Bool {
+  search.link_to(name) returns _ and search.link_to(name) is none
+}
+
+spec fn Match.is_linked_to(self, search: Search, name: Name) -> Bool {
+  search.link_to(name) returns _ and search.link_to(name) == @link
+}
+
 spec fn covers_matter(
   found: [Match],
   search: Search,
@@ -58,9 +67,10 @@ spec fn covers_matter(
   age: policy.Age,
 ) -> Bool {
   every earlier in matter.parties {
-    link = search.link_to(earlier.name)
-    link is none or any one in found {
-      one.party == party and one.link == link and one.is_of_matter(matter, earlier, age)
+    is_unlinked(search, earlier.name) or any one in found {
+      one.party == party
+        and one.is_linked_to(search, earlier.name)
+        and one.is_of_matter(matter, earlier, age)
     }
   }
 }
@@ -71,14 +81,14 @@ spec fn covers_private_life(
   party: Party,
   barrister: Barrister,
 ) -> Bool {
-  own_link = search.link_to(barrister.name)
-  (own_link is none or any one in found {
-    one.party == party and one.link == own_link and one.is_of_person(barrister)
+  (is_unlinked(search, barrister.name) or any one in found {
+    one.party == party and one.is_linked_to(search, barrister.name) and one.is_of_person(barrister)
   })
     and every connection in barrister.connections {
-      link = search.link_to(connection.name)
-      link is none or any one in found {
-        one.party == party and one.link == link and one.is_of_connection(barrister, connection)
+      is_unlinked(search, connection.name) or any one in found {
+        one.party == party
+          and one.is_linked_to(search, connection.name)
+          and one.is_of_connection(barrister, connection)
       }
     }
 }
@@ -101,14 +111,14 @@ spec fn covers(
 
 spec fn Match.is_from_matter(self, search: Search, matter: Matter, age: policy.Age) -> Bool {
   any earlier in matter.parties {
-    @link == search.link_to(earlier.name) and @is_of_matter(matter, earlier, age)
+    @is_linked_to(search, earlier.name) and @is_of_matter(matter, earlier, age)
   }
 }
 
 spec fn Match.is_from_private_life(self, search: Search, barrister: Barrister) -> Bool {
-  (@link == search.link_to(barrister.name) and @is_of_person(barrister))
+  (@is_linked_to(search, barrister.name) and @is_of_person(barrister))
     or any connection in barrister.connections {
-      @link == search.link_to(connection.name) and @is_of_connection(barrister, connection)
+      @is_linked_to(search, connection.name) and @is_of_connection(barrister, connection)
     }
 }
 
@@ -123,7 +133,14 @@ pub spec fn Match.is_real(self, chambers: Chambers, today: time.Date, search: Se
 pub fn find(chambers: Chambers, instruction: Instruction) -> List<Match> {
   // No party, matter or connection is skipped.
   claim every party in instruction.parties {
-    covers(result, chambers, instruction.date, party, Search.new(chambers.register, party.name))
+    Search.new(chambers.register, party.name) returns _
+      and covers(
+        result,
+        chambers,
+        instruction.date,
+        party,
+        Search.new(chambers.register, party.name),
+      )
   }
 
   // No match is made up.
@@ -135,7 +152,14 @@ pub fn find(chambers: Chambers, instruction: Instruction) -> List<Match> {
   var found = List<Match>()
   for at, party in instruction.parties {
     invariant every done in instruction.parties[..at] {
-      covers(found, chambers, instruction.date, done, Search.new(chambers.register, done.name))
+      Search.new(chambers.register, done.name) returns _
+        and covers(
+          found,
+          chambers,
+          instruction.date,
+          done,
+          Search.new(chambers.register, done.name),
+        )
     }
 
     invariant every one in found {

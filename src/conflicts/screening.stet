@@ -1,8 +1,8 @@
 // Screens an instruction, and marks each barrister.
 import ./chambers { Chambers }
 import ./guarantees {
-  finds_nothing, is_fair, is_held_back, mark_follows_reasons, protects_current_client,
-  reasons_follow_matches, reviews_doubt,
+  finds_nothing, has_own_ground, is_close_to, is_fair, is_held_back, mark_follows_reasons,
+  protects_current_client, reasons_follow_matches, reviews_doubt, sees_through_names,
 }
 import ./matches { Match }
 import ./names { Name }
@@ -24,6 +24,7 @@ pub type Screening {
 }
 
 pub fn screen(chambers: Chambers, instruction: Instruction) -> Screening {
+  spec held = chambers.records
   spec members = chambers.records.barristers
   spec rules = chambers.records.policy
 
@@ -43,7 +44,7 @@ pub fn screen(chambers: Chambers, instruction: Instruction) -> Screening {
         every earlier in matter.parties {
           if Search.new(chambers.register, party.name) returns search
               and search.link_to(earlier.name) returns link {
-            protects_current_client(verdict, party, earlier, matter, instruction.date)
+            protects_current_client(held, verdict, party, earlier, matter, instruction.date)
               and reviews_doubt(verdict, link, matter)
           }
         }
@@ -58,6 +59,25 @@ pub fn screen(chambers: Chambers, instruction: Instruction) -> Screening {
         if link is not none { is_held_back(verdict) }
       }
     }
+  }
+
+  // Nobody escapes behind a former name or another company in their family.
+  claim every party in instruction.parties {
+    every matter in held.matters {
+      every earlier in matter.parties { sees_through_names(held, result, party, earlier, matter) }
+    }
+  }
+
+  claim every at, verdict in result.verdicts {
+    every party in instruction.parties {
+      if is_close_to(held, party, members[at]) { is_held_back(verdict) }
+    }
+  }
+
+  // A bar always rests on the barrister's own records, and never on a colleague's or on a likeness.
+  claim every at, verdict in result.verdicts {
+    verdict.status != :barred
+      or any party in instruction.parties { has_own_ground(held, verdict, members[at], party) }
   }
 
   // Every match comes from the records, so without a link to them, everyone is clear.
@@ -76,6 +96,23 @@ pub fn screen(chambers: Chambers, instruction: Instruction) -> Screening {
   verdicts = chambers.records.barristers.map(barrister => {
     judge(chambers.records.policy, barrister.name, found)
   })
+
+  prove every at, verdict in verdicts {
+    every one in found {
+      if one.is_held_by(verdict.barrister) and guarantees.may_bar(rules, one.link) {
+        has_own_ground(held, verdict, members[at], one.party)
+      }
+    }
+  } by {
+    guarantees.bar_has_own_ground(
+      chambers,
+      instruction.date,
+      Search.new(chambers.register, one.party.name),
+      one,
+      verdict,
+      at,
+    )
+  }
 
   Screening { instruction, matches: found, verdicts }
 }
