@@ -24,6 +24,13 @@ pub spec fn is_in_family(held: Records, party: Party, name: Name) -> Bool {
   are_family(kinship.edges_of(held.former_names, held.families), party.name.key, name.key)
 }
 
+// True if the name looks like the party or one of its family, or is tied to a company that does.
+pub spec fn may_be_party(held: Records, party: Party, name: Name) -> Bool {
+  edges = kinship.edges_of(held.former_names, held.families)
+  kinship.is_like_family(edges, party.name, name)
+    or kinship.is_behind_look_alike(edges, party.name, name)
+}
+
 // A current client's barristers can't oppose them under any name, or oppose their family without a
 // review. Nor can a colleague without a barrier.
 pub spec fn protects_current_client(
@@ -70,10 +77,13 @@ pub spec fn sees_through_names(
   }
 }
 
-// True if the party is the barrister or one of their connections, or is in the same family as one.
+// True if the party may be the barrister or one of their connections, or in the same family as one.
 pub spec fn is_close_to(held: Records, party: Party, barrister: Barrister) -> Bool {
   is_in_family(held, party, barrister.name)
-    or any connection in barrister.connections { is_in_family(held, party, connection.name) }
+    or may_be_party(held, party, barrister.name)
+    or any connection in barrister.connections {
+      is_in_family(held, party, connection.name) or may_be_party(held, party, connection.name)
+    }
 }
 
 spec fn can_bar(held: Records, party: Party, name: Name) -> Bool {
@@ -100,6 +110,19 @@ pub spec fn has_own_ground(
 // An uncertain match holds back each of the matter's barristers, whatever its roles and its age.
 pub spec fn reviews_doubt(verdict: Verdict, link: Link?, matter: Matter) -> Bool {
   is_held_back(verdict) or not works_on(verdict, matter) or link?.certainty != :uncertain
+}
+
+// The same, of the records themselves. A tie that the clerk recorded wins over a likeness.
+pub spec fn reviews_likeness(
+  held: Records,
+  verdict: Verdict,
+  party: Party,
+  earlier: Party,
+  matter: Matter,
+) -> Bool {
+  is_doubtful =
+    may_be_party(held, party, earlier.name) and not is_in_family(held, party, earlier.name)
+  is_held_back(verdict) or not works_on(verdict, matter) or not is_doubtful
 }
 
 // True if the search links its party to no name in any matter, to no connection and to no

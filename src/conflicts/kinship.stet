@@ -37,9 +37,29 @@ pub spec fn are_family(edges: [Edge], a: Str, b: Str) -> Bool {
   }
 }
 
-// True if the name is spelled just so somewhere in the former names or families.
-pub spec fn is_recorded(edges: [Edge], name: Name) -> Bool {
-  any edge in edges { edge.to == name }
+pub spec fn is_like(a: Name, b: Name) -> Bool { a.resembles(b) returns _ and a.resembles(b) }
+
+// The name looks like the party, or like any spelling of a name in the party's family.
+pub spec fn is_like_family(edges: [Edge], party: Name, name: Name) -> Bool {
+  is_like(party, name) or any near in edges {
+    are_family(edges, party.key, near.to.key) and is_like(near.to, name)
+  }
+}
+
+// A stranger who looks like one of the party's family has a relative that is, or looks like, the
+// name.
+pub spec fn is_behind_look_alike(edges: [Edge], party: Name, name: Name) -> Bool {
+  any twin in edges {
+    is_look_alike(edges, party, twin.to) and any far in edges {
+      far.to.key != twin.to.key
+        and are_family(edges, twin.to.key, far.to.key)
+        and (far.to.key == name.key or is_like(far.to, name))
+    }
+  }
+}
+
+pub spec fn is_look_alike(edges: [Edge], party: Name, name: Name) -> Bool {
+  is_like_family(edges, party, name) and not are_family(edges, party.key, name.key)
 }
 
 spec data Chain { keys: List<Text> }

@@ -36,6 +36,9 @@ pub type Register {
   // Each key has one entry.
   claim every key, id in @id_by_key { Int(id) < @entries.size and @entries[id].name.key == key }
   claim every at, entry in @entries { @id_by_key.get(entry.name.key) is some(id) and Int(id) == at }
+  claim every entry in @entries {
+    every name in entry.spellings { name.key == entry.name.key }
+  }
   claim every _, id in @first_by_bare_key { Int(id) < @entries.size }
   // All that was recorded is here, and nothing else is, apart from the edges between namesakes.
   claim every edge in @recorded {

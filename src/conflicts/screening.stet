@@ -2,7 +2,8 @@
 import ./chambers { Chambers }
 import ./guarantees {
   finds_nothing, has_own_ground, is_close_to, is_fair, is_held_back, mark_follows_reasons,
-  protects_current_client, reasons_follow_matches, reviews_doubt, sees_through_names,
+  protects_current_client, reasons_follow_matches, reviews_doubt, reviews_likeness,
+  sees_through_names,
 }
 import ./matches { Match }
 import ./names { Name }
@@ -71,6 +72,15 @@ pub fn screen(chambers: Chambers, instruction: Instruction) -> Screening {
   claim every at, verdict in result.verdicts {
     every party in instruction.parties {
       if is_close_to(held, party, members[at]) { is_held_back(verdict) }
+    }
+  }
+
+  // A likeness is never cleared, even if it's to a former name or to a company in the family.
+  claim every verdict in result.verdicts {
+    every party in instruction.parties {
+      every matter in held.matters {
+        every earlier in matter.parties { reviews_likeness(held, verdict, party, earlier, matter) }
+      }
     }
   }
 

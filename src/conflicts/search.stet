@@ -1,5 +1,5 @@
 // Finds whether, and how surely, a name in the records stands for a party to a new instruction.
-import ./kinship { Edge, are_family, are_same_party }
+import ./kinship { Edge, are_family, are_same_party, is_like, is_look_alike }
 import ./names { Name }
 import ./register { Register, Step }
 
@@ -21,7 +21,13 @@ pub type Search {
   pub readonly recorded: ProofOnly<List<Edge>>,
 }
   claim is_whole_family(@certain, @recorded, @party)
-  claim are_doubtful(@doubtful)
+  claim are_doubtful(@doubtful, @recorded)
+  claim have_spellings(@certain, @recorded)
+  claim every edge in @recorded {
+    if is_look_alike(@recorded, @party, edge.to) {
+      has_relatives(@doubtful, @certain, @recorded, edge.to.key)
+    }
+  }
   claim @certain.get(@party.key) is some(lead)
     and lead.spellings.has(@party)
     and lead.link.certainty == :same_party
@@ -31,8 +37,49 @@ spec fn is_whole_family(leads: Map<Text, Lead>, edges: [Edge], party: Name) -> B
     and every key, lead in leads { is_as_recorded(lead.link, edges, party, key) }
 }
 
-spec fn are_doubtful(leads: Map<Text, Lead>) -> Bool {
-  every _, lead in leads { lead.link.certainty == :uncertain }
+spec fn are_doubtful(leads: Map<Text, Lead>, edges: [Edge]) -> Bool {
+  have_spellings(leads, edges) and every _, lead in leads { lead.link.certainty == :uncertain }
+}
+
+// Each lead has every spelling that the clerk gave its name.
+spec fn have_spellings(leads: Map<Text, Lead>, edges: [Edge]) -> Bool {
+  every edge in edges {
+    if leads.get(edge.to.key) is some(lead) { lead.spellings.has(edge.to) }
+  }
+}
+
+// Each relative of `start` has a lead.
+spec fn has_relatives(
+  leads: Map<Text, Lead>,
+  certain: Map<Text, Lead>,
+  edges: [Edge],
+  start: Str,
+) -> Bool {
+  every key: Text {
+    if key != start and are_family(edges, start, key) { leads.has(key) or certain.has(key) }
+  }
+}
+
+spec fn has_like(leads: Map<Text, Lead>, name: Name) -> Bool {
+  any key, lead in leads {
+    key != name.key and any spelling in lead.spellings { is_like(spelling, name) }
+  }
+}
+
+spec fn keeps_keys(leads: Map<Text, Lead>, before: Map<Text, Lead>) -> Bool {
+  every key, _ in before { leads.has(key) }
+}
+
+spec fn have_been_walked(
+  walked: Set<register.Id>,
+  leads: Map<Text, Lead>,
+  certain: Map<Text, Lead>,
+  book: Register,
+) -> Bool {
+  every id in walked {
+    book.entries.get(Int(id)) is some(entry)
+      and has_relatives(leads, certain, book.recorded, entry.name.key)
+  }
 }
 
 spec fn is_as_recorded(link: Link, edges: [Edge], party: Name, key: Str) -> Bool {
@@ -57,7 +104,7 @@ pub fn Search.new(book: Register, party: Name) -> Search {
 }
 
 fn certain_leads(book: Register, party: Name) -> Map<Text, Lead> {
-  claim is_whole_family(result, book.recorded, party)
+  claim is_whole_family(result, book.recorded, party) and have_spellings(result, book.recorded)
   claim result.get(party.key) is some(lead) and lead.spellings.has(party)
 
   start = book.find(party)
@@ -79,6 +126,7 @@ fn certain_leads(book: Register, party: Name) -> Map<Text, Lead> {
   relatives = book.relatives(start else return leads)
   for at, relative in relatives[1..] {
     invariant leads.get(party.key) is some(lead) and lead.spellings.has(party)
+    invariant have_spellings(leads, book.recorded)
     invariant every done in relatives[..at + 1] { leads.has(book.key_of(done)) }
     invariant every key, lead in leads {
       are_family(book.recorded, party.key, key)
@@ -95,14 +143,26 @@ fn certain_leads(book: Register, party: Name) -> Map<Text, Lead> {
 }
 
 fn doubtful_leads(book: Register, party: Name, certain: Map<Text, Lead>) -> Map<Text, Lead> {
-  claim are_doubtful(result)
+  claim are_doubtful(result, book.recorded)
+  claim every edge in book.recorded {
+    if not certain.has(edge.to.key) and has_like(certain, edge.to) {
+      has_relatives(result, certain, book.recorded, edge.to.key)
+    }
+  }
 
   // These would be certain if no name had a note, so their look-alikes are followed too.
   var behind_notes = Map<Text, Lead>(), walked = Set<register.Id>()
   follow_namesakes(edit behind_notes, edit walked, book, party, [], certain)
 
   var leads = behind_notes
-  for entry in book.entries {
+  for at, entry in book.entries {
+    invariant are_doubtful(leads, book.recorded) and have_been_walked(walked, leads, certain, book)
+    invariant every done in book.entries[..at] {
+      certain.has(done.name.key)
+        or (every name in done.spellings { not has_like(certain, name) })
+        or has_relatives(leads, certain, book.recorded, done.name.key)
+    }
+
     if certain.has(entry.name.key) { continue }
     for name in entry.spellings {
       first =
@@ -124,10 +184,17 @@ fn follow_namesakes(
   steps: [Step],
   certain: Map<Text, Lead>,
 ) {
-  proved require are_doubtful(leads)
-  claim are_doubtful(leads)
+  proved require are_doubtful(leads, book.recorded), have_been_walked(walked, leads, certain, book)
+  claim are_doubtful(leads, book.recorded) and keeps_keys(leads, old leads)
+  claim have_been_walked(walked, leads, certain, book)
+  claim if book.find(name) is not none { has_relatives(leads, certain, book.recorded, name.key) }
 
-  for start in book.find_namesakes(name) {
+  starts = book.find_namesakes(name)
+  for at, start in starts {
+    invariant are_doubtful(leads, book.recorded) and keeps_keys(leads, old leads)
+    invariant have_been_walked(walked, leads, certain, book)
+    invariant every done in starts[..at] { walked.has(done) }
+
     if not walked.add(start) { continue }
     namesake = book.entries[start].name
     last: List<Step> = if namesake.key == name.key { [] } else { [looks_like(namesake)] }
@@ -143,15 +210,25 @@ fn add_relatives(
   steps: [Step],
   certain: Map<Text, Lead>,
 ) {
-  proved require Int(start) < book.entries.size, are_doubtful(leads)
-  claim are_doubtful(leads)
+  proved require Int(start) < book.entries.size, are_doubtful(leads, book.recorded)
+  spec start_key = book.entries[start].name.key
+  claim are_doubtful(leads, book.recorded) and keeps_keys(leads, old leads)
+  claim has_relatives(leads, certain, book.recorded, start_key)
 
   // The plain walk goes first, so that the officer is shown recorded ties wherever they're enough.
-  for past_notes in [false, true] {
+  for round, past_notes in [false, true] {
+    invariant are_doubtful(leads, book.recorded) and keeps_keys(leads, old leads)
+    invariant round == 0 or has_relatives(leads, certain, book.recorded, start_key)
+
     relatives = book.relatives(start, past_notes)
 
     // The start is left out, since a look-alike of a look-alike needn't be like the party.
-    for relative in relatives[1..] {
+    for at, relative in relatives[1..] {
+      invariant are_doubtful(leads, book.recorded) and keeps_keys(leads, old leads)
+      invariant every done in relatives[1..at + 1] {
+        leads.has(book.key_of(done)) or certain.has(book.key_of(done))
+      }
+
       entry = book.entries[relative.id]
       key = entry.name.key
       if leads.has(key) or certain.has(key) { continue }
@@ -163,6 +240,8 @@ fn add_relatives(
 
 // A name doesn't count as a look-alike of its own lead.
 fn link_by_likeness(leads: Map<Text, Lead>, name: Name) -> Link? {
+  claim if has_like(leads, name) { result is not none }
+
   for key, lead in leads {
     if lead.spellings.any(spelling => spelling.resembles(name)) and key != name.key {
       return Link { certainty: :uncertain, steps: lead.link.steps + [looks_like(name)] }
@@ -183,6 +262,10 @@ pub fn Search.link_to(self, name: Name) -> Link? {
   claim (result?.certainty == :same_party) == are_same_party(@recorded, @party.key, name.key)
   claim (result?.certainty is some(:same_party | :same_family))
     == are_family(@recorded, @party.key, name.key)
+
+  // A misspelling at either end, or at both, doesn't lose the link.
+  claim if kinship.is_like_family(@recorded, @party, name) { result is not none }
+  claim if kinship.is_behind_look_alike(@recorded, @party, name) { result is not none }
 
   proof kinship.same_party_is_family(@recorded, @party.key)
   if @certain.get(name.key) is some(lead) { return lead.link }
