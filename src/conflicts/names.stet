@@ -1,4 +1,6 @@
 // The name of a person or an organization, and how two names compare.
+part proofs/readings
+
 import text_search
 import unicode
 import ./notes
@@ -26,6 +28,17 @@ pub Name is FromText {
 
 // Returns none if there's no letter or digit, since such a name would match nothing and be cleared.
 pub fn Name.of(written: Str) -> Name? {
+  // The key comes from the name as it's written, and from no other reading.
+  claim (result is none) == key_of(words_in(folded(written))).is_empty()
+  claim if result is some(name) {
+    name.written == written
+      and name.key == key_of(words_in(folded(written)))
+      and name.readings.has(profile_of(name.key))
+  }
+
+  // It has each reading, and no others.
+  claim if result is some(name) { are_readings_of(name.readings, folded(written)) }
+
   text = folded(written)
   key = key_of(words_in(text))
   if key.is_empty() { return none }
@@ -33,7 +46,12 @@ pub fn Name.of(written: Str) -> Name? {
   var keys = List<Text>(), bare_key = key
   add_readings(edit keys, text, key)
   if notes.may_have_note(text) {
-    for at, reading in notes.set_aside(text) {
+    without_notes = notes.set_aside(text)
+    for at, reading in without_notes {
+      invariant every one: Text {
+        keys.has(one) == (is_key_of(one, text, key) or is_key_of_any(one, without_notes[..at]))
+      }
+
       other = key_of(words_in(reading))
       if not is_telling(other) { continue }
       add_readings(edit keys, reading, other)
@@ -41,16 +59,54 @@ pub fn Name.of(written: Str) -> Name? {
     }
   }
 
-  Name { written, key, bare_key, readings: keys.map(one => Profile.of(one, written_out(one))) }
+  prove every one: Text { keys.has(one) == is_reading(one, text) }
+  Name { written, key, bare_key, readings: keys.map(one => profile_of(one)) }
 }
+
+spec fn are_readings_of(readings: [Profile], text: Str) -> Bool {
+  (every one: Text {
+    if is_reading(one, text) { readings.has(profile_of(one)) }
+  })
+    and every reading in readings {
+      any one: Text { is_reading(one, text) and reading == profile_of(one) }
+    }
+}
+
+// True if `one` is a key of `text` as it's written, or with its notes set aside.
+spec fn is_reading(one: Str, text: Str) -> Bool {
+  is_key_of(one, text, key_of(words_in(text)))
+    or (notes.may_have_note(text) and is_key_of_any(one, notes.set_aside(text)))
+}
+
+spec fn is_key_of_any(one: Str, texts: [Text]) -> Bool {
+  any text in texts {
+    is_telling(key_of(words_in(text))) and is_key_of(one, text, key_of(words_in(text)))
+  }
+}
+
+spec fn is_key_of(one: Str, text: Str, key: Str) -> Bool {
+  one == key
+    or one == undotted_key(text, key)
+    or similarity.without_honours(key, undotted_key(text, key)) == one
+}
+
+fn profile_of(key: Str) -> Profile { Profile.of(key, written_out(key)) }
 
 // Adds the key of `text`, and its keys without a legal form's dots and without honours. Those never
 // replace the first, since "S.A." or "JP" may be someone's initials.
 fn add_readings(edit keys: List<Text>, text: Str, key: Str) {
-  undotted = if text.has('.') { key_of(words_in(with_legal_forms_joined(text))) } else { Text(key) }
+  claim every one: Text {
+    keys.has(one) == ((old keys).has(one) or is_key_of(one, text, key))
+  }
+
+  undotted = undotted_key(text, key)
   _ = keys.push_unique(key)
   _ = keys.push_unique(undotted)
   if similarity.without_honours(key, undotted) is some(plain) { _ = keys.push_unique(plain) }
+}
+
+fn undotted_key(text: Str, key: Str) -> Text {
+  if text.has('.') { key_of(words_in(with_legal_forms_joined(text))) } else { Text(key) }
 }
 
 // Turns "b.v." or "b. v." into "bv". It leaves "u.s.a." alone, though that ends in a legal form.

@@ -92,6 +92,31 @@ test "only a whole legal form, written with dots, is one" {
   expect key("Acme Shipping B.V.") != key("Acme Shipping BV")
 }
 
+fn both_keys(text: Str) -> (Text, Text) {
+  plain = key_of(words_in(text))
+  (plain, undotted_key(text, plain))
+}
+
+// `notes_hide_no_likeness` takes this on trust.
+test "setting a note aside leaves just the name, whatever they say" (written: Text, said: Text) {
+  plain = "x {folded(written)}".words().list().join(" ")
+  remark = unicode.split_where(folded(said), c => c is '(' | ')' | '[' | ']').join("")
+  if plain.has('(') or plain.has('[') or plain.contains("t/a") or plain.contains("trading as") {
+    return
+  }
+
+  expect notes.set_aside(plain).all(reading => both_keys(reading) == both_keys(plain))
+  for noted in [
+    "{plain} ({remark})",
+    "[{remark}] {plain}",
+    "{plain} [{remark}",
+    "{plain} t/a {remark}",
+    "({remark}) {plain} trading as {remark} ({remark})",
+  ] {
+    expect notes.may_have_note(noted) and both_keys(notes.set_aside(noted)[0]) == both_keys(plain)
+  }
+}
+
 // The name as it was compared before it had other readings.
 fn only_as_written(written: Str) -> Name {
   plain = name(written).key
