@@ -28,6 +28,9 @@ fn screen_files(records_file: Path, instruction_file: Path) -> screening.Screeni
 }
 
 fn report(command: Command) -> Text {
+  // The inquirer's command gives the inquirer's report, with nothing added.
+  claim if succeeds and command is :inquirer(..) { inquirer.report returned result }
+
   match command {
     :officer(held, offered) => officer.report(screen_files(held.path(), offered.path()))
     :inquirer(held, offered) => inquirer.report(screen_files(held.path(), offered.path()))
@@ -37,6 +40,11 @@ fn report(command: Command) -> Text {
 // A complaint about a file can quote from it, and the two files may have been given the wrong way
 // round. So the inquirer's command, whose output may be passed on unread, gives no details.
 fn complaint(command: Command, failure: Failure) -> Text {
+  claim if command is :inquirer(..) {
+    result == "a mistake in the records: the officer command gives the details"
+      or result == "a mistake in the instruction: the officer command gives the details"
+  }
+
   (file, details) = match failure {
     :bad_records(details) => ("the records", details)
     :bad_instruction(details) => ("the instruction", details)
@@ -49,6 +57,11 @@ fn complaint(command: Command, failure: Failure) -> Text {
 }
 
 fn main() -> u8 {
+  // Only the report is printed, so a slip in a file gives no marks at all.
+  claim before io.write_stdout(printed) {
+    any report(_) returned made { printed == made.bytes }
+  }
+
   command = cli.read<Command>("conflicts") catch e { return cli.report(e) }
   text = report(command) catch e {
     return match e {

@@ -30,6 +30,19 @@ test "the inquirer is told each mark, and nothing else" with scenarios {
   })
 }
 
+test "an instruction between strangers leaves everyone clear" with scenarios {
+  strangers =
+    `{"name": "New", "date": "2027-01-07", "parties": [{"name": "Vale", "role": "client"}]}`
+  expected = ["Asha Rao KC", "Ben Cole", "Clara Okafor", "Dafydd Pryce"].map(member => {
+    "{member}: clear\n  Our check found nothing to prevent this barrister from acting.\n"
+  })
+
+  with_demo(() => {
+    write_file("new", strangers)
+    expect run_command("inquirer records new") == CommandResult { stdout: expected.join("") }
+  })
+}
+
 test "the officer is told why" with scenarios {
   with_demo(() => {
     run = run_command("officer records new")
@@ -63,6 +76,18 @@ test "a bad instruction, a missing file and a missing command are refused" with 
     expect run_command("officer records x")
       == CommandResult { exit_code: 2, stderr: "conflicts: \"x\": no such file or folder\n" }
     expect run_command("records new").exit_code == 2
+  })
+}
+
+test "a misspelled field is refused, wherever it is in either file" with scenarios {
+  (file, valid) = each(("records", demo_records), ("new", demo_instruction))
+  with_demo(() => {
+    for at in 0..valid.size {
+      if not valid[at..].starts_with(`":`) { continue }
+      write_file(file, concat([valid[..at], "x", valid[at..]]))
+      run = run_command("inquirer records new")
+      expect run.exit_code == 1 and run.stdout == ""
+    }
   })
 }
 

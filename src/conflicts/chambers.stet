@@ -53,7 +53,20 @@ spec fn is_assigned(matter: Matter, barristers: [Barrister]) -> Bool {
   }
 }
 
+spec fn hangs_together(supplied: Records) -> Bool {
+  supplied.barristers.size > 0
+    and supplied.barristers.all_distinct(barrister => barrister.name.key)
+    and supplied.matters.all_distinct(matter => matter.reference)
+    and every matter in supplied.matters {
+      matter.parties.size > 0 and is_assigned(matter, supplied.barristers)
+    }
+}
+
 pub fn Chambers.new(take supplied: Records) -> Chambers {
+  // Records are accepted just when they hang together, and nothing in them is dropped.
+  claim succeeds == hangs_together(old supplied)
+  claim if succeeds { result.records == old supplied }
+
   if supplied.barristers.is_empty() { fail Mistake.no_barristers }
 
   var members = Set<Text>()
