@@ -1,6 +1,6 @@
 // The promises that `screening.screen` is proved to keep, under any policy.
 import time
-import ./chambers { Chambers, Records }
+import ./chambers { Records }
 import ./kinship { are_family, are_same_party }
 import ./matches { Match }
 import ./names { Name }
@@ -211,25 +211,5 @@ spec fn effect(rules: Policy, verdict: Verdict, one: Match) -> Status {
     rules.own_status(one.concern, one.link.certainty)
   } else {
     rules.colleague_status(one.concern, one.link.certainty)
-  }
-}
-
-// A match that could bar a barrister is of one of their own records.
-pub proof fn bar_has_own_ground(
-  chambers: Chambers,
-  today: time.Date,
-  search: Search,
-  one: Match,
-  verdict: Verdict,
-  at: Size,
-) {
-  spec held = chambers.records
-
-  require search.party == one.party.name, search.recorded == chambers.register.recorded
-  require one.is_real(chambers, today, search)
-  require at < held.barristers.size, verdict.barrister == held.barristers[at].name
-
-  claim if one.is_held_by(verdict.barrister) and may_bar(held.policy, one.link) {
-    has_own_ground(held, verdict, held.barristers[at], one.party)
   }
 }

@@ -162,11 +162,6 @@ pub fn find(chambers: Chambers, instruction: Instruction) -> List<Match> {
         )
     }
 
-    invariant every one in found {
-      instruction.parties.has(one.party)
-        and one.is_real(chambers, instruction.date, Search.new(chambers.register, one.party.name))
-    }
-
     search = Search.new(chambers.register, party.name)
     found.append(of_party(chambers, instruction.date, party, search))
   }

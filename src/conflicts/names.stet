@@ -48,6 +48,7 @@ pub fn Name.of(written: Str) -> Name? {
   if notes.may_have_note(text) {
     without_notes = notes.set_aside(text)
     for at, reading in without_notes {
+      // A reading only ever adds keys, which is what rule 9 in NOTES.md rests on.
       invariant every one: Text {
         keys.has(one) == (is_key_of(one, text, key) or is_key_of_any(one, without_notes[..at]))
       }

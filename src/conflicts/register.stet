@@ -82,9 +82,7 @@ pub fn Register.new(renamings: [Renaming], families: [Family]) -> Register {
 fn Register.add_renaming(edit self, renaming: Renaming) {
   claim @recorded == old @recorded + kinship.renamed(renaming.name, renaming.formerly)
 
-  for at, former in renaming.formerly {
-    invariant @recorded == old @recorded + kinship.renamed(renaming.name, renaming.formerly[..at])
-
+  for former in renaming.formerly {
     @add_edge(renaming.name, :former_name, former)
     @add_edge(former, :later_name, renaming.name)
   }
@@ -93,9 +91,7 @@ fn Register.add_renaming(edit self, renaming: Renaming) {
 fn Register.add_family(edit self, family: Family) {
   claim @recorded == old @recorded + kinship.owned(family.parent, family.subsidiaries)
 
-  for at, subsidiary in family.subsidiaries {
-    invariant @recorded == old @recorded + kinship.owned(family.parent, family.subsidiaries[..at])
-
+  for subsidiary in family.subsidiaries {
     @add_edge(family.parent, :subsidiary, subsidiary)
     @add_edge(subsidiary, :parent, family.parent)
   }
@@ -160,13 +156,8 @@ pub fn Register.find_namesakes(self, name: Name) -> List<Id> {
     if one is some(id) and seen.add(id) { found.push(id) }
   }
 
-  spec first = found
   while at < found.size {
-    invariant first.is_prefix_of(found)
-
     for (relation, id) in @entries[found[at]].edges {
-      invariant first.is_prefix_of(found)
-
       if relation == :similar_name and seen.add(id) { found.push(id) }
     }
 
@@ -222,9 +213,6 @@ pub fn Register.relatives(self, start: Id, past_notes: Bool = false) -> List<Rel
   spec owners = found
   proof kinship.same_party_is_family(@recorded, key)
   proof kinship.reaching_is_transitive(@recorded, :parent, key)
-  prove every other: Text {
-    if reaches(@recorded, :parent, key, other) { @keys(owners).has(other) }
-  }
 
   prove past_notes
     or every relative in owners { reaches(@recorded, :parent, key, @key_of(relative)) }

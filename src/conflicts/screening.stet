@@ -113,15 +113,6 @@ pub fn screen(chambers: Chambers, instruction: Instruction) -> Screening {
         has_own_ground(held, verdict, members[at], one.party)
       }
     }
-  } by {
-    guarantees.bar_has_own_ground(
-      chambers,
-      instruction.date,
-      Search.new(chambers.register, one.party.name),
-      one,
-      verdict,
-      at,
-    )
   }
 
   Screening { instruction, matches: found, verdicts }

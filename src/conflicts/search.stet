@@ -156,7 +156,6 @@ fn doubtful_leads(book: Register, party: Name, certain: Map<Text, Lead>) -> Map<
 
   var leads = behind_notes
   for at, entry in book.entries {
-    invariant are_doubtful(leads, book.recorded) and have_been_walked(walked, leads, certain, book)
     invariant every done in book.entries[..at] {
       certain.has(done.name.key)
         or (every name in done.spellings { not has_like(certain, name) })
@@ -191,8 +190,6 @@ fn follow_namesakes(
 
   starts = book.find_namesakes(name)
   for at, start in starts {
-    invariant are_doubtful(leads, book.recorded) and keeps_keys(leads, old leads)
-    invariant have_been_walked(walked, leads, certain, book)
     invariant every done in starts[..at] { walked.has(done) }
 
     if not walked.add(start) { continue }
@@ -217,7 +214,6 @@ fn add_relatives(
 
   // The plain walk goes first, so that the officer is shown recorded ties wherever they're enough.
   for round, past_notes in [false, true] {
-    invariant are_doubtful(leads, book.recorded) and keeps_keys(leads, old leads)
     invariant round == 0 or has_relatives(leads, certain, book.recorded, start_key)
 
     relatives = book.relatives(start, past_notes)

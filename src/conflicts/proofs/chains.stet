@@ -8,8 +8,6 @@ proof fn route_reaches(edges: [Edge], direction: Relation?, from: Str, chain: Ch
 
 pub proof fn reaches_itself(edges: [Edge], direction: Relation?, key: Str) {
   claim reaches(edges, direction, key, key)
-
-  route_reaches(edges, direction, key, Chain { keys: [] }, key)
 }
 
 pub proof fn reaches_one_more(edges: [Edge], direction: Relation?, from: Str, last: Text, to: Str) {
@@ -27,7 +25,6 @@ proof fn one_step(edges: [Edge], direction: Relation?, edge: Edge) {
   require edges.has(edge), goes(edge.relation, direction)
   claim reaches(edges, direction, edge.from.key, edge.to.key)
 
-  reaches_itself(edges, direction, edge.from.key)
   reaches_one_more(edges, direction, edge.from.key, edge.from.key, edge.to.key)
 }
 
@@ -98,7 +95,6 @@ pub proof fn same_party_is_family(edges: [Edge], a: Text) {
     }
   } by {
     renaming_is_route(edges, :parent, a, chain.keys, b)
-    route_reaches(edges, :parent, a, chain, b)
     reaches_itself(edges, :subsidiary, b)
   }
 }

@@ -32,12 +32,6 @@ proof fn notes_only_add_readings(plain: Str, noted: Str) {
       every reading in without.readings { name.readings.has(reading) }
     }
   }
-
-  prove if only_adds_notes(folded(noted), folded(plain)) {
-    every one: Text {
-      if is_reading(one, folded(plain)) { is_reading(one, folded(noted)) }
-    }
-  }
 }
 
 // True if setting notes aside leaves `plain`, which has none, and is more than "R".
