@@ -1,4 +1,6 @@
 // What the clerk has recorded about how names belong together: former names and company families.
+part proofs/walk
+
 import ./kinship { Edge, are_family, are_same_party, edges_of, goes, reaches }
 import ./names { Name }
 
@@ -31,6 +33,7 @@ pub type Register {
   pub readonly entries: List<Entry> = [],
   id_by_key: Map<Text, Id> = Map(),
   first_by_bare_key: Map<Text, Id> = Map(),
+  // What it was made from, so that claims can go back to the clerk's records.
   pub readonly recorded: ProofOnly<List<Edge>> = proof_only([]),
 }
   // Each key has one entry.
@@ -132,15 +135,6 @@ fn Register.add_entry(edit self, name: Name) -> Id {
   id = Id.at(@entries, @entries.size - 1)
   @id_by_key[name.key] = id
   id
-}
-
-spec fn Register.extends(self, before: Register) -> Bool {
-  @recorded == before.recorded
-    and @entries.size >= before.entries.size
-    and every at, entry in before.entries {
-      @entries[at].name == entry.name
-        and every name in entry.spellings { @entries[at].spellings.has(name) }
-    }
 }
 
 pub fn Register.find(self, name: Name) -> Id? { @id_by_key.get(name.key) }
@@ -301,31 +295,6 @@ fn Register.spread(self, edit found: List<Relative>, direction: Relation?, past_
   }
 
   proof kinship.stays_inside(@recorded, direction, @keys(found))
-}
-
-spec fn has_followed(edges: [(Relation, Id)], direction: Relation?, seen: Set<Id>) -> Bool {
-  every (relation, id) in edges {
-    if goes(relation, direction) { seen.has(id) }
-  }
-}
-
-// `found` begins with `before`, and the rest are new.
-spec fn Register.is_spread_from(
-  self,
-  found: [Relative],
-  before: [Relative],
-  direction: Relation?,
-  past_notes: Bool,
-) -> Bool {
-  before.is_prefix_of(found)
-    and @has_entries(found)
-    and (every at in before.size..found.size {
-      found[at].is_same_party == (direction is none)
-        and every earlier in before { earlier.id != found[at].id }
-    })
-    and (past_notes or every relative in found {
-      any from in @keys(before) { reaches(@recorded, direction, from, @key_of(relative)) }
-    })
 }
 
 // Returns the steps from the first of `relatives` to one of the others.
