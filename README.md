@@ -117,27 +117,53 @@ any failure to read the records, is confidential.
 
 ## What's proved
 For any records and any policy, whenever a screening finishes:
-- Every barrister gets one mark, and every party is looked for in every matter and connection.
+- Every barrister gets one mark, and every party is looked for in every matter and connection, and
+  among the barristers.
+- Former names and families are followed to any depth, so a party is matched under each of its names
+  and as each company in its family. A match is certain just when the names are the same, or the
+  clerk's records join them.
+- Every match is of a real matter, connection or barrister, and lists that record's own barristers.
+  If nothing in the records is linked to any party, everyone is clear.
+- If the opponent is a current client, under any recorded name, that client's barristers are barred.
+  If it's in that client's family, they at least need review. Either way, no colleague is clear.
+- A name that's similar to the party, or to any recorded spelling of a name in its family, is
+  matched. So are the relatives of a look-alike outside the family, and names similar to those.
 - A barrister with an uncertain match in their own matter, or any match among their connections,
   needs review or is barred. So does a colleague whom an uncertain match would affect if confirmed.
 - A match that bars a barrister leaves them barred, whatever else is found. No concern of their own
   leaves them clear or needing only a barrier.
-- If the opponent has the same name as a current client, that client's barristers are barred, and
-  none of their colleagues is clear.
-- A barrister is only barred by a match that's listed as their own, and never by an uncertain one.
+- A barrister is only barred if a party is that barrister, is their own connection or is in their
+  own matter, or with `family_can_bar`, is in the family of one of those. A likeness never bars.
+- A barrister's reasons are the matches that affect them, each once. Their mark is that of the most
+  serious reason, and is clear just when there's none.
 - The inquirer's report depends on the barristers' names and marks alone, so nothing in it is taken
-  from a matter.
-- In records that were accepted, every matter belongs to at least one listed barrister.
+  from a matter. The inquirer's command adds nothing to it, and has only two fixed complaints about
+  what's in a file.
+
+Of two names, and of records once they've been read:
+- Names that are similar as they're written stay so, whatever other readings they have.
+- Names that have no notes and are similar stay so with notes, provided that setting the notes aside
+  gives those names back, and neither is only "R". Finding the notes is only tested.
+- Records are accepted, whole, just when they have a barrister, no barrister or reference is
+  repeated, and every matter has a party and at least one barrister, all of them listed.
+
+The claims on a screening are on `screen`, in the terms of guarantees.stet and kinship.stet. They
+use the code's own idea of which names are the same or similar, which concern two roles raise, and
+what the policy makes of it.
 
 ## What's only tested
 - Which names are the same or similar. This is a judgment, and a name that's different enough will
   be missed.
-- That notes, titles, honours and dotted legal forms hide no match and bar nobody. They're drawn at
-  random and added to names that match, and notes are added all through the model's records.
-- Following former names and families, the lookback period, the rest of the policy's table, and
-  that a match listed as a barrister's own really is. Whole screenings are compared with a plain
-  model, on generated records.
-- Reading the files, the officer's report, and that the command prints the right reader's report.
+- That notes are found, and that titles, honours and dotted legal forms are set aside. They're drawn
+  at random and added to names that match.
+- That a note in the former names or families hides no match, and that there are no needless
+  uncertain matches. The same goes for the lookback period and the rest of the policy's table. Whole
+  screenings are compared with a plain model, match by match and reason by reason, and then again
+  with notes all through the records. It draws every role, shared matters, barristers who are
+  parties, trading names and changed policies.
+- That a whole screening finds all that it would if names were read only as they're written. Drawn
+  records are screened both ways.
+- Reading the files, the officer's report, and the route that it shows for each match.
 - Size. 120 barristers, 50,000 matters and a party with a family of 500 companies take about 6
   seconds and 280 MB, or 15 seconds and 580 MB with a note beside every party. The time grows with
   the matters times the size of the party's family.

@@ -29,7 +29,7 @@ pub fn screen(chambers: Chambers, instruction: Instruction) -> Screening {
   spec members = chambers.records.barristers
   spec rules = chambers.records.policy
 
-  claim result.verdicts.size == members.size
+  claim result.instruction == instruction and result.verdicts.size == members.size
   claim every at, verdict in result.verdicts { verdict.barrister == members[at].name }
   claim every verdict in result.verdicts { is_fair(rules, verdict, result.matches) }
 
