@@ -38,6 +38,13 @@ test "records that don't hang together are refused" {
     == "matter M-1 names A Rao, who isn't in the list of barristers"
 }
 
+test "a barrister who is also listed under a former name is refused" {
+  renamed = `, {"name": "Asha Cole"}],`
+    + ` "former_names": [{"name": "Asha Cole", "formerly": ["Asha Rao"]}`
+  expect complaint(asha, asha + renamed)
+    == "the barrister Asha Rao is listed twice, since the former names make them Asha Cole"
+}
+
 test "a slip of the keyboard is refused" {
   expect complaint("connections", "conections")
     == `"barristers[0]": line 1: conections isn't allowed here. Did you mean connections?`
