@@ -44,12 +44,24 @@ pub type Chambers { pub readonly records: Records, pub readonly register: Regist
   claim every matter in @records.matters { is_assigned(matter, @records.barristers) }
   // No two barristers have the same name, so nobody's connection counts as another's own.
   claim @records.barristers.all_distinct(barrister => barrister.name.key)
+  // Nor are they one person under two names, whose own matter would count as a colleague's.
+  claim are_different_people(@records)
   // The register holds the former names and families of these records, and no others.
   claim @register.recorded == kinship.edges_of(@records.former_names, @records.families)
 
 spec fn is_assigned(matter: Matter, barristers: [Barrister]) -> Bool {
   matter.barristers.size > 0 and every name in matter.barristers {
     any barrister in barristers { barrister.name.key == name.key }
+  }
+}
+
+spec fn are_different_people(supplied: Records) -> Bool {
+  edges = kinship.edges_of(supplied.former_names, supplied.families)
+  every one in supplied.barristers {
+    every other in supplied.barristers {
+      one.name.key == other.name.key
+        or not kinship.are_same_party(edges, one.name.key, other.name.key)
+    }
   }
 }
 
