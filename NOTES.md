@@ -43,6 +43,8 @@
 - A barred barrister stays barred if they also have an uncertain match. The officer sees both.
 - A matter has to name its barristers as the list of barristers does, and references are unique. So
   someone who has left chambers stays on the list for as long as their matters do.
+- Two listed barristers whom the former names join are one person listed twice, and are refused. A
+  barrister who changes their name is listed once, with all of their matters under that name.
 - A name with no letter or digit is refused.
 - The inquirer's report names every listed barrister, even one who is a party to some matter. Its
   explanations are fixed sentences, which aren't censored if a party happens to be called, say,

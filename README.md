@@ -144,8 +144,9 @@ Of two names, and of records once they've been read:
 - Names that are similar as they're written stay so, whatever other readings they have.
 - Names that have no notes and are similar stay so with notes, provided that setting the notes aside
   gives those names back, and neither is only "R". Finding the notes is only tested.
-- Records are accepted, whole, just when they have a barrister, no barrister or reference is
-  repeated, and every matter has a party and at least one barrister, all of them listed.
+- Records are accepted, whole, just when they have a barrister, no reference is repeated, no
+  barrister is listed twice by one name or by a former name, and every matter has a party and at
+  least one barrister, all of them listed.
 
 The claims on a screening are on `screen`, in the terms of guarantees.stet and kinship.stet. They
 use the code's own idea of which names are the same or similar, which concern two roles raise, and

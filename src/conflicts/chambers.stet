@@ -1,6 +1,7 @@
 // A chambers' records, once they're known to hang together.
 import json { Json }
 import ./kinship
+import ./names { Name }
 import ./policy { Policy }
 import ./records { Barrister, Matter }
 import ./register { Family, Register, Renaming }
@@ -20,6 +21,7 @@ pub Records is Json
 pub type Mistake =
   | no_barristers
   | repeated_barrister(name: Text)
+  | renamed_barrister(name: Text, other_name: Text)
   | repeated_reference(reference: Text)
   | no_parties(reference: Text)
   | unassigned(reference: Text)
@@ -30,6 +32,8 @@ pub Mistake is Shown {
     match self {
       :no_barristers => "no barristers are listed"
       :repeated_barrister(name) => "the barrister {name} is listed twice"
+      :renamed_barrister(name, other_name) =>
+        "the barrister {name} is listed twice, since the former names make them {other_name}"
       :repeated_reference(reference) => "two matters have the reference {reference}"
       :no_parties(reference) => "matter {reference} has no parties"
       :unassigned(reference) => "matter {reference} has no barristers"
@@ -57,17 +61,19 @@ spec fn is_assigned(matter: Matter, barristers: [Barrister]) -> Bool {
 
 spec fn are_different_people(supplied: Records) -> Bool {
   edges = kinship.edges_of(supplied.former_names, supplied.families)
-  every one in supplied.barristers {
-    every other in supplied.barristers {
-      one.name.key == other.name.key
-        or not kinship.are_same_party(edges, one.name.key, other.name.key)
-    }
+  every one in supplied.barristers { has_no_other_listing(one.name, supplied.barristers, edges) }
+}
+
+spec fn has_no_other_listing(name: Name, barristers: [Barrister], edges: [kinship.Edge]) -> Bool {
+  every other in barristers {
+    other.name.key == name.key or not kinship.are_same_party(edges, name.key, other.name.key)
   }
 }
 
 spec fn hangs_together(supplied: Records) -> Bool {
   supplied.barristers.size > 0
     and supplied.barristers.all_distinct(barrister => barrister.name.key)
+    and are_different_people(supplied)
     and supplied.matters.all_distinct(matter => matter.reference)
     and every matter in supplied.matters {
       matter.parties.size > 0 and is_assigned(matter, supplied.barristers)
@@ -88,13 +94,29 @@ pub fn Chambers.new(take supplied: Records) -> Chambers {
     }
   }
 
+  book = Register.new(supplied.former_names, supplied.families)
+  for barrister in supplied.barristers {
+    check_other_names(barrister.name, supplied.barristers, book)
+  }
+
   var references = Set<Text>()
   for matter in supplied.matters {
     if not references.add(matter.reference) { fail Mistake.repeated_reference(matter.reference) }
     check_matter(matter, supplied.barristers)
   }
 
-  Chambers { register: Register.new(supplied.former_names, supplied.families), records: supplied }
+  Chambers { register: book, records: supplied }
+}
+
+fn check_other_names(name: Name, barristers: [Barrister], book: Register) {
+  claim succeeds == has_no_other_listing(name, barristers, book.recorded)
+
+  keys = book.keys_of_party(name)
+  for other in barristers {
+    if other.name.key != name.key and keys.has(other.name.key) {
+      fail Mistake.renamed_barrister(name.written, other.name.written)
+    }
+  }
 }
 
 // With its barrister missing or misspelled, a matter would count as a colleague's for everyone, and

@@ -100,7 +100,7 @@ fn draw_policy_changes(edit rng: random.Rng) -> List<ChangedRow> {
   rows.map(row => ChangedRow { row, own: 2 + rng.below(2), colleague: rng.below(3) })
 }
 
-fn World.draw(edit rng: random.Rng) -> World {
+fn World.draw_any(edit rng: random.Rng) -> World {
   // With fewer names to go round, more of them are linked.
   cast = rng.sample(everyone, 4 + rng.below(entities.size - 3))
   var parties = draw_mentions(edit rng, cast, 1 + rng.below(4))
@@ -123,6 +123,20 @@ fn World.draw(edit rng: random.Rng) -> World {
     family_can_bar: rng.below(2) == 0,
     lookback_years: if rng.below(2) == 0 { none } else { pick(edit rng, [0, 1, 10]) },
     changed_rows: draw_policy_changes(edit rng),
+  }
+}
+
+fn World.lists_someone_twice(self) -> Bool {
+  everyone[..members.size].any(member => {
+    @closure(member, false).count(other => other < members.size) > 1
+  })
+}
+
+// Draws records that are accepted.
+fn World.draw(edit rng: random.Rng) -> World {
+  loop {
+    world = World.draw_any(edit rng)
+    if not world.lists_someone_twice() { return world }
   }
 }
 
@@ -393,6 +407,18 @@ test "matches, reasons and marks agree with a plain model" (seed: u64) {
     expect in_order(findings_of(screened)) == in_order(expected)
     expect screened.verdicts.map(verdict => Int(verdict.status))
       == List.filled_by(members.size, member => worst_mark(expected, member))
+  }
+}
+
+test "records are refused just when former names make two barristers one" (seed: u64) {
+  var rng = random.new(seed)
+  for _ in 0..20 {
+    world = World.draw_any(edit rng)
+    if world.lists_someone_twice() {
+      expect world.screen([], edit rng) fails chambers.Mistake.renamed_barrister(..)
+    } else {
+      expect world.screen([], edit rng) succeeds
+    }
   }
 }
 
