@@ -135,3 +135,24 @@ test "an honour in common isn't a match, and a company's first word isn't a titl
   expect statuses_for_pair("Jane Okafor OBE", "Peter Marsh OBE") == [:clear, :clear]
   expect statuses_for_pair("Major Foods Ltd", "Harcourt Foods Ltd") == [:clear, :clear]
 }
+
+test "a trading name in the families isn't lost when the trader is named without it" {
+  (client, opponent) = each(("Vale Bakery", "Bolt Ltd"), ("Bolt Ltd", "Vale Bakery"))
+  supplied = Records {
+    ..with_matters([matter("M-1", ["Asha Rao"], [(client, :client)])]),
+    families: [family("Orbit plc", ["Bolt Ltd t/a Vale Bakery"])],
+  }
+
+  expect statuses(supplied, "Quill", opponent) == [:needs_review, :needs_review]
+}
+
+test "two similar names with a tie between don't hide a client, from either end" {
+  (client, opponent) = each(("Orbit plc", "Zenith"), ("Zenith", "Orbit plc"))
+  supplied = Records {
+    ..with_matters([matter("M-1", ["Asha Rao"], [(client, :client)])]),
+    former_names: [renaming("Zenith Ltd", ["Harcourt Ltd"])],
+    families: [family("Orbit plc", ["Harcourt plc"])],
+  }
+
+  expect statuses(supplied, "Quill", opponent) == [:needs_review, :needs_review]
+}
