@@ -1,4 +1,6 @@
-import ./helpers { family, name, renaming }
+import random
+import ./helpers { family, name, pick, renaming }
+import ./register { Family, Renaming }
 
 fn link(party: Str, recorded: Str) -> Text {
   book = Register.new(
@@ -124,4 +126,67 @@ test "a note on the way doesn't hide the trading name of a relative who has a na
 
   search = Search.new(Register.new([], [listed, trader]), name(party))
   expect search.link_to(name("Acme Ltd"))?.certainty == :uncertain
+}
+
+// How a company on a chain is written on one side of it, and on the other.
+table Spelled  | likenesses: Int {
+  the_same     | 0
+  with_a_note  | 0
+  misspelled   | 1
+  as_it_trades | 1
+}
+
+// None of these is like another, or begins with a letter that "t/a" could be the initial of.
+const stems = "Bolt Vale Quill Zenith Orbit Kestrel Harcourt Marsh Foxglove Juniper Willow Dunmore"
+
+// Up to four companies, each of which is a former name or the parent of the one before.
+data Chain {
+  ends: List<Text> = [],
+  renamings: List<Renaming> = [],
+  families: List<Family> = [],
+  likenesses: Int = 0,
+}
+
+fn Chain.draw(edit rng: random.Rng) -> Chain {
+  var chain = Chain {}
+  for words in stems.words().list().chunks(3).list().first_items(1 + rng.below(4)) {
+    (plain, spelled) = ("{words[0]} Ltd", pick(edit rng, Spelled.all))
+    other: Text = match spelled {
+      :the_same => plain
+      :with_a_note => "{plain} (Jersey)"
+      :misspelled => "{words[0]} plc"
+      :as_it_trades => {
+        chain.renamings.push(renaming("{plain} t/a {words[1]}", [words[2]]))
+        "{words[1]} Ltd"
+      }
+    }
+
+    (near, far) = pick(edit rng, [(plain, other), (other, plain)])
+    chain.likenesses += spelled.likenesses
+    if chain.ends.pop() is some(previous) {
+      if rng.below(2) == 0 {
+        chain.renamings.push(renaming(previous, [near]))
+      } else {
+        chain.families.push(family(near, [previous]))
+      }
+    } else {
+      chain.ends.push(near)
+    }
+
+    chain.ends.push(far)
+  }
+
+  chain
+}
+
+test "a chain is followed from either end, just when it has at most two similar names" (seed: u64) {
+  var rng = random.new(seed)
+  for _ in 0..20 {
+    chain = Chain.draw(edit rng)
+    book = Register.new(chain.renamings, chain.families)
+    for ends in [chain.ends, chain.ends.reversed()] {
+      is_linked = Search.new(book, name(ends[0])).link_to(name(ends[1])) is not none
+      expect (ends, is_linked) == (ends, chain.likenesses <= 2)
+    }
+  }
 }
