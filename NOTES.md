@@ -30,7 +30,8 @@
   is in both owners' families, but doesn't make them one.
 - A link can pass through two similar names, but only with a former name or a family tie between.
   Names that differ only in their notes don't count toward the two, but make the link uncertain.
-  So a relative's trading name counts, wherever in the former names and families it's written.
+  So the trading name of a party or a relative counts, wherever in the former names and families
+  it's written.
 - If the former names and families spell one name in several ways, each spelling's notes count.
 - A "t/a" inside brackets is read both ways: as ending with the brackets, and as running to the end
   of the name. A trading name can have notes of its own, and one that's only "R" isn't used.

@@ -162,6 +162,8 @@ what the policy makes of it.
   screenings are compared with a plain model, match by match and reason by reason, and then again
   with notes all through the records. It draws every role, shared matters, barristers who are
   parties, trading names and changed policies.
+- That a link is followed past two similar names, from either end, and to a trading name that only
+  the former names or families give. Such chains are drawn at random.
 - That a whole screening finds all that it would if names were read only as they're written. Drawn
   records are screened both ways.
 - Reading the files, the officer's report, and the route that it shows for each match.

@@ -42,6 +42,8 @@ const namesakes: List<(Int, Int)> = [
   (entity_of("Peter Marsh"), entity_of("Peter Marsh t/a Kestrel")),
 ]
 
+fn are_namesakes(a: Int, b: Int) -> Bool { namesakes.has((min(a, b), max(a, b))) }
+
 fn are_similar(a: Int, b: Int) -> Bool { entities[a].1.any(stem => entities[b].1.has(stem)) }
 
 // Marks are 0 for clear, 1 for a barrier, 2 for review and 3 for a bar.
@@ -176,7 +178,7 @@ fn World.is_registered(self, entity: Int) -> Bool {
 fn World.kin_past_notes(self, entity: Int) -> List<Int> {
   var kin = List<Int>()
   for start in everyone {
-    if start != entity and not namesakes.has((min(start, entity), max(start, entity))) { continue }
+    if start != entity and not are_namesakes(start, entity) { continue }
     bridges = namesakes.filter(((a, b)) => {
       a != start and b != start and @is_registered(a) and @is_registered(b)
     })
@@ -188,16 +190,28 @@ fn World.kin_past_notes(self, entity: Int) -> List<Int> {
   kin
 }
 
-// The names that family ties and likenesses lead to, but never two likenesses in a row.
+// The registered names outside the party's family that are similar to one of `near`.
+fn World.look_alikes(self, near: [Int], certain: [Int]) -> List<Int> {
+  everyone.filter(twin => {
+    @is_registered(twin)
+      and not certain.has(twin)
+      and near.any(one => one != twin and are_similar(one, twin))
+  })
+}
+
+// The names that family ties and up to two likenesses lead to, but never two likenesses in a row.
 fn World.possible_links(self, party: Int) -> List<Int> {
   certain = @family_of(party)
-  near = certain + @kin_past_notes(party)
-  var reached = copy near
-  for twin in everyone.filter(one => @is_registered(one) and not certain.has(one)) {
-    if near.any(one => one != twin and are_similar(one, twin)) { reached += @kin_past_notes(twin) }
-  }
-
-  everyone.filter(entity => reached.any(one => are_similar(one, entity)))
+  near = certain
+    + @kin_past_notes(party)
+    + everyone.filter(one => @is_registered(one) and are_namesakes(one, party))
+  past_one = near + @look_alikes(near, certain).flat_map(twin => @kin_past_notes(twin))
+  twins = @look_alikes(past_one, certain)
+  past_two = twins + twins.flat_map(twin => @kin_past_notes(twin))
+  everyone.filter(entity => {
+    past_one.any(one => are_similar(one, entity))
+      or past_two.any(one => one == entity or are_namesakes(one, entity))
+  })
 }
 
 fn World.row_of_case(self, now: Role, earlier: Role, case: Case) -> Row {

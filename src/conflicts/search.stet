@@ -12,7 +12,10 @@ pub data Link { certainty: Certainty, steps: List<Step> }
 
 type Lead { spellings: List<Name>, link: Link }
 
-// The names under which one party may appear. Both maps go by a name's key.
+// The way to the registered name that has `key`.
+type Trail { key: Text, steps: List<Step> }
+
+// The names under which one party may appear. The maps go by a name's key.
 pub type Search {
   pub readonly party: Name,
   // The party's own names and its family's.
@@ -20,6 +23,9 @@ pub type Search {
   // The other names and the family of each registered name that looks like one of those. Without
   // these, one misspelling would hide a whole family.
   doubtful: Map<Text, Lead>,
+  // The names that a link can end at, but can't leave by a likeness. Each is here under its key
+  // both with and without its notes.
+  distant: Map<Text, Trail>,
   // What the register was made from.
   pub readonly recorded: ProofOnly<List<Edge>>,
 }
@@ -39,12 +45,9 @@ pub fn Search.new(book: Register, party: Name) -> Search {
   claim result.party == party and result.recorded == book.recorded
 
   certain = certain_leads(book, party)
-  Search {
-    party,
-    doubtful: doubtful_leads(book, party, certain),
-    certain,
-    recorded: proof_only(book.recorded),
-  }
+  doubtful = doubtful_leads(book, party, certain)
+  distant = distant_trails(book, certain, doubtful)
+  Search { party, certain, doubtful, distant, recorded: proof_only(book.recorded) }
 }
 
 fn certain_leads(book: Register, party: Name) -> Map<Text, Lead> {
@@ -95,7 +98,7 @@ fn doubtful_leads(book: Register, party: Name, certain: Map<Text, Lead>) -> Map<
   }
 
   // These would be certain if no name had a note, so their look-alikes are followed too.
-  var behind_notes = Map<Text, Lead>(), walked = Set<register.Id>()
+  var behind_notes = namesake_leads(book, party, certain), walked = Set<register.Id>()
   follow_namesakes(edit behind_notes, edit walked, book, party, [], certain)
 
   var leads = behind_notes
@@ -116,6 +119,51 @@ fn doubtful_leads(book: Register, party: Name, certain: Map<Text, Lead>) -> Map<
   }
 
   leads
+}
+
+// The register may give the party a trading name that the instruction leaves out.
+fn namesake_leads(book: Register, party: Name, certain: Map<Text, Lead>) -> Map<Text, Lead> {
+  claim are_doubtful(result, book.recorded)
+
+  var leads = Map<Text, Lead>()
+  for id in book.find_namesakes(party) {
+    entry = book.entries[id]
+    if certain.has(entry.name.key) { continue }
+    link = Link { certainty: :uncertain, steps: [looks_like(entry.name)] }
+    leads[entry.name.key] = Lead { spellings: entry.spellings, link }
+  }
+
+  leads
+}
+
+// Finds each registered name that looks like a lead, and its relatives. These aren't leads, since
+// a link can't have two likenesses in a row, or more than two in all.
+fn distant_trails(
+  book: Register,
+  certain: Map<Text, Lead>,
+  doubtful: Map<Text, Lead>,
+) -> Map<Text, Trail> {
+  var trails = Map<Text, Trail>(), relatives = Map<Text, Lead>(), walked = Set<register.Id>()
+  for entry in book.entries {
+    if certain.has(entry.name.key) { continue }
+    for name in entry.spellings {
+      link = link_by_likeness(certain, name) else link_by_likeness(doubtful, name) else continue
+      add_trails(edit trails, entry.spellings, link.steps)
+      follow_namesakes(edit relatives, edit walked, book, name, link.steps, certain)
+      break
+    }
+  }
+
+  for _, lead in relatives { add_trails(edit trails, lead.spellings, lead.link.steps) }
+  trails
+}
+
+fn add_trails(edit trails: Map<Text, Trail>, spellings: [Name], steps: [Step]) {
+  for name in spellings {
+    trail = Trail { key: name.key, steps: copy steps }
+    _ = trails.get_or_insert(name.bare_key, trail)
+    trails[name.key] = trail
+  }
 }
 
 // Adds the relatives of `name` and of each of its namesakes. `steps` lead to `name`.
@@ -211,5 +259,8 @@ pub fn Search.link_to(self, name: Name) -> Link? {
   if @certain.get(name.key) is some(lead) { return lead.link }
   if link_by_likeness(@certain, name) is some(link) { return link }
   if @doubtful.get(name.key) is some(lead) { return lead.link }
-  link_by_likeness(@doubtful, name)
+  if link_by_likeness(@doubtful, name) is some(link) { return link }
+  trail = try (@distant.get(name.key) else @distant.get(name.bare_key))
+  last: List<Step> = if trail.key == name.key { [] } else { [looks_like(name)] }
+  Link { certainty: :uncertain, steps: trail.steps + last }
 }

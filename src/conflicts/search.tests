@@ -40,6 +40,13 @@ test "the list of families may spell a name differently from the list of former 
     == "uncertain, was formerly Quill Ltd, looks like Quill plc, is a subsidiary of Vale plc"
 }
 
+test "a link shows each step, though ties follow its second similar name" {
+  route = "uncertain, looks like Okafor Ltd, was formerly Quill Ltd, looks like Quill plc, "
+    + "is a subsidiary of Vale plc"
+  expect link("Okafor", "Vale plc") == route
+  expect link("Okafor", "Vale plc (Jersey)") == "{route}, looks like Vale plc (Jersey)"
+}
+
 test "likeness isn't passed along" {
   expect link("Bolt Shipping", "Bolt Bakery") == "none"
   expect link("Zenith Ltd", "Okafor Ltd") == "none"
@@ -104,7 +111,8 @@ test "notes neither pass a likeness along nor unite a joint venture's owners" {
   expect search.link_to(name("Harcourt Ltd"))?.certainty == :uncertain
   expect search.link_to(name("Quill Ltd"))?.certainty == :uncertain
   expect search.link_to(name("Orbit plc")) is none
-  expect search.link_to(name("Vale Bakery")) is none
+  expect search.link_to(name("Vale Bakery"))?.certainty == :uncertain
+  expect Search.new(book, name("Bolt plc")).link_to(name("Vale Bakery")) is none
 }
 
 test "a relative's trading name counts, though only a namesake of the relative has it" {
