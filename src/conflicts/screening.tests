@@ -131,6 +131,24 @@ test "an honour, a title or a dotted legal form doesn't hide a current client" {
   expect statuses_for_pair(a, b) == [:needs_review, :needs_review]
 }
 
+test "a word that's mistaken for a title or for filler doesn't hide a current client" {
+  (a, b) = each(
+    ("Baron Holdings Ltd", "Baron Ltd"),
+    ("Baron Ltd", "Baron Shipping Ltd"),
+    ("Lord, Peter", "P. Lord"),
+    ("M. Holding", "Michael Holding"),
+    ("Mr Sá", "Pedro Sá"),
+    ("The International Group", "The International Group of P&I Clubs"),
+  )
+
+  expect statuses_for_pair(a, b) == [:needs_review, :needs_review]
+}
+
+test "a title that isn't the first word doesn't hide a current client" {
+  (a, b) = each(("The Estate of Mr Smith", "John Smith"), ("Smith, Dr John", "John Paul Smith"))
+  expect statuses_for_pair(a, b) == [:needs_review, :needs_review]
+}
+
 test "an honour in common isn't a match, and a company's first word isn't a title" {
   expect statuses_for_pair("Jane Okafor OBE", "Peter Marsh OBE") == [:clear, :clear]
   expect statuses_for_pair("Major Foods Ltd", "Harcourt Foods Ltd") == [:clear, :clear]
