@@ -1,4 +1,5 @@
-import ./helpers { name }
+import random
+import ./helpers { name, pick }
 
 fn similar(a: Str, b: Str) -> Bool {
   answer = name(a).resembles(name(b))
@@ -76,4 +77,45 @@ test "no single typo hides a name" {
 test "any name resembles itself, and the order never matters" (a: Text, b: Text) {
   expect similar("x{a}", "x{a}")
   _ = similar("{a} x", "x {b}")
+}
+
+// Each word that a comparison may drop.
+fn dropped_words() -> List<Text> {
+  [titles, ranks, honours, connectives, legal_forms, common_words].flat_map(words => words.keys())
+}
+
+test "adding words to a name never hides it, whatever its own words are" (seed: u64) {
+  var rng = random.new(seed)
+  vocabulary = dropped_words() + List.filled(10, Text("Okafor")) + ["J", "Jane", "Shipping"]
+  for _ in 0..50 {
+    var words = List.filled_by(1 + rng.below(3), _ => pick(edit rng, vocabulary))
+    short = words.join(" ")
+    for _ in 0..=rng.below(3) {
+      words.insert(rng.below(words.size + 1), pick(edit rng, vocabulary + ["Kestrel"]))
+    }
+
+    long = words.join(" ")
+    expect (short, long, similar(short, long)) == (short, long, true)
+  }
+}
+
+// Each pair is one party, and each # is a surname.
+const ways_to_write: List<(Text, Text)> = [
+  ("P. #", "Peter #"),
+  ("Mr #", "Peter #"),
+  ("#, Peter", "P #"),
+  ("#, Chris", "Christopher #"),
+  ("#, Dr Peter", "Peter John #"),
+  ("The Estate of Mr #", "Peter # KC"),
+  ("Mr # deceased", "#, Peter"),
+  ("# plc", "# Shipping Ltd"),
+  ("# Group Ltd", "# Shipping Ltd"),
+]
+
+test "a surname is matched in the same ways, though it's also a title or a common word" {
+  surname = each(words_of("Okafor Baron Borough Council Dame Doctor Holding Hon Lady Lord Sá"))
+  (a, b) = each(ways_to_write)
+  expect similar(a.replace("#", surname), b.replace("#", surname))
+  expect not similar("Peter {surname}", "Jane {surname}")
+  expect not similar("Samsung {surname}", "Santander {surname}")
 }
