@@ -37,6 +37,11 @@
   of the name. A trading name can have notes of its own, and one that's only "R" isn't used.
 - Whether a name has a legal form is asked of each reading, so "Captain John Okafor (of Acme Ltd)"
   loses its title. A title that's the only word left is a surname, as in "Mr Judge OBE".
+- Mr, Dr and the like are also set aside in the middle of a name, as in "The Estate of Mr Smith".
+- Baron, Borough, Council, Dame, Doctor, Holding, Hon, Lady, Lord and Sá are also read as surnames.
+  So "Mr Lord" is similar to every Lord, whether that's a surname or a title.
+- A name that has only such words as Group, International and legal forms is similar to any name
+  that has them all, apart from the form at its end. So "The Trustees" is like any trustees.
 - Dotted letters that spell a legal form are read both as one and as initials. So "A.G. Smith", like
   "AG Smith", is similar to every Smith, and "Captain S.A. Okafor" still loses its title.
 - A link that the clerk recorded wins over a likeness, so sister companies with similar names are

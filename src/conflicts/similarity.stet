@@ -6,14 +6,25 @@ import ./typos { Spelling }
 pub type Profile {
   // The words that tell this party from others, as "acme" does in "acme holdings ltd".
   words: List<Word>,
+  // The same, with each word that may be a surname and no other title, if that makes a difference.
+  other_words: List<Word>?,
   joined: Spelling,
+  key: Text,
+  // If no word tells it from others, as in "international group ltd", all but its legal form.
+  generic_words: List<Text>?,
   // The whole name without spaces, with its legal form abbreviated and written out.
   short_whole: Spelling,
   long_whole: Spelling,
   acronyms: List<List<Char>>,
 }
 
-type Word { spelling: Spelling, sound: Text?, formal_name: Text?, may_be_initials: Bool }
+type Word {
+  spelling: Spelling,
+  sound: Text?,
+  formal_name: Text?,
+  may_be_short: Bool,
+  may_be_initials: Bool,
+}
 
 const letters_per_typo = 4
 
@@ -33,6 +44,10 @@ const common_words = word_set(
   "holding holdings group international uk council borough kc qc esq jr sr deceased estate"
     + " executors trustees liquidation administration others ors another anor"
 )
+
+// These are in the lists above, but may be all that two ways to write a name have in common.
+const surnames = word_set("baron borough council dame doctor holding hon lady lord sa")
+const filler = titles.union(connectives).union(legal_forms).union(common_words).difference(surnames)
 
 // Short forms that aren't simply the start of the name, as Chris is of Christopher.
 const formal_names = first_word_by_word([
@@ -81,12 +96,20 @@ pub fn Profile.of(key: Str, long_key: Str) -> Profile {
   significant = without(all, connectives)
   named = without(significant, legal_forms)
   distinctive = without(without_titles(named), common_words)
+  telling = all.filter(word => not filler.has(word))
 
   // Too many people share two initials, so only a company's acronym can be that short.
   shortest = if named.size < significant.size { 2 } else { 3 }
   Profile {
     words: distinctive.map(word => Word.of(word)),
+    other_words: if telling.is_empty() or telling == distinctive {
+      none
+    } else {
+      telling.map(word => Word.of_telling(word))
+    },
     joined: Spelling.of(distinctive.join("")),
+    key,
+    generic_words: if telling.is_empty() { copy without_last_form(all) } else { none },
     short_whole: run_together(key),
     long_whole: run_together(long_key),
     acronyms: [all, significant, named, distinctive]
@@ -109,6 +132,14 @@ fn without_titles(words: [Text]) -> [Text] {
   var start: Size = 0
   while start + 1 < words.size and titles.has(words[start]) { start += 1 }
   words[start..]
+}
+
+fn without_last_form(words: [Text]) -> [Text] {
+  if words.size > 1 and is_legal_form(words[words.size - 1]) {
+    words[..words.size - 1]
+  } else {
+    words
+  }
 }
 
 pub fn is_legal_form(word: Str) -> Bool { legal_forms.has(word) }
@@ -166,8 +197,14 @@ fn Word.of(text: Str) -> Word {
     spelling,
     sound: sound_of(text),
     formal_name: formal_names.get(text),
+    may_be_short: true,
     may_be_initials: size <= 2 or (size == 3 and not spelling.letters.any(is_vowel)),
   }
+}
+
+// If "sa" could be short for a word, Samsung SA would be like Santander SA.
+fn Word.of_telling(text: Str) -> Word {
+  Word { ..Word.of(text), may_be_short: not is_legal_form(text) }
 }
 
 fn is_vowel(c: Char) -> Bool { c is 'a' | 'e' | 'i' | 'o' | 'u' | 'y' }
@@ -198,6 +235,20 @@ pub fn are_similar(a: Profile, b: Profile) -> Bool {
     or a.acronyms.has(b.joined.letters)
     or b.acronyms.has(a.joined.letters)
     or share_words(a.words, b.words)
+    or share_other_words(a, b)
+    or share_other_words(b, a)
+    or is_generic_part(a, b)
+    or is_generic_part(b, a)
+}
+
+fn share_other_words(a: Profile, b: Profile) -> Bool {
+  words = a.other_words else return false
+  share_words(words, b.words) or (b.other_words is some(others) and share_words(words, others))
+}
+
+// The other name's `words` have lost the very words that a generic name is made of.
+fn is_generic_part(part: Profile, whole: Profile) -> Bool {
+  part.generic_words is some(words) and words.all(word => whole.key.split(' ').has(word))
 }
 
 fn is_mistyping(a: Spelling, b: Spelling, most: Size = 2) -> Bool {
@@ -236,6 +287,8 @@ fn are_alike(a: Word, b: Word) -> Bool {
 }
 
 fn Word.abbreviates(self, other: Word) -> Bool {
+  if not @may_be_short { return false }
+
   short = @spelling.letters
   long = other.spelling.letters
   long.first_items(short.size) == short

@@ -87,6 +87,7 @@ fn dropped_words() -> List<Text> {
 test "adding words to a name never hides it, whatever its own words are" (seed: u64) {
   var rng = random.new(seed)
   vocabulary = dropped_words() + List.filled(10, Text("Okafor")) + ["J", "Jane", "Shipping"]
+  var missed = List<(Text, Text)>()
   for _ in 0..50 {
     var words = List.filled_by(1 + rng.below(3), _ => pick(edit rng, vocabulary))
     short = words.join(" ")
@@ -95,8 +96,11 @@ test "adding words to a name never hides it, whatever its own words are" (seed: 
     }
 
     long = words.join(" ")
-    expect (short, long, similar(short, long)) == (short, long, true)
+    if not similar(short, long) { missed.push((short, long)) }
   }
+
+  // A leading "The" is no part of a name, so "The" alone isn't like "The Acme Company".
+  expect missed.filter(((short, _)) => name(short).key != "the") == []
 }
 
 // Each pair is one party, and each # is a surname.
@@ -118,4 +122,11 @@ test "a surname is matched in the same ways, though it's also a title or a commo
   expect similar(a.replace("#", surname), b.replace("#", surname))
   expect not similar("Peter {surname}", "Jane {surname}")
   expect not similar("Samsung {surname}", "Santander {surname}")
+}
+
+test "a name that's all filler keeps its likenesses, and gains no strangers" {
+  expect similar("AG Ltd", "AG plc")
+  expect similar("International Group plc", "International Shipping Group Ltd")
+  expect not similar("International Group Ltd", "Acme International Ltd")
+  expect not similar("The", "The Acme Company")
 }
