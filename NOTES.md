@@ -1,6 +1,22 @@
 # Notes
 
 ## Open questions
+- **Should two barristers whose names differ only by a title or an honour be refused?** They're
+  accepted as two people, since they may be. But if "Asha Rao" and "Asha Rao KC" are one, her old
+  matters count as a colleague's, and she's offered a barrier where she should be barred.
+- **Should a matter with no client be refused?** It's accepted, since an arbitrator has none. But if
+  the client was left out by a slip, or entered as the opponent, its barristers can oppose it.
+- **Should an instruction with one party as both client and opponent be refused?** It's screened.
+- **Should a bracket that holds a name be a reading?** It isn't, so "R (Miller)" misses "Gina
+  Miller", and "Zenith Ltd (formerly Harcourt Marine Ltd)" misses "Harcourt Marine Europe Ltd". Nor
+  do "aka" and "t/as" begin a note.
+- **Should more initials and acronyms match?** "AJP Taylor" misses "Alan Taylor", and "BP plc"
+  misses "British Petroleum". Matching them would also join Ann to Nick, and BP to Brian Potter.
+- **Should a joint venture that looks like one owner link it to the other?** It doesn't, since a
+  recorded tie wins over a likeness. If Acme Ltd and Orbit plc own Acme Shipping Ltd, Orbit's
+  barristers are clear to oppose Acme Ltd, though Acme's need review to oppose Orbit.
+- **May the inquirer's report name a barrister who is a party to another matter?** It lists every
+  barrister, since a gap would give them away. Read strictly, the spec forbids that.
 - **Should an honour that's written with dots be set aside?** We chose no, since only legal forms
   were asked for and "K.C." never was. "Okafor, J.P." would otherwise match every Okafor, but as it
   is, "Jane Okafor Ph.D." misses "Jane Mary Okafor".

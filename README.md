@@ -137,8 +137,8 @@ For any records and any policy, whenever a screening finishes:
 - A barrister's reasons are the matches that affect them, each once. Their mark is that of the most
   serious reason, and is clear just when there's none.
 - The inquirer's report depends on the barristers' names and marks alone, so nothing in it is taken
-  from a matter. The inquirer's command adds nothing to it, and has only two fixed complaints about
-  what's in a file.
+  from a matter. The inquirer's command writes that report unchanged, and words a mistake in a file
+  in one of two fixed ways. That it prints nothing else is only tested.
 
 Of two names, and of records once they've been read:
 - Names that are similar as they're written stay so, whatever other readings they have.
@@ -166,7 +166,8 @@ what the policy makes of it.
   the former names or families give. Such chains are drawn at random.
 - That a whole screening finds all that it would if names were read only as they're written. Drawn
   records are screened both ways.
-- Reading the files, the officer's report, and the route that it shows for each match.
+- Reading the files, that each report shows the marks that were given, the rest of the officer's
+  report, and the route that it shows for each match.
 - Size. 120 barristers, 50,000 matters and a party with a family of 500 companies take about 6
   seconds and 300 MB, or 15 seconds and 620 MB with a note beside every party. The time grows with
-  the matters times the size of the party's family.
+  the matters times the size of the party's family, and of the families of its look-alikes.
