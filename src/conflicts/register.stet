@@ -218,7 +218,6 @@ pub fn Register.relatives(self, start: Id, past_notes: Bool = false) -> List<Rel
 pub fn Register.keys_of_party(self, name: Name) -> List<Text> {
   claim every key: Text { result.has(key) == are_same_party(@recorded, name.key, key) }
 
-  proof kinship.reaches_itself(@recorded, none, name.key)
   proof kinship.same_party_is_family(@recorded, name.key)
   start = @find(name) else {
     proof kinship.stays_inside(@recorded, none, [name.key])
@@ -226,13 +225,8 @@ pub fn Register.keys_of_party(self, name: Name) -> List<Text> {
   }
 
   relatives = @relatives(start)
-  prove every key: Text {
-    if are_same_party(@recorded, name.key, key) { @keys(relatives).has(key) }
-  }
-
   var keys = List<Text>()
   for at, relative in relatives {
-    invariant every key in keys { are_same_party(@recorded, name.key, key) }
     invariant every done in relatives[..at] { not done.is_same_party or keys.has(@key_of(done)) }
 
     if relative.is_same_party { keys.push(@entries[relative.id].name.key) }

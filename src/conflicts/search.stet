@@ -212,7 +212,6 @@ fn add_relatives(
 
     // The start is left out, since a look-alike of a look-alike needn't be like the party.
     for at, relative in relatives[1..] {
-      invariant are_doubtful(leads, book.recorded) and keeps_keys(leads, old leads)
       invariant every done in relatives[1..at + 1] {
         leads.has(book.key_of(done)) or certain.has(book.key_of(done))
       }

@@ -95,7 +95,6 @@ pub proof fn same_party_is_family(edges: [Edge], a: Text) {
     }
   } by {
     renaming_is_route(edges, :parent, a, chain.keys, b)
-    reaches_itself(edges, :subsidiary, b)
   }
 }
 
