@@ -1,4 +1,5 @@
 // These tests run the real main on a simulated machine.
+import json
 import server/scenarios { CommandResult, run_command, write_file }
 
 const demo_records: [u8] = embed "../demo/records.json"
@@ -76,6 +77,44 @@ test "a bad instruction, a missing file and a missing command are refused" with 
     expect run_command("officer records x")
       == CommandResult { exit_code: 2, stderr: "conflicts: \"x\": no such file or folder\n" }
     expect run_command("records new").exit_code == 2
+  })
+}
+
+fn parties_json(roles: [(Str, Str)]) -> Text {
+  objects = roles.map(((name, role)) => json.object().put("name", name).put("role", role).finish())
+  "[{objects.join(", ")}]"
+}
+
+// Chambers is Asha Rao, Ben Cole and `others`. Its one matter is hers, and is open.
+fn write_records(others: [Str], roles: [(Str, Str)]) {
+  listed = (["Asha Rao", "Ben Cole"] + others).map(name => json.object().put("name", name).finish())
+  matter = `{"reference": "2026/1", "name": "Re Zenith", "barristers": ["Asha Rao"], "parties": `
+    + parties_json(roles)
+  write_file("records", `{"barristers": [` + listed.join(", ") + `], "matters": [` + matter + "}]}")
+}
+
+fn expect_refusal(file: Str, details: Str) {
+  start = "conflicts: a mistake in {file}:"
+  expect run_command("officer records new")
+    == CommandResult { exit_code: 1, stderr: "{start} {details}\n" }
+  expect run_command("inquirer records new")
+    == CommandResult { exit_code: 1, stderr: "{start} the officer command gives the details\n" }
+}
+
+test "a barrister who is listed again after taking silk is refused" with scenarios {
+  (first, second) = each(
+    ("Asha Rao", "Asha Rao KC"),
+    ("Asha Rao", "Dr Asha Rao"),
+    ("Asha Rao", "Asha Rao K.C."),
+    ("Clara Okafor QC", "Dame Clara Okafor DBE KC"),
+  )
+
+  with_demo(() => {
+    write_records([first, second].filter(name => name != "Asha Rao"), [("Zenith Ltd", "client")])
+    expect_refusal(
+      "the records",
+      "the barrister {first} is listed twice, since only titles or honours tell them from {second}",
+    )
   })
 }
 

@@ -33,6 +33,16 @@ test "a leader and a junior are both barred" {
   expect statuses(with_matters([led]), "Quill", "Acme Ltd") == [:barred, :barred]
 }
 
+test "a middle name, a note or a surname that's also a title tells two barristers apart" {
+  var supplied = with_matters([matter("2026/1", ["Asha Rao"], [("Zenith Ltd", :client)])])
+  for other in ["Asha Meena Rao KC", "Asha Rao (2019 call)", "Ben Lord", "Ben Judge"] {
+    supplied.barristers.push(barrister(other))
+  }
+
+  expect statuses(supplied, "Quill Foods Ltd", "Zenith Ltd")
+    == [Status.barred] + List.filled(5, Status.needs_barrier)
+}
+
 test "a barrier against a colleague's matter doesn't lift a bar, in either order" {
   bens = matter("M-2", ["Ben Cole"], [("Quill", :opponent)])
   supplied = with_matters(each([acme_case(), bens], [bens, acme_case()]))
