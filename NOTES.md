@@ -1,9 +1,6 @@
 # Notes
 
 ## Open questions
-- **Should two barristers whose names differ only by a title or an honour be refused?** They're
-  accepted as two people, since they may be. But if "Asha Rao" and "Asha Rao KC" are one, her old
-  matters count as a colleague's, and she's offered a barrier where she should be barred.
 - **Should a matter with no client be refused?** It's accepted, since an arbitrator has none. But if
   the client was left out by a slip, or entered as the opponent, its barristers can oppose it.
 - **Should an instruction with one party as both client and opponent be refused?** It's screened.
@@ -33,6 +30,7 @@
    setting the notes aside leaves nothing or only "R".
 9. Another reading of a name only adds matches. One that's found from the names as they're written
    is still found, and is just as certain.
+10. Adding a known title or honour never splits one barrister into two colleagues.
 
 ## Other rules
 - The default policy is the table in README.md. It isn't a statement of the Bar's code of conduct.
@@ -65,8 +63,12 @@
 - A barred barrister stays barred if they also have an uncertain match. The officer sees both.
 - A matter has to name its barristers as the list of barristers does, and references are unique. So
   someone who has left chambers stays on the list for as long as their matters do.
-- Two listed barristers whom the former names join are one person listed twice, and are refused. A
-  barrister who changes their name is listed once, with all of their matters under that name.
+- Two listed barristers whom the former names join are one person listed twice, and are refused,
+  whatever titles and honours the list or the former names give them. A barrister who changes their
+  name is listed once, with all of their matters under that name.
+- In the list of barristers, an honour just before a bracket or at the end of one is set aside too.
+  So "Asha Rao KC (2019 call)" is "Asha Rao (2019 call)", and "Asha Rao (KC)" is "Asha Rao". A word
+  is always left, and honours go first, so "Mr Judge OBE" is "Judge".
 - A name with no letter or digit is refused.
 - The inquirer's report names every listed barrister, even one who is a party to some matter. Its
   explanations are fixed sentences, which aren't censored if a party happens to be called, say,

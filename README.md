@@ -41,6 +41,20 @@ The instruction has a `name`, the `date` to screen it as of, and `parties`, of w
 a client. A party has a `name` and a `role`: `client`, `opponent`, `witness` or `interested`. If
 members of chambers were on both sides of a case, enter a matter for each side.
 
+### Barristers, and taking silk
+Each barrister is listed once, or their own matters would count as a colleague's. So the records are
+refused if two of them have the same name once the known titles at the start and the known honours
+at the end are set aside, and the officer is told both names.
+- **When someone takes silk,** or gains any title, change their one entry in `barristers`, and change
+  their name in each of their matters, open or closed, to match. Don't add a second entry.
+- **If two real people share a name,** tell them apart by a middle name or a note in brackets, as in
+  "Asha Meena Rao KC" or "Asha Rao (2019 call)".
+
+The known titles are Mr, Mrs, Ms, Miss, Mx, Dr, Doctor, Prof, Professor, Sir, Dame, Lord, Lady,
+Baron, Baroness, Rev, Hon and Messrs, and the ranks Captain, Major, Colonel, Sergeant, Inspector, PC,
+DC, Councillor, Cllr and Judge. The known honours are KC, QC, MBE, OBE, CBE, DBE, KBE, MP, JP, PhD
+and FRCS, with or without dots. Any other word, such as "Brigadier" or "SC", makes another person.
+
 ## The policy
 A matter is *current* until it has closed, *recent* for `lookback_years` more (6 by default), and
 then *past*. These are the default marks for a certain match. A barrister gets their most serious
@@ -145,8 +159,9 @@ Of two names, and of records once they've been read:
 - Names that have no notes and are similar stay so with notes, provided that setting the notes aside
   gives those names back, and neither is only "R". Finding the notes is only tested.
 - Records are accepted, whole, just when they have a barrister, no reference is repeated, no
-  barrister is listed twice by one name or by a former name, and every matter has a party and at
-  least one barrister, all of them listed.
+  barrister is listed twice by one name or by a former name, with or without titles and honours, and
+  every matter has a party and at least one barrister, all of them listed. Finding the titles and
+  honours is only tested.
 
 The claims on a screening are on `screen`, in the terms of guarantees.stet and kinship.stet. They
 use the code's own idea of which names are the same or similar, which concern two roles raise, and

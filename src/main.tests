@@ -113,7 +113,7 @@ test "a barrister who is listed again after taking silk is refused" with scenari
     write_records([first, second].filter(name => name != "Asha Rao"), [("Zenith Ltd", "client")])
     expect_refusal(
       "the records",
-      "the barrister {first} is listed twice, since only titles or honours tell them from {second}",
+      "the barrister {first} is listed twice, since {second} is the same but for titles or honours",
     )
   })
 }

@@ -22,6 +22,7 @@ pub type Mistake =
   | no_barristers
   | repeated_barrister(name: Text)
   | renamed_barrister(name: Text, other_name: Text)
+  | retitled_barrister(name: Text, other_name: Text)
   | repeated_reference(reference: Text)
   | no_parties(reference: Text)
   | unassigned(reference: Text)
@@ -34,6 +35,7 @@ pub Mistake is Shown {
       :repeated_barrister(name) => "the barrister {name} is listed twice"
       :renamed_barrister(name, other_name) =>
         "the barrister {name} is listed twice, since the former names make them {other_name}"
+      :retitled_barrister(name, other_name) => "the barrister {name} is listed twice, since {other_name} is the same but for titles or honours"
       :repeated_reference(reference) => "two matters have the reference {reference}"
       :no_parties(reference) => "matter {reference} has no parties"
       :unassigned(reference) => "matter {reference} has no barristers"
@@ -50,6 +52,8 @@ pub type Chambers { pub readonly records: Records, pub readonly register: Regist
   claim @records.barristers.all_distinct(barrister => barrister.name.key)
   // Nor are they one person under two names, whose own matter would count as a colleague's.
   claim are_different_people(@records)
+  // That's still so without the titles and honours, in the list and in the former names.
+  claim differ_without_titles(@records)
   // The register holds the former names and families of these records, and no others.
   claim @register.recorded == kinship.edges_of(@records.former_names, @records.families)
 
@@ -70,10 +74,21 @@ spec fn has_no_other_listing(name: Name, barristers: [Barrister], edges: [kinshi
   }
 }
 
+spec fn differ_without_titles(supplied: Records) -> Bool {
+  edges = kinship.edges_of(untitled_renamings(supplied.former_names), [])
+  people = untitled_barristers(supplied.barristers)
+  every at, one in people { is_none_of(one, people[at + 1..], edges) }
+}
+
+spec fn is_none_of(name: Name, others: [Name], edges: [kinship.Edge]) -> Bool {
+  every other in others { not kinship.are_same_party(edges, name.key, other.key) }
+}
+
 spec fn hangs_together(supplied: Records) -> Bool {
   supplied.barristers.size > 0
     and supplied.barristers.all_distinct(barrister => barrister.name.key)
     and are_different_people(supplied)
+    and differ_without_titles(supplied)
     and supplied.matters.all_distinct(matter => matter.reference)
     and every matter in supplied.matters {
       matter.parties.size > 0 and is_assigned(matter, supplied.barristers)
@@ -99,6 +114,8 @@ pub fn Chambers.new(take supplied: Records) -> Chambers {
     check_other_names(barrister.name, supplied.barristers, book)
   }
 
+  check_titles(supplied)
+
   var references = Set<Text>()
   for matter in supplied.matters {
     if not references.add(matter.reference) { fail Mistake.repeated_reference(matter.reference) }
@@ -117,6 +134,32 @@ fn check_other_names(name: Name, barristers: [Barrister], book: Register) {
       fail Mistake.renamed_barrister(name.written, other.name.written)
     }
   }
+}
+
+fn check_titles(supplied: Records) {
+  claim succeeds == differ_without_titles(supplied)
+
+  book = Register.new(untitled_renamings(supplied.former_names), [])
+  people = untitled_barristers(supplied.barristers)
+  for at, one in people {
+    keys = book.keys_of_party(one)
+    for other in people[at + 1..] {
+      if not keys.has(other.key) { continue }
+      if other.key == one.key { fail Mistake.retitled_barrister(one.written, other.written) }
+      fail Mistake.renamed_barrister(one.written, other.written)
+    }
+  }
+}
+
+fn untitled_barristers(barristers: [Barrister]) -> List<Name> {
+  barristers.map(barrister => barrister.name.untitled())
+}
+
+fn untitled_renamings(renamings: [Renaming]) -> List<Renaming> {
+  renamings.map(renaming => Renaming {
+    name: renaming.name.untitled(),
+    formerly: renaming.formerly.map(former => former.untitled()),
+  })
 }
 
 // With its barrister missing or misspelled, a matter would count as a colleague's for everyone, and

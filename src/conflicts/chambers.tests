@@ -43,6 +43,8 @@ test "a barrister who is also listed under a former name is refused" {
     + ` "former_names": [{"name": "Asha Cole", "formerly": ["Asha Rao"]}`
   expect complaint(asha, asha + renamed)
     == "the barrister Asha Rao is listed twice, since the former names make them Asha Cole"
+  expect complaint(asha, asha + renamed.replace(`Cole"}]`, `Cole KC"}]`))
+    == "the barrister Asha Rao is listed twice, since the former names make them Asha Cole KC"
 }
 
 test "a slip of the keyboard is refused" {

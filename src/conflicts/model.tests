@@ -129,8 +129,14 @@ fn World.draw_any(edit rng: random.Rng) -> World {
 }
 
 fn World.lists_someone_twice(self) -> Bool {
+  // A title doesn't make another person of a barrister, even in the former names.
+  untitled = World {
+    ..self,
+    renamed: @renamed + [(entity_of("Dr Asha Rao"), entity_of("Asha Rao"))],
+  }
+
   everyone[..members.size].any(member => {
-    @closure(member, false).count(other => other < members.size) > 1
+    untitled.closure(member, false).count(other => other < members.size) > 1
   })
 }
 

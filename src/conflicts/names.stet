@@ -112,9 +112,7 @@ fn undotted_key(text: Str, key: Str) -> Text {
 
 // Turns "b.v." or "b. v." into "bv". It leaves "u.s.a." alone, though that ends in a legal form.
 fn with_legal_forms_joined(text: Str) -> Text {
-  pieces = unicode
-    .split_where(text, c => c != '.' and not is_in_word(c))
-    .filter(piece => not piece.is_empty())
+  pieces = dotted_words_in(text)
   var joined = "", at: Size = 0
   while at < pieces.size {
     (word, count) = legal_form_at_start(pieces[at..]) else (Text(pieces[at]), 1)
@@ -135,6 +133,33 @@ fn legal_form_at_start(pieces: [Str]) -> (Text, Size)? {
   }
 
   longest
+}
+
+// Returns the honour that the last pieces spell, as "k." and "c." do, and how many of them it
+// takes. The first piece is never part of one, since there would be no name for it to follow.
+fn honour_at_end(pieces: [Str]) -> (Text, Size)? {
+  var letters = ""
+  for count in 1..min(pieces.size, similarity.longest_honour + 1) {
+    piece = pieces[pieces.size - count]
+    if count > 1 and not piece.has('.') { break }
+    letters = piece.replace(".", "") + letters
+    if similarity.is_honour(letters) { return (letters, count) }
+  }
+
+  none
+}
+
+// Returns the same name with a key that has no titles or honours, to tell one barrister from
+// another. Its notes are kept. An honour may come before one, as in "Asha Rao KC (2019 call)".
+pub fn Name.untitled(self) -> Name {
+  text = folded(@written)
+  var pieces = List<Str>()
+  for part in unicode.split_where(text, c => c is '(' | ')' | '[' | ']') {
+    pieces.extend(dotted_words_in(part).filter(piece => piece.chars.any(is_in_word)))
+    while honour_at_end(pieces) is some((_, count)) { pieces.truncate(pieces.size - count) }
+  }
+
+  Name { ..self, key: key_of(similarity.untitled(words_in(pieces.join(" ")))) }
 }
 
 // R is the Crown, which would make every "R (Miller)" match every "R (Okafor)".
@@ -192,6 +217,13 @@ fn words_in(text: Str) -> List<Text> {
   }
 
   words
+}
+
+// Splits at everything that splits words, apart from dots.
+fn dotted_words_in(text: Str) -> List<Str> {
+  unicode
+    .split_where(text, c => c != '.' and not is_in_word(c))
+    .filter(piece => not piece.is_empty())
 }
 
 // Apostrophes, trade mark signs and invisible characters don't split a word.

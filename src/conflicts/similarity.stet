@@ -35,6 +35,7 @@ const titles = word_set(
 // Unlike `titles`, these are only set aside from a name that has no legal form.
 const ranks = word_set("captain major colonel sergeant inspector pc dc councillor cllr judge")
 const honours = word_set("mbe obe cbe dbe kbe mp jp phd frcs kc qc")
+pub const longest_honour: Size = honours.map(honour => honour.size).max() else 0
 
 const connectives = word_set("the and of for in")
 const legal_forms = word_set("ltd plc llp llc lp cic inc corp co gmbh ag sa sarl spa bv nv pty pte")
@@ -143,6 +144,19 @@ fn without_last_form(words: [Text]) -> [Text] {
 }
 
 pub fn is_legal_form(word: Str) -> Bool { legal_forms.has(word) }
+pub fn is_honour(word: Str) -> Bool { honours.has(word) }
+
+// Returns a person's name without the titles and ranks at its start or the honours at its end.
+// Unlike `without_honours`, it keeps "Jr" and the like, and doesn't take Pedro Sá for a company.
+pub fn untitled(words: [Text]) -> [Text] {
+  var start: Size = 0, end = words.size
+  while end > 1 and is_honour(words[end - 1]) { end -= 1 }
+  while start + 1 < end and is_title(words[start]) { start += 1 }
+  words[start..end]
+}
+
+// "The" may come between two titles, as in "Professor the Lord Okafor".
+fn is_title(word: Str) -> Bool { titles.has(word) or ranks.has(word) or word == "the" }
 
 // Returns `key` without the ranks at its start and the honours at its end, or none if it has none
 // or is a company's. `undotted_key` is the same, but with any "b v" that was written "B.V." as
