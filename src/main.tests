@@ -118,6 +118,13 @@ test "a barrister who is listed again after taking silk is refused" with scenari
   })
 }
 
+test "a matter whose client was entered as an opponent is refused" with scenarios {
+  with_demo(() => {
+    write_records([], [("Zenith Ltd", "opponent"), ("Baltic Grain GmbH", "opponent")])
+    expect_refusal("the records", "matter 2026/1 has an opponent but no client")
+  })
+}
+
 test "a misspelled field is refused, wherever it is in either file" with scenarios {
   (file, valid) = each(("records", demo_records), ("new", demo_instruction))
   with_demo(() => {

@@ -43,6 +43,22 @@ test "a middle name, a note or a surname that's also a title tells two barrister
     == [Status.barred] + List.filled(5, Status.needs_barrier)
 }
 
+test "a matter with an opponent needs a client, however long ago it closed" {
+  roles: List<(Str, records.Role)> = [("Zenith Ltd", :opponent), ("Baltic Grain GmbH", :opponent)]
+  supplied = with_matters([matter("2026/1", ["Asha Rao"], roles, each("", "2010-06-01"))])
+  expect Chambers.new(supplied) fails chambers.Mistake(_)
+}
+
+test "an arbitrator's matter has neither a client nor an opponent" {
+  arbitration = matter(
+    "2026/1",
+    ["Asha Rao"],
+    [("Zenith Ltd", :interested), ("Baltic Grain GmbH", :interested)],
+  )
+  expect statuses(with_matters([arbitration]), "Quill Foods Ltd", "Zenith Ltd")
+    == [:needs_review, :clear]
+}
+
 test "a barrier against a colleague's matter doesn't lift a bar, in either order" {
   bens = matter("M-2", ["Ben Cole"], [("Quill", :opponent)])
   supplied = with_matters(each([acme_case(), bens], [bens, acme_case()]))
