@@ -48,6 +48,8 @@ pub Mistake is Shown {
 pub type Chambers { pub readonly records: Records, pub readonly register: Register }
   // Every matter is somebody's own.
   claim every matter in @records.matters { is_assigned(matter, @records.barristers) }
+  // Whoever acts against someone acts for someone.
+  claim every matter in @records.matters { has_client_if_opposed(matter) }
   // No two barristers have the same name, so nobody's connection counts as another's own.
   claim @records.barristers.all_distinct(barrister => barrister.name.key)
   // Nor are they one person under two names, whose own matter would count as a colleague's.
@@ -61,6 +63,11 @@ spec fn is_assigned(matter: Matter, barristers: [Barrister]) -> Bool {
   matter.barristers.size > 0 and every name in matter.barristers {
     any barrister in barristers { barrister.name.key == name.key }
   }
+}
+
+spec fn has_client_if_opposed(matter: Matter) -> Bool {
+  (every party in matter.parties { party.role != :opponent })
+    or any party in matter.parties { party.role == :client }
 }
 
 spec fn are_different_people(supplied: Records) -> Bool {

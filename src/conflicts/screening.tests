@@ -49,6 +49,18 @@ test "a matter with an opponent needs a client, however long ago it closed" {
   expect Chambers.new(supplied) fails chambers.Mistake(_)
 }
 
+test "no slip in the role of a matter's only client leaves its barrister free to oppose it" {
+  others = records.Role.all.filter(role => role != :client)
+  roles: List<(Str, records.Role)> = [
+    ("Zenith Ltd", each(others)),
+    ("Baltic Grain GmbH", each(others)),
+    ("Vale", each(others)),
+  ]
+  supplied = with_matters([matter("M-1", ["Asha Rao"], roles[..each(1..=3)])])
+  marks = statuses(supplied, "Quill Foods Ltd", "Zenith Ltd") catch _ { return }
+  expect marks[0] == :needs_review
+}
+
 test "an arbitrator's matter has neither a client nor an opponent" {
   arbitration = matter(
     "2026/1",
