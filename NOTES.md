@@ -1,8 +1,6 @@
 # Notes
 
 ## Open questions
-- **Should a matter with no client be refused?** It's accepted, since an arbitrator has none. But if
-  the client was left out by a slip, or entered as the opponent, its barristers can oppose it.
 - **Should an instruction with one party as both client and opponent be refused?** It's screened.
 - **Should a bracket that holds a name be a reading?** It isn't, so "R (Miller)" misses "Gina
   Miller", and "Zenith Ltd (formerly Harcourt Marine Ltd)" misses "Harcourt Marine Europe Ltd". Nor

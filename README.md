@@ -41,6 +41,10 @@ The instruction has a `name`, the `date` to screen it as of, and `parties`, of w
 a client. A party has a `name` and a `role`: `client`, `opponent`, `witness` or `interested`. If
 members of chambers were on both sides of a case, enter a matter for each side.
 
+A matter with an opponent has to have a client, however long ago it closed, or the records are
+refused and the officer is told its reference. A matter may have neither: **an arbitrator or a
+mediator enters both sides as `interested`.**
+
 ### Barristers, and taking silk
 Each barrister is listed once, or their own matters would count as a colleague's. So the records are
 refused if two of them have the same name once the known titles at the start and the known honours
@@ -160,8 +164,8 @@ Of two names, and of records once they've been read:
   gives those names back, and neither is only "R". Finding the notes is only tested.
 - Records are accepted, whole, just when they have a barrister, no reference is repeated, no
   barrister is listed twice by one name or by a former name, with or without titles and honours, and
-  every matter has a party and at least one barrister, all of them listed. Finding the titles and
-  honours is only tested.
+  every matter has a party, a client if it has an opponent, and at least one barrister, all of them
+  listed. Finding the titles and honours is only tested.
 
 The claims on a screening are on `screen`, in the terms of guarantees.stet and kinship.stet. They
 use the code's own idea of which names are the same or similar, which concern two roles raise, and

@@ -25,6 +25,7 @@ pub type Mistake =
   | retitled_barrister(name: Text, other_name: Text)
   | repeated_reference(reference: Text)
   | no_parties(reference: Text)
+  | no_client(reference: Text)
   | unassigned(reference: Text)
   | unknown_barrister(reference: Text, name: Text)
 
@@ -38,6 +39,7 @@ pub Mistake is Shown {
       :retitled_barrister(name, other_name) => "the barrister {name} is listed twice, since {other_name} is the same but for titles or honours"
       :repeated_reference(reference) => "two matters have the reference {reference}"
       :no_parties(reference) => "matter {reference} has no parties"
+      :no_client(reference) => "matter {reference} has an opponent but no client"
       :unassigned(reference) => "matter {reference} has no barristers"
       :unknown_barrister(reference, name) =>
         "matter {reference} names {name}, who isn't in the list of barristers"
@@ -97,9 +99,11 @@ spec fn hangs_together(supplied: Records) -> Bool {
     and are_different_people(supplied)
     and differ_without_titles(supplied)
     and supplied.matters.all_distinct(matter => matter.reference)
-    and every matter in supplied.matters {
-      matter.parties.size > 0 and is_assigned(matter, supplied.barristers)
-    }
+    and every matter in supplied.matters { is_complete(matter, supplied.barristers) }
+}
+
+spec fn is_complete(matter: Matter, barristers: [Barrister]) -> Bool {
+  matter.parties.size > 0 and is_assigned(matter, barristers) and has_client_if_opposed(matter)
 }
 
 pub fn Chambers.new(take supplied: Records) -> Chambers {
@@ -172,7 +176,7 @@ fn untitled_renamings(renamings: [Renaming]) -> List<Renaming> {
 // With its barrister missing or misspelled, a matter would count as a colleague's for everyone, and
 // a personal bar would become a barrier.
 fn check_matter(matter: Matter, barristers: [Barrister]) {
-  claim succeeds == (matter.parties.size > 0 and is_assigned(matter, barristers))
+  claim succeeds == is_complete(matter, barristers)
 
   if matter.parties.is_empty() { fail Mistake.no_parties(matter.reference) }
   if matter.barristers.is_empty() { fail Mistake.unassigned(matter.reference) }
@@ -180,6 +184,11 @@ fn check_matter(matter: Matter, barristers: [Barrister]) {
     if not barristers.any(barrister => barrister.name.key == name.key) {
       fail Mistake.unknown_barrister(matter.reference, name.written)
     }
+  }
+
+  // The client was left out or entered as an opponent, and its own barristers could oppose it.
+  if matter.has_role(:opponent) and not matter.has_role(:client) {
+    fail Mistake.no_client(matter.reference)
   }
 }
 

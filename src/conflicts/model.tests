@@ -140,10 +140,21 @@ fn World.lists_someone_twice(self) -> Bool {
   })
 }
 
+fn Case.lacks_client(self) -> Bool {
+  roles = @parties.map(party => party.role)
+  roles.has(:opponent) and not roles.has(:client)
+}
+
 // Draws records that are accepted.
 fn World.draw(edit rng: random.Rng) -> World {
   loop {
-    world = World.draw_any(edit rng)
+    var world = World.draw_any(edit rng)
+    for edit case in world.cases {
+      if case.lacks_client() {
+        case.parties.push(Mention { entity: pick(edit rng, everyone), role: :client })
+      }
+    }
+
     if not world.lists_someone_twice() { return world }
   }
 }
@@ -430,12 +441,14 @@ test "matches, reasons and marks agree with a plain model" (seed: u64) {
   }
 }
 
-test "records are refused just when former names make two barristers one" (seed: u64) {
+test "records are refused just when two barristers are one, or a client is missing" (seed: u64) {
   var rng = random.new(seed)
   for _ in 0..20 {
     world = World.draw_any(edit rng)
     if world.lists_someone_twice() {
       expect world.screen([], edit rng) fails chambers.Mistake.renamed_barrister(..)
+    } else if world.cases.find_where(case => case.lacks_client()) is some(at) {
+      expect world.screen([], edit rng) fails chambers.Mistake.no_client("M-{at}")
     } else {
       expect world.screen([], edit rng) succeeds
     }

@@ -173,7 +173,9 @@ fn screen_drawn(seed: u64, read: fn(Str) -> Name) -> Screening {
       reference: "M-{at}",
       name: "Case {at}",
       barristers: [pick(edit rng, members)],
-      parties: [Party { name: draw_name(edit rng, cast, read), role: pick(edit rng, Role.all) }],
+      parties: [Role.client, pick(edit rng, Role.all[1..])].map(role => {
+        Party { name: draw_name(edit rng, cast, read), role }
+      }),
     }),
     former_names: List.filled_by(rng.below(4), _ => Renaming {
       name: draw_name(edit rng, cast, read),

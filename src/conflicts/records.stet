@@ -22,6 +22,8 @@ pub data Matter {
   closed: time.Date? = none,
 }
 
+pub fn Matter.has_role(self, role: Role) -> Bool { @parties.any(party => party.role == role) }
+
 pub table Tie | phrase: Str {
   financial   | "financial interest"
   office      | "office"

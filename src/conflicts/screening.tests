@@ -46,7 +46,7 @@ test "a middle name, a note or a surname that's also a title tells two barrister
 test "a matter with an opponent needs a client, however long ago it closed" {
   roles: List<(Str, records.Role)> = [("Zenith Ltd", :opponent), ("Baltic Grain GmbH", :opponent)]
   supplied = with_matters([matter("2026/1", ["Asha Rao"], roles, each("", "2010-06-01"))])
-  expect Chambers.new(supplied) fails chambers.Mistake(_)
+  expect Chambers.new(supplied) fails chambers.Mistake.no_client("2026/1")
 }
 
 test "no slip in the role of a matter's only client leaves its barrister free to oppose it" {
@@ -72,7 +72,7 @@ test "an arbitrator's matter has neither a client nor an opponent" {
 }
 
 test "a barrier against a colleague's matter doesn't lift a bar, in either order" {
-  bens = matter("M-2", ["Ben Cole"], [("Quill", :opponent)])
+  bens = matter("M-2", ["Ben Cole"], [("Vale", :client), ("Quill", :opponent)])
   supplied = with_matters(each([acme_case(), bens], [bens, acme_case()]))
   expect statuses(supplied, "Quill", "Acme Ltd") == [:barred, :needs_review]
 }
