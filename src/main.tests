@@ -93,6 +93,10 @@ fn write_records(others: [Str], roles: [(Str, Str)]) {
   write_file("records", `{"barristers": [` + listed.join(", ") + `], "matters": [` + matter + "}]}")
 }
 
+fn write_instruction(roles: [(Str, Str)]) {
+  write_file("new", `{"name": "New", "date": "2027-01-07", "parties": ` + parties_json(roles) + "}")
+}
+
 fn expect_refusal(file: Str, details: Str) {
   start = "conflicts: a mistake in {file}:"
   expect run_command("officer records new")
@@ -122,6 +126,27 @@ test "a matter whose client was entered as an opponent is refused" with scenario
   with_demo(() => {
     write_records([], [("Zenith Ltd", "opponent"), ("Baltic Grain GmbH", "opponent")])
     expect_refusal("the records", "matter 2026/1 has an opponent but no client")
+  })
+}
+
+test "an instruction against its own client is refused" with scenarios {
+  with_demo(() => {
+    write_instruction([("Quill Foods Ltd", "client"), ("QUILL FOODS LIMITED", "opponent")])
+    expect_refusal(
+      "the instruction",
+      "the client Quill Foods Ltd is also entered as the opponent QUILL FOODS LIMITED",
+    )
+  })
+}
+
+test "a client may oppose a similar name, or be a witness too" with scenarios {
+  other = each(("Quill Foods plc", "opponent"), ("Quill Foods Ltd", "witness"))
+  with_demo(() => {
+    write_records([], [("Zenith Ltd", "client")])
+    write_instruction([("Quill Foods Ltd", "client"), other])
+    clear = "clear\n  Our check found nothing to prevent this barrister from acting.\n"
+    expect run_command("inquirer records new")
+      == CommandResult { stdout: "Asha Rao: {clear}Ben Cole: {clear}" }
   })
 }
 

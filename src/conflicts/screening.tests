@@ -95,6 +95,17 @@ test "a former name bars, and a sister company goes to review" {
   expect statuses(supplied, "Quill", "Vale Ltd") == [:needs_review, :needs_barrier]
 }
 
+test "a client may oppose its own former name or its parent" {
+  supplied = Records {
+    ..with_matters([acme_case()]),
+    former_names: [renaming("Zenith Ltd", ["Acme Ltd"])],
+    families: [family("Orbit plc", ["Zenith Ltd"])],
+  }
+
+  expect statuses(supplied, "Zenith Ltd", "Acme Ltd") == [:barred, :needs_barrier]
+  expect statuses(supplied, "Zenith Ltd", "Orbit plc") == [:needs_review, :needs_barrier]
+}
+
 test "connections and a barrister's own name are screened" {
   asha = barrister("Asha Rao", [("Acme Ltd", :financial), ("Bolt plc", :office), ("Vale", :social)])
   supplied = Records { barristers: [asha, barrister("Ben Cole")], matters: [] }
