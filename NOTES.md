@@ -1,7 +1,6 @@
 # Notes
 
 ## Open questions
-- **Should an instruction with one party as both client and opponent be refused?** It's screened.
 - **Should a bracket that holds a name be a reading?** It isn't, so "R (Miller)" misses "Gina
   Miller", and "Zenith Ltd (formerly Harcourt Marine Ltd)" misses "Harcourt Marine Europe Ltd". Nor
   do "aka" and "t/as" begin a note.
@@ -68,6 +67,8 @@
   So "Asha Rao KC (2019 call)" is "Asha Rao (2019 call)", and "Asha Rao (KC)" is "Asha Rao". A word
   is always left, and honours go first, so "Mr Judge OBE" is "Judge".
 - A name with no letter or digit is refused.
+- A client and an opponent have one name even if punctuation splits a word of only one, as in "B.V."
+  and "BV", or "Co-op" and "Coop". In a screening those are only similar.
 - The inquirer's report names every listed barrister, even one who is a party to some matter. Its
   explanations are fixed sentences, which aren't censored if a party happens to be called, say,
   "Information": the gap would give the party away.

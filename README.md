@@ -45,6 +45,10 @@ A matter with an opponent has to have a client, however long ago it closed, or t
 refused and the officer is told its reference. A matter may have neither: **an arbitrator or a
 mediator enters both sides as `interested`.**
 
+An instruction is refused if a client and an opponent have the same name, apart from case, accents,
+punctuation and spellings such as Ltd for Limited, and the officer is told the name. Names that are
+only similar, or are joined only by former names or families, are screened.
+
 ### Barristers, and taking silk
 Each barrister is listed once, or their own matters would count as a colleague's. So the records are
 refused if two of them have the same name once the known titles at the start and the known honours
@@ -129,9 +133,10 @@ pub fn reply(records_json: [u8], instruction_json: [u8]) -> Text {
   inquirer.report(screened)
 }
 ```
-`screened.verdicts` has each barrister's `status` and `reasons`. For one barrister's words, call
+To make an instruction from values, pass an `Offer` to `Instruction.new`. It and `Chambers.new`
+refuse the same slips as the command. `screened.verdicts` has each barrister's `status` and `reasons`. For one barrister's words, call
 `officer.explanation(screened, verdict)` or `inquirer.explanation(verdict.status)`. A screening, and
-any failure to read the records, is confidential.
+any failure to read the records or the instruction, is confidential.
 
 ## What's proved
 For any records and any policy, whenever a screening finishes:
@@ -158,7 +163,7 @@ For any records and any policy, whenever a screening finishes:
   from a matter. The inquirer's command writes that report unchanged, and words a mistake in a file
   in one of two fixed ways. That it prints nothing else is only tested.
 
-Of two names, and of records once they've been read:
+Of two names, and of records and instructions once they've been read:
 - Names that are similar as they're written stay so, whatever other readings they have.
 - Names that have no notes and are similar stay so with notes, provided that setting the notes aside
   gives those names back, and neither is only "R". Finding the notes is only tested.
@@ -166,6 +171,8 @@ Of two names, and of records once they've been read:
   barrister is listed twice by one name or by a former name, with or without titles and honours, and
   every matter has a party, a client if it has an opponent, and at least one barrister, all of them
   listed. Finding the titles and honours is only tested.
+- An instruction is accepted, whole, just when no client has the same name as an opponent. Which
+  spellings count as the same is only tested.
 
 The claims on a screening are on `screen`, in the terms of guarantees.stet and kinship.stet. They
 use the code's own idea of which names are the same or similar, which concern two roles raise, and

@@ -2,7 +2,7 @@
 import random
 import time
 import ./names { Name }
-import ./records { Barrister, Connection, Instruction, Matter, Party, Role, Tie }
+import ./records { Barrister, Connection, Instruction, Matter, Offer, Party, Role, Tie }
 import ./register { Family, Renaming }
 
 pub fn name(written: Str) -> Name { Name.of(written) else panic("a test's name has a letter") }
@@ -38,11 +38,11 @@ pub fn matter(reference: Str, counsel: [Str], roles: [(Str, Role)], closed: Str 
 }
 
 pub fn instruction(client: Str, opponent: Str) -> Instruction {
-  Instruction {
+  Instruction.new(Offer {
     name: "{client} v {opponent}",
     date: date("2027-01-07"),
     parties: parties([(client, :client), (opponent, :opponent)]),
-  }
+  })
 }
 
 pub fn pick<T: Copy>(edit rng: random.Rng, choices: [T]) -> T { choices[rng.below(choices.size)] }

@@ -5,7 +5,7 @@ import ./chambers { Chambers, Records }
 import ./helpers { barrister, date, family, matter, name, pick, renaming }
 import ./officer
 import ./policy { Status }
-import ./records { Connection, Instruction, Party, Role, Tie }
+import ./records { Connection, Instruction, Offer, Party, Role, Tie }
 import ./screening { Screening }
 
 // A name is a position in this list. Two names are similar if they share a stem.
@@ -145,7 +145,13 @@ fn Case.lacks_client(self) -> Bool {
   roles.has(:opponent) and not roles.has(:client)
 }
 
-// Draws records that are accepted.
+fn World.opposes_own_client(self) -> Bool {
+  @parties.any(
+    party => party.role == :client and @parties.has(Mention { ..party, role: :opponent })
+  )
+}
+
+// Draws records and an instruction that are accepted.
 fn World.draw(edit rng: random.Rng) -> World {
   loop {
     var world = World.draw_any(edit rng)
@@ -155,7 +161,7 @@ fn World.draw(edit rng: random.Rng) -> World {
       }
     }
 
-    if not world.lists_someone_twice() { return world }
+    if not world.lists_someone_twice() and not world.opposes_own_client() { return world }
   }
 }
 
@@ -425,7 +431,7 @@ fn World.screen(self, notes: [Text], edit rng: random.Rng) -> Screening {
   }
 
   parties = spelled_parties(@parties, notes, edit rng)
-  offered = Instruction { name: "New", date: date(written_day(@today)), parties }
+  offered = Instruction.new(Offer { name: "New", date: date(written_day(@today)), parties })
   screening.screen(Chambers.new(supplied), offered)
 }
 
@@ -441,11 +447,13 @@ test "matches, reasons and marks agree with a plain model" (seed: u64) {
   }
 }
 
-test "records are refused just when two barristers are one, or a client is missing" (seed: u64) {
+test "only a barrister who is listed twice or a slip in the roles is refused" (seed: u64) {
   var rng = random.new(seed)
   for _ in 0..20 {
     world = World.draw_any(edit rng)
-    if world.lists_someone_twice() {
+    if world.opposes_own_client() {
+      expect world.screen([], edit rng) fails records.OpposesOwnClient { .. }
+    } else if world.lists_someone_twice() {
       expect world.screen([], edit rng) fails chambers.Mistake.renamed_barrister(..)
     } else if world.cases.find_where(case => case.lacks_client()) is some(at) {
       expect world.screen([], edit rng) fails chambers.Mistake.no_client("M-{at}")

@@ -162,6 +162,16 @@ pub fn Name.untitled(self) -> Name {
   Name { ..self, key: key_of(similarity.untitled(words_in(pieces.join(" ")))) }
 }
 
+// A key has a space where the name has punctuation. The others have nothing there, so that "B.V."
+// shares one with "BV", and "Co-op" with "Coop".
+pub fn Name.keys_without_punctuation(self) -> List<Text> {
+  claim result.has(@key)
+
+  text = folded(@written)
+  closed_up = unicode.split_where(text, c => not is_in_word(c) and not c.is_space()).join("")
+  [@key, key_of(words_in(text.replace(".", ""))), key_of(words_in(closed_up))]
+}
+
 // R is the Crown, which would make every "R (Miller)" match every "R (Okafor)".
 fn is_telling(key: Str) -> Bool { not key.is_empty() and key != "r" }
 

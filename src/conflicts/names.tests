@@ -2,7 +2,7 @@ import random
 import ./chambers { Chambers, Records }
 import ./helpers { date, name, pick }
 import ./matches { Match }
-import ./records { Barrister, Connection, Instruction, Matter, Party, Role, Tie }
+import ./records { Barrister, Connection, Instruction, Matter, Offer, Party, Role, Tie }
 import ./register { Family, Renaming }
 import ./screening { Screening }
 
@@ -187,9 +187,14 @@ fn screen_drawn(seed: u64, read: fn(Str) -> Name) -> Screening {
     }),
   }
 
-  parties = Role.all.map(role => Party { name: draw_name(edit rng, cast, read), role })
-  offered = Instruction { name: "New", date: date("2027-01-07"), parties }
-  screening.screen(Chambers.new(supplied), offered)
+  loop {
+    parties = Role.all.map(role => Party { name: draw_name(edit rng, cast, read), role })
+    offered = Instruction.new(Offer { name: "New", date: date("2027-01-07"), parties }) catch _ {
+      continue  // The client was drawn as the opponent too.
+    }
+
+    return screening.screen(Chambers.new(supplied), offered)
+  }
 }
 
 // Each party has its own role, and each record its own source and name, so no two of these are

@@ -34,9 +34,74 @@ pub table Tie | phrase: Str {
 pub data Connection { name: Name, tie: Tie }
 pub data Barrister { name: Name, connections: List<Connection> = [] }
 
-pub data Instruction { name: Text, date: time.Date, parties: List<Party> }
+// An instruction as the clerk wrote it.
+pub data Offer { name: Text, date: time.Date, parties: List<Party> }
   where parties.any(party => party.role == :client), "needs a party whose role is client"
 
-pub Instruction is Json
+pub Offer is Json
 
-pub fn Instruction.from_json(text: [u8]) -> Instruction { json.decode_strict<Instruction>(text) }
+pub data OpposesOwnClient { client: Text, opponent: Text }
+
+pub OpposesOwnClient is Shown {
+  fn text(self) -> Text {
+    "the client {@client} is also entered as the opponent {@opponent}"
+  }
+}
+
+pub type Instruction {
+  pub readonly name: Text,
+  pub readonly date: time.Date,
+  pub readonly parties: List<Party>,
+}
+  // Nobody is on both sides. That would be a slip, which left the real opponent unchecked.
+  claim every client in @parties {
+    every opponent in @parties {
+      if client.role == :client and opponent.role == :opponent {
+        client.name.key != opponent.name.key
+      }
+    }
+  }
+
+pub fn Instruction.new(offer: Offer) -> Instruction {
+  claim succeeds == every (key, _) in names_on_side(offer.parties, :client) {
+    every (other, _) in names_on_side(offer.parties, :opponent) { key != other }
+  }
+
+  claim if succeeds {
+    result.name == offer.name and result.date == offer.date and result.parties == offer.parties
+  }
+
+  opponents = Map.of_pairs(names_on_side(offer.parties, :opponent))
+  for (key, client) in names_on_side(offer.parties, :client) {
+    if opponents.get(key) is some(opponent) { fail OpposesOwnClient { client, opponent } }
+  }
+
+  Instruction { name: offer.name, date: offer.date, parties: offer.parties }
+}
+
+// Returns each key of each party that has the role, beside its name as it's written.
+fn names_on_side(parties: [Party], role: Role) -> List<(Text, Text)> {
+  claim every party in parties {
+    party.role != role or result.has((party.name.key, party.name.written))
+  }
+
+  claim every party in parties {
+    party.role != role or every key in party.name.keys_without_punctuation() {
+      result.has((key, party.name.written))
+    }
+  }
+
+  claim every (key, _) in result {
+    any party in parties {
+      party.role == role and party.name.keys_without_punctuation().has(key)
+    }
+  }
+
+  parties
+    .filter(party => party.role == role)
+    .flat_map(party => party.name.keys_without_punctuation().map(key => (key, party.name.written)))
+}
+
+pub fn Instruction.from_json(text: [u8]) -> Instruction {
+  Instruction.new(json.decode_strict<Offer>(text))
+}
