@@ -158,6 +158,39 @@ test "a note in common isn't a match, and nor is the Crown" {
   expect statuses_for_pair("R (Miller)", "R (Okafor)") == [:clear, :clear]
 }
 
+test "the applicant in a case of the Crown's is a possible match" {
+  crown_case = each("R (Miller)", "R (oao Miller)", "The King (on the application of Miller)")
+  expect statuses_for_pair("Gina Miller", crown_case) == [:needs_review, :needs_review]
+}
+
+test "a second name doesn't hide a current client, and isn't hidden" {
+  (a, b) = each(
+    ("Zenith Ltd (formerly Harcourt Marine Ltd)", "Harcourt Marine Services Ltd"),
+    ("Zenith Ltd formerly known as Harcourt Marine Ltd", "Harcourt Marine Europe Ltd"),
+    ("John Smith AKA Jack Carter", "Jack Peter Carter"),
+    ("John Smith aka Jack Carter", "John Andrew Smith"),
+    ("Peter Marsh t/as Bolt Freight", "Bolt Freight Logistics Ltd"),
+    // Even the very same name only goes to review.
+    ("John Smith aka Jack Carter", "John Smith"),
+    ("Zenith Ltd (formerly Harcourt Marine Ltd)", "Harcourt Marine Ltd"),
+    ("R (Miller)", "Miller"),
+  )
+
+  expect statuses_for_pair(a, b) == [:needs_review, :needs_review]
+}
+
+test "the words that begin a second name aren't a match" {
+  (a, b) = each(
+    ("R (Miller) (No 2)", "R (Okafor) (No 2)"),
+    ("R (on the application of Miller)", "R (on the application of Okafor)"),
+    ("Zenith Ltd (formerly Harcourt Marine Ltd)", "Orbit plc (formerly Vale Bakery Ltd)"),
+    ("John Aka", "John Smith"),
+    ("Osaka Marine Ltd", "Baltic Marine Ltd"),
+  )
+
+  expect statuses_for_pair(a, b) == [:clear, :clear]
+}
+
 test "notes don't hide a connection to the opponent's parent" {
   names = ["Orbit Group plc (ordinary shares)", "Orbit Group plc (listed in London)"]
   at = each(0, 1)
