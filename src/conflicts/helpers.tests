@@ -7,6 +7,20 @@ import ./register { Family, Renaming }
 
 pub fn name(written: Str) -> Name { Name.of(written) else panic("a test's name has a letter") }
 
+// README.md's list of the words that work as "t/a" does.
+pub const second_name_marks: List<Text> = [
+  "t/a",
+  "trading as",
+  "t/as",
+  "aka",
+  "a.k.a.",
+  "also known as",
+  "formerly",
+  "formerly known as",
+  "on the application of",
+  "oao",
+]
+
 pub fn renaming(now: Str, formerly: [Str]) -> Renaming {
   Renaming { name: name(now), formerly: formerly.map(written => name(written)) }
 }

@@ -1,7 +1,7 @@
 // Whatever a clerk copies beside two names, it mustn't hide that they match.
 import random
 import unicode
-import ./helpers { name, pick }
+import ./helpers { name, pick, second_name_marks }
 
 // Each pair matches in a different way.
 const alike: List<(Text, Text)> = [
@@ -14,6 +14,7 @@ const alike: List<(Text, Text)> = [
   ("Kathryn MacDonald", "Catherine McDonald"),
   ("Bill Lord", "William Lord"),
   ("BBC", "British Broadcasting Corporation"),
+  ("J. P. Aka", "Peter Aka"),
   ("X", "X"),
   ("王 小明", "王小明"),
 ]
@@ -30,6 +31,11 @@ const remarks: List<Text> = [
   "t/a Bolt Freight",
   "a director of Vale plc",
 ]
+
+fn draw_mark(edit rng: random.Rng) -> Text {
+  mark = pick(edit rng, second_name_marks)
+  pick(edit rng, [mark, mark.upper_ascii(), mark.replace(" ", "\u{a0} ")])
+}
 
 // Puts up to two notes in brackets among the words, and perhaps a note that runs to the end.
 fn with_notes(edit rng: random.Rng, written: Str) -> Text {
@@ -77,6 +83,46 @@ test "a trading name matches what it would alone, whoever uses it" (seed: u64) {
     trading_name = with_notes(edit rng, a)
     expect_match("{trader} t/a {trading_name}", with_notes(edit rng, b))
     expect_match("Peter Marsh (trading as {a}) and partners", with_notes(edit rng, b))
+  }
+}
+
+test "both of a party's names match what they would alone, whatever joins them" (seed: u64) {
+  var rng = random.new(seed)
+  for (a, b) in alike {
+    mark = draw_mark(edit rng)
+    for written in [
+      "{a} {mark} Peter Marsh",
+      "{a} ({mark} Peter Marsh)",
+      "Peter Marsh, {mark} {with_notes(edit rng, a)}",
+      "Peter Marsh [{mark} {a}] and partners",
+      "Peter Marsh {draw_mark(edit rng)} Vale Bakery {mark} {a}",
+    ] {
+      expect_match(written, b)
+    }
+  }
+}
+
+test "a mark joins no strangers, and isn't one inside a word or at the end" {
+  mark = each(second_name_marks)
+  for (a, b) in [
+    ("Zenith Ltd ({mark} Harcourt Ltd)", "Orbit plc ({mark} Vale Bakery Ltd)"),
+    ("Zenith Ltd (Jersey, {mark} Harcourt Ltd)", "Jersey Dairy"),
+    ("Kestrel Os{mark} Marine Ltd", "Baltic Marine Ltd"),
+    ("Kestrel {mark.trim_suffix(".").replace(" ", "x ")}ne Marine Ltd", "Kestrel Freight Ltd"),
+  ] {
+    expect (a, name(a).resembles(name(b))) == (a, false)
+  }
+
+  expect name("John {mark}.").resembles(name("John Whitlock")) == (mark is "t/a" | "trading as")
+}
+
+test "what R's first bracket holds matches what it would alone" (seed: u64) {
+  var rng = random.new(seed)
+  for (a, b) in alike {
+    (open, close) = pick(edit rng, [("R (", ")"), ("r.[", "]"), (" R（", "）")])
+    applicant = pick(edit rng, [a, "{a} (a child)", "{a} {draw_mark(edit rng)} Vale Bakery"])
+    after = pick(edit rng, ["", close, "{close} (No 2)", "{close} v Orbit plc"])
+    expect_match("{open}{applicant}{after}", b)
   }
 }
 

@@ -1,5 +1,5 @@
 import random
-import ./helpers { family, name, pick, renaming }
+import ./helpers { family, name, pick, renaming, second_name_marks }
 import ./register { Family, Renaming }
 
 fn link(party: Str, recorded: Str) -> Text {
@@ -159,12 +159,13 @@ fn Chain.draw(edit rng: random.Rng) -> Chain {
   var chain = Chain {}
   for words in stems.words().list().chunks(3).list().first_items(1 + rng.below(4)) {
     (plain, spelled) = ("{words[0]} Ltd", pick(edit rng, Spelled.all))
+    mark = pick(edit rng, second_name_marks)
     other: Text = match spelled {
       :the_same => plain
-      :with_a_note => "{plain} (Jersey)"
+      :with_a_note => pick(edit rng, ["{plain} (Jersey)", "{plain} {mark} {words[2]}"])
       :misspelled => "{words[0]} plc"
       :as_it_trades => {
-        chain.renamings.push(renaming("{plain} t/a {words[1]}", [words[2]]))
+        chain.renamings.push(renaming("{plain} {mark} {words[1]}", [words[2]]))
         "{words[1]} Ltd"
       }
     }
