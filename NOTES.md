@@ -1,9 +1,9 @@
 # Notes
 
 ## Open questions
-- **Should a bracket that holds a name be a reading?** It isn't, so "R (Miller)" misses "Gina
-  Miller", and "Zenith Ltd (formerly Harcourt Marine Ltd)" misses "Harcourt Marine Europe Ltd". Nor
-  do "aka" and "t/as" begin a note.
+- **Should a second name that's only a legal form be ignored?** It isn't, since "aka" has to work as
+  "t/a" does. So a company that's really called "Studio AKA Ltd" has the reading "Ltd", and is an
+  uncertain match for every Ltd. That clears nobody wrongly, but could mean many needless reviews.
 - **Should more initials and acronyms match?** "AJP Taylor" misses "Alan Taylor", and "BP plc"
   misses "British Petroleum". Matching them would also join Ann to Nick, and BP to Brian Potter.
 - **Should a joint venture that looks like one owner link it to the other?** It doesn't, since a
@@ -46,6 +46,11 @@
 - If the former names and families spell one name in several ways, each spelling's notes count.
 - A "t/a" inside brackets is read both ways: as ending with the brackets, and as running to the end
   of the name. A trading name can have notes of its own, and one that's only "R" isn't used.
+  The same goes for "aka", "formerly" and the rest, and "a.k.a" doesn't need its last dot.
+- Those words may be part of a name, so a name is also read as if they began no note, and as if its
+  first didn't. So "Peter Aka formerly Peter Marsh" is still like "J. P. Aka".
+- What R's first bracket holds can have notes of its own, as in "R (Miller (a child))". The bracket
+  may be square, and the R may have a dot.
 - Whether a name has a legal form is asked of each reading, so "Captain John Okafor (of Acme Ltd)"
   loses its title. A title that's the only word left is a surname, as in "Mr Judge OBE".
 - Mr, Dr and the like are also set aside in the middle of a name, as in "The Estate of Mr Smith".

@@ -106,6 +106,10 @@ party, so they bar nobody, and reports show names as they were written.
 - Anything in round or square brackets is a note. A bracket that's never closed runs to the end.
 - "t/a" or "trading as", in any case, begins a note that runs to the end. The trading name after it
   is also a reading of its own.
+- When more words follow, so do "t/as", "aka", "a.k.a.", "also known as", "formerly", "formerly known
+  as", "on the application of" and "oao", in brackets or out. Only whole words count.
+- In a name that begins with "R" and then a bracket, what that first bracket holds is a reading too,
+  so "R (Miller)" is like "Gina Miller". No other bracket is one, as in "The King (Miller)".
 - A reading that would be empty, or only "R", isn't used. So "R (Miller)" isn't like "R (Okafor)".
 - MBE, OBE, CBE, DBE, KBE, MP, JP, PhD and FRCS at the end of a name are set aside, as KC is.
 - Captain, Major, Colonel, Sergeant, Inspector, PC, DC, Councillor, Cllr and Judge at the start are

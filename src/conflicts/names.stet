@@ -11,8 +11,9 @@ pub type Name {
   pub readonly written: Text,
   // The words, without case, accents or punctuation, and with each legal form abbreviated.
   pub readonly key: Text,
-  // The key without the name's notes. Sharing it makes two names similar, but not the same party.
-  pub readonly bare_key: Text,
+  // The key without the name's notes, for each way to tell where they begin. Sharing one makes two
+  // names similar, but not the same party.
+  pub readonly bare_keys: List<Text>,
   // Each way to read the name, starting with the way that it's written.
   readings: List<Profile>,
 }
@@ -43,7 +44,7 @@ pub fn Name.of(written: Str) -> Name? {
   key = key_of(words_in(text))
   if key.is_empty() { return none }
 
-  var keys = List<Text>(), bare_key = key
+  var keys = List<Text>()
   add_readings(edit keys, text, key)
   if notes.may_have_note(text) {
     without_notes = notes.set_aside(text)
@@ -56,12 +57,28 @@ pub fn Name.of(written: Str) -> Name? {
       other = key_of(words_in(reading))
       if not is_telling(other) { continue }
       add_readings(edit keys, reading, other)
-      if at == 0 { bare_key = other }
     }
   }
 
   prove every one: Text { keys.has(one) == is_reading(one, text) }
-  Name { written, key, bare_key, readings: keys.map(one => profile_of(one)) }
+  Name {
+    written,
+    key,
+    bare_keys: bare_keys_of(text, key),
+    readings: keys.map(one => profile_of(one)),
+  }
+}
+
+fn bare_keys_of(text: Str, key: Str) -> List<Text> {
+  if not notes.may_have_note(text) { return [key] }
+
+  var keys = List<Text>()
+  for bare in notes.bare_names(text) {
+    other = key_of(words_in(bare))
+    _ = keys.push_unique(if is_telling(other) { other } else { Text(key) })
+  }
+
+  keys
 }
 
 spec fn are_readings_of(readings: [Profile], text: Str) -> Bool {
@@ -220,7 +237,7 @@ fn folded(written: Str) -> Text {
   text_search.fold(unicode.nfkc(visible)).replace("&", " and ")
 }
 
-fn words_in(text: Str) -> List<Text> {
+pub fn words_in(text: Str) -> List<Text> {
   var words = List<Text>()
   for word in unicode.split_where(text, c => not is_in_word(c)) {
     if word.chars.any(c => unicode.is_letter(c) or unicode.is_digit(c)) { words.push(word) }

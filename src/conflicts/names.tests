@@ -1,6 +1,6 @@
 import random
 import ./chambers { Chambers, Records }
-import ./helpers { date, name, pick }
+import ./helpers { date, name, pick, second_name_marks }
 import ./matches { Match }
 import ./records { Barrister, Connection, Instruction, Matter, Offer, Party, Role, Tie }
 import ./register { Family, Renaming }
@@ -64,6 +64,18 @@ test resemble {
   // A "t/a" in brackets is read both ways.
   "Peter Marsh (t/a Bolt), First Defendant", "Peter John Marsh" => true
   "Peter Marsh (t/a Bolt), First Defendant", "Bolt Freight"     => true
+  // The other marks are also read as ordinary words.
+  "Peter Marsh t/a Bolt Aka Vale", "BAV"                        => true
+  "John Aka Smith (deceased)", "JAS"                            => true
+  "Aka Ltd formerly Bolt Ltd", "Aka Marine Europe"              => true
+  // The last dot of "a.k.a." isn't needed, and nor is a space after it.
+  "Peter Marsh a.k.a Bolt", "Bolt Freight"                      => true
+  "Peter Marsh a.k.a.Bolt", "Bolt Freight"                      => true
+  // Only R's first bracket is a reading, and it has its own brackets.
+  "R (Acme (Shipping) Ltd)", "ASL"                              => true
+  "R (Miller) (Jersey)", "Jersey Dairy"                         => false
+  "R (Miller (Jersey))", "Jersey Dairy"                         => false
+  "R Okafor (Jersey)", "Jersey Dairy"                           => false
 }
 
 test "honours count only at the end, and titles only at the start" {
@@ -101,9 +113,8 @@ fn both_keys(text: Str) -> (Text, Text) {
 test "setting a note aside leaves just the name, whatever they say" (written: Text, said: Text) {
   plain = "x {folded(written)}".words().list().join(" ")
   remark = unicode.split_where(folded(said), c => c is '(' | ')' | '[' | ']').join("")
-  if plain.has('(') or plain.has('[') or plain.contains("t/a") or plain.contains("trading as") {
-    return
-  }
+  marks = second_name_marks.map(mark => mark.trim_suffix("."))
+  if plain.has('(') or plain.has('[') or marks.any(mark => plain.contains(mark)) { return }
 
   expect notes.set_aside(plain).all(reading => both_keys(reading) == both_keys(plain))
   for noted in [
@@ -115,12 +126,23 @@ test "setting a note aside leaves just the name, whatever they say" (written: Te
   ] {
     expect notes.may_have_note(noted) and both_keys(notes.set_aside(noted)[0]) == both_keys(plain)
   }
+
+  for mark in second_name_marks {
+    noted = "{plain} {mark} x {remark}"
+    expect notes.may_have_note(noted)
+      and notes.set_aside(noted).any(reading => both_keys(reading) == both_keys(plain))
+  }
 }
 
 // The name as it was compared before it had other readings.
 fn only_as_written(written: Str) -> Name {
   plain = name(written).key
-  Name { written, key: plain, bare_key: plain, readings: [Profile.of(plain, written_out(plain))] }
+  Name {
+    written,
+    key: plain,
+    bare_keys: [plain],
+    readings: [Profile.of(plain, written_out(plain))],
+  }
 }
 
 // Many of these match only by a word that another reading sets aside, or share a key but not their
@@ -135,6 +157,9 @@ const awkward_names: List<Text> = [
   "Acme Shipping B V",
   "Bolt Vale Acme Shipping",
   "Peter Marsh t/a Bolt",
+  "Peter Marsh aka Bolt",
+  "Peter Aka",
+  "Acme Ltd (formerly Bolt Freight)",
   "Peter Marsh",
   "Bolt Freight",
   "Trading AS",

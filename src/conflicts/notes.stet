@@ -1,20 +1,95 @@
-// Finds the notes that court papers put beside a name: brackets, and trading names.
-import ./names { is_in_word }
+// Finds the notes that court papers put beside a name: brackets, and second names.
+import ./names { is_in_word, words_in }
 
-// Returns the name without its notes, and then any other ways to read it, such as its trading
-// names. Some may be blank or repeated. `text` has to be in lower case.
+// The words that begin a second name. A mark has to come before any shorter one that it starts
+// with.
+const trading_marks = letters_of(["t/a", "trading as"])
+
+// These only count if more words follow.
+const other_marks = letters_of([
+  "t/as",
+  "aka",
+  "a.k.a",
+  "also known as",
+  "formerly known as",
+  "formerly",
+  "on the application of",
+  "oao",
+])
+
+fn letters_of(marks: [Str]) -> List<List<Char>> { marks.map(mark => mark.char_list()) }
+
+// Which marks to split a name at. One may really be part of the name, as in "Peter Aka formerly
+// Peter Marsh", so a name that has any of `other_marks` is read in all three ways.
+type Marks = trading | every | all_but_first
+
+// Returns the name without its notes, and any other ways to read it, such as its trading names.
+// Some may be blank or repeated. `text` has to be in lower case.
 pub fn set_aside(text: Str) -> List<Text> {
-  levels = split_by_brackets(text)
-  var readings = split_at_trading(levels[0])
-  for note in levels[1..] { readings.extend(split_at_trading(note)[1..]) }
+  readings = readings_of(text)
+  applicant = applicant_in(text) else return readings
+  readings + [applicant] + readings_of(applicant)
+}
 
-  // A "t/a" in brackets may end with them, as above, or run on to the end of the name.
-  parts = split_at_trading(text)
-  readings + parts[1..] + parts.map(part => split_by_brackets(part)[0])
+// Returns just those readings that are the name without its notes.
+pub fn bare_names(text: Str) -> List<Text> {
+  outside = split_by_brackets(text)[0]
+  ways_to_split(text).map(marks => split_at(outside, marks)[0])
 }
 
 pub fn may_have_note(text: Str) -> Bool {
-  text.has('(') or text.has('[') or text.has('/') or text.contains("trading")
+  text.has('(')
+    or text.has('[')
+    or text.has('/')
+    or text.contains("trading")
+    or may_have_other_mark(text)
+}
+
+// The longest word of each mark, since the spaces in one may be written in any way.
+const clues: List<Text> = other_marks.filter_map(mark => {
+  Text(try mark.map(c => "{c}").join("").words().list().max_by(word => word.size))
+})
+
+fn may_have_other_mark(text: Str) -> Bool { clues.any(clue => text.contains(clue)) }
+
+fn ways_to_split(text: Str) -> List<Marks> {
+  if may_have_other_mark(text) { [:trading, :every, :all_but_first] } else { [:trading] }
+}
+
+fn readings_of(text: Str) -> List<Text> {
+  levels = split_by_brackets(text)
+  ways_to_split(text).flat_map(marks => {
+    var readings = split_at(levels[0], marks)
+    for note in levels[1..] { readings.extend(split_at(note, marks)[1..]) }
+
+    // A "t/a" in brackets may end with them, as above, or run on to the end of the name.
+    parts = split_at(text, marks)
+    readings + parts[1..] + parts.map(part => split_by_brackets(part)[0])
+  })
+}
+
+// If the name is "R" and then a bracket, returns all that the bracket holds.
+fn applicant_in(text: Str) -> Text? {
+  start = try text.bytes.find_where(byte => byte is '(' | '[')
+  if words_in(text[..start]) != ["r"] { return none }
+
+  var held = "", closers = List<Char>()
+  for c in text[start..].chars {
+    if c is '(' | '[' {
+      closers.push(closer_of(c))
+    } else if closers.last() == c {
+      _ = closers.pop()
+    }
+
+    if closers.is_empty() { break }
+    held.push_char(c)
+  }
+
+  held[1..]
+}
+
+fn closer_of(opener: Char) -> Char {
+  if opener == '(' { ')' } else { ']' }
 }
 
 // Returns what's outside all brackets, and then what each bracket holds apart from inner ones.
@@ -24,7 +99,7 @@ fn split_by_brackets(text: Str) -> List<Text> {
   for c in text.chars {
     if c is '(' | '[' {
       levels[at].push(' ')
-      open.push((if c == '(' { ')' } else { ']' }, at))
+      open.push((closer_of(c), at))
       at = levels.size
       levels.push("")
     } else if open.last() is some((closer, outer)) and c == closer {
@@ -38,23 +113,36 @@ fn split_by_brackets(text: Str) -> List<Text> {
   levels
 }
 
-const trading_marks: List<List<Char>> = ["t/a".char_list(), "trading as".char_list()]
-
-// Returns what's before the first "t/a" or "trading as", and then what follows each.
-fn split_at_trading(text: Str) -> List<Text> {
+// Returns what's before the first of the marks, and then what follows each.
+fn split_at(text: Str, marks: Marks) -> List<Text> {
   letters = text.words().list().join(" ").char_list()
-  var parts: List<Text> = [""], at: Size = 0
+  var parts: List<Text> = [""], at: Size = 0, skips_mark = marks == :all_but_first
   while at < letters.size {
-    if trading_marks.first_where(mark => has_words_at(letters, at, mark)) is some(mark) {
-      parts.push("")
-      at += mark.size
-    } else {
-      parts[parts.size - 1].push_char(letters[at])
-      at += 1
+    if size_of_mark_at(letters, at, marks) is some(size) {
+      if not skips_mark {
+        parts.push("")
+        at += size
+        continue
+      }
+
+      skips_mark = false
     }
+
+    parts[parts.size - 1].push_char(letters[at])
+    at += 1
   }
 
   parts
+}
+
+fn size_of_mark_at(letters: [Char], at: Size, marks: Marks) -> Size? {
+  if trading_marks.first_where(mark => has_words_at(letters, at, mark)) is some(mark) {
+    return mark.size
+  }
+
+  if marks == :trading { return none }
+  mark = try other_marks.first_where(other => has_words_at(letters, at, other))
+  if letters[at + mark.size..].any(is_in_word) { mark.size } else { none }
 }
 
 // Only whole words count, so there's no "trading as" in "trading associates".

@@ -117,14 +117,21 @@ fn Register.enter(edit self, name: Name) -> Id {
   id = @find(name) else @add_entry(name)
   if not @entries[id].spellings.has(name) {
     @entries[id].spellings.push(name)
-    first: Id = @first_by_bare_key.get_or_insert(name.bare_key, id)
-    if first != id {
-      @entries[id].edges.push((:similar_name, first))
-      @entries[first].edges.push((:similar_name, id))
-    }
+    for bare_key in name.bare_keys { @add_namesake(id, bare_key) }
   }
 
   id
+}
+
+fn Register.add_namesake(edit self, id: Id, bare_key: Str) {
+  proved require Int(id) < @entries.size
+  claim @extends(old self) and @id_by_key == old @id_by_key
+
+  first: Id = @first_by_bare_key.get_or_insert(bare_key, id)
+  if first != id {
+    @entries[id].edges.push((:similar_name, first))
+    @entries[first].edges.push((:similar_name, id))
+  }
 }
 
 fn Register.add_entry(edit self, name: Name) -> Id {
@@ -144,7 +151,9 @@ pub fn Register.find_namesakes(self, name: Name) -> List<Id> {
   claim every id in result { Int(id) < @entries.size }
   claim if @find(name) is some(id) { result.has(id) }
 
-  known = [@find(name), @id_by_key.get(name.bare_key), @first_by_bare_key.get(name.bare_key)]
+  known = [@find(name)]
+    + name.bare_keys.map(key => @id_by_key.get(key))
+    + name.bare_keys.map(key => @first_by_bare_key.get(key))
   var found = List<Id>(), seen = Set<Id>(), at: Size = 0
   for one in known {
     if one is some(id) and seen.add(id) { found.push(id) }

@@ -161,7 +161,7 @@ fn distant_trails(
 fn add_trails(edit trails: Map<Text, Trail>, spellings: [Name], steps: [Step]) {
   for name in spellings {
     trail = Trail { key: name.key, steps: copy steps }
-    _ = trails.get_or_insert(name.bare_key, trail)
+    for key in name.bare_keys { _ = trails.get_or_insert(key, trail) }
     trails[name.key] = trail
   }
 }
@@ -259,7 +259,8 @@ pub fn Search.link_to(self, name: Name) -> Link? {
   if link_by_likeness(@certain, name) is some(link) { return link }
   if @doubtful.get(name.key) is some(lead) { return lead.link }
   if link_by_likeness(@doubtful, name) is some(link) { return link }
-  trail = try (@distant.get(name.key) else @distant.get(name.bare_key))
+  trail = try (@distant.get(name.key)
+    else @distant.get(try name.bare_keys.first_where(key => @distant.has(key))))
   last: List<Step> = if trail.key == name.key { [] } else { [looks_like(name)] }
   Link { certainty: :uncertain, steps: trail.steps + last }
 }
