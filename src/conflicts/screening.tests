@@ -213,6 +213,13 @@ test "an honour, a title or a dotted legal form doesn't hide a current client" {
   expect statuses_for_pair(a, b) == [:needs_review, :needs_review]
 }
 
+test "an honour that's written with dots doesn't hide a current client" {
+  honoured = each("Jane Okafor K.C.", "Jane Okafor O.B.E.", "Jane Okafor Ph.D.")
+  expect statuses_for_pair("Jane Mary Okafor", honoured) == [:needs_review, :needs_review]
+  expect statuses_for_pair("Jane Okafor", honoured) == [:needs_review, :needs_review]
+  expect statuses_for_pair("Peter Marsh K.C.", honoured) == [:clear, :clear]
+}
+
 test "a word that's mistaken for a title or for filler doesn't hide a current client" {
   (a, b) = each(
     ("Baron Holdings Ltd", "Baron Ltd"),
