@@ -21,6 +21,12 @@ pub const second_name_marks: List<Text> = [
   "oao",
 ]
 
+// Draws one of README.md's honours, with or without dots.
+pub fn draw_honour(edit rng: random.Rng) -> Text {
+  honour = pick(edit rng, "KC QC MBE OBE CBE DBE KBE MP JP PhD FRCS".words().list())
+  honour.chars.map(c => "{c}").join(pick(edit rng, ["", "", ".", ". "])) + pick(edit rng, ["", "."])
+}
+
 pub fn renaming(now: Str, formerly: [Str]) -> Renaming {
   Renaming { name: name(now), formerly: formerly.map(written => name(written)) }
 }

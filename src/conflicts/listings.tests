@@ -1,15 +1,13 @@
 // However a barrister is styled, they mustn't become their own colleague.
 import random
 import ./chambers { Chambers, Records }
-import ./helpers { barrister, instruction, matter, pick, renaming }
+import ./helpers { barrister, draw_honour, instruction, matter, pick, renaming }
 import ./register { Renaming }
 import ./screening
 
-// These lists are README.md's, and not the code's.
+// This list is README.md's, and not the code's.
 const titles = "Mr Mrs Ms Miss Mx Dr Doctor Prof Professor Sir Dame Lord Lady Baron Baroness Rev"
   + " Hon Messrs Captain Major Colonel Sergeant Inspector PC DC Councillor Cllr Judge"
-
-const honours = "KC QC MBE OBE CBE DBE KBE MP JP PhD FRCS"
 
 // Each is a different person, with the note that's beside their name. Many have a word that could
 // be taken for a title, an honour, a legal form or filler.
@@ -36,11 +34,6 @@ const people: List<(Text, Text)> = [
   ("A.G. Smith", ""),
   ("The Anh Nguyen", ""),
 ]
-
-fn draw_honour(edit rng: random.Rng) -> Text {
-  honour = pick(edit rng, honours.words().list())
-  honour.chars.map(c => "{c}").join(pick(edit rng, ["", "", ".", ". "])) + pick(edit rng, ["", "."])
-}
 
 // Adds up to two titles, and up to two honours on each side of the note.
 fn styled(edit rng: random.Rng, person: (Text, Text)) -> Text {

@@ -1,7 +1,7 @@
 // Whatever a clerk copies beside two names, it mustn't hide that they match.
 import random
 import unicode
-import ./helpers { name, pick, second_name_marks }
+import ./helpers { draw_honour, name, pick, second_name_marks }
 
 // Each pair matches in a different way.
 const alike: List<(Text, Text)> = [
@@ -126,9 +126,8 @@ test "what R's first bracket holds matches what it would alone" (seed: u64) {
   }
 }
 
-// These lists are README.md's, and not the code's. The titles and honours include some older ones.
+// These lists are README.md's, and not the code's. The titles include some older ones.
 const titles = "Captain Major Colonel Sergeant Inspector PC DC Councillor Cllr. Judge Dr Sir Lord"
-const honours = "MBE OBE CBE DBE KBE MP JP PhD FRCS KC QC"
 const legal_forms = "Ltd plc LLP LLC LP CIC Inc Corp Co GmbH AG SA SARL SpA BV NV Pty Pte"
 
 // Some of these have a title for a surname, or initials that spell an honour or a legal form.
@@ -147,7 +146,7 @@ const people: List<(Text, Text)> = [
 fn with_honours(edit rng: random.Rng, written: Str) -> Text {
   var text = Text(written)
   for _ in 0..rng.below(3) { text = "{pick(edit rng, titles.words().list())} {text}" }
-  for _ in 0..=rng.below(2) { text.add(", {pick(edit rng, honours.words().list())}") }
+  for _ in 0..=rng.below(2) { text.add(", {draw_honour(edit rng)}") }
   text
 }
 
