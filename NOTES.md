@@ -11,9 +11,6 @@
   barristers are clear to oppose Acme Ltd, though Acme's need review to oppose Orbit.
 - **May the inquirer's report name a barrister who is a party to another matter?** It lists every
   barrister, since a gap would give them away. Read strictly, the spec forbids that.
-- **Should an honour that's written with dots be set aside?** We chose no, since only legal forms
-  were asked for and "K.C." never was. "Okafor, J.P." would otherwise match every Okafor, but as it
-  is, "Jane Okafor Ph.D." misses "Jane Mary Okafor".
 
 ## Rules that must always hold
 1. An uncertain name match goes to review, and is never silently cleared.
@@ -60,6 +57,8 @@
   that has them all, apart from the form at its end. So "The Trustees" is like any trustees.
 - Dotted letters that spell a legal form are read both as one and as initials. So "A.G. Smith", like
   "AG Smith", is similar to every Smith, and "Captain S.A. Okafor" still loses its title.
+- Dotted letters that spell an honour are read both as one and as initials at the end of a name, and
+  only as initials elsewhere. So "Okafor, J.P." is similar to every Okafor, but "J.P. Okafor" isn't.
 - A link that the clerk recorded wins over a likeness, so sister companies with similar names are
   family, and not an uncertain match.
 - A barred barrister stays barred if they also have an uncertain match. The officer sees both.

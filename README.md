@@ -111,7 +111,8 @@ party, so they bar nobody, and reports show names as they were written.
 - In a name that begins with "R" and then a bracket, what that first bracket holds is a reading too,
   so "R (Miller)" is like "Gina Miller". No other bracket is one, as in "The King (Miller)".
 - A reading that would be empty, or only "R", isn't used. So "R (Miller)" isn't like "R (Okafor)".
-- MBE, OBE, CBE, DBE, KBE, MP, JP, PhD and FRCS at the end of a name are set aside, as KC is.
+- MBE, OBE, CBE, DBE, KBE, MP, JP, PhD and FRCS at the end of a name are set aside, as KC is. They
+  may have dots, as in "K.C." and "Ph.D.".
 - Captain, Major, Colonel, Sergeant, Inspector, PC, DC, Councillor, Cllr and Judge at the start are
   set aside, as Dr is. Neither these nor the honours are set aside from a name with a legal form,
   such as "Major Foods Ltd".
@@ -119,7 +120,7 @@ party, so they bar nobody, and reports show names as they were written.
   Ltd, plc, LLP, LLC, LP, CIC, Inc, Corp, Co, GmbH, AG, SA, SARL, SpA, BV, NV, Pty and Pte.
 
 No list of titles can be complete, and **other words added to both names can still hide a match.**
-"Brigadier John Okafor" isn't like "General John Okafor", and nor is "Jane Okafor O.B.E." like "Jane
+"Brigadier John Okafor" isn't like "General John Okafor", and nor is "Jane Okafor FRS" like "Jane
 Mary Okafor". Put such words in brackets, or leave them out.
 
 ## The library

@@ -103,6 +103,12 @@ spec fn is_key_of_any(one: Str, texts: [Text]) -> Bool {
 }
 
 spec fn is_key_of(one: Str, text: Str, key: Str) -> Bool {
+  is_key_as_spelled(one, text, key)
+    or (with_honours_joined(text) is some(joined)
+      and is_key_as_spelled(one, joined, key_of(words_in(joined))))
+}
+
+spec fn is_key_as_spelled(one: Str, text: Str, key: Str) -> Bool {
   one == key
     or one == undotted_key(text, key)
     or similarity.without_honours(key, undotted_key(text, key)) == one
@@ -110,11 +116,23 @@ spec fn is_key_of(one: Str, text: Str, key: Str) -> Bool {
 
 fn profile_of(key: Str) -> Profile { Profile.of(key, written_out(key)) }
 
-// Adds the key of `text`, and its keys without a legal form's dots and without honours. Those never
-// replace the first, since "S.A." or "JP" may be someone's initials.
+// Adds the keys of `text`, both with and without the dots in its honours.
 fn add_readings(edit keys: List<Text>, text: Str, key: Str) {
   claim every one: Text {
     keys.has(one) == ((old keys).has(one) or is_key_of(one, text, key))
+  }
+
+  add_keys(edit keys, text, key)
+  if with_honours_joined(text) is some(joined) {
+    add_keys(edit keys, joined, key_of(words_in(joined)))
+  }
+}
+
+// Adds the key of `text`, and its keys without a legal form's dots and without honours. Those never
+// replace the first, since "S.A." or "JP" may be someone's initials.
+fn add_keys(edit keys: List<Text>, text: Str, key: Str) {
+  claim every one: Text {
+    keys.has(one) == ((old keys).has(one) or is_key_as_spelled(one, text, key))
   }
 
   undotted = undotted_key(text, key)
@@ -152,6 +170,33 @@ fn legal_form_at_start(pieces: [Str]) -> (Text, Size)? {
   longest
 }
 
+// Turns "okafor o.b.e. k. c. deceased" into "okafor obe kc deceased", or returns none if there are
+// no dots or no honours. Letters further forward, as in "k.c. okafor", are initials.
+fn with_honours_joined(text: Str) -> Text? {
+  if not text.has('.') { return none }
+
+  var pieces = pieces_of_name(text), last_words = List<Text>(), has_honour = false
+  while pieces.size > 1 {
+    if honour_at_end(pieces) is some((honour, count)) {
+      last_words.push(honour)
+      pieces.truncate(pieces.size - count)
+      has_honour = true
+    } else {
+      word = key_of(words_in(pieces[pieces.size - 1]))
+      if not similarity.may_follow_name(word) { break }
+      last_words.push(word)
+      _ = pieces.pop()
+    }
+  }
+
+  if has_honour { "{pieces.join(" ")} {last_words.reversed().join(" ")}" } else { none }
+}
+
+// A dot by itself is left out.
+fn pieces_of_name(text: Str) -> List<Str> {
+  dotted_words_in(text).filter(piece => piece.chars.any(is_in_word))
+}
+
 // Returns the honour that the last pieces spell, as "k." and "c." do, and how many of them it
 // takes. The first piece is never part of one, since there would be no name for it to follow.
 fn honour_at_end(pieces: [Str]) -> (Text, Size)? {
@@ -172,7 +217,7 @@ pub fn Name.untitled(self) -> Name {
   text = folded(@written)
   var pieces = List<Str>()
   for part in unicode.split_where(text, c => c is '(' | ')' | '[' | ']') {
-    pieces.extend(dotted_words_in(part).filter(piece => piece.chars.any(is_in_word)))
+    pieces.extend(pieces_of_name(part))
     while honour_at_end(pieces) is some((_, count)) { pieces.truncate(pieces.size - count) }
   }
 

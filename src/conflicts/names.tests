@@ -89,6 +89,18 @@ test "honours count only at the end, and titles only at the start" {
   expect not resemble("Major Foods S.p.A.", "Harcourt Foods S.p.A.")
 }
 
+test "dotted letters are an honour only at the end, and are still initials there" {
+  expect resemble("Jane Okafor O.B.E. and others", "Jane Mary Okafor")
+  expect resemble("Pedro Sá K.C.", "Pedro Maria Sá")
+  expect resemble("Okafor, J.P.", "Mary Okafor")
+  expect resemble("Okafor, J.P.", "OJP")
+  expect not resemble("K.C. Okafor", "Jane Okafor")
+  expect not resemble("Jane K.C. Okafor", "Jane Mary Okafor")
+  expect not resemble("Okafor, A.J.P.", "Alan Tom Okafor")
+  expect not resemble("Jane Okafor K C", "Jane Mary Okafor")
+  expect not resemble("K.C.", "Jane Okafor KC")
+}
+
 test "a word that's set aside in one reading still counts in another" {
   expect resemble("PC World", "PCWorld")
   expect resemble("Major Tom", "Mr Major")
@@ -104,9 +116,9 @@ test "only a whole legal form, written with dots, is one" {
   expect key("Acme Shipping B.V.") != key("Acme Shipping BV")
 }
 
-fn both_keys(text: Str) -> (Text, Text) {
+fn spellings(text: Str) -> (Text, Text, Text?) {
   plain = key_of(words_in(text))
-  (plain, undotted_key(text, plain))
+  (plain, undotted_key(text, plain), with_honours_joined(text))
 }
 
 // `notes_hide_no_likeness` takes this on trust.
@@ -116,7 +128,7 @@ test "setting a note aside leaves just the name, whatever they say" (written: Te
   marks = second_name_marks.map(mark => mark.trim_suffix("."))
   if plain.has('(') or plain.has('[') or marks.any(mark => plain.contains(mark)) { return }
 
-  expect notes.set_aside(plain).all(reading => both_keys(reading) == both_keys(plain))
+  expect notes.set_aside(plain).all(reading => spellings(reading) == spellings(plain))
   for noted in [
     "{plain} ({remark})",
     "[{remark}] {plain}",
@@ -124,13 +136,13 @@ test "setting a note aside leaves just the name, whatever they say" (written: Te
     "{plain} t/a {remark}",
     "({remark}) {plain} trading as {remark} ({remark})",
   ] {
-    expect notes.may_have_note(noted) and both_keys(notes.set_aside(noted)[0]) == both_keys(plain)
+    expect notes.may_have_note(noted) and spellings(notes.set_aside(noted)[0]) == spellings(plain)
   }
 
   for mark in second_name_marks {
     noted = "{plain} {mark} x {remark}"
     expect notes.may_have_note(noted)
-      and notes.set_aside(noted).any(reading => both_keys(reading) == both_keys(plain))
+      and notes.set_aside(noted).any(reading => spellings(reading) == spellings(plain))
   }
 }
 
@@ -168,6 +180,7 @@ const awkward_names: List<Text> = [
   "PC World",
   "PCWorld",
   "Okafor JP",
+  "Okafor, J.P.",
   "JP",
   "S.A. Okafor",
   "SAO",

@@ -192,7 +192,7 @@ fn may_precede_name(word: Str) -> Bool {
   ranks.has(word) or titles.has(word) or connectives.has(word)
 }
 
-fn may_follow_name(word: Str) -> Bool {
+pub fn may_follow_name(word: Str) -> Bool {
   honours.has(word) or common_words.has(word) or connectives.has(word)
 }
 

@@ -50,5 +50,7 @@ spec fn has_no_notes(text: Str) -> Bool {
 
 spec fn have_same_keys(a: Str, b: Str) -> Bool {
   key = key_of(words_in(a))
-  key == key_of(words_in(b)) and undotted_key(a, key) == undotted_key(b, key)
+  key == key_of(words_in(b))
+    and undotted_key(a, key) == undotted_key(b, key)
+    and with_honours_joined(a) == with_honours_joined(b)
 }
