@@ -151,10 +151,16 @@ pub fn Register.find_namesakes(self, name: Name) -> List<Id> {
   claim every id in result { Int(id) < @entries.size }
   claim if @find(name) is some(id) { result.has(id) }
 
-  known = [@find(name)]
-    + name.bare_keys.map(key => @id_by_key.get(key))
-    + name.bare_keys.map(key => @first_by_bare_key.get(key))
-  var found = List<Id>(), seen = Set<Id>(), at: Size = 0
+  var found = List<Id>(), seen = Set<Id>(), at: Size = 0, bare_keys = copy name.bare_keys
+  if @find(name) is some(id) {
+    found.push(id)
+    _ = seen.add(id)
+
+    // A search follows only one of an entry's spellings, so each has to find the same namesakes.
+    for spelling in @entries[id].spellings { bare_keys.extend(spelling.bare_keys) }
+  }
+
+  known = bare_keys.flat_map(key => [@id_by_key.get(key), @first_by_bare_key.get(key)])
   for one in known {
     if one is some(id) and seen.add(id) { found.push(id) }
   }

@@ -101,6 +101,17 @@ test "whatever resembles any spelling of a registered name is linked to its fami
   }
 }
 
+test "each spelling's namesakes are followed, whichever spelling is the first to look alike" {
+  spellings = ["Kestrel Shipping T A Bolt aka Vale", "Kestrel Shipping t/a Bolt aka Vale"]
+  book = Register.new(
+    [renaming("Quill Ltd", each(spellings, [spellings[1], spellings[0]]))],
+    [family("Orbit plc", ["Kestrel (Shipping)"])],
+  )
+
+  search = Search.new(book, name("Vale Bolt Aka Europe"))
+  expect search.link_to(name("Orbit plc"))?.certainty == :uncertain
+}
+
 test "notes neither pass a likeness along nor unite a joint venture's owners" {
   book = Register.new(
     [renaming("Bolt Ltd t/a Vale Bakery", ["Quill Ltd"])],
