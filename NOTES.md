@@ -1,29 +1,28 @@
 # Notes
 
 ## Open questions
-- **Should a second name that's only a legal form be ignored?** It isn't, since "aka" has to work as
-  "t/a" does. So a company that's really called "Studio AKA Ltd" has the reading "Ltd", and is an
-  uncertain match for every Ltd. That clears nobody wrongly, but could mean many needless reviews.
-- **Should more initials and acronyms match?** "AJP Taylor" misses "Alan Taylor", and "BP plc"
-  misses "British Petroleum". Matching them would also join Ann to Nick, and BP to Brian Potter.
-- **Should a joint venture that looks like one owner link it to the other?** It doesn't, since a
-  recorded tie wins over a likeness. If Acme Ltd and Orbit plc own Acme Shipping Ltd, Orbit's
-  barristers are clear to oppose Acme Ltd, though Acme's need review to oppose Orbit.
-- **May the inquirer's report name a barrister who is a party to another matter?** It lists every
-  barrister, since a gap would give them away. Read strictly, the spec forbids that.
+- **Should "Asha Cole (formerly Asha Rao)" be refused beside "Asha Rao" in the list of barristers?**
+  They're accepted as two people, since a note in brackets tells two apart and no reading makes two
+  names the same party. If they're one, a bar becomes a barrier, unless `former_names` joins them
+  as they're listed.
+- **Should a second name that's only a legal form or an honour be ignored?** It isn't, since "aka"
+  has to work as "t/a" does. So a company that's really called "Studio AKA Ltd" has the reading
+  "Ltd", and is an uncertain match for every Ltd, as "John Aka KC" is for every KC. That clears
+  nobody wrongly, but could mean many needless reviews.
 
 ## Rules that must always hold
 1. An uncertain name match goes to review, and is never silently cleared.
 2. A personal bar can't be cured by an information barrier.
-3. The inquirer's explanation never contains another matter's name, parties or reference number.
+3. The inquirer's explanation never contains another matter's name, parties or reference number. The
+   report still lists every barrister, even one who is a party to another matter.
 4. Nobody may act against their own current client, whatever the policy says.
 5. Nobody is barred by a colleague's case or connection.
 6. A party can't escape the check behind a former name or another company in its family.
 7. A slip in the records is refused, and never read as "no conflict".
 8. If two names match without their notes, they still match with a note on either or both, unless
    setting the notes aside leaves nothing or only "R".
-9. Another reading of a name only adds matches. One that's found from the names as they're written
-   is still found, and is just as certain.
+9. Another reading of a name only adds matches. One that's found without that reading is still
+   found, and is just as certain.
 10. Adding a known title or honour never splits one barrister into two colleagues.
 
 ## Other rules
@@ -35,7 +34,7 @@
 - A matter is still current on the day that it closes, and still recent on the anniversary that ends
   the lookback period.
 - Companies are family if one owns the other or they share an owner, at any depth. A joint venture
-  is in both owners' families, but doesn't make them one.
+  is in both owners' families, but doesn't link them, even if it looks like one of them.
 - A link can pass through two similar names, but only with a former name or a family tie between.
   Names that differ only in their notes don't count toward the two, but make the link uncertain.
   So the trading name of a party or a relative counts, wherever in the former names and families
@@ -73,9 +72,8 @@
 - A name with no letter or digit is refused.
 - A client and an opponent have one name even if punctuation splits a word of only one, as in "B.V."
   and "BV", or "Co-op" and "Coop". In a screening those are only similar.
-- The inquirer's report names every listed barrister, even one who is a party to some matter. Its
-  explanations are fixed sentences, which aren't censored if a party happens to be called, say,
-  "Information": the gap would give the party away.
+- The inquirer's explanations are fixed sentences, which aren't censored if a party happens to be
+  called, say, "Information": the gap would give the party away.
 - The inquirer's command doesn't say what's wrong with a file. The officer's does.
 - Nothing records a review's outcome or a barrier that's been set up. To confirm an uncertain match,
   list one spelling as a former name of the other.

@@ -23,6 +23,9 @@ The inquirer's says only:
     Asha Rao KC: barred
       This barrister is unable to act. We can't give the reason.
 
+It lists every barrister, even one who is a party to another matter, since a gap would give them
+away. So such a barrister's name is there, though nothing says that they're a party.
+
 The command exits with 0 after any report, 1 for a mistake in a file, 2 for a wrong command line or
 a file that can't be read, and 3 if output was lost.
 
@@ -53,15 +56,16 @@ only similar, or are joined only by former names or families, are screened.
 Each barrister is listed once, or their own matters would count as a colleague's. So the records are
 refused if two of them have the same name once the known titles at the start and the known honours
 at the end are set aside, and the officer is told both names.
-- **When someone takes silk,** or gains any title, change their one entry in `barristers`, and change
-  their name in each of their matters, open or closed, to match. Don't add a second entry.
+- **When someone takes silk,** or gains any title, change their one entry in `barristers`, and
+  change their name in each of their matters, open or closed, to match. Don't add a second entry.
 - **If two real people share a name,** tell them apart by a middle name or a note in brackets, as in
   "Asha Meena Rao KC" or "Asha Rao (2019 call)".
 
 The known titles are Mr, Mrs, Ms, Miss, Mx, Dr, Doctor, Prof, Professor, Sir, Dame, Lord, Lady,
-Baron, Baroness, Rev, Hon and Messrs, and the ranks Captain, Major, Colonel, Sergeant, Inspector, PC,
-DC, Councillor, Cllr and Judge. The known honours are KC, QC, MBE, OBE, CBE, DBE, KBE, MP, JP, PhD
-and FRCS, with or without dots. Any other word, such as "Brigadier" or "SC", makes another person.
+Baron, Baroness, Rev, Hon and Messrs, and the ranks Captain, Major, Colonel, Sergeant, Inspector,
+PC, DC, Councillor, Cllr and Judge. The known honours are KC, QC, MBE, OBE, CBE, DBE, KBE, MP, JP,
+PhD and FRCS, with or without dots. Any other word, such as "Brigadier" or "SC", makes another
+person.
 
 ## The policy
 A matter is *current* until it has closed, *recent* for `lookback_years` more (6 by default), and
@@ -97,6 +101,13 @@ To change a row, name it in the policy. `own` is `needs_review` or `barred`, and
   initials, common nicknames, acronyms, another word order, and added words, titles or legal forms.
   It sends the record's own barristers to review, and any colleague whom it would affect if it were
   confirmed. Translations and other alphabets aren't recognized, so list those as former names.
+- **Initials and acronyms** have limits. Initials that are run together count if there are two, or
+  three with no vowel, so "JR Hartley" is like "John Hartley", but "AJP Taylor" isn't like "Alan
+  Taylor". An acronym of two letters only stands for a name with a legal form, so "BP plc" is like
+  "British Petroleum plc", but not "British Petroleum". List such a pair as former names.
+- **A joint venture** doesn't link its owners, even if it looks like one of them. If Acme Ltd and
+  Orbit plc own Acme Shipping Ltd, Orbit's barristers are clear to oppose Acme Ltd. Acme's need
+  review to oppose Orbit, but only because their client looks like Orbit's subsidiary.
 
 ## What's beside a name
 A name is compared as it's written, and also with its notes set aside. If any reading of one name is
@@ -106,8 +117,8 @@ party, so they bar nobody, and reports show names as they were written.
 - Anything in round or square brackets is a note. A bracket that's never closed runs to the end.
 - "t/a" or "trading as", in any case, begins a note that runs to the end. The trading name after it
   is also a reading of its own.
-- When more words follow, so do "t/as", "aka", "a.k.a.", "also known as", "formerly", "formerly known
-  as", "on the application of" and "oao", in brackets or out. Only whole words count.
+- When more words follow, so do "t/as", "aka", "a.k.a.", "also known as", "formerly", "formerly
+  known as", "on the application of" and "oao", in brackets or out. Only whole words count.
 - In a name that begins with "R" and then a bracket, what that first bracket holds is a reading too,
   so "R (Miller)" is like "Gina Miller". No other bracket is one, as in "The King (Miller)".
 - A reading that would be empty, or only "R", isn't used. So "R (Miller)" isn't like "R (Okafor)".
@@ -139,9 +150,10 @@ pub fn reply(records_json: [u8], instruction_json: [u8]) -> Text {
 }
 ```
 To make an instruction from values, pass an `Offer` to `Instruction.new`. It and `Chambers.new`
-refuse the same slips as the command. `screened.verdicts` has each barrister's `status` and `reasons`. For one barrister's words, call
-`officer.explanation(screened, verdict)` or `inquirer.explanation(verdict.status)`. A screening, and
-any failure to read the records or the instruction, is confidential.
+refuse the same slips as the command. `screened.verdicts` has each barrister's `status` and
+`reasons`. For one barrister's words, call `officer.explanation(screened, verdict)` or
+`inquirer.explanation(verdict.status)`. A screening, and any failure to read the records or the
+instruction, is confidential.
 
 ## What's proved
 For any records and any policy, whenever a screening finishes:
@@ -186,8 +198,10 @@ what the policy makes of it.
 ## What's only tested
 - Which names are the same or similar. This is a judgment, and a name that's different enough will
   be missed.
-- That notes are found, and that titles, honours and dotted legal forms are set aside. They're drawn
-  at random and added to names that match.
+- That notes, second names and R's applicant are found, and that titles, honours and dotted legal
+  forms are set aside. They're drawn at random and added to names that match.
+- That no known title or honour splits one barrister in two, or makes one of two. They're drawn at
+  random and added to listed names and former names.
 - That a note in the former names or families hides no match, and that there are no needless
   uncertain matches. The same goes for the lookback period and the rest of the policy's table. Whole
   screenings are compared with a plain model, match by match and reason by reason, and then again

@@ -23,3 +23,8 @@ test "the report is the same whatever the other matter is called" (reference: Te
 test "a connection can't be told from a matter" {
   expect told(barrister("Asha Rao", [("Acme Ltd", :office)]), []) == barred_and_barrier
 }
+
+test "a barrister who is a party to another matter is listed like any other" {
+  own_case = matter("M-1", ["Asha Rao"], [("Acme Ltd", :client), ("Ben Cole", :opponent)])
+  expect told(barrister("Asha Rao"), [own_case]) == barred_and_barrier
+}

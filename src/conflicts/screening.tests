@@ -95,6 +95,21 @@ test "a former name bars, and a sister company goes to review" {
   expect statuses(supplied, "Quill", "Vale Ltd") == [:needs_review, :needs_barrier]
 }
 
+test "a joint venture doesn't link its owners, though it looks like one of them" {
+  (client, opponent, expected) =
+    each(("Orbit plc", "Acme Ltd", Status.clear), ("Acme Ltd", "Orbit plc", Status.needs_review))
+
+  supplied = Records {
+    ..with_matters([matter("M-1", ["Asha Rao"], [(client, :client)])]),
+    families: [
+      family("Acme Ltd", ["Acme Shipping Ltd"]),
+      family("Orbit plc", ["Acme Shipping Ltd"]),
+    ],
+  }
+
+  expect statuses(supplied, "Quill", opponent) == [expected, expected]
+}
+
 test "a client may oppose its own former name or its parent" {
   supplied = Records {
     ..with_matters([acme_case()]),

@@ -44,6 +44,12 @@ test "word order, initials, short forms and acronyms" {
   expect similar("BP", "British Petroleum plc")
 }
 
+test "initials and acronyms have the limits that README.md gives" {
+  expect not similar("AJP Taylor", "Alan Taylor")
+  expect similar("BP plc", "British Petroleum plc")
+  expect not similar("BP plc", "British Petroleum")
+}
+
 test "one word in common isn't enough" {
   expect not similar("John Smith", "Jane Smith")
   expect not similar("John Smith", "John Okafor")
