@@ -214,5 +214,5 @@ what the policy makes of it.
 - Reading the files, that each report shows the marks that were given, the rest of the officer's
   report, and the route that it shows for each match.
 - Size. 120 barristers, 50,000 matters and a party with a family of 500 companies take about 6
-  seconds and 300 MB, or 15 seconds and 620 MB with a note beside every party. The time grows with
+  seconds and 320 MB, or 16 seconds and 650 MB with a note beside every party. The time grows with
   the matters times the size of the party's family, and of the families of its look-alikes.

@@ -73,7 +73,8 @@ check("Wyvax", ["needs review"] * 3, "needs review")
 # Again, with a note beside every party in every matter, and beside the group's parent.
 for one in matters:
     for party in one["parties"]:
-        party["name"] += rng.choice([" (First Defendant)", " [in receivership", " t/a " + filler()])
+        second_name = rng.choice([" t/a ", " aka ", " (formerly "]) + filler()
+        party["name"] += rng.choice([" (First Defendant)", " [in receivership", second_name])
 records["families"][-1]["parent"] += " (listed in London)"
 with open("records.json", "w") as file:
     json.dump(records, file)

@@ -24,11 +24,13 @@ fn letters_of(marks: [Str]) -> List<List<Char>> { marks.map(mark => mark.char_li
 type Marks = trading | every | all_but_first
 
 // Returns the name without its notes, and any other ways to read it, such as its trading names.
-// Some may be blank or repeated. `text` has to be in lower case.
+// Some may be blank. `text` has to be in lower case.
 pub fn set_aside(text: Str) -> List<Text> {
-  readings = readings_of(text)
-  applicant = applicant_in(text) else return readings
-  readings + [applicant] + readings_of(applicant)
+  var readings = readings_of(text)
+  if applicant_in(text) is some(applicant) { readings += [applicant] + readings_of(applicant) }
+
+  // Most come up more than once, and making a key of each takes time.
+  Set.of(readings.map(reading => Text(reading.trim()))).keys()
 }
 
 // Returns just those readings that are the name without its notes.
