@@ -113,27 +113,26 @@ pub fn Chambers.new(take supplied: Records) -> Chambers {
 
   if supplied.barristers.is_empty() { fail Mistake.no_barristers }
 
-  var members = Set<Text>()
-  for barrister in supplied.barristers {
-    if not members.add(barrister.name.key) {
-      fail Mistake.repeated_barrister(barrister.name.written)
-    }
-  }
-
+  check_repeats(supplied.barristers)
   book = Register.new(supplied.former_names, supplied.families)
   for barrister in supplied.barristers {
     check_other_names(barrister.name, supplied.barristers, book)
   }
 
   check_titles(supplied)
-
-  var references = Set<Text>()
-  for matter in supplied.matters {
-    if not references.add(matter.reference) { fail Mistake.repeated_reference(matter.reference) }
-    check_matter(matter, supplied.barristers)
-  }
-
+  check_matters(supplied.matters, supplied.barristers)
   Chambers { register: book, records: supplied }
+}
+
+fn check_repeats(barristers: [Barrister]) {
+  claim succeeds == barristers.all_distinct(barrister => barrister.name.key)
+
+  var members = Set<Text>()
+  for barrister in barristers {
+    if not members.add(barrister.name.key) {
+      fail Mistake.repeated_barrister(barrister.name.written)
+    }
+  }
 }
 
 fn check_other_names(name: Name, barristers: [Barrister], book: Register) {
@@ -171,6 +170,18 @@ fn untitled_renamings(renamings: [Renaming]) -> List<Renaming> {
     name: renaming.name.untitled(),
     formerly: renaming.formerly.map(former => former.untitled()),
   })
+}
+
+fn check_matters(matters: [Matter], barristers: [Barrister]) {
+  claim succeeds
+    == (matters.all_distinct(matter => matter.reference)
+      and every matter in matters { is_complete(matter, barristers) })
+
+  var references = Set<Text>()
+  for matter in matters {
+    if not references.add(matter.reference) { fail Mistake.repeated_reference(matter.reference) }
+    check_matter(matter, barristers)
+  }
 }
 
 // With its barrister missing or misspelled, a matter would count as a colleague's for everyone, and
