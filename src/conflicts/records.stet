@@ -53,6 +53,7 @@ pub type Instruction {
   pub readonly date: time.Date,
   pub readonly parties: List<Party>,
 }
+  claim @parties.any(party => party.role == :client)
   // Nobody is on both sides. That would be a slip, which left the real opponent unchecked.
   claim every client in @parties {
     every opponent in @parties {
