@@ -65,7 +65,7 @@ The known titles are Mr, Mrs, Ms, Miss, Mx, Dr, Doctor, Prof, Professor, Sir, Da
 Baron, Baroness, Rev, Hon and Messrs, and the ranks Captain, Major, Colonel, Sergeant, Inspector,
 PC, DC, Councillor, Cllr and Judge. The known honours are KC, QC, MBE, OBE, CBE, DBE, KBE, MP, JP,
 PhD and FRCS, with or without dots. Any other word, such as "Brigadier" or "SC", makes another
-person.
+person. So does a known one in the middle of a name, as in "Ben Major Cole" or "Ben Cole KC Jr".
 
 ## The policy
 A matter is *current* until it has closed, *recent* for `lookback_years` more (6 by default), and
