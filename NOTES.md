@@ -1,17 +1,18 @@
 # Notes
 
 ## Open questions
-- **Should "Asha Cole (formerly Asha Rao)" be refused beside "Asha Rao" in the list of barristers?**
-  They're accepted as two people, since a note in brackets tells two apart and no reading makes two
-  names the same party. If they're one, a bar becomes a barrier, unless `former_names` joins them
-  as they're listed.
-- **Should a second name that's only a legal form or an honour be ignored?** It isn't, since "aka"
-  has to work as "t/a" does. So a company that's really called "Studio AKA Ltd" has the reading
-  "Ltd", and is an uncertain match for every Ltd, as "John Aka KC" is for every KC. That clears
-  nobody wrongly, but could mean many needless reviews.
+- **Should an answer count again if its match goes back to just what it was?** It does, since a
+  sheet holds each match as it stood and no history. So a slip in the records that's put right, or a
+  run with the wrong records, costs the officer no answers.
+- **Should two barristers be refused if a second name only leads to the other indirectly?** "Asha
+  Cole (formerly Asha Mehta)" is accepted beside "Asha Rao (formerly Asha Mehta)", and beside an
+  "Asha Rao" whom the former names join to Asha Mehta. So is "Asha Cole (formerly Rao)" beside "Asha
+  Rao". None of those second names is the other's listed name. If they're one person, a bar becomes
+  a barrier.
 
 ## Rules that must always hold
-1. An uncertain name match goes to review, and is never silently cleared.
+1. An uncertain name match goes to review, and is never silently cleared. Only the officer's answer
+   to "Who is this?" settles it, and the officer's report still shows it.
 2. A personal bar can't be cured by an information barrier.
 3. The inquirer's explanation never contains another matter's name, parties or reference number. The
    report still lists every barrister, even one who is a party to another matter.
@@ -24,11 +25,17 @@
 9. Another reading of a name only adds matches. One that's found without that reading is still
    found, and is just as certain.
 10. Adding a known title or honour never splits one barrister into two colleagues.
+11. An answer never affects a match that it doesn't list, or one that has changed since the question
+    was asked.
+12. No sheet lifts a bar, or removes the need for a barrier, that comes from a match that's certain
+    without it.
+13. A sheet with no answers gives the same marks as no sheet.
+14. The inquirer's report gives no sign that there was a review.
 
 ## Other rules
 - The default policy is the table in README.md. It isn't a statement of the Bar's code of conduct.
-- An uncertain match always sends the barristers whose record it is to review, and a colleague only
-  if the match would affect that colleague once it's confirmed.
+- Until it's answered, an uncertain match sends the barristers whose record it is to review, and a
+  colleague only if the match would affect that colleague once it's confirmed.
 - An identical name is the same party. So two people called John Smith count as one, and so do two
   companies that held one name at different times.
 - A matter is still current on the day that it closes, and still recent on the anniversary that ends
@@ -43,8 +50,11 @@
 - A "t/a" inside brackets is read both ways: as ending with the brackets, and as running to the end
   of the name. A trading name can have notes of its own, and one that's only "R" isn't used.
   The same goes for "aka", "formerly" and the rest, and "a.k.a" doesn't need its last dot.
-- Those words may be part of a name, so a name is also read as if they began no note, and as if its
-  first didn't. So "Peter Aka formerly Peter Marsh" is still like "J. P. Aka".
+- A second name that has only legal forms or honours isn't a reading, however they're spelled, and
+  even if a note follows, as in "Studio AKA Ltd (in liquidation)". "JP (Plumbing) Ltd" and "& Co"
+  have other words, and are readings. "Sá" alone is taken for SA, and isn't.
+- "Aka" and the rest may be part of a name, so a name is also read as if they began no note, and as
+  if its first didn't. So "Peter Aka formerly Peter Marsh" is still like "J. P. Aka".
 - What R's first bracket holds can have notes of its own, as in "R (Miller (a child))". The bracket
   may be square, and the R may have a dot.
 - Whether a name has a legal form is asked of each reading, so "Captain John Okafor (of Acme Ltd)"
@@ -69,11 +79,29 @@
 - In the list of barristers, an honour just before a bracket or at the end of one is set aside too.
   So "Asha Rao KC (2019 call)" is "Asha Rao (2019 call)", and "Asha Rao (KC)" is "Asha Rao". A word
   is always left, and honours go first, so "Mr Judge OBE" is "Judge".
+- The records are refused if one barrister's second name is another's name, titles and honours
+  aside. The second name counts with and without its own notes. The other's name counts with and
+  without its own second names, but keeps its notes, so "Asha Rao (2019 call)" isn't "Asha Rao".
 - A name with no letter or digit is refused.
 - A client and an opponent have one name even if punctuation splits a word of only one, as in "B.V."
   and "BV", or "Co-op" and "Coop". In a screening those are only similar.
 - The inquirer's explanations are fixed sentences, which aren't censored if a party happens to be
   called, say, "Information": the gap would give the party away.
 - The inquirer's command doesn't say what's wrong with a file. The officer's does.
-- Nothing records a review's outcome or a barrier that's been set up. To confirm an uncertain match,
-  list one spelling as a former name of the other.
+- Nothing records that a barrier has been set up.
+
+### Reviews
+- A sheet's instruction has to have exactly the same name. Its clients may be in any order, and in
+  any spelling that counts as the same name.
+- Spellings that count as the same name share a "Who is this?", as do a party's several roles.
+- Matches that are alike in all but their number are listed once, and share their answers.
+- A question with a blank answer and a blank reason is unanswered, even if it has an author or a
+  date. A reason with no answer is refused, as is an answer that lists no match.
+- An answer's date has to be a real day, but may be any day.
+- Two answers to one question for one match are refused even if they agree, or have lapsed.
+- An answer to "May this barrister act?" lapses if the match is confirmed as something else or is no
+  longer confirmed, or if the barrister is no longer listed by that name, as after taking silk.
+- If a change of policy means that a match no longer sends a barrister to review, their answer has
+  no effect on it, but hasn't lapsed. The officer's report says so.
+- `worksheet` prints the answered questions first, in their order, even those that have lapsed. It
+  writes the open ones afresh, so a split that has no answers is undone.
