@@ -142,15 +142,33 @@ fn add_keys(edit keys: List<Text>, text: Str, key: Str) {
 }
 
 fn undotted_key(text: Str, key: Str) -> Text {
-  if text.has('.') { key_of(words_in(with_legal_forms_joined(text))) } else { Text(key) }
+  if not text.has('.') { return key }
+  key_of(words_in(with_dotted_joined(dotted_words_in(text), similarity.is_legal_form)))
 }
 
-// Turns "b.v." or "b. v." into "bv". It leaves "u.s.a." alone, though that ends in a legal form.
-fn with_legal_forms_joined(text: Str) -> Text {
-  pieces = dotted_words_in(text)
+// They may be written out, or with dots. It's false if there are no words at all.
+pub fn has_only_forms_or_honours(text: Str) -> Bool {
+  joined = with_dotted_joined(pieces_of_name(text), is_form_or_honour)
+
+  // With two spaces between words, one that's repeated is abbreviated both times.
+  var padded = " {words_in(joined).join("  ")} "
+  for (long, short) in abbreviations {
+    padded = padded.replace(" {long.replace(" ", "  ")} ", " {short} ")
+  }
+
+  words = padded.trim_prefix(" the ").words().list()
+  not words.is_empty() and words.all(is_form_or_honour)
+}
+
+fn is_form_or_honour(word: Str) -> Bool {
+  similarity.is_legal_form(word) or similarity.is_honour(word)
+}
+
+// If "bv" is known, turns "b.v." or "b. v." into it. It leaves "u.s.a." alone, even if "sa" is.
+fn with_dotted_joined(pieces: [Str], is_known: fn(Str) -> Bool) -> Text {
   var joined = "", at: Size = 0
   while at < pieces.size {
-    (word, count) = legal_form_at_start(pieces[at..]) else (Text(pieces[at]), 1)
+    (word, count) = known_word_at_start(pieces[at..], is_known) else (Text(pieces[at]), 1)
     joined.add("{word} ")
     at += count
   }
@@ -158,12 +176,13 @@ fn with_legal_forms_joined(text: Str) -> Text {
   joined
 }
 
-// Returns the longest form that the first pieces spell, and how many of them it takes.
-fn legal_form_at_start(pieces: [Str]) -> (Text, Size)? {
+// Returns the longest that the first pieces spell, and how many of them it takes.
+fn known_word_at_start(pieces: [Str], is_known: fn(Str) -> Bool) -> (Text, Size)? {
+  most_pieces = max(similarity.longest_legal_form, similarity.longest_honour)
   var letters = "", longest: (Text, Size)? = none
-  for at, piece in pieces.first_items(similarity.longest_legal_form) {
+  for at, piece in pieces.first_items(most_pieces) {
     letters.add(piece.replace(".", ""))
-    if similarity.is_legal_form(letters) { longest = (letters, at + 1) }
+    if is_known(letters) { longest = (letters, at + 1) }
     if not piece.has('.') { break }
   }
 

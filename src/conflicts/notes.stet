@@ -28,9 +28,7 @@ type Marks = trading | every | all_but_first
 pub fn set_aside(text: Str) -> List<Text> {
   var readings = readings_of(text)
   if applicant_in(text) is some(applicant) { readings += [applicant] + readings_of(applicant) }
-
-  // Most come up more than once, and making a key of each takes time.
-  Set.of(readings.map(reading => Text(reading.trim()))).keys()
+  without_repeats(readings)
 }
 
 // Returns just those readings that are the name without its notes.
@@ -59,15 +57,39 @@ fn ways_to_split(text: Str) -> List<Marks> {
 }
 
 fn readings_of(text: Str) -> List<Text> {
+  (first_names, second_names) = names_in(text)
+  first_names + second_names
+}
+
+// Returns each way to read the name that comes before any mark, and then those that follow one.
+fn names_in(text: Str) -> (List<Text>, List<Text>) {
   levels = split_by_brackets(text)
-  ways_to_split(text).flat_map(marks => {
-    var readings = split_at(levels[0], marks)
-    for note in levels[1..] { readings.extend(split_at(note, marks)[1..]) }
+  var firsts = List<Text>(), seconds = List<Text>()
+  for marks in ways_to_split(text) {
+    outside = split_at(levels[0], marks)
+    seconds.extend(outside[1..])
+    for note in levels[1..] { seconds.extend(split_at(note, marks)[1..]) }
 
     // A "t/a" in brackets may end with them, as above, or run on to the end of the name.
     parts = split_at(text, marks)
-    readings + parts[1..] + parts.map(part => split_by_brackets(part)[0])
-  })
+    for part in parts[1..] { seconds += [part, split_by_brackets(part)[0]] }
+    firsts += [outside[0], split_by_brackets(parts[0])[0]]
+  }
+
+  (firsts, without_repeats(seconds).filter(second => not names_nobody(second)))
+}
+
+// Most readings come up more than once, and making a key of each takes time.
+fn without_repeats(readings: [Text]) -> List<Text> {
+  Set.of(readings.map(reading => Text(reading.trim()))).keys()
+}
+
+// True of "ltd" and of "ltd (in liquidation)". A bracket further forward may hold the very words
+// that tell a company from others, as in "jp (plumbing) ltd".
+fn names_nobody(second_name: Str) -> Bool {
+  end = second_name.bytes.find_where(byte => byte is '(' | '[') else second_name.size
+  names.has_only_forms_or_honours(second_name[..end])
+    and words_in(split_by_brackets(second_name[end..])[0]).is_empty()
 }
 
 // If the name is "R" and then a bracket, returns all that the bracket holds.

@@ -177,3 +177,38 @@ test "each legal form is known with dots, wherever it's known without" {
   expect_match("Peter Marsh t/a Acme Shipping {form} (in liquidation)", "Acme Shipping Europe")
   expect not name("Acme Shipping {form}").resembles(name("Vale Bakery {form}"))
 }
+
+fn draw_form_or_honour(edit rng: random.Rng) -> Text {
+  form = pick(edit rng, legal_forms.words().list())
+  match rng.below(4) {
+    0 => form
+    1 => form.chars.map(c => "{c}.").join(pick(edit rng, ["", " "]))
+    2 => pick(edit rng, ["Limited", "Company", "Public Limited Company"])
+    else => draw_honour(edit rng)
+  }
+}
+
+test "a second name needs a word that's no legal form or honour" (seed: u64) {
+  var rng = random.new(seed)
+  for _ in 0..10 {
+    ending = List.filled_by(1 + rng.below(2), _ => draw_form_or_honour(edit rng)).join(" ")
+    (mark, note) = (draw_mark(edit rng), pick(edit rng, ["", " (in receivership)", " [No. 2"]))
+
+    // No dotted letter is U, W or Z. As written, it could be the initial of one of these words.
+    (umber, stranger) = ("Umber {mark} {ending}{note}", "Zenith Wharf {ending}{note}")
+    expect [umber].filter(one => name(one).resembles(name(stranger))) == []
+    expect_match(umber, "Umber Europe")
+    expect_match("Peter Marsh {mark} Zenith {ending}{note}", stranger)
+  }
+}
+
+test "a legal form is no second name if it's written out twice, or follows a mark's last dot" {
+  ending = each("Public Limited Company Public Limited Company", "C. o. r. p.")
+  expect not name("Studio a.k.a. {ending}").resembles(name("Zenith Wharf {ending}"))
+}
+
+test "a first name may be only a legal form, and a second may have its words in brackets" {
+  expect_match("SpA (Jersey) aka Bolt", "SpA [First Defendant]")
+  expect_match("Peter Marsh t/a JP (Plumbing) Ltd", "JP Plumbing Services")
+  expect_match("Maria Costa (formerly Sá)", "Maria Sá")
+}

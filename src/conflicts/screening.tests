@@ -278,3 +278,8 @@ test "two similar names with a tie between don't hide a client, from either end"
 
   expect statuses(supplied, "Quill", opponent) == [:needs_review, :needs_review]
 }
+
+test "a legal form after AKA isn't a second name" {
+  expect statuses_for_pair("Studio AKA Ltd", "Baltic Grain Ltd") == [:clear, :clear]
+  expect statuses_for_pair("Studio AKA Ltd", "Studio AKA plc") == [:needs_review, :needs_review]
+}
