@@ -122,6 +122,17 @@ test "a barrister who is listed again after taking silk is refused" with scenari
   })
 }
 
+test "a barrister who is listed again as a second name is refused" with scenarios {
+  again = each("Asha Cole (formerly Asha Rao)", "Asha Cole KC (aka Dr Asha Rao)")
+  with_demo(() => {
+    write_records([again], [("Zenith Ltd", "client")])
+    expect_refusal(
+      "the records",
+      "the barrister Asha Rao is listed twice, since that's the second name of {again}",
+    )
+  })
+}
+
 test "a matter whose client was entered as an opponent is refused" with scenarios {
   with_demo(() => {
     write_records([], [("Zenith Ltd", "opponent"), ("Baltic Grain GmbH", "opponent")])

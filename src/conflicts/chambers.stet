@@ -23,6 +23,7 @@ pub type Mistake =
   | repeated_barrister(name: Text)
   | renamed_barrister(name: Text, other_name: Text)
   | retitled_barrister(name: Text, other_name: Text)
+  | barrister_is_second_name(name: Text, other_name: Text)
   | repeated_reference(reference: Text)
   | no_parties(reference: Text)
   | no_client(reference: Text)
@@ -37,6 +38,8 @@ pub Mistake is Shown {
       :renamed_barrister(name, other_name) =>
         "the barrister {name} is listed twice, since the former names make them {other_name}"
       :retitled_barrister(name, other_name) => "the barrister {name} is listed twice, since {other_name} is the same but for titles or honours"
+      :barrister_is_second_name(name, other_name) =>
+        "the barrister {name} is listed twice, since that's the second name of {other_name}"
       :repeated_reference(reference) => "two matters have the reference {reference}"
       :no_parties(reference) => "matter {reference} has no parties"
       :no_client(reference) => "matter {reference} has an opponent but no client"
@@ -58,6 +61,8 @@ pub type Chambers { pub readonly records: Records, pub readonly register: Regist
   claim are_different_people(@records)
   // That's still so without the titles and honours, in the list and in the former names.
   claim differ_without_titles(@records)
+  // Nor is one's second name, after "formerly" or the like, another's name.
+  claim second_names_are_unlisted(@records.barristers)
   // The register holds the former names and families of these records, and no others.
   claim @register.recorded == kinship.edges_of(@records.former_names, @records.families)
 
@@ -93,11 +98,24 @@ spec fn is_none_of(name: Name, others: [Name], edges: [kinship.Edge]) -> Bool {
   every other in others { not kinship.are_same_party(edges, name.key, other.key) }
 }
 
+spec fn second_names_are_unlisted(barristers: [Barrister]) -> Bool {
+  every one in barristers {
+    every key in one.name.untitled_second_keys() { is_nobody_else(key, one.name, barristers) }
+  }
+}
+
+spec fn is_nobody_else(key: Text, name: Name, barristers: [Barrister]) -> Bool {
+  every other in barristers {
+    other.name.key == name.key or not other.name.untitled_first_keys().has(key)
+  }
+}
+
 spec fn hangs_together(supplied: Records) -> Bool {
   supplied.barristers.size > 0
     and supplied.barristers.all_distinct(barrister => barrister.name.key)
     and are_different_people(supplied)
     and differ_without_titles(supplied)
+    and second_names_are_unlisted(supplied.barristers)
     and supplied.matters.all_distinct(matter => matter.reference)
     and every matter in supplied.matters { is_complete(matter, supplied.barristers) }
 }
@@ -120,6 +138,7 @@ pub fn Chambers.new(take supplied: Records) -> Chambers {
   }
 
   check_titles(supplied)
+  check_second_names(supplied.barristers)
   check_matters(supplied.matters, supplied.barristers)
   Chambers { register: book, records: supplied }
 }
@@ -157,6 +176,20 @@ fn check_titles(supplied: Records) {
       if not keys.has(other.key) { continue }
       if other.key == one.key { fail Mistake.retitled_barrister(one.written, other.written) }
       fail Mistake.renamed_barrister(one.written, other.written)
+    }
+  }
+}
+
+fn check_second_names(barristers: [Barrister]) {
+  claim succeeds == second_names_are_unlisted(barristers)
+
+  for one in barristers {
+    for key in one.name.untitled_second_keys() {
+      for other in barristers {
+        if other.name.key != one.name.key and other.name.untitled_first_keys().has(key) {
+          fail Mistake.barrister_is_second_name(other.name.written, one.name.written)
+        }
+      }
     }
   }
 }

@@ -1,7 +1,7 @@
 // However a barrister is styled, they mustn't become their own colleague.
 import random
 import ./chambers { Chambers, Records }
-import ./helpers { barrister, draw_honour, instruction, matter, pick, renaming }
+import ./helpers { barrister, draw_honour, instruction, matter, pick, renaming, second_name_marks }
 import ./register { Renaming }
 import ./screening
 
@@ -89,5 +89,27 @@ test "nor do they split a barrister who has changed their name" (seed: u64) {
     changes = written[1..written.size - 1].chunks(2).map(pair => renaming(pair[1], [pair[0]]))
     expect (written, outcome(written[0], written[written.size - 1], changes))
       == (written, "refused")
+  }
+}
+
+test "a barrister's second name can't be another's name" {
+  expect outcome("Asha Rao", "Asha Cole (formerly Asha Rao)") == "refused"
+  expect outcome("Asha Rao", "Asha Cole KC (aka Dr Asha Rao)") == "refused"
+  expect outcome("Asha Rao (aka Asha Mehta)", "Asha Cole (formerly Asha Rao)") == "refused"
+  expect outcome("Asha Rao", "Asha Cole (formerly Asha Mehta)") == "needs_barrier"
+  expect outcome("Asha Rao (2019 call)", "Asha Cole (formerly Asha Rao)") == "needs_barrier"
+  expect outcome("Asha Rao KC (formerly Asha Rao QC)", "Ben Cole") == "needs_barrier"
+}
+
+test "no mark, title or honour hides that a second name is listed" (seed: u64) {
+  var rng = random.new(seed)
+  for person in people {
+    (open, close) = pick(edit rng, [("(", ")"), ("[", "] KC"), ("", ""), ("(", "")])
+    start = "{styled(edit rng, ("Clara Okafor", ""))} {open}{pick(edit rng, second_name_marks)}"
+    (listed, renamed) = (styled(edit rng, person), "{start} {styled(edit rng, person)}{close}")
+    orders = [(listed, renamed), (renamed, listed)]
+    expect orders.filter(((first, second)) => outcome(first, second) != "refused") == []
+    expect outcome(listed, "{start} {styled(edit rng, ("Olga Petrov", ""))}{close}")
+      == "needs_barrier"
   }
 }

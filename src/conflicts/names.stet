@@ -232,15 +232,31 @@ fn honour_at_end(pieces: [Str]) -> (Text, Size)? {
 
 // Returns the same name with a key that has no titles or honours, to tell one barrister from
 // another. Its notes are kept. An honour may come before one, as in "Asha Rao KC (2019 call)".
-pub fn Name.untitled(self) -> Name {
+pub fn Name.untitled(self) -> Name { Name { ..self, key: untitled_key(folded(@written)) } }
+
+// Returns such a key for the whole name, and for what comes before any second name.
+pub fn Name.untitled_first_keys(self) -> List<Text> {
   text = folded(@written)
+  untitled_keys([text] + notes.before_second_names(text))
+}
+
+// Returns such a key for each name that follows "formerly", "aka" or the like.
+pub fn Name.untitled_second_keys(self) -> List<Text> {
+  untitled_keys(notes.second_names(folded(@written)))
+}
+
+fn untitled_keys(texts: [Text]) -> List<Text> {
+  texts.map(text => untitled_key(text)).filter(key => not key.is_empty())
+}
+
+fn untitled_key(text: Str) -> Text {
   var pieces = List<Str>()
   for part in unicode.split_where(text, c => c is '(' | ')' | '[' | ']') {
     pieces.extend(pieces_of_name(part))
     while honour_at_end(pieces) is some((_, count)) { pieces.truncate(pieces.size - count) }
   }
 
-  Name { ..self, key: key_of(similarity.untitled(words_in(pieces.join(" ")))) }
+  key_of(similarity.untitled(words_in(pieces.join(" "))))
 }
 
 // A key has a space where the name has punctuation. The others have nothing there, so that "B.V."

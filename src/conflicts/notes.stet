@@ -37,6 +37,14 @@ pub fn bare_names(text: Str) -> List<Text> {
   ways_to_split(text).map(marks => split_at(outside, marks)[0])
 }
 
+// Returns what follows each mark, both with and without its own notes.
+pub fn second_names(text: Str) -> List<Text> { names_in(text).1 }
+
+// Returns all that comes before the first mark, notes included, for each way to tell where that is.
+pub fn before_second_names(text: Str) -> List<Text> {
+  ways_to_split(text).map(marks => split_at(text, marks)[0])
+}
+
 pub fn may_have_note(text: Str) -> Bool {
   text.has('(')
     or text.has('[')
@@ -57,8 +65,8 @@ fn ways_to_split(text: Str) -> List<Marks> {
 }
 
 fn readings_of(text: Str) -> List<Text> {
-  (first_names, second_names) = names_in(text)
-  first_names + second_names
+  (firsts, seconds) = names_in(text)
+  firsts + seconds
 }
 
 // Returns each way to read the name that comes before any mark, and then those that follow one.
