@@ -1,6 +1,6 @@
-// conflicts officer|inquirer RECORDS INSTRUCTION
+// conflicts officer|inquirer|worksheet RECORDS INSTRUCTION
 //
-// Reads the two files, and prints one reader's report. All of the rules are in src/conflicts/.
+// Reads the two files, and prints a report or a sheet. All of the rules are in src/conflicts/.
 import cli
 import io
 import system
@@ -9,11 +9,13 @@ import ./conflicts/inquirer
 import ./conflicts/officer
 import ./conflicts/records { Instruction }
 import ./conflicts/screening
+import ./conflicts/worksheet
 
 // Screens a new instruction against the chambers' records. Both files are JSON.
 type Command =
-  | officer(records: cli.File, instruction: cli.File)   // print the full, confidential report
-  | inquirer(records: cli.File, instruction: cli.File)  // print only what the inquirer may be told
+  | officer(records: cli.File, instruction: cli.File)    // print the full, confidential report
+  | inquirer(records: cli.File, instruction: cli.File)   // print only what the inquirer may be told
+  | worksheet(records: cli.File, instruction: cli.File)  // print the officer's questions
 
 Command is cli.Cli
 
@@ -34,6 +36,7 @@ fn report(command: Command) -> Text {
   match command {
     :officer(held, offered) => officer.report(screen_files(held.path(), offered.path()))
     :inquirer(held, offered) => inquirer.report(screen_files(held.path(), offered.path()))
+    :worksheet(held, offered) => worksheet.form(screen_files(held.path(), offered.path())).to_json()
   }
 }
 
@@ -51,7 +54,7 @@ fn complaint(command: Command, failure: Failure) -> Text {
   }
 
   match command {
-    :officer(..) => "a mistake in {file}: {details}"
+    :officer(..) | :worksheet(..) => "a mistake in {file}: {details}"
     :inquirer(..) => "a mistake in {file}: the officer command gives the details"
   }
 }

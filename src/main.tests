@@ -1,6 +1,7 @@
 // These tests run the real main on a simulated machine.
 import json
 import server/scenarios { CommandResult, run_command, write_file }
+import ./conflicts/forms { Form }
 
 const demo_records: [u8] = embed "../demo/records.json"
 const demo_instruction: [u8] = embed "../demo/instruction.json"
@@ -49,6 +50,17 @@ test "the officer is told why" with scenarios {
     run = run_command("officer records new")
     expect run.exit_code == 0 and run.stderr == ""
     expect run.stdout.contains("barred: own matter 2026/114: acting against a current client\n")
+  })
+}
+
+test "the worksheet asks what the officer has to decide" with scenarios {
+  with_demo(() => {
+    run = run_command("worksheet records new")
+    expect run.exit_code == 0 and run.stderr == ""
+    expect json.decode_strict<Form>(run.stdout).questions.map(one => one.question) == [
+      "Who is this? The instruction has Catherine McDonald, and the records have Kathryn MacDonald.",
+      "May Clara Okafor act, given these matches of their own?",
+    ]
   })
 }
 

@@ -1,7 +1,9 @@
 // Helpers that the library's tests share.
 import random
 import time
+import ./chambers { Records }
 import ./names { Name }
+import ./policy { Policy, Rule }
 import ./records { Barrister, Connection, Instruction, Matter, Offer, Party, Role, Tie }
 import ./register { Family, Renaming }
 
@@ -66,3 +68,20 @@ pub fn instruction(client: Str, opponent: Str) -> Instruction {
 }
 
 pub fn pick<T: Copy>(edit rng: random.Rng, choices: [T]) -> T { choices[rng.below(choices.size)] }
+
+// Asha Rao has one open matter, for Zenith Marine Ltd, and Ben Cole has none.
+pub fn zenith_records() -> Records {
+  Records {
+    barristers: [barrister("Asha Rao"), barrister("Ben Cole")],
+    matters: [matter("2026/1", ["Asha Rao"], [("Zenith Marine Ltd", :client)])],
+  }
+}
+
+// Peter Marsh is Asha Rao's relative, which bars her and sends Ben Cole to review.
+pub fn relative_records() -> Records {
+  Records {
+    barristers: [barrister("Asha Rao", [("Peter Marsh", :relative)]), barrister("Ben Cole")],
+    matters: [],
+    policy: Policy { relative: Rule { own: :barred, colleague: :needs_review } },
+  }
+}

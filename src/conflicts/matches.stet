@@ -1,4 +1,5 @@
 // Finds each place in the records where a party to a new instruction appears, or may appear.
+import json { Json }
 import time
 import ./chambers { Chambers, Records }
 import ./names { Name }
@@ -7,11 +8,16 @@ import ./records { Barrister, Connection, Instruction, Matter, Party, Role, Tie 
 import ./search { Link, Search }
 
 pub data Appearance { reference: Text, matter_name: Text, closed: time.Date?, role: Role }
+
+// A sheet says that a matter is open by a null, and not by a gap.
+pub Appearance is Json { writes_null = true }
+
 pub type Source = matter(Appearance) | connection(Tie) | in_person
 
 pub data Match {
   party: Party,
   recorded_name: Text,
+  recorded_key: Text,
   link: Link,
   source: Source,
   // The barristers whose matter or connection it is.
@@ -23,6 +29,8 @@ pub data Match {
 pub fn Match.is_held_by(self, barrister: Name) -> Bool {
   @holders.any(holder => holder.key == barrister.key)
 }
+
+pub fn Match.concern_phrase(self) -> Text { @concern?.phrase else "the roles wouldn't clash" }
 
 // Each of these three says that a match is a true account of one place in the records.
 pub spec fn Match.is_of_matter(self, matter: Matter, earlier: Party, age: policy.Age) -> Bool {
@@ -192,6 +200,7 @@ fn in_matter(search: Search, party: Party, matter: Matter, age: policy.Age) -> L
       link: try search.link_to(earlier.name),
       party,
       recorded_name: earlier.name.written,
+      recorded_key: earlier.name.key,
       source: :matter(Appearance {
         reference: matter.reference,
         matter_name: matter.name,
@@ -215,6 +224,7 @@ fn in_private_life(search: Search, party: Party, barrister: Barrister) -> List<M
       link: try search.link_to(connection.name),
       party,
       recorded_name: connection.name.written,
+      recorded_key: connection.name.key,
       source: :connection(connection.tie),
       holders: [barrister.name],
       concern: policy.concern_of_tie(connection.tie),
@@ -226,6 +236,7 @@ fn in_private_life(search: Search, party: Party, barrister: Barrister) -> List<M
       link,
       party,
       recorded_name: barrister.name.written,
+      recorded_key: barrister.name.key,
       source: :in_person,
       holders: [barrister.name],
       concern: :involved_in_person,

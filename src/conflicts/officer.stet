@@ -2,6 +2,8 @@
 import printf
 import ./matches { Match }
 import ./screening { Reason, Screening, Verdict }
+import ./search { Certainty }
+import ./snapshots { Snapshot }
 
 // Lists every match, even a harmless one, and then each barrister's mark and its reasons.
 pub fn report(screened: Screening) -> Text {
@@ -31,9 +33,13 @@ pub fn explanation(screened: Screening, verdict: Verdict) -> Text {
 }
 
 fn describe_match(number: Int, found: Match) -> Text {
-  party = found.party
-  route = found.link.steps.map(step => "{step.relation.phrase} {step.to}").join(", which ")
-  holders = holder_names(found)
+  "[{number}] " + entry(Snapshot.of(found, found.link.certainty))
+}
+
+// This is made from a snapshot alone, so an entry can't change while an answer still counts for it.
+fn entry(found: Snapshot) -> Text {
+  route = found.route.join(", which ")
+  holders = found.barristers.join(", ")
   place = match found.source {
     :matter(earlier) => {
       state = if earlier.closed is some(day) { "closed {day}" } else { "open" }
@@ -43,8 +49,8 @@ fn describe_match(number: Int, found: Match) -> Text {
     :in_person => "member of chambers"
   }
 
-  var text = line("[{number}] {party.name} ({party.role.phrase}): {certainty_phrase(found)}")
-  if not route.is_empty() { text.add(line("  {party.name} {route}")) }
+  var text = line("{found.party} ({found.role.phrase}): {certainty_phrase(found.certainty)}")
+  if not route.is_empty() { text.add(line("  {found.party} {route}")) }
   text + line("  {found.recorded_name}: {place}")
 }
 
@@ -56,20 +62,16 @@ fn describe_reason(verdict: Verdict, reason: Reason, found: Match) -> Text {
     :in_person => "name"
   }
 
-  concern = found.concern?.phrase else "the roles wouldn't clash"
-  doubt = if found.link.certainty == :same_party { "" } else { " ({certainty_phrase(found)})" }
+  (concern, certainty) = (found.concern_phrase(), found.link.certainty)
+  doubt = if certainty == :same_party { "" } else { " ({certainty_phrase(certainty)})" }
   line("  [{reason.match_index + 1}] {reason.status.phrase}: {whose} {record}: {concern}{doubt}")
 }
 
-fn certainty_phrase(found: Match) -> Str {
-  match found.link.certainty {
-    :same_party => "same party"
-    :same_family => "same company family"
-    :uncertain => "uncertain match"
-  }
+table certainty_phrase(certainty: Certainty) -> Str {
+  :same_party  => "same party"
+  :same_family => "same company family"
+  :uncertain   => "uncertain match"
 }
-
-fn holder_names(found: Match) -> Text { found.holders.map(holder => holder.written).join(", ") }
 
 // A line break or an escape in a name mustn't be able to forge a line of the report.
 fn line(text: Str) -> Text { printf.replace_control_chars(text) + "\n" }

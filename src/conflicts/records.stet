@@ -80,6 +80,10 @@ pub fn Instruction.new(offer: Offer) -> Instruction {
   Instruction { name: offer.name, date: offer.date, parties: offer.parties }
 }
 
+pub fn Instruction.clients(self) -> List<Name> {
+  @parties.filter(party => party.role == :client).map(party => party.name)
+}
+
 // Returns each key of each party that has the role, beside its name as it's written.
 fn names_on_side(parties: [Party], role: Role) -> List<(Text, Text)> {
   claim every party in parties {

@@ -1,0 +1,25 @@
+// What the conflicts officer is asked, and what they may answer.
+import ./names { Name }
+
+// "Who is this?", or "May this barrister act?" of either kind of match.
+pub type Topic = identity | own_matches_of(Name) | colleagues_matches_for(Name)
+
+pub table Decision | meaning: Str {
+  different        | "someone else, so the match affects nobody"
+  same_party       | "the same party, and the policy applies as usual"
+  same_family      | "in the same company family, and the policy applies as usual"
+  may_act          | "clear of these matches"
+  barred           | "can't act"
+  needs_barrier    | "can act behind an information barrier"
+}
+
+// No answer can meet a barrister's own conflict with a barrier, or bar them for a colleague's.
+pub fn Topic.offers(self, decision: Decision) -> Bool {
+  match self {
+    :identity => decision is :different | :same_party | :same_family
+    :own_matches_of(_) => decision is :may_act | :barred
+    :colleagues_matches_for(_) => decision is :may_act | :needs_barrier
+  }
+}
+
+pub fn Topic.choices(self) -> List<Decision> { Decision.all.filter(decision => @offers(decision)) }

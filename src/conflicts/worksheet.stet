@@ -1,0 +1,70 @@
+// The questions that a screening leaves for the conflicts officer. They're confidential.
+import ./answers { Topic }
+import ./forms { Form, Question }
+import ./matches { Match }
+import ./screening { Screening, Verdict }
+import ./snapshots { Snapshot }
+
+const how_to_answer: List<Text> = [
+  "Put one of a question's choices in its answer, and fill in author, date (YYYY-MM-DD) and reason.",
+  "A question that's left blank changes nothing.",
+  "To answer a question's matches differently, copy it, and keep each match in just one copy.",
+  "Don't edit a match. An answer only counts while its match is just as it's listed here.",
+  "Then give this sheet to the worksheet command, since an answer can raise another question.",
+]
+
+pub fn form(screened: Screening) -> Form {
+  Form {
+    notice: "CONFIDENTIAL: for the conflicts officer only",
+    how_to_answer,
+    instruction: screened.instruction.name,
+    clients: screened.instruction.clients(),
+    questions: who_is_this(screened.matches)
+      + screened.verdicts.flat_map(verdict => may_they_act(verdict, screened.matches)),
+  }
+}
+
+fn who_is_this(found: [Match]) -> List<Question> {
+  found
+    .filter(one => one.link.certainty == :uncertain)
+    .group_by(one => (one.party.name.key, one.recorded_key))
+    .filter_map((_, group) => ask(:identity, group.map(one => Snapshot.of(one, :uncertain))))
+}
+
+fn may_they_act(verdict: Verdict, found: [Match]) -> List<Question> {
+  if verdict.status == :barred { return [] }
+
+  var own = List<Snapshot>(), colleagues = List<Snapshot>()
+  for reason in verdict.reasons {
+    one = found[reason.match_index]
+    certainty = one.link.certainty
+    if reason.status != :needs_review or certainty == :uncertain { continue }
+    edit listed = if one.is_held_by(verdict.barrister) { own } else { colleagues }
+    listed.push(Snapshot.of(one, certainty))
+  }
+
+  [
+    ask(:own_matches_of(verdict.barrister), own),
+    ask(:colleagues_matches_for(verdict.barrister), colleagues),
+  ].filter_map(question => question)
+}
+
+// Returns none if there's nothing to ask about.
+fn ask(topic: Topic, listed: [Snapshot]) -> Question? {
+  Question {
+    question: wording(topic, try listed.first()),
+    about: topic,
+    // A party that's entered twice gives matches that no answer could tell apart.
+    matches: Set.of(listed).keys(),
+    choices: Map.of(topic.choices(), choice => (Text(choice.name), Text(choice.meaning))),
+  }
+}
+
+fn wording(topic: Topic, first: Snapshot) -> Text {
+  match topic {
+    :identity =>
+      "Who is this? The instruction has {first.party}, and the records have {first.recorded_name}."
+    :own_matches_of(barrister) => "May {barrister} act, given these matches of their own?"
+    :colleagues_matches_for(barrister) => "May {barrister} act, given these matches of colleagues?"
+  }
+}
