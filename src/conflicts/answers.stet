@@ -1,4 +1,5 @@
 // What the conflicts officer is asked, and what they may answer.
+import time
 import ./names { Name }
 
 // "Who is this?", or "May this barrister act?" of either kind of match.
@@ -23,3 +24,14 @@ pub fn Topic.offers(self, decision: Decision) -> Bool {
 }
 
 pub fn Topic.choices(self) -> List<Decision> { Decision.all.filter(decision => @offers(decision)) }
+
+pub fn Topic.is_same_as(self, other: Topic) -> Bool {
+  match self {
+    :identity => other is :identity
+    :own_matches_of(one) => other is :own_matches_of(two) and one.key == two.key
+    :colleagues_matches_for(one) => other is :colleagues_matches_for(two) and one.key == two.key
+  }
+}
+
+pub data Answer { topic: Topic, decision: Decision, author: Text, date: time.Date, reason: Text }
+  where topic.offers(decision)

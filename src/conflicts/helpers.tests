@@ -2,6 +2,7 @@
 import random
 import time
 import ./chambers { Records }
+import ./forms { Question }
 import ./names { Name }
 import ./policy { Policy, Rule }
 import ./records { Barrister, Connection, Instruction, Matter, Offer, Party, Role, Tie }
@@ -84,4 +85,8 @@ pub fn relative_records() -> Records {
     matters: [],
     policy: Policy { relative: Rule { own: :barred, colleague: :needs_review } },
   }
+}
+
+pub fn answered(question: Question, answer: Str) -> Question {
+  Question { ..question, answer, author: "Jo Hart", date: "2027-01-08", reason: "I checked." }
 }
