@@ -1,11 +1,12 @@
 // Finds each place in the records where a party to a new instruction appears, or may appear.
 import json { Json }
 import time
+import ./answers { Answer, Decision, Topic }
 import ./chambers { Chambers, Records }
 import ./names { Name }
 import ./policy { Concern }
 import ./records { Barrister, Connection, Instruction, Matter, Party, Role, Tie }
-import ./search { Link, Search }
+import ./search { Certainty, Link, Search }
 
 pub data Appearance { reference: Text, matter_name: Text, closed: time.Date?, role: Role }
 
@@ -24,10 +25,37 @@ pub data Match {
   holders: List<Name>,
   // This is none if the roles don't clash, as when a client comes back.
   concern: Concern?,
+  // The officer's answers that count for it: to "Who is this?", and to "May this barrister act?".
+  identity: Frozen<Answer>? = none,
+  rulings: List<Frozen<Answer>> = [],
 }
 
 pub fn Match.is_held_by(self, barrister: Name) -> Bool {
   @holders.any(holder => holder.key == barrister.key)
+}
+
+// Takes the officer's answer into account. Returns none if they found it to be someone else.
+pub fn Match.certainty(self) -> Certainty? {
+  if @link.certainty != :uncertain { return @link.certainty }
+  match @identity?.decision {
+    some(:different) => none
+    some(:same_party) => :same_party
+    some(:same_family) => :same_family
+    else => :uncertain
+  }
+}
+
+// True if `topic` is the "May this barrister act?" under which this match would be listed for them.
+pub fn Match.comes_under(self, topic: Topic, barrister: Name) -> Bool {
+  match topic {
+    :identity => false
+    :own_matches_of(name) => name.key == barrister.key and @is_held_by(barrister)
+    :colleagues_matches_for(name) => name.key == barrister.key and not @is_held_by(barrister)
+  }
+}
+
+pub fn Match.ruling_for(self, barrister: Name) -> Decision? {
+  @rulings.first_where(ruling => @comes_under(ruling.topic, barrister))?.decision
 }
 
 pub fn Match.concern_phrase(self) -> Text { @concern?.phrase else "the roles wouldn't clash" }

@@ -10,6 +10,7 @@ import ./names { Name }
 import ./policy { Policy, Status }
 import ./records { Instruction }
 import ./search { Search }
+import ./sheets { Reply, Sheet }
 
 // What one match means for one barrister. `match_index` is a position in the screening's matches.
 pub data Reason { match_index: Size, status: Status }
@@ -22,6 +23,8 @@ pub type Screening {
   pub readonly instruction: Instruction,
   pub readonly matches: List<Match>,
   pub readonly verdicts: List<Verdict>,
+  // Every answer on the sheet, if there was one.
+  pub readonly replies: List<Reply> = [],
 }
 
 pub fn screen(chambers: Chambers, instruction: Instruction) -> Screening {
@@ -118,6 +121,15 @@ pub fn screen(chambers: Chambers, instruction: Instruction) -> Screening {
   Screening { instruction, matches: found, verdicts }
 }
 
+// Screens the instruction with the officer's answers. Fails if the sheet was made for another.
+pub fn review(chambers: Chambers, instruction: Instruction, sheet: Sheet) -> Screening {
+  sheet.check_is_for(instruction)
+  held = chambers.records
+  found = matches.find(chambers, instruction).map(one => sheet.with_answers(one, held.barristers))
+  verdicts = held.barristers.map(barrister => judge(held.policy, barrister.name, found))
+  Screening { instruction, matches: found, verdicts, replies: sheet.replies }
+}
+
 fn judge(rules: Policy, barrister: Name, found: [Match]) -> Verdict {
   // The mark is the most serious that any match calls for.
   claim result.barrister == barrister
@@ -141,9 +153,19 @@ fn judge(rules: Policy, barrister: Name, found: [Match]) -> Verdict {
 }
 
 fn status_from(rules: Policy, barrister: Name, found: Match) -> Status {
-  if found.is_held_by(barrister) {
-    rules.own_status(found.concern, found.link.certainty)
+  certainty = found.certainty() else return :clear
+  status = if found.is_held_by(barrister) {
+    rules.own_status(found.concern, certainty)
   } else {
-    rules.colleague_status(found.concern, found.link.certainty)
+    rules.colleague_status(found.concern, certainty)
+  }
+
+  // A ruling only replaces a review, and never one that comes from doubt about who this is.
+  if status != :needs_review or certainty == :uncertain { return status }
+  match found.ruling_for(barrister) {
+    some(:may_act) => :clear
+    some(:needs_barrier) => :needs_barrier
+    some(:barred) => :barred
+    else => :needs_review
   }
 }

@@ -4,8 +4,9 @@ import time
 import unicode
 import ./answers { Answer, Decision }
 import ./forms { Form, Question }
+import ./matches { Match }
 import ./names { Name }
-import ./records { Instruction }
+import ./records { Barrister, Instruction }
 import ./snapshots { Snapshot }
 
 // These can name a party, so they aren't for an inquirer's eyes. Questions are numbered from 1.
@@ -104,6 +105,24 @@ fn Sheet.add(edit self, take reply: Reply) {
   }
 
   @replies.push(reply)
+}
+
+// Returns the match with each answer that lists it just as it stands.
+pub fn Sheet.with_answers(self, found: Match, members: [Barrister]) -> Match {
+  var one = found
+  if one.link.certainty == :uncertain {
+    given = @answers_by_match.get(Snapshot.of(one, :uncertain)) else return one
+    one.identity = given.first_where(answer => answer.topic is :identity)
+  }
+
+  // Whether a barrister may act is asked of a match as it was confirmed.
+  certainty = one.certainty() else return one
+  if certainty != :uncertain and @answers_by_match.get(Snapshot.of(one, certainty)) is some(given) {
+    one.rulings =
+      given.filter(answer => members.any(member => found.comes_under(answer.topic, member.name)))
+  }
+
+  one
 }
 
 // Fails unless the sheet was made for an instruction with this name and these clients.

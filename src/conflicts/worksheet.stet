@@ -3,6 +3,7 @@ import ./answers { Topic }
 import ./forms { Form, Question }
 import ./matches { Match }
 import ./screening { Screening, Verdict }
+import ./sheets { Reply }
 import ./snapshots { Snapshot }
 
 const how_to_answer: List<Text> = [
@@ -13,20 +14,34 @@ const how_to_answer: List<Text> = [
   "Then give this sheet to the worksheet command, since an answer can raise another question.",
 ]
 
+// Keeps every answer that has been given, and then asks whatever is still open.
 pub fn form(screened: Screening) -> Form {
   Form {
     notice: "CONFIDENTIAL: for the conflicts officer only",
     how_to_answer,
     instruction: screened.instruction.name,
     clients: screened.instruction.clients(),
-    questions: who_is_this(screened.matches)
+    questions: screened.replies.map(reply => kept(reply))
+      + who_is_this(screened.matches)
       + screened.verdicts.flat_map(verdict => may_they_act(verdict, screened.matches)),
+  }
+}
+
+fn kept(reply: Reply) -> Question {
+  given = reply.answer
+  asked = ask(given.topic, reply.matches) else panic("an answer lists a match")
+  Question {
+    ..asked,
+    answer: given.decision.name,
+    author: given.author,
+    date: "{given.date}",
+    reason: given.reason,
   }
 }
 
 fn who_is_this(found: [Match]) -> List<Question> {
   found
-    .filter(one => one.link.certainty == :uncertain)
+    .filter(one => one.certainty() == :uncertain)
     .group_by(one => (one.party.name.key, one.recorded_key))
     .filter_map((_, group) => ask(:identity, group.map(one => Snapshot.of(one, :uncertain))))
 }
@@ -37,7 +52,7 @@ fn may_they_act(verdict: Verdict, found: [Match]) -> List<Question> {
   var own = List<Snapshot>(), colleagues = List<Snapshot>()
   for reason in verdict.reasons {
     one = found[reason.match_index]
-    certainty = one.link.certainty
+    certainty = one.certainty() else panic("a match that's someone else is no reason")
     if reason.status != :needs_review or certainty == :uncertain { continue }
     edit listed = if one.is_held_by(verdict.barrister) { own } else { colleagues }
     listed.push(Snapshot.of(one, certainty))

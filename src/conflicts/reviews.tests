@@ -1,0 +1,188 @@
+// Whole reviews. Each sheet goes through JSON, as the officer's would.
+import ./chambers { Chambers, Records }
+import ./forms { Form, Question }
+import ./helpers {
+  answered, barrister, date, family, matter, name, relative_records, renaming, zenith_records,
+}
+import ./inquirer
+import ./policy { Status }
+import ./records { Instruction, Offer, Party }
+import ./screening { Screening }
+import ./sheets { Sheet }
+import ./worksheet
+
+// The three files that the officer works with.
+data Desk { held: Records, offer: Offer, form: Form }
+
+fn Desk.new(held: Records, opponent: Str = "Zenith Marine plc") -> Desk {
+  parties = helpers.instruction("Quill Foods Ltd", opponent).parties
+  offer = Offer { name: "Quill v Zenith", date: date("2027-01-07"), parties }
+  screened = screening.screen(Chambers.new(held), Instruction.new(offer))
+  Desk { held, offer, form: worksheet.form(screened) }
+}
+
+fn Desk.reviewed(self) -> Screening {
+  screening.review(Chambers.new(@held), Instruction.new(@offer), Sheet.from_json(@form.to_json()))
+}
+
+fn Desk.marks(self) -> List<Status> { @reviewed().verdicts.map(verdict => verdict.status) }
+
+fn Desk.answer(edit self, at: Size, word: Str) {
+  @form.questions[at] = answered(@form.questions[at], word)
+}
+
+// Prints the sheet again. Returns each question's answer, or its words if it's open.
+fn Desk.reprint(edit self) -> List<Text> {
+  @form = worksheet.form(@reviewed())
+  @form.questions.map(one => if one.answer.is_empty() { one.question } else { one.answer })
+}
+
+fn zenith_desk(word: Str) -> Desk {
+  var desk = Desk.new(zenith_records())
+  desk.answer(0, word)
+  desk
+}
+
+test "an uncertain match stays in review until it's answered" {
+  var desk = Desk.new(zenith_records())
+  expect desk.marks() == [:needs_review, :needs_review] and desk.reprint().size == 1
+
+  desk.answer(0, "different")
+  no_matters = Desk.new(Records { ..zenith_records(), matters: [] })
+  expect desk.marks() == [:clear, :clear] and desk.reprint() == ["different"]
+  expect inquirer.report(desk.reviewed()) == inquirer.report(no_matters.reviewed())
+
+  desk.answer(0, "same_party")
+  expect desk.marks() == [:barred, :needs_barrier] and desk.reprint() == ["same_party"]
+}
+
+test "a confirmed family raises a second question, whose answer can't lift a bar" {
+  var desk = zenith_desk("same_family")
+  expect desk.marks() == [:needs_review, :needs_barrier]
+  expect desk.reprint() == ["same_family", "May Asha Rao act, given these matches of their own?"]
+
+  desk.answer(1, "needs_barrier")
+  expect desk.marks() fails sheets.Mistake.in_question(2, _, :not_offered(_))
+  desk.answer(1, "barred")
+  expect desk.marks() == [:barred, :needs_barrier]
+  desk.answer(1, "may_act")
+  expect desk.marks() == [:clear, :needs_barrier] and desk.reprint() == ["same_family", "may_act"]
+
+  has_new_policy = each(true, false)
+  if has_new_policy { desk.held.policy.family_can_bar = true } else { desk.answer(0, "same_party") }
+  expect desk.marks() == [:barred, :needs_barrier]
+}
+
+fn with_clara() -> Records {
+  Records {
+    ..zenith_records(),
+    barristers: zenith_records().barristers + [barrister("Clara Okafor")],
+  }
+}
+
+fn with_bens_matter() -> Records {
+  var held = with_clara()
+  held.matters.push(matter("2026/2", ["Ben Cole"], [("Zenith Marine Ltd", :client)]))
+  held
+}
+
+test "a question can be split" {
+  var desk = Desk.new(with_bens_matter())
+  [both] = desk.form.questions else panic("there's one question")
+  [first, second] = both.matches else panic("it lists two matches")
+  desk.form.questions = [
+    answered(Question { ..both, matches: [first] }, "different"),
+    answered(Question { ..both, matches: [second] }, "same_party"),
+  ]
+
+  expect desk.marks() == [:needs_barrier, :barred, :needs_barrier]
+  expect desk.reprint() == ["different", "same_party"]
+}
+
+test "an answer doesn't cover a matter that's entered later" {
+  var desk = Desk.new(with_clara())
+  desk.answer(0, "different")
+  desk.held = with_bens_matter()
+  expect desk.marks() == [:needs_review, :needs_review, :needs_review]
+  expect desk.reprint().size == 2
+  expect desk.form.questions[1].matches is [one]
+    and one.source is :matter(earlier)
+    and earlier.reference == "2026/2"
+}
+
+test "an answer outlasts changes that leave its match alone" {
+  var desk = zenith_desk("different")
+  match each(0..3) {
+    0 => desk.offer.date = date("2027-02-01")
+    1 => desk.offer.parties.push(Party { name: name("Olga Petrov"), role: :witness })
+    else =>
+      desk.held.matters.insert(0, matter("2025/9", ["Ben Cole"], [("Baltic Grain GmbH", :client)]))
+  }
+
+  expect desk.marks() == [:clear, :clear] and desk.reprint() == ["different"]
+}
+
+test "an answer lapses with any change to its match" {
+  var desk = zenith_desk("different")
+  match each(0..8) {
+    0 => desk.held.matters[0].barristers.push(name("Ben Cole"))
+    1 => desk.held.matters[0].reference = "2026/01"
+    2 => desk.held.matters[0].name = "Re Zenith"
+    3 => desk.held.matters[0].closed = date("2028-01-01")
+    4 => desk.held.matters[0].parties[0].name = name("Zenith Marine Limited")
+    5 => desk.offer.parties[1].name = name("ZENITH MARINE PLC")
+    6 => desk.offer.parties[1].role = :witness
+    else => desk.held.matters[0].barristers = [name("ASHA RAO")]
+  }
+
+  expect desk.marks() == [:needs_review, :needs_review] and desk.reprint().size == 2
+}
+
+test "an answer lapses if only the concern changes" {
+  var held = zenith_records()
+  held.matters[0].closed = date("2027-01-31")
+  var desk = Desk.new(held)
+  desk.answer(0, "different")
+  desk.offer.date = date("2027-02-01")
+  expect desk.marks() == [:needs_review, :needs_review]
+}
+
+test "an answer lapses once the records make its match certain" {
+  var desk = zenith_desk("different")
+  desk.held.former_names = [renaming("Zenith Marine plc", ["Zenith Marine Ltd"])]
+  expect desk.marks() == [:barred, :needs_barrier] and desk.reprint() == ["different"]
+}
+
+test "an answer says nothing of a look-alike's relatives" {
+  var held = Records { ..zenith_records(), families: [family("Orbit", ["Zenith Marine Ltd"])] }
+  held.barristers[1] = barrister("Ben Cole", [("Orbit", :financial)])
+  var desk = Desk.new(held)
+  desk.answer(0, each("different", "same_party"))
+  expect desk.marks()[1] == :needs_review and desk.reprint()[1].ends_with("have Orbit.")
+}
+
+test "a colleague can be cleared or given a barrier, but not barred" {
+  var desk = Desk.new(relative_records(), "Peter Marsh")
+  expect desk.reprint() == ["May Ben Cole act, given these matches of colleagues?"]
+  desk.answer(0, "may_act")
+  expect desk.marks() == [:barred, :clear]
+  desk.answer(0, "needs_barrier")
+  expect desk.marks() == [:barred, :needs_barrier]
+  desk.answer(0, "barred")
+  expect desk.marks() fails sheets.Mistake.in_question(1, _, :not_offered(_))
+
+  // Calling it his own match doesn't make it so.
+  desk.form.questions[0].about = :own_matches_of(name("Ben Cole"))
+  expect desk.marks() == [:barred, :needs_review]
+}
+
+test "a namesake is told apart by a note, and then an answer" {
+  var held = zenith_records()
+  held.matters[0].parties[0].name = name("John Smith")
+  same = Desk.new(held, "John Smith")
+  expect same.marks() == [:barred, :needs_barrier] and same.form.questions == []
+
+  var desk = Desk.new(held, "John Smith (born 1961)")
+  desk.answer(0, "different")
+  expect desk.marks() == [:clear, :clear] and desk.reprint() == ["different"]
+}
