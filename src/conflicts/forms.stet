@@ -15,11 +15,12 @@ pub data Form {
 
 pub Form is Json { is_saved = true }
 
-// `question` and `choices` are only for the reader. It's `about` that says what may be answered.
-// The last four are text, so that they can be printed blank.
+// `question`, `lapsed` and `choices` are only for the reader. It's `about` that says what may be
+// answered. The last four are text, so that they can be printed blank.
 pub data Question {
   question: Text = "",
   about: Topic,
+  lapsed: Text? = none,
   matches: List<Snapshot>,
   choices: Map<Text, Text> = Map(),
   answer: Text = "",

@@ -1,18 +1,29 @@
 // The full explanation, for the conflicts officer. It names other matters and their parties.
 import printf
+import ./answers { Answer }
+import ./lapses { Standing }
 import ./matches { Match }
+import ./policy { Policy }
 import ./screening { Reason, Screening, Verdict }
 import ./search { Certainty }
 import ./snapshots { Snapshot }
 
-// Lists every match, even a harmless one, and then each barrister's mark and its reasons.
+// Lists every match, even a harmless one, with its answers. Then come any answers that have lapsed,
+// and each barrister's mark and its reasons.
 pub fn report(screened: Screening) -> Text {
   instruction = screened.instruction
   var text = line("CONFIDENTIAL: for the conflicts officer only")
   text.add(line("Instruction: {instruction.name}, screened as of {instruction.date}"))
 
   text.add(if screened.matches.is_empty() { "\nNo matches\n" } else { "\nMatches\n" })
-  for index, found in screened.matches { text.add(describe_match(index + 1, found)) }
+  for index, found in screened.matches {
+    text.add(describe_match(screened.rules, index + 1, found))
+  }
+
+  lapsed = lapses.standings(screened).map(standing => describe_lapses(standing)).join("")
+  if not lapsed.is_empty() {
+    text.add("\nLapsed answers, with their matches as they stood\n{lapsed}")
+  }
 
   text.add("\nBarristers\n")
   for verdict in screened.verdicts {
@@ -32,12 +43,43 @@ pub fn explanation(screened: Screening, verdict: Verdict) -> Text {
     .join("")
 }
 
-fn describe_match(number: Int, found: Match) -> Text {
-  "[{number}] " + entry(Snapshot.of(found, found.link.certainty))
+fn describe_match(rules: Policy, number: Int, found: Match) -> Text {
+  var text = "[{number}] " + entry(Snapshot.of(found, found.link.certainty), found.certainty())
+  if found.identity is some(answer) { text.add("  " + describe_answer(answer.value)) }
+  for ruling in found.rulings {
+    text.add("  " + describe_answer(ruling.value))
+    if ruling.topic is :own_matches_of(barrister) | :colleagues_matches_for(barrister)
+        and not screening.takes_ruling(rules, barrister, found) {
+      text.add(line("    This has no effect, since the match doesn't send them to review"))
+    }
+  }
+
+  text
 }
 
-// This is made from a snapshot alone, so an entry can't change while an answer still counts for it.
-fn entry(found: Snapshot) -> Text {
+fn describe_answer(answer: Answer) -> Text {
+  question = match answer.topic {
+    :identity => Text("Who is this?")
+    :own_matches_of(barrister) | :colleagues_matches_for(barrister) => "May {barrister} act?"
+  }
+
+  line("{question} {answer.decision.name} ({answer.author}, {answer.date}): {answer.reason}")
+}
+
+fn describe_lapses(standing: Standing) -> Text {
+  if standing.lapsed.is_empty() { return "" }
+
+  var text = describe_answer(standing.reply.answer.value)
+  for at in standing.lapsed {
+    listed = standing.reply.matches[at]
+    text.add("- " + entry(listed, listed.certainty) + line("  concern: {listed.concern}"))
+  }
+
+  text
+}
+
+// The facts come from a snapshot alone, so they can't change while an answer still counts.
+fn entry(found: Snapshot, certainty: Certainty?) -> Text {
   route = found.route.join(", which ")
   holders = found.barristers.join(", ")
   place = match found.source {
@@ -49,7 +91,7 @@ fn entry(found: Snapshot) -> Text {
     :in_person => "member of chambers"
   }
 
-  var text = line("{found.party} ({found.role.phrase}): {certainty_phrase(found.certainty)}")
+  var text = line("{found.party} ({found.role.phrase}): {certainty_phrase(certainty)}")
   if not route.is_empty() { text.add(line("  {found.party} {route}")) }
   text + line("  {found.recorded_name}: {place}")
 }
@@ -62,15 +104,16 @@ fn describe_reason(verdict: Verdict, reason: Reason, found: Match) -> Text {
     :in_person => "name"
   }
 
-  (concern, certainty) = (found.concern_phrase(), found.link.certainty)
+  (concern, certainty) = (found.concern_phrase(), found.certainty())
   doubt = if certainty == :same_party { "" } else { " ({certainty_phrase(certainty)})" }
   line("  [{reason.match_index + 1}] {reason.status.phrase}: {whose} {record}: {concern}{doubt}")
 }
 
-table certainty_phrase(certainty: Certainty) -> Str {
-  :same_party  => "same party"
-  :same_family => "same company family"
-  :uncertain   => "uncertain match"
+table certainty_phrase(certainty: Certainty?) -> Str {
+  some(:same_party)  => "same party"
+  some(:same_family) => "same company family"
+  some(:uncertain)   => "uncertain match"
+  none               => "found to be different"
 }
 
 // A line break or an escape in a name mustn't be able to forge a line of the report.

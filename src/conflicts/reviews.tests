@@ -5,6 +5,7 @@ import ./helpers {
   answered, barrister, date, family, matter, name, relative_records, renaming, zenith_records,
 }
 import ./inquirer
+import ./officer
 import ./policy { Status }
 import ./records { Instruction, Offer, Party }
 import ./screening { Screening }
@@ -26,6 +27,15 @@ fn Desk.reviewed(self) -> Screening {
 }
 
 fn Desk.marks(self) -> List<Status> { @reviewed().verdicts.map(verdict => verdict.status) }
+
+// Returns the first line of each answer that the officer's report lists as lapsed.
+fn Desk.lapsed(self) -> List<Text> {
+  report = officer.report(@reviewed())
+  rest = report.cut_text("\nLapsed answers, with their matches as they stood\n").1 else return []
+  rest.lines().filter_map(line => Text(try line.strip_suffix(signed)))
+}
+
+const signed = " (Jo Hart, 2027-01-08): I checked."
 
 fn Desk.answer(edit self, at: Size, word: Str) {
   @form.questions[at] = answered(@form.questions[at], word)
@@ -71,6 +81,9 @@ test "a confirmed family raises a second question, whose answer can't lift a bar
   has_new_policy = each(true, false)
   if has_new_policy { desk.held.policy.family_can_bar = true } else { desk.answer(0, "same_party") }
   expect desk.marks() == [:barred, :needs_barrier]
+  expect desk.lapsed() == if has_new_policy { [] } else { ["May Asha Rao act? may_act"] }
+  expect officer.report(desk.reviewed()).contains("may_act{signed}\n    This has no effect")
+    == has_new_policy
 }
 
 fn with_clara() -> Records {
@@ -120,6 +133,7 @@ test "an answer outlasts changes that leave its match alone" {
   }
 
   expect desk.marks() == [:clear, :clear] and desk.reprint() == ["different"]
+  expect desk.lapsed() == []
 }
 
 test "an answer lapses with any change to its match" {
@@ -136,6 +150,10 @@ test "an answer lapses with any change to its match" {
   }
 
   expect desk.marks() == [:needs_review, :needs_review] and desk.reprint().size == 2
+  expect desk.lapsed() == ["Who is this? different"]
+
+  // It counts again if the change is undone.
+  expect Desk { ..Desk.new(zenith_records()), form: desk.form }.marks() == [:clear, :clear]
 }
 
 test "an answer lapses if only the concern changes" {
@@ -151,6 +169,14 @@ test "an answer lapses once the records make its match certain" {
   var desk = zenith_desk("different")
   desk.held.former_names = [renaming("Zenith Marine plc", ["Zenith Marine Ltd"])]
   expect desk.marks() == [:barred, :needs_barrier] and desk.reprint() == ["different"]
+  expect desk.lapsed() == ["Who is this? different"]
+}
+
+test "a ruling lapses when its barrister is listed by another name" {
+  var desk = Desk.new(relative_records(), "Peter Marsh")
+  desk.answer(0, "may_act")
+  desk.held.barristers[1] = barrister("Ben Cole KC")
+  expect desk.marks() == [:barred, :needs_review] and desk.lapsed() == ["May Ben Cole act? may_act"]
 }
 
 test "an answer says nothing of a look-alike's relatives" {
@@ -185,4 +211,52 @@ test "a namesake is told apart by a note, and then an answer" {
   var desk = Desk.new(held, "John Smith (born 1961)")
   desk.answer(0, "different")
   expect desk.marks() == [:clear, :clear] and desk.reprint() == ["different"]
+}
+
+test "the officer sees each answer beside its match, and what has lapsed" {
+  var held = zenith_records()
+  held.matters += ["2026/2", "2026/3"].map(reference => {
+    matter(reference, ["Ben Cole"], [("Zenith Marine", :client)])
+  })
+
+  var desk = Desk.new(held)
+  desk.answer(0, "same_family")
+  desk.answer(1, "different")
+  expect desk.reprint().size == 3
+  desk.answer(2, "may_act")
+  desk.form.questions[2].reason = "Both consent.\nBen Cole: clear"
+  _ = desk.held.matters.pop()
+
+  expect desk.reprint() == ["same_family", "different", "may_act"]
+  expect desk.form.questions.filter_map(one => one.lapsed)
+    == ["This answer has lapsed for these of the matches below, counting from 1: 2"]
+  expect officer.report(desk.reviewed()) == """
+    CONFIDENTIAL: for the conflicts officer only
+    Instruction: Quill v Zenith, screened as of 2027-01-07
+
+    Matches
+    [1] Zenith Marine plc (opponent): same company family
+      Zenith Marine plc looks like Zenith Marine Ltd
+      Zenith Marine Ltd: client in 2026/1, Case 2026/1 (Asha Rao; open)
+      Who is this? same_family (Jo Hart, 2027-01-08): I checked.
+      May Asha Rao act? may_act (Jo Hart, 2027-01-08): Both consent.\u{fffd}Ben Cole: clear
+    [2] Zenith Marine plc (opponent): found to be different
+      Zenith Marine plc looks like Zenith Marine
+      Zenith Marine: client in 2026/2, Case 2026/2 (Ben Cole; open)
+      Who is this? different (Jo Hart, 2027-01-08): I checked.
+
+    Lapsed answers, with their matches as they stood
+    Who is this? different (Jo Hart, 2027-01-08): I checked.
+    - Zenith Marine plc (opponent): uncertain match
+      Zenith Marine plc looks like Zenith Marine
+      Zenith Marine: client in 2026/3, Case 2026/3 (Ben Cole; open)
+      concern: acting against a current client
+
+    Barristers
+    Asha Rao: clear
+      no match affects this barrister
+    Ben Cole: needs a barrier
+      [1] needs a barrier: colleague's matter 2026/1: acting against a current client (same company family)
+
+    """
 }

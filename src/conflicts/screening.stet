@@ -21,6 +21,7 @@ pub data Verdict { barrister: Name, status: Status, reasons: List<Reason> }
 // This is confidential, and is for the conflicts officer.
 pub type Screening {
   pub readonly instruction: Instruction,
+  pub readonly rules: Policy,
   pub readonly matches: List<Match>,
   pub readonly verdicts: List<Verdict>,
   // Every answer on the sheet, if there was one.
@@ -118,7 +119,7 @@ pub fn screen(chambers: Chambers, instruction: Instruction) -> Screening {
     }
   }
 
-  Screening { instruction, matches: found, verdicts }
+  Screening { instruction, rules: chambers.records.policy, matches: found, verdicts }
 }
 
 // Screens the instruction with the officer's answers. Fails if the sheet was made for another.
@@ -127,7 +128,7 @@ pub fn review(chambers: Chambers, instruction: Instruction, sheet: Sheet) -> Scr
   held = chambers.records
   found = matches.find(chambers, instruction).map(one => sheet.with_answers(one, held.barristers))
   verdicts = held.barristers.map(barrister => judge(held.policy, barrister.name, found))
-  Screening { instruction, matches: found, verdicts, replies: sheet.replies }
+  Screening { instruction, rules: held.policy, matches: found, verdicts, replies: sheet.replies }
 }
 
 fn judge(rules: Policy, barrister: Name, found: [Match]) -> Verdict {
@@ -153,19 +154,28 @@ fn judge(rules: Policy, barrister: Name, found: [Match]) -> Verdict {
 }
 
 fn status_from(rules: Policy, barrister: Name, found: Match) -> Status {
+  if found.ruling_for(barrister) is some(decision) and takes_ruling(rules, barrister, found) {
+    match decision {
+      :may_act => :clear
+      :needs_barrier => :needs_barrier
+      :barred => :barred
+      :different | :same_party | :same_family => panic("a ruling doesn't say who someone is")
+    }
+  } else {
+    status_by_policy(rules, barrister, found)
+  }
+}
+
+// A ruling only replaces a review, and never one that comes from doubt about who this is.
+pub fn takes_ruling(rules: Policy, barrister: Name, found: Match) -> Bool {
+  found.certainty() != :uncertain and status_by_policy(rules, barrister, found) == :needs_review
+}
+
+fn status_by_policy(rules: Policy, barrister: Name, found: Match) -> Status {
   certainty = found.certainty() else return :clear
-  status = if found.is_held_by(barrister) {
+  if found.is_held_by(barrister) {
     rules.own_status(found.concern, certainty)
   } else {
     rules.colleague_status(found.concern, certainty)
-  }
-
-  // A ruling only replaces a review, and never one that comes from doubt about who this is.
-  if status != :needs_review or certainty == :uncertain { return status }
-  match found.ruling_for(barrister) {
-    some(:may_act) => :clear
-    some(:needs_barrier) => :needs_barrier
-    some(:barred) => :barred
-    else => :needs_review
   }
 }

@@ -1,9 +1,9 @@
 // The questions that a screening leaves for the conflicts officer. They're confidential.
 import ./answers { Topic }
 import ./forms { Form, Question }
+import ./lapses { Standing }
 import ./matches { Match }
 import ./screening { Screening, Verdict }
-import ./sheets { Reply }
 import ./snapshots { Snapshot }
 
 const how_to_answer: List<Text> = [
@@ -21,22 +21,29 @@ pub fn form(screened: Screening) -> Form {
     how_to_answer,
     instruction: screened.instruction.name,
     clients: screened.instruction.clients(),
-    questions: screened.replies.map(reply => kept(reply))
+    questions: lapses.standings(screened).map(standing => kept(standing))
       + who_is_this(screened.matches)
       + screened.verdicts.flat_map(verdict => may_they_act(verdict, screened.matches)),
   }
 }
 
-fn kept(reply: Reply) -> Question {
-  given = reply.answer
-  asked = ask(given.topic, reply.matches) else panic("an answer lists a match")
+fn kept(standing: Standing) -> Question {
+  given = standing.reply.answer
+  asked = ask(given.topic, standing.reply.matches) else panic("an answer lists a match")
   Question {
     ..asked,
+    lapsed: lapse_notice(standing.lapsed),
     answer: given.decision.name,
     author: given.author,
     date: "{given.date}",
     reason: given.reason,
   }
+}
+
+fn lapse_notice(lapsed: [Size]) -> Text? {
+  if lapsed.is_empty() { return none }
+  numbers = lapsed.map(at => "{at + 1}").join(", ")
+  "This answer has lapsed for these of the matches below, counting from 1: {numbers}"
 }
 
 fn who_is_this(found: [Match]) -> List<Question> {
