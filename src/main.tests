@@ -105,15 +105,19 @@ fn write_records(others: [Str], roles: [(Str, Str)]) {
   write_file("records", `{"barristers": [` + listed.join(", ") + `], "matters": [` + matter + "}]}")
 }
 
-fn write_instruction(roles: [(Str, Str)]) {
-  write_file("new", `{"name": "New", "date": "2027-01-07", "parties": ` + parties_json(roles) + "}")
+fn write_instruction(roles: [(Str, Str)], name: Str = "New") {
+  start = `{"name": ` + json.quote(name) + `, "date": "2027-01-07", "parties": `
+  write_file("new", start + parties_json(roles) + "}")
 }
 
-fn expect_refusal(file: Str, details: Str) {
+fn expect_refusal(file: Str, details: Str, files: Str = "records new") {
   start = "conflicts: a mistake in {file}:"
-  expect run_command("officer records new")
-    == CommandResult { exit_code: 1, stderr: "{start} {details}\n" }
-  expect run_command("inquirer records new")
+  for command in ["officer", "worksheet"] {
+    expect run_command("{command} {files}")
+      == CommandResult { exit_code: 1, stderr: "{start} {details}\n" }
+  }
+
+  expect run_command("inquirer {files}")
     == CommandResult { exit_code: 1, stderr: "{start} the officer command gives the details\n" }
 }
 
@@ -192,4 +196,90 @@ test "damaged records never cause a panic" (position: u16, new_byte: u8?) {
   checked = Chambers.from_json(damaged) catch _ { return }
   screened = screening.screen(checked, Instruction.from_json(demo_instruction))
   expect officer.report(screened).contains("\nBarristers\n")
+}
+
+// Fills in every open question, as the officer would in an editor.
+fn filled_in(sheet: Str, answer: Str) -> Text {
+  sheet
+    .replace(`"answer": ""`, `"answer": ` + json.quote(answer))
+    .replace(`"author": ""`, `"author": "Jo Hart"`)
+    .replace(`"date": ""`, `"date": "2027-01-08"`)
+    .replace(`"reason": ""`, `"reason": "I checked."`)
+}
+
+fn write_quill_v_zenith(client: Str = "Quill Foods Ltd", name: Str = "Quill v Zenith") {
+  write_records([], [("Zenith Marine Ltd", "client")])
+  write_instruction([(client, "client"), ("Zenith Marine plc", "opponent")], name)
+}
+
+test "a review goes from the first sheet to a final answer" with scenarios {
+  with_demo(() => {
+    write_quill_v_zenith()
+    blank = run_command("worksheet records new").stdout
+    write_file("sheet", blank)
+    for command in ["officer", "inquirer", "worksheet"] {
+      expect run_command("{command} records new sheet") == run_command("{command} records new")
+    }
+
+    write_file("sheet", filled_in(blank, "same_family"))
+    finished = filled_in(run_command("worksheet records new sheet").stdout, "may_act")
+    write_file("sheet", finished)
+    expect run_command("worksheet records new sheet") == CommandResult { stdout: finished }
+    expect run_command("officer records new sheet").stdout.contains("act? may_act (Jo Hart, ")
+    expect run_command("inquirer records new sheet") == CommandResult {
+      stdout: """
+        Asha Rao: clear
+          Our check found nothing to prevent this barrister from acting.
+        Ben Cole: needs a barrier
+          This barrister can act once an information barrier is in place.
+
+        """,
+    }
+  })
+}
+
+test "only the officer hears what's wrong with a sheet" with scenarios {
+  with_demo(() => {
+    files = "records new sheet"
+    write_quill_v_zenith()
+    good = filled_in(run_command("worksheet records new").stdout, "different")
+    expect run_command("officer {files}").exit_code == 2
+
+    write_file("sheet", good.replace("I checked.", "   "))
+    asked = "The instruction has Zenith Marine plc, and the records have Zenith Marine Ltd."
+    expect_refusal("the sheet", "question 1 (Who is this? {asked}) needs a reason", files)
+
+    write_file("sheet", good)
+    write_quill_v_zenith(name: "Quill v Orbit")
+    expect_refusal("the sheet", "it was made for another instruction, Quill v Zenith", files)
+    write_quill_v_zenith(client: "Vale Bakery Ltd")
+    expect_refusal("the sheet", "it was made for other clients: Quill Foods Ltd", files)
+  })
+}
+
+test "an unknown field is refused, wherever it is in a sheet" with scenarios {
+  with_demo(() => {
+    valid = run_command("worksheet records new").stdout
+    for at in 0..valid.size {
+      if valid[at] != '{' { continue }
+      write_file("sheet", concat([valid[..at + 1], `"remark": "Zenith",`, valid[at + 1..]]))
+      expect run_command("inquirer records new sheet") == CommandResult {
+        exit_code: 1,
+        stderr: "conflicts: a mistake in the sheet: the officer command gives the details\n",
+      }
+    }
+  })
+}
+
+test "a damaged sheet never causes a panic, or lifts a bar" (position: u16, new_byte: u8?) {
+  (checked, offered) = (Chambers.from_json(demo_records), Instruction.from_json(demo_instruction))
+  var form = worksheet.form(screening.screen(checked, offered))
+  form.questions[0].answer = "different"
+
+  var damaged = filled_in(form.to_json(), "may_act").into_bytes()
+  at = Int(position) % damaged.size
+  if new_byte is some(byte) { damaged[at] = byte } else { damaged.truncate(at) }
+  reviewed = screening.review(checked, offered, Sheet.from_json(damaged)) catch _ { return }
+  expect officer.report(reviewed).contains("\nAsha Rao KC: barred\n")
+  expect Sheet.from_json(worksheet.form(reviewed).to_json()) succeeds
 }

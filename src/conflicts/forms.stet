@@ -22,7 +22,7 @@ pub data Question {
   about: Topic,
   lapsed: Text? = none,
   matches: List<Snapshot>,
-  choices: Map<Text, Text> = Map(),
+  choices: List<Text> = [],
   answer: Text = "",
   author: Text = "",
   date: Text = "",

@@ -7,7 +7,8 @@ import ./screening { Screening, Verdict }
 import ./snapshots { Snapshot }
 
 const how_to_answer: List<Text> = [
-  "Put one of a question's choices in its answer, and fill in author, date (YYYY-MM-DD) and reason.",
+  "Put the first word of one of a question's choices in its answer.",
+  "Fill in author, date (YYYY-MM-DD) and reason for each answer.",
   "A question that's left blank changes nothing.",
   "To answer a question's matches differently, copy it, and keep each match in just one copy.",
   "Don't edit a match. An answer only counts while its match is just as it's listed here.",
@@ -78,7 +79,7 @@ fn ask(topic: Topic, listed: [Snapshot]) -> Question? {
     about: topic,
     // A party that's entered twice gives matches that no answer could tell apart.
     matches: Set.of(listed).keys(),
-    choices: Map.of(topic.choices(), choice => (Text(choice.name), Text(choice.meaning))),
+    choices: topic.choices().map(choice => "{choice.name}: {choice.meaning}"),
   }
 }
 

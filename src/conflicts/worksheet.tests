@@ -41,11 +41,11 @@ test "a question can be read without the report" {
           "concern": "acting against a current client"
         }
       ],
-      "choices": \{
-        "different": "someone else, so the match affects nobody",
-        "same_party": "the same party, and the policy applies as usual",
-        "same_family": "in the same company family, and the policy applies as usual"
-      },
+      "choices": [
+        "different: someone else, so the match affects nobody",
+        "same_party: the same party, and the policy applies as usual",
+        "same_family: in the same company family, and the policy applies as usual"
+      ],
       "answer": "",
       "author": "",
       "date": "",
