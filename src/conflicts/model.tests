@@ -1,12 +1,19 @@
 // Compares whole screenings with a slow, plain model that calls nothing of the library's.
 import json
 import random
+import ./answers { Topic }
 import ./chambers { Chambers, Records }
-import ./helpers { barrister, date, family, matter, name, pick, renaming }
+import ./forms { Form, Question }
+import ./helpers { answered, barrister, date, family, matter, name, pick, renaming }
+import ./matches { Match }
 import ./officer
 import ./policy { Status }
 import ./records { Connection, Instruction, Offer, Party, Role, Tie }
 import ./screening { Screening }
+import ./search { Certainty }
+import ./sheets { Sheet }
+import ./snapshots { Snapshot }
+import ./worksheet
 
 // A name is a position in this list. Two names are similar if they share a stem.
 // No company begins with A, S or T, since as written, "t/a" and "as" could be its initials.
@@ -403,7 +410,7 @@ fn spelled_parties(mentions: [Mention], notes: [Text], edit rng: random.Rng) -> 
   mentions.map(one => Party { name: name(spelled(one.entity, notes, edit rng)), role: one.role })
 }
 
-fn World.screen(self, notes: [Text], edit rng: random.Rng) -> Screening {
+fn World.screen(self, notes: [Text], edit rng: random.Rng, sheet: Form? = none) -> Screening {
   var supplied = Records { ..@bare_records(), barristers: members.map(member => barrister(member)) }
   for interest in @interests {
     entity = name(spelled(interest.entity, notes, edit rng))
@@ -432,7 +439,8 @@ fn World.screen(self, notes: [Text], edit rng: random.Rng) -> Screening {
 
   parties = spelled_parties(@parties, notes, edit rng)
   offered = Instruction.new(Offer { name: "New", date: date(written_day(@today)), parties })
-  screening.screen(Chambers.new(supplied), offered)
+  form = sheet else return screening.screen(Chambers.new(supplied), offered)
+  screening.review(Chambers.new(supplied), offered, Sheet.from_json(form.to_json()))
 }
 
 test "matches, reasons and marks agree with a plain model" (seed: u64) {
@@ -531,6 +539,164 @@ test "the model's names are similar just when it says so, whatever their notes" 
     for second in [Text("")] + sample_notes {
       (one, other) = ("{entities[a].0} {first}", "{entities[b].0} {second}")
       expect (one, other, name(one).resembles(name(other))) == (one, other, are_similar(a, b))
+    }
+  }
+}
+
+// A match as it stands: its entry in a report that had no sheet, less the number, and its concern.
+data Stood { entry: Text, row: Row, holders: List<Int> }
+
+fn World.standing(self, screened: Screening) -> List<Stood> {
+  listed = officer.report(screened).cut_text("\n\nBarristers\n").0
+  entries = listed.split_text("\n[").map(entry => Text(entry.cut(']').1 else ""))
+  found = findings_of(screened)
+  List.filled_by(found.size, at => {
+    place = @places(found[at].party.role).first_where(one => one.label == found[at].label)
+      else panic("every match is of a place")
+    Stood { entry: entries[at + 1], row: place.row, holders: found[at].holders }
+  })
+}
+
+// A question on one match. `member` is none for "Who is this?".
+data Asked { member: Int?, is_own: Bool, stood: Stood, certainty: Certainty }
+
+fn who_is(stood: Stood) -> Asked {
+  Asked { member: none, is_own: false, stood, certainty: :uncertain }
+}
+
+fn may_act(member: Int, stood: Stood, certainty: Certainty) -> Asked {
+  Asked { member, is_own: stood.holders.has(member), stood, certainty }
+}
+
+fn Asked.question(self, found: Match) -> Question {
+  about: Topic = match @member {
+    none => :identity
+    some(at) if @is_own => :own_matches_of(name(members[at]))
+    some(at) => :colleagues_matches_for(name(members[at]))
+  }
+
+  Question { about, matches: [Snapshot.of(found, @certainty)] }
+}
+
+// The marks, the answers that haven't lapsed, and the open questions with their matches' positions.
+data Outcome { marks: List<Int>, standing: List<Asked> = [], open: List<(Asked, Int)> = [] }
+
+fn World.outcome(self, screened: Screening, said: Map<Asked, Text>) -> Outcome {
+  var outcome = Outcome { marks: List.filled(members.size, 0) }
+  for at, stood in @standing(screened) {
+    var certainty = screened.matches[at].link.certainty
+    if certainty == :uncertain {
+      outcome.standing.push(who_is(stood))
+      word = said.get(who_is(stood)) else "uncertain"
+      if word == "uncertain" { outcome.open.push((who_is(stood), at)) }
+      certainty = Certainty.from_name(word) else continue  // It's different.
+    }
+
+    for member in 0..members.size {
+      asked = may_act(member, stood, certainty)
+      var mark = @mark(certainty.name, stood.row, asked.is_own)
+      if certainty != :uncertain { outcome.standing.push(asked) }
+      if certainty != :uncertain and mark == 2 {
+        if said.get(asked) is some(word) {
+          mark = mark_names.find(word.replace("may_act", "clear")) else panic("it's a mark")
+        } else {
+          outcome.open.push((asked, at))
+        }
+      }
+
+      outcome.marks[member] = max(outcome.marks[member], mark)
+    }
+  }
+
+  open = outcome.open.filter(((asked, _)) => asked.member.map(at => outcome.marks[at]) != 3)
+  Outcome { ..outcome, open }
+}
+
+// Answers some questions that a sheet would ask, and more that it wouldn't.
+fn World.draw_answers(self, edit rng: random.Rng, edit said: Map<Asked, Text>, edit form: Form) {
+  screened = @screen([], edit rng)
+  for at, stood in @standing(screened) {
+    for _ in 0..8 {
+      (member, certainty) = (rng.below(members.size), pick(edit rng, Certainty.all))
+      asked = match rng.below(8) {
+        0 => who_is(stood)
+        1 => Asked { ..who_is(stood), certainty }
+        2 => Asked { member, is_own: not stood.holders.has(member), stood, certainty }
+        else => may_act(member, stood, certainty)
+      }
+
+      if said.has(asked) { continue }
+      ruling = pick(edit rng, ["may_act", if asked.is_own { "barred" } else { "needs_barrier" }])
+      identity = pick(edit rng, ["different", "same_party", "same_family"])
+      word = if asked.member is none { identity } else { ruling }
+      said[asked] = word
+      form.questions.push(answered(asked.question(screened.matches[at]), word))
+    }
+  }
+}
+
+// Changes the date, the policy or some of the records, but not the parties.
+fn World.changed(self, edit rng: random.Rng) -> World {
+  other = World.draw(edit rng)
+  match rng.below(6) {
+    0 => World { ..self, today: other.today, lookback_years: other.lookback_years }
+    1 => World { ..self, family_can_bar: not @family_can_bar, changed_rows: other.changed_rows }
+    2 => World { ..self, renamed: other.renamed }
+    3 => World { ..self, owns: @owns + other.owns }
+    4 => World { ..self, cases: @cases + other.cases, interests: other.interests }
+    else => World { ..self, cases: @cases.map(case => Case { ..case, holders: [rng.below(3)] }) }
+  }
+}
+
+fn listings(questions: [Question]) -> List<Text> {
+  questions.flat_map(one => one.matches.map(listed => "{one.about} {listed}")).sorted()
+}
+
+test "marks, lapses and open questions agree with a plain model as the facts change" (seed: u64) {
+  var rng = random.new(seed)
+  var world = World.draw(edit rng), said = Map<Asked, Text>()
+  var form = worksheet.form(world.screen([], edit rng))
+  for _ in 0..4 {
+    unreviewed = world.screen([], edit rng)
+    expected = world.outcome(unreviewed, said)
+    reviewed = world.screen([], edit rng, form)
+    expect reviewed.verdicts.map(verdict => Int(verdict.status)) == expected.marks
+
+    form = worksheet.form(reviewed)
+    kept = form.questions[..said.size]
+    expect kept.map(one => one.answer) == said.values()
+    expect kept.map(one => one.lapsed is none) == said.keys().map(one => expected.standing.has(one))
+
+    var open = listings(expected.open.map(((asked, at)) => asked.question(unreviewed.matches[at])))
+    open.dedup()
+    expect listings(form.questions[said.size..]) == open
+
+    world.draw_answers(edit rng, edit said, edit form)
+    world = world.changed(edit rng)
+  }
+}
+
+test "two rounds of answers finish any review, and lift no bar or barrier" (seed: u64) {
+  var rng = random.new(seed)
+  for _ in 0..5 {
+    world = World.draw(edit rng)
+    unreviewed = world.screen([], edit rng)
+    var reviewed = unreviewed
+    for _ in 0..2 {
+      var form = worksheet.form(reviewed)
+      for edit one in form.questions {
+        if one.answer == "" { one = answered(one, pick(edit rng, one.choices).cut(':').0) }
+      }
+
+      reviewed = world.screen([], edit rng, form)
+    }
+
+    expect worksheet.form(reviewed).questions.all(one => one.answer != "" and one.lapsed is none)
+    for at, verdict in reviewed.verdicts {
+      expect verdict.status != :needs_review
+      expect unreviewed.verdicts[at].reasons.all(reason => {
+        reason.status == :needs_review or verdict.reasons.has(reason)
+      })
     }
   }
 }
