@@ -70,6 +70,41 @@ def check(opponent, first_three, the_rest):
 check("Wyvex Limited", ["barred", "needs review", "needs review"], "needs a barrier")
 check("Wyvax", ["needs review"] * 3, "needs review")
 
+
+def review():
+    """Takes 600 uncertain matches through a review that has to ask all 120 barristers of each."""
+    def run(*words):
+        start = time.time()
+        command = [os.environ["PROGRAM"], words[0], "busy.json", "new.json", *words[1:]]
+        printed = subprocess.run(command, check=True, capture_output=True, text=True).stdout
+        print(f"{' '.join(words)}: {time.time() - start:.1f} s, {len(printed):,} characters")
+        return printed
+
+    def fill_in(printed, answer):
+        sheet = json.loads(printed)
+        unanswered = [question for question in sheet["questions"] if not question["answer"]]
+        for question in unanswered:
+            question.update(answer=answer, author="Jo Hart", date="2027-01-08", reason="I checked.")
+        with open("sheet.json", "w") as file:
+            json.dump(sheet, file)
+        return len(unanswered), sum(len(question["matches"]) for question in unanswered)
+
+    regulars = [matter(f"R-{n}", barristers[n % 120], "Zyxwick Ltd", "Vysh") for n in range(600)]
+    policy = {"current_client_involved": {"own": "needs_review", "colleague": "needs_review"}}
+    with open("busy.json", "w") as file:
+        json.dump({**records, "matters": matters + regulars, "policy": policy}, file)
+    parties = [{"name": "Quyx", "role": "client"}, {"name": "Zyxwick plc", "role": "witness"}]
+    with open("new.json", "w") as file:
+        json.dump({"name": "New", "date": "2027-01-07", "parties": parties}, file)
+
+    assert fill_in(run("worksheet"), "same_family") == (1, 600)
+    assert fill_in(run("worksheet", "sheet.json"), "may_act") == (2 * 120, 600 * 120)
+    assert run("inquirer", "sheet.json").count(": clear\n") == 120
+    assert run("officer", "sheet.json").count("(Jo Hart, 2027-01-08)") == 600 * 121
+
+
+review()
+
 # Again, with a note beside every party in every matter, and beside the group's parent.
 for one in matters:
     for party in one["parties"]:
