@@ -184,12 +184,16 @@ fn check_second_names(barristers: [Barrister]) {
   claim succeeds == second_names_are_unlisted(barristers)
 
   for one in barristers {
-    for key in one.name.untitled_second_keys() {
-      for other in barristers {
-        if other.name.key != one.name.key and other.name.untitled_first_keys().has(key) {
-          fail Mistake.barrister_is_second_name(other.name.written, one.name.written)
-        }
-      }
+    for key in one.name.untitled_second_keys() { check_second_name(key, one.name, barristers) }
+  }
+}
+
+fn check_second_name(key: Text, name: Name, barristers: [Barrister]) {
+  claim succeeds == is_nobody_else(key, name, barristers)
+
+  for other in barristers {
+    if other.name.untitled_first_keys().has(key) and other.name.key != name.key {
+      fail Mistake.barrister_is_second_name(other.name.written, name.written)
     }
   }
 }

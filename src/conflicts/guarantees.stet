@@ -206,10 +206,17 @@ pub spec fn reasons_follow_matches(rules: Policy, verdict: Verdict, found: [Matc
     and every at in 1..reasons.size { reasons[at - 1].match_index < reasons[at].match_index }
 }
 
-spec fn effect(rules: Policy, verdict: Verdict, one: Match) -> Status {
-  if any holder in one.holders { holder.key == verdict.barrister.key } {
-    rules.own_status(one.concern, one.link.certainty)
+// What a match means for a barrister, with whatever answers it has.
+pub spec fn effect(rules: Policy, verdict: Verdict, one: Match) -> Status {
+  certainty = one.certainty() else return :clear
+  is_own = any holder in one.holders { holder.key == verdict.barrister.key }
+  usual = if is_own {
+    rules.own_status(one.concern, certainty)
   } else {
-    rules.colleague_status(one.concern, one.link.certainty)
+    rules.colleague_status(one.concern, certainty)
   }
+
+  ruling = one.ruling_for(verdict.barrister)
+  if ruling is none or certainty == :uncertain or usual != :needs_review { return usual }
+  if ruling == :may_act { :clear } else if is_own { :barred } else { :needs_barrier }
 }

@@ -58,6 +58,8 @@ pub fn Match.ruling_for(self, barrister: Name) -> Decision? {
   @rulings.first_where(ruling => @comes_under(ruling.topic, barrister))?.decision
 }
 
+pub spec fn Match.is_unanswered(self) -> Bool { @identity is none and @rulings.is_empty() }
+
 pub fn Match.concern_phrase(self) -> Text { @concern?.phrase else "the roles wouldn't clash" }
 
 // Each of these three says that a match is a true account of one place in the records.
@@ -185,6 +187,8 @@ pub fn find(chambers: Chambers, instruction: Instruction) -> List<Match> {
       and one.is_real(chambers, instruction.date, Search.new(chambers.register, one.party.name))
   }
 
+  claim every one in result { one.is_unanswered() }
+
   var found = List<Match>()
   for at, party in instruction.parties {
     invariant every done in instruction.parties[..at] {
@@ -207,6 +211,7 @@ pub fn find(chambers: Chambers, instruction: Instruction) -> List<Match> {
 
 fn of_party(chambers: Chambers, today: time.Date, party: Party, search: Search) -> List<Match> {
   claim covers(result, chambers, today, party, search)
+  claim every one in result { one.is_unanswered() }
   claim every one in result { one.party == party and one.is_real(chambers, today, search) }
 
   held = chambers.records
@@ -219,6 +224,7 @@ fn of_party(chambers: Chambers, today: time.Date, party: Party, search: Search) 
 
 fn in_matter(search: Search, party: Party, matter: Matter, age: policy.Age) -> List<Match> {
   claim covers_matter(result, search, party, matter, age)
+  claim every one in result { one.is_unanswered() }
   claim every one in result {
     one.party == party and one.is_from_matter(search, matter, age)
   }
@@ -243,6 +249,7 @@ fn in_matter(search: Search, party: Party, matter: Matter, age: policy.Age) -> L
 
 fn in_private_life(search: Search, party: Party, barrister: Barrister) -> List<Match> {
   claim covers_private_life(result, search, party, barrister)
+  claim every one in result { one.is_unanswered() }
   claim every one in result {
     one.party == party and one.is_from_private_life(search, barrister)
   }

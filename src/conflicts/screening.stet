@@ -35,6 +35,8 @@ pub fn screen(chambers: Chambers, instruction: Instruction) -> Screening {
 
   claim result.instruction == instruction and result.verdicts.size == members.size
   claim every at, verdict in result.verdicts { verdict.barrister == members[at].name }
+  claim result.matches == matches.find(chambers, instruction)
+  claim every one in result.matches { one.is_unanswered() }
   claim every verdict in result.verdicts { is_fair(rules, verdict, result.matches) }
 
   // The officer acts on the reasons, so they have to say what the mark does.
@@ -124,6 +126,25 @@ pub fn screen(chambers: Chambers, instruction: Instruction) -> Screening {
 
 // Screens the instruction with the officer's answers. Fails if the sheet was made for another.
 pub fn review(chambers: Chambers, instruction: Instruction, sheet: Sheet) -> Screening {
+  spec members = chambers.records.barristers
+  spec before = matches.find(chambers, instruction)
+
+  claim succeeds == sheet.is_for(instruction)
+
+  // It has the matches that it would without the sheet, each with only the answers that list it.
+  claim if succeeds {
+    result.matches.size == before.size
+      and every at, one in result.matches { sheet.accounts_for(one, before[at]) }
+  }
+
+  claim if succeeds {
+    result.verdicts.size == members.size and every at, verdict in result.verdicts {
+      verdict.barrister == members[at].name
+        and mark_follows_reasons(verdict)
+        and reasons_follow_matches(chambers.records.policy, verdict, result.matches)
+    }
+  }
+
   sheet.check_is_for(instruction)
   held = chambers.records
   found = matches.find(chambers, instruction).map(one => sheet.with_answers(one, held.barristers))
@@ -140,7 +161,7 @@ fn judge(rules: Policy, barrister: Name, found: [Match]) -> Verdict {
 
   claim result.status == :clear
     or any one in found { status_from(rules, barrister, one) == result.status }
-  claim is_fair(rules, result, found)
+  claim if every one in found { one.is_unanswered() } { is_fair(rules, result, found) }
   claim mark_follows_reasons(result) and reasons_follow_matches(rules, result, found)
 
   var worst: Status = :clear, reasons = List<Reason>()

@@ -7,6 +7,7 @@ import ./forms { Form, Question }
 import ./matches { Match }
 import ./names { Name }
 import ./records { Barrister, Instruction }
+import ./search { Certainty }
 import ./snapshots { Snapshot }
 
 // These can name a party, so they aren't for an inquirer's eyes. Questions are numbered from 1.
@@ -51,14 +52,68 @@ pub Slip is Shown {
 // An answer, and the matches that it was given for.
 pub data Reply { answer: Frozen<Answer>, matches: List<Snapshot> }
 
+spec fn Reply.is_from(self, question: Question) -> Bool {
+  @answer.topic == question.about
+    and @answer.decision.name == question.answer
+    and @answer.author == question.author
+    and @answer.reason == question.reason
+    and every listed: Snapshot { @matches.has(listed) == question.matches.has(listed) }
+}
+
 pub type Sheet {
   pub readonly instruction: Text,
   pub readonly clients: List<Name>,
   pub readonly replies: List<Reply> = [],
   answers_by_match: Map<Snapshot, List<Frozen<Answer>>> = Map(),
 }
+  // An answer is only filed under the matches that it lists.
+  claim every listed, given in @answers_by_match {
+    every answer in given { was_given_for(@replies, answer, listed) }
+  }
+
+spec fn was_given_for(replies: [Reply], answer: Frozen<Answer>, listed: Snapshot) -> Bool {
+  any reply in replies { reply.answer == answer and reply.matches.has(listed) }
+}
+
+// True if `one` is `before` but for its answers, each of which lists the match just as it stands.
+pub spec fn Sheet.accounts_for(self, one: Match, before: Match) -> Bool {
+  one == Match { ..before, identity: one.identity, rulings: one.rulings }
+    and (one.identity is not some(answer)
+      or (answer.topic is :identity and @lists(answer, before, :uncertain)))
+    and every ruling in one.rulings {
+      one.certainty() is some(certainty) and @lists(ruling, before, certainty)
+    }
+}
+
+spec fn Sheet.lists(self, answer: Frozen<Answer>, found: Match, certainty: Certainty) -> Bool {
+  any reply in @replies {
+    reply.answer == answer and any listed in reply.matches { listed.is_of(found, certainty) }
+  }
+}
+
+pub spec fn Sheet.is_for(self, instruction: Instruction) -> Bool {
+  @instruction == instruction.name
+    and (every party in instruction.parties {
+      party.role != :client or any client in @clients { client.key == party.name.key }
+    })
+    and every client in @clients {
+      any party in instruction.parties { party.role == :client and party.name.key == client.key }
+    }
+}
 
 pub fn Sheet.new(form: Form) -> Sheet {
+  // No answer is made up, and none is dropped.
+  claim if succeeds {
+    result.instruction == form.instruction
+      and result.clients == form.clients
+      and (every reply in result.replies {
+        any question in form.questions { is_answered(question) and reply.is_from(question) }
+      })
+      and every question in form.questions {
+        not is_answered(question) or any reply in result.replies { reply.is_from(question) }
+      }
+  }
+
   var sheet = Sheet { instruction: form.instruction, clients: form.clients }
   for at, question in form.questions {
     if not is_answered(question) { continue }
@@ -82,6 +137,8 @@ fn is_blank(text: Str) -> Bool {
 }
 
 fn reply_to(question: Question) -> Reply {
+  claim if succeeds { result.is_from(question) }
+
   Question { about: topic, matches, author, reason, .. } = question
   decision = topic.choices().first_where(choice => choice.name == question.answer)
     else fail Slip.not_offered(topic.choices())
@@ -94,7 +151,8 @@ fn reply_to(question: Question) -> Reply {
   Reply { answer: Frozen.of(answer), matches: Set.of(matches).keys() }
 }
 
-fn Sheet.add(edit self, take reply: Reply) {
+fn Sheet.add(edit self, reply: Reply) {
+  @replies.push(reply)
   for listed in reply.matches {
     edit given = @answers_by_match.get_or_insert(listed, [])
     if given.any(other => other.topic.is_same_as(reply.answer.topic)) {
@@ -103,21 +161,22 @@ fn Sheet.add(edit self, take reply: Reply) {
 
     given.push(reply.answer)
   }
-
-  @replies.push(reply)
 }
 
 // Returns the match with each answer that lists it just as it stands.
 pub fn Sheet.with_answers(self, found: Match, members: [Barrister]) -> Match {
+  claim if found.is_unanswered() { @accounts_for(result, found) }
+
   var one = found
   if one.link.certainty == :uncertain {
-    given = @answers_by_match.get(Snapshot.of(one, :uncertain)) else return one
+    given = @answers_by_match.get(Snapshot.of(found, :uncertain)) else return one
     one.identity = given.first_where(answer => answer.topic is :identity)
   }
 
   // Whether a barrister may act is asked of a match as it was confirmed.
   certainty = one.certainty() else return one
-  if certainty != :uncertain and @answers_by_match.get(Snapshot.of(one, certainty)) is some(given) {
+  if certainty != :uncertain
+      and @answers_by_match.get(Snapshot.of(found, certainty)) is some(given) {
     one.rulings =
       given.filter(answer => members.any(member => found.comes_under(answer.topic, member.name)))
   }
@@ -127,6 +186,8 @@ pub fn Sheet.with_answers(self, found: Match, members: [Barrister]) -> Match {
 
 // Fails unless the sheet was made for an instruction with this name and these clients.
 pub fn Sheet.check_is_for(self, instruction: Instruction) {
+  claim succeeds == @is_for(instruction)
+
   if @instruction != instruction.name { fail Mistake.other_instruction(@instruction) }
   clients = instruction.clients()
   if not are_among(@clients, clients) or not are_among(clients, @clients) {

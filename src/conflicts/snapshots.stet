@@ -3,7 +3,7 @@
 // A sheet lists these, and an answer only counts for a match whose snapshot is still equal.
 import ./matches { Match, Source }
 import ./records { Role }
-import ./search { Certainty }
+import ./search { Certainty, Link }
 
 pub data Snapshot {
   party: Text,
@@ -16,15 +16,30 @@ pub data Snapshot {
   concern: Text,
 }
 
+pub spec fn Snapshot.is_of(self, found: Match, certainty: Certainty) -> Bool {
+  @party == found.party.name.written
+    and @role == found.party.role
+    and @certainty == certainty
+    and @route == route_of(found.link)
+    and @recorded_name == found.recorded_name
+    and @source == found.source
+    and @barristers == found.holders.map(holder => holder.written)
+    and @concern == found.concern_phrase()
+}
+
 pub fn Snapshot.of(found: Match, certainty: Certainty) -> Snapshot {
+  claim result.is_of(found, certainty)
+
   Snapshot {
     party: found.party.name.written,
     role: found.party.role,
     certainty,
-    route: found.link.steps.map(step => "{step.relation.phrase} {step.to}"),
+    route: route_of(found.link),
     recorded_name: found.recorded_name,
     source: found.source,
     barristers: found.holders.map(holder => holder.written),
     concern: found.concern_phrase(),
   }
 }
+
+fn route_of(link: Link) -> List<Text> { link.steps.map(step => "{step.relation.phrase} {step.to}") }
