@@ -39,7 +39,7 @@ pub fn explanation(screened: Screening, verdict: Verdict) -> Text {
   if verdict.reasons.is_empty() { return line("  no match affects this barrister") }
   verdict.reasons
     .sorted_by(reason => -Int(reason.status))
-    .map(reason => describe_reason(verdict, reason, screened.matches[reason.match_index]))
+    .map(reason => describe_reason(screened, verdict, reason))
     .join("")
 }
 
@@ -96,7 +96,8 @@ fn entry(found: Snapshot, certainty: Certainty?) -> Text {
   text + line("  {found.recorded_name}: {place}")
 }
 
-fn describe_reason(verdict: Verdict, reason: Reason, found: Match) -> Text {
+fn describe_reason(screened: Screening, verdict: Verdict, reason: Reason) -> Text {
+  found = screened.matches[reason.match_index]
   whose = if found.is_held_by(verdict.barrister) { "own" } else { "colleague's" }
   record = match found.source {
     :matter(earlier) => "matter {earlier.reference}"
@@ -106,7 +107,10 @@ fn describe_reason(verdict: Verdict, reason: Reason, found: Match) -> Text {
 
   (concern, certainty) = (found.concern_phrase(), found.certainty())
   doubt = if certainty == :same_party { "" } else { " ({certainty_phrase(certainty)})" }
-  line("  [{reason.match_index + 1}] {reason.status.phrase}: {whose} {record}: {concern}{doubt}")
+  is_ruled = reason.status != :needs_review
+    and screening.takes_ruling(screened.rules, verdict.barrister, found)
+  mark = reason.status.phrase + if is_ruled { " by the officer's answer" } else { "" }
+  line("  [{reason.match_index + 1}] {mark}: {whose} {record}: {concern}{doubt}")
 }
 
 table certainty_phrase(certainty: Certainty?) -> Str {

@@ -75,6 +75,7 @@ test "a confirmed family raises a second question, whose answer can't lift a bar
   expect desk.marks() fails sheets.Mistake.in_question(2, _, :not_offered(_))
   desk.answer(1, "barred")
   expect desk.marks() == [:barred, :needs_barrier]
+  expect officer.report(desk.reviewed()).contains("[1] barred by the officer's answer: own matter")
   desk.answer(1, "may_act")
   expect desk.marks() == [:clear, :needs_barrier] and desk.reprint() == ["same_family", "may_act"]
 
