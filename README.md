@@ -2,8 +2,8 @@
 
 Screens a new instruction against each barrister's earlier cases and connections. Each barrister is
 marked **clear**, **needs a barrier**, **needs review** or **barred**, with a full explanation for
-the conflicts officer and a discreet one for the inquirer. It's a library, in src/conflicts/, with a
-small command.
+the conflicts officer and a discreet one for the inquirer. The officer finishes a review by
+answering a sheet of questions. It's a library, in src/conflicts/, with a small command.
 
     stet build
     tmp/main officer demo/records.json demo/instruction.json
@@ -28,6 +28,92 @@ away. So such a barrister's name is there, though nothing says that they're a pa
 
 The command exits with 0 after any report, 1 for a mistake in a file, 2 for a wrong command line or
 a file that can't be read, and 3 if output was lost.
+
+## A review, from start to finish
+In the demo, Ben Cole and Clara Okafor need review.
+
+**1. Print the sheet.** It's as confidential as the officer's report.
+
+    tmp/main worksheet demo/records.json demo/instruction.json > sheet.json
+
+It has two questions. This is the first, on fewer lines than it's printed on:
+
+    {
+      "question": "Who is this? The instruction has Catherine McDonald, and the records have …",
+      "about": "identity",
+      "matches": [{
+        "party": "Catherine McDonald", "role": "witness", "certainty": "uncertain",
+        "route": ["looks like Kathryn MacDonald"],
+        "recorded_name": "Kathryn MacDonald",
+        "source": {"matter": {"reference": "2023/052", "matter_name": "Re Whitlock Dredging",
+                              "closed": "2024-03-28", "role": "opponent"}},
+        "barristers": ["Ben Cole"],
+        "concern": "a party to a current or recent matter is involved"
+      }],
+      "choices": ["different: …", "same_party: …", "same_family: …"],
+      "answer": "", "author": "", "date": "", "reason": ""
+    }
+
+**2. Fill in the four blanks** of each question that you can answer. The rest change nothing.
+
+    "answer": "same_party", "author": "Jo Hart", "date": "2027-01-08",
+    "reason": "The solicitors confirm that she is one person."
+
+The second asks whether Clara Okafor may act, since she has an interest in the opponent's parent.
+Say that it's a tiny holding, and answer `may_act`.
+
+**3. Print the sheet again,** since an answer can raise another question. Write it to a new file, or
+the shell will empty the old one before it's read.
+
+    tmp/main worksheet demo/records.json demo/instruction.json sheet.json > sheet2.json
+
+Both answers are kept, and a third question asks whether Ben Cole may act, now that the witness is
+known to be his former opponent. Answer `may_act`. The review is finished when no question is blank.
+
+**4. Give the sheet to either report.**
+
+    tmp/main officer demo/records.json demo/instruction.json sheet2.json
+    tmp/main inquirer demo/records.json demo/instruction.json sheet2.json
+
+Asha Rao KC is still barred, and the other three need a barrier because of her matter. The inquirer
+gets those marks in the usual words, with no sign of a review. The officer sees each answer beside
+its match:
+
+    [3] Catherine McDonald (witness): same party
+      Catherine McDonald looks like Kathryn MacDonald
+      Kathryn MacDonald: opponent in 2023/052, Re Whitlock Dredging (Ben Cole; closed 2024-03-28)
+      Who is this? same_party (Jo Hart, 2027-01-08): The solicitors confirm that she is one person.
+      May Ben Cole act? may_act (Jo Hart, 2027-01-08): …
+
+### The questions
+| Question | Asked of | Answers |
+|-|-|-|
+| Who is this? | one party's uncertain matches to one recorded name | `different`, `same_party`, `same_family` |
+| May this barrister act? | their own certain or confirmed matches that send them to review | `may_act`, `barred` |
+| May this barrister act? | the same, of their colleagues' matches | `may_act`, `needs_barrier` |
+
+- A match that's `different` affects nobody. A confirmed one goes by the policy, so it may bar, or
+  still call for review. No answer adds a former name or a family tie, so matches to a look-alike's
+  relatives have their own questions.
+- "May this barrister act?" isn't asked of someone who is barred. Its answer replaces those reviews
+  for that barrister alone, whose mark is still their most serious reason.
+- **To answer a question's matches differently,** copy it, and keep each match in just one copy.
+- **A namesake is told apart by a note on the party, and then an answer.** An identical name is the
+  same party, and no sheet can say otherwise. So enter the party as "John Smith (born 1961)", which
+  makes the match uncertain, and answer `different`. For a client, do that before you print a sheet.
+
+### When the facts change
+An answer covers only the matches that it lists, as they stood. It lapses for a match that's gone,
+whose concern has changed, or whose entry under Matches has changed in more than its number. A
+changed or new match is unanswered, and the answer still counts for its other matches. The officer's
+report lists what has lapsed. `worksheet` keeps such an answer, and marks it `lapsed`.
+
+### Mistakes in a sheet
+The officer is told what's wrong, and the inquirer gets fixed words. A sheet is refused if:
+- it was made for an instruction with another name or other clients;
+- an answer isn't one that its question offers, or has no author, date, reason or match;
+- one question is answered twice for the same match;
+- it's malformed, has an unknown field, or gives a reason without an answer.
 
 ## What the clerk supplies
 Copy the two files in demo/. A field marked `?` can be left out, and an unknown one is refused.
@@ -55,7 +141,8 @@ only similar, or are joined only by former names or families, are screened.
 ### Barristers, and taking silk
 Each barrister is listed once, or their own matters would count as a colleague's. So the records are
 refused if two of them have the same name once the known titles at the start and the known honours
-at the end are set aside, and the officer is told both names.
+at the end are set aside, and the officer is told both names. So they are if one's second name is
+another's name, as with "Asha Cole (formerly Asha Rao)" beside "Asha Rao KC".
 - **When someone takes silk,** or gains any title, change their one entry in `barristers`, and
   change their name in each of their matters, open or closed, to match. Don't add a second entry.
 - **If two real people share a name,** tell them apart by a middle name or a note in brackets, as in
@@ -122,6 +209,8 @@ party, so they bar nobody, and reports show names as they were written.
 - In a name that begins with "R" and then a bracket, what that first bracket holds is a reading too,
   so "R (Miller)" is like "Gina Miller". No other bracket is one, as in "The King (Miller)".
 - A reading that would be empty, or only "R", isn't used. So "R (Miller)" isn't like "R (Okafor)".
+- Nor is a second name that has only legal forms or honours. So "Studio AKA Ltd" isn't like
+  every Ltd.
 - MBE, OBE, CBE, DBE, KBE, MP, JP, PhD and FRCS at the end of a name are set aside, as KC is. They
   may have dots, as in "K.C." and "Ph.D.".
 - Captain, Major, Colonel, Sergeant, Inspector, PC, DC, Councillor, Cllr and Judge at the start are
@@ -152,11 +241,22 @@ pub fn reply(records_json: [u8], instruction_json: [u8]) -> Text {
 To make an instruction from values, pass an `Offer` to `Instruction.new`. It and `Chambers.new`
 refuse the same slips as the command. `screened.verdicts` has each barrister's `status` and
 `reasons`. For one barrister's words, call `officer.explanation(screened, verdict)` or
-`inquirer.explanation(verdict.status)`. A screening, and any failure to read the records or the
-instruction, is confidential.
+`inquirer.explanation(verdict.status)`. A screening, a sheet, and any failure to read a file are
+confidential.
+
+For a review, with the modules `worksheet` and `sheets`:
+
+```stet
+sheet_json = worksheet.form(screened).to_json()
+// … the officer fills it in …
+reviewed = screening.review(checked, instruction, Sheet.from_json(filled_json))
+```
+`reviewed` is a screening too, so it goes to either report, or to `worksheet.form` again. To answer
+from code, fill in the form's `questions` and pass it to `Sheet.new`. A match's `certainty()` takes
+the officer's answer into account, and `lapses.standings(reviewed)` says what has lapsed.
 
 ## What's proved
-For any records and any policy, whenever a screening finishes:
+For any records and any policy, whenever a screening without a sheet finishes:
 - Every barrister gets one mark, and every party is looked for in every matter and connection, and
   among the barristers.
 - Former names and families are followed to any depth, so a party is matched under each of its names
@@ -176,24 +276,39 @@ For any records and any policy, whenever a screening finishes:
   own matter, or with `family_can_bar`, is in the family of one of those. A likeness never bars.
 - A barrister's reasons are the matches that affect them, each once. Their mark is that of the most
   serious reason, and is clear just when there's none.
-- The inquirer's report depends on the barristers' names and marks alone, so nothing in it is taken
-  from a matter. The inquirer's command writes that report unchanged, and words a mistake in a file
-  in one of two fixed ways. That it prints nothing else is only tested.
+
+With any sheet that's accepted:
+- It was made for an instruction with this name and these clients.
+- The matches are the ones found without it. An answer only counts for a match that it lists with
+  the same party, role, certainty, route, recorded name, source, barristers and concern. Putting the
+  route and the concern into words is only tested.
+- A match that no answer lists in that way means just what it did, for every barrister.
+- Every bar and barrier that's found without the sheet is still a reason, and the barrister's mark is
+  at least that serious.
+- If it has no answers, the marks are the same as without it.
+- Nobody is barred by a colleague's match, or given a barrier for their own. A barrister's mark is
+  still that of their most serious reason.
+
+With a sheet or without, the inquirer's report depends on the barristers' names and marks alone, so
+nothing in it is taken from a matter or an answer's words. The inquirer's command writes that report
+unchanged, and words a mistake in a file in one of three fixed ways. That it prints nothing else is
+only tested.
 
 Of two names, and of records and instructions once they've been read:
 - Names that are similar as they're written stay so, whatever other readings they have.
 - Names that have no notes and are similar stay so with notes, provided that setting the notes aside
   gives those names back, and neither is only "R". Finding the notes is only tested.
 - Records are accepted, whole, just when they have a barrister, no reference is repeated, no
-  barrister is listed twice by one name or by a former name, with or without titles and honours, and
-  every matter has a party, a client if it has an opponent, and at least one barrister, all of them
-  listed. Finding the titles and honours is only tested.
+  barrister is listed twice by one name or by a former name, with or without titles and honours,
+  nobody's second name is another's name, and every matter has a party, a client if it has an
+  opponent, and at least one barrister, all of them listed. Finding the titles, honours and second
+  names is only tested.
 - An instruction is accepted, whole, just when no client has the same name as an opponent. Which
   spellings count as the same is only tested.
 
 The claims on a screening are on `screen`, in the terms of guarantees.stet and kinship.stet. They
 use the code's own idea of which names are the same or similar, which concern two roles raise, and
-what the policy makes of it.
+what the policy makes of it. Those on a sheet are on `review`, and in safeguards.stet.
 
 ## What's only tested
 - Which names are the same or similar. This is a judgment, and a name that's different enough will
@@ -211,8 +326,14 @@ what the policy makes of it.
   the former names or families give. Such chains are drawn at random.
 - That a whole screening finds all that it would if names were read only as they're written. Drawn
   records are screened both ways.
+- Which questions a sheet asks, that each answer has its effect and is kept, what's listed as lapsed,
+  and that a sheet is accepted as it was printed. Reviews are compared with the plain model while
+  the records, the policy and the date change, with answers to questions that weren't asked too.
+- That two rounds of answers leave nobody in review, and that a sheet's other mistakes are refused.
+- That a second name of only legal forms or honours isn't a reading.
 - Reading the files, that each report shows the marks that were given, the rest of the officer's
   report, and the route that it shows for each match.
 - Size. 120 barristers, 50,000 matters and a party with a family of 500 companies take about 6
   seconds and 320 MB, or 16 seconds and 650 MB with a note beside every party. The time grows with
   the matters times the size of the party's family, and of the families of its look-alikes.
+  A sheet that asks all 120 about each of 600 matches adds under a second and about 75 MB.

@@ -238,6 +238,20 @@ test "a review goes from the first sheet to a final answer" with scenarios {
   })
 }
 
+test "README.md's review ends as it says" with scenarios {
+  with_demo(() => {
+    var form = json.decode_strict<Form>(run_command("worksheet records new").stdout)
+    form.questions[0].answer = "same_party"
+    write_file("sheet", filled_in(form.to_json(), "may_act"))
+    second = run_command("worksheet records new sheet").stdout
+    expect second.count(`"answer": ""`) == 1 and second.contains("May Ben Cole act")
+
+    write_file("sheet", filled_in(second, "may_act"))
+    told = run_command("inquirer records new sheet").stdout
+    expect told.starts_with("Asha Rao KC: barred\n") and told.count(": needs a barrier\n") == 3
+  })
+}
+
 test "only the officer hears what's wrong with a sheet" with scenarios {
   with_demo(() => {
     files = "records new sheet"
