@@ -285,7 +285,8 @@ With any sheet that's accepted:
 - A match that no answer lists in that way means just what it did, for every barrister.
 - Every bar and barrier that's found without the sheet is still a reason, and the barrister's mark is
   at least that serious.
-- If it has no answers, the marks are the same as without it.
+- If it has no answers, the marks are the same as without it. Which questions count as blank is only
+  tested.
 - Nobody is barred by a colleague's match, or given a barrier for their own. A barrister's mark is
   still that of their most serious reason.
 
