@@ -1,14 +1,11 @@
 # Notes
 
 ## Open questions
-- **Should an answer count again if its match goes back to just what it was?** It does, since a
-  sheet holds each match as it stood and no history. So a slip in the records that's put right, or a
-  run with the wrong records, costs the officer no answers.
-- **Should two barristers be refused if a second name only leads to the other indirectly?** "Asha
-  Cole (formerly Asha Mehta)" is accepted beside "Asha Rao (formerly Asha Mehta)", and beside an
-  "Asha Rao" whom the former names join to Asha Mehta. So is "Asha Cole (formerly Rao)" beside "Asha
-  Rao". None of those second names is the other's listed name. If they're one person, a bar becomes
-  a barrier.
+- **What should happen if a barrister is walled off from their own matter?** The ticket on barriers
+  says that a matter's matches don't count against whoever is walled off from it, but rules 1, 2 and
+  4 outrank that. So the records are accepted, the matter counts against its own barristers as
+  before, and the officer's report says that the barrier has no effect. That goes for a review of
+  their own too, since it may end in a bar. Such records could be refused as a slip instead.
 
 ## Rules that must always hold
 1. An uncertain name match goes to review, and is never silently cleared. Only the officer's answer
@@ -31,6 +28,10 @@
     without it.
 13. A sheet with no answers gives the same marks as no sheet.
 14. The inquirer's report gives no sign that there was a review.
+15. Walling a barrister off from a matter changes nobody else's mark, and none of their own reasons
+    that come from elsewhere.
+16. Records in which nobody is walled off give the reports and sheets that they gave before barriers
+    could be recorded.
 
 ## Other rules
 - The default policy is the table in README.md. It isn't a statement of the Bar's code of conduct.
@@ -82,13 +83,23 @@
 - The records are refused if one barrister's second name is another's name, titles and honours
   aside. The second name counts with and without its own notes. The other's name counts with and
   without its own second names, but keeps its notes, so "Asha Rao (2019 call)" isn't "Asha Rao".
+  Barristers whose second names are only indirectly linked are accepted.
 - A name with no letter or digit is refused.
 - A client and an opponent have one name even if punctuation splits a word of only one, as in "B.V."
   and "BV", or "Co-op" and "Coop". In a screening those are only similar.
 - The inquirer's explanations are fixed sentences, which aren't censored if a party happens to be
   called, say, "Information": the gap would give the party away.
 - The inquirer's command doesn't say what's wrong with a file. The officer's does.
-- Nothing records that a barrier has been set up.
+
+### Barriers
+- A colleague's matter doesn't count against a barrister who's in its `walled_off`, even if it would
+  send them to review. That goes for an uncertain match too, since it wouldn't affect them once it
+  was confirmed. It still sends the matter's own barristers to review, and the sheet asks who it is.
+- Under a barrister's reasons, the officer is told once of each matter that they're walled off from
+  and that has a match, even a harmless one or one that was found to be different.
+- `walled_off` has to name barristers as the list of barristers does. A repeated name counts once.
+- Changing `walled_off` makes no answer lapse. An answer to "May this barrister act?" has no effect
+  on a colleague's matter while they're walled off from it, and has again if they're taken off.
 
 ### Reviews
 - A sheet's instruction has to have exactly the same name. Its clients may be in any order, and in
@@ -97,6 +108,7 @@
 - Matches that are alike in all but their number are listed once, and share their answers.
 - A question with a blank answer and a blank reason is unanswered, even if it has an author or a
   date. A reason with no answer is refused, as is an answer that lists no match.
+- A lapsed answer counts again if its match goes back to just what it was.
 - An answer's date has to be a real day, but may be any day.
 - Two answers to one question for one match are refused even if they agree, or have lapsed.
 - An answer to "May this barrister act?" lapses if the match is confirmed as something else or is no
