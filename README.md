@@ -106,7 +106,8 @@ its match:
 An answer covers only the matches that it lists, as they stood. It lapses for a match that's gone,
 whose concern has changed, or whose entry under Matches has changed in more than its number. A
 changed or new match is unanswered, and the answer still counts for its other matches. The officer's
-report lists what has lapsed. `worksheet` keeps such an answer, and marks it `lapsed`.
+report lists what has lapsed. `worksheet` keeps such an answer, and marks it `lapsed`. It counts
+again if its match goes back to just what it was.
 
 ### Mistakes in a sheet
 The officer is told what's wrong, and the inquirer gets fixed words. A sheet is refused if:
@@ -147,6 +148,10 @@ another's name, as with "Asha Cole (formerly Asha Rao)" beside "Asha Rao KC".
   change their name in each of their matters, open or closed, to match. Don't add a second entry.
 - **If two real people share a name,** tell them apart by a middle name or a note in brackets, as in
   "Asha Meena Rao KC" or "Asha Rao (2019 call)".
+- **A second name that only leads to another barrister indirectly isn't noticed.** "Asha Cole
+  (formerly Rao)" is accepted beside "Asha Rao". So are two barristers who share a second name, or
+  where only the former names join one's second name to the other. If they're one person, a bar
+  becomes a barrier, so check for that yourself.
 
 The known titles are Mr, Mrs, Ms, Miss, Mx, Dr, Doctor, Prof, Professor, Sir, Dame, Lord, Lady,
 Baron, Baroness, Rev, Hon and Messrs, and the ranks Captain, Major, Colonel, Sergeant, Inspector,

@@ -101,6 +101,13 @@ test "a barrister's second name can't be another's name" {
   expect outcome("Asha Rao KC (formerly Asha Rao QC)", "Ben Cole") == "needs_barrier"
 }
 
+test "second names that are only indirectly linked are accepted" {
+  renamed = "Asha Cole (formerly Asha Mehta)"
+  expect outcome("Asha Rao", "Asha Cole (formerly Rao)") == "needs_barrier"
+  expect outcome("Asha Rao (formerly Asha Mehta)", renamed) == "needs_barrier"
+  expect outcome("Asha Rao", renamed, [renaming("Asha Rao", ["Asha Mehta"])]) == "needs_barrier"
+}
+
 test "no mark, title or honour hides that a second name is listed" (seed: u64) {
   var rng = random.new(seed)
   for person in people {
