@@ -98,10 +98,11 @@ fn parties_json(roles: [(Str, Str)]) -> Text {
 }
 
 // Chambers is Asha Rao, Ben Cole and `others`. Its one matter is hers, and is open.
-fn write_records(others: [Str], roles: [(Str, Str)]) {
+fn write_records(others: [Str], roles: [(Str, Str)], walled_off: Str? = none) {
   listed = (["Asha Rao", "Ben Cole"] + others).map(name => json.object().put("name", name).finish())
   matter = `{"reference": "2026/1", "name": "Re Zenith", "barristers": ["Asha Rao"], "parties": `
     + parties_json(roles)
+    + if walled_off is some(list) { ", \"walled_off\": {list}" } else { "" }
   write_file("records", `{"barristers": [` + listed.join(", ") + `], "matters": [` + matter + "}]}")
 }
 
@@ -296,4 +297,19 @@ test "a damaged sheet never causes a panic, or lifts a bar" (position: u16, new_
   reviewed = screening.review(checked, offered, Sheet.from_json(damaged)) catch _ { return }
   expect officer.report(reviewed).contains("\nAsha Rao KC: barred\n")
   expect Sheet.from_json(worksheet.form(reviewed).to_json()) succeeds
+}
+
+fn write_barriers(walled_off: Str?) {
+  write_records(["Clara Okafor"], [("Zenith Marine Ltd", "client")], walled_off)
+  write_instruction([("Quill Foods Ltd", "client"), ("Zenith Marine Ltd", "opponent")])
+}
+
+test "a barrier for someone who isn't listed is refused" with scenarios {
+  with_demo(() => {
+    write_barriers(`["Ben Coal"]`)
+    expect_refusal(
+      "the records",
+      "matter 2026/1 names Ben Coal, who isn't in the list of barristers",
+    )
+  })
 }

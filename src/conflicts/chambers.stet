@@ -67,7 +67,11 @@ pub type Chambers { pub readonly records: Records, pub readonly register: Regist
   claim @register.recorded == kinship.edges_of(@records.former_names, @records.families)
 
 spec fn is_assigned(matter: Matter, barristers: [Barrister]) -> Bool {
-  matter.barristers.size > 0 and every name in matter.barristers {
+  matter.barristers.size > 0 and are_listed(matter.barristers, barristers)
+}
+
+spec fn are_listed(named: [Name], barristers: [Barrister]) -> Bool {
+  every name in named {
     any barrister in barristers { barrister.name.key == name.key }
   }
 }
@@ -121,7 +125,10 @@ spec fn hangs_together(supplied: Records) -> Bool {
 }
 
 spec fn is_complete(matter: Matter, barristers: [Barrister]) -> Bool {
-  matter.parties.size > 0 and is_assigned(matter, barristers) and has_client_if_opposed(matter)
+  matter.parties.size > 0
+    and is_assigned(matter, barristers)
+    and are_listed(matter.walled_off, barristers)
+    and has_client_if_opposed(matter)
 }
 
 pub fn Chambers.new(take supplied: Records) -> Chambers {
@@ -228,15 +235,22 @@ fn check_matter(matter: Matter, barristers: [Barrister]) {
 
   if matter.parties.is_empty() { fail Mistake.no_parties(matter.reference) }
   if matter.barristers.is_empty() { fail Mistake.unassigned(matter.reference) }
-  for name in matter.barristers {
-    if not barristers.any(barrister => barrister.name.key == name.key) {
-      fail Mistake.unknown_barrister(matter.reference, name.written)
-    }
-  }
+  check_listed(matter.reference, matter.barristers, barristers)
+  check_listed(matter.reference, matter.walled_off, barristers)
 
   // The client was left out or entered as an opponent, and its own barristers could oppose it.
   if matter.has_role(:opponent) and not matter.has_role(:client) {
     fail Mistake.no_client(matter.reference)
+  }
+}
+
+fn check_listed(reference: Text, named: [Name], barristers: [Barrister]) {
+  claim succeeds == are_listed(named, barristers)
+
+  for name in named {
+    if not barristers.any(barrister => barrister.name.key == name.key) {
+      fail Mistake.unknown_barrister(reference, name.written)
+    }
   }
 }
 

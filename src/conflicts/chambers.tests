@@ -38,6 +38,15 @@ test "records that don't hang together are refused" {
     == "matter M-1 names A Rao, who isn't in the list of barristers"
 }
 
+test "a matter can wall off listed barristers, and a connection can't" {
+  walled = `"walled_off": ["asha rao", "Asha Rao"], `
+  expect complaint(`"closed"`, walled + `"closed"`) == "accepted"
+  expect complaint(`"closed"`, walled.replace("Rao", "Rao KC") + `"closed"`)
+    == "matter M-1 names Asha Rao KC, who isn't in the list of barristers"
+  expect complaint(`"tie"`, walled + `"tie"`)
+    == `"barristers[0].connections[0]": line 1: the name at column 75 isn't allowed here`
+}
+
 test "a barrister who is also listed under a former name is refused" {
   renamed = `, {"name": "Asha Cole"}],`
     + ` "former_names": [{"name": "Asha Cole", "formerly": ["Asha Rao"]}`

@@ -20,6 +20,8 @@ pub data Matter {
   barristers: List<Name>,
   parties: List<Party>,
   closed: time.Date? = none,
+  // The barristers who are behind an information barrier from it.
+  walled_off: List<Name> = [],
 }
 
 pub fn Matter.has_role(self, role: Role) -> Bool { @parties.any(party => party.role == role) }
