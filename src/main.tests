@@ -313,3 +313,19 @@ test "a barrier for someone who isn't listed is refused" with scenarios {
     )
   })
 }
+
+test "a repeated barrier counts once, and an empty list is the same as none" with scenarios {
+  command = each("officer", "inquirer", "worksheet") + " records new"
+  (written, plain, mark) = each(
+    (`["BEN COLE", "Ben Cole"]`, some(`["Ben Cole"]`), "clear"),
+    ("[]", none, "needs a barrier"),
+  )
+
+  with_demo(() => {
+    write_barriers(plain)
+    expected = run_command(command)
+    write_barriers(written)
+    expect run_command(command) == expected
+    expect run_command("inquirer records new").stdout.contains("\nBen Cole: {mark}\n")
+  })
+}

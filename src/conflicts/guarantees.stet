@@ -15,6 +15,10 @@ spec fn works_on(verdict: Verdict, matter: Matter) -> Bool {
   any name in matter.barristers { name.key == verdict.barrister.key }
 }
 
+spec fn is_among(verdict: Verdict, walled_off: [Name]) -> Bool {
+  any name in walled_off { name.key == verdict.barrister.key }
+}
+
 pub spec fn is_same_party(held: Records, party: Party, name: Name) -> Bool {
   are_same_party(kinship.edges_of(held.former_names, held.families), party.name.key, name.key)
 }
@@ -32,7 +36,7 @@ pub spec fn may_be_party(held: Records, party: Party, name: Name) -> Bool {
 }
 
 // A current client's barristers can't oppose them under any name, or oppose their family without a
-// review. Nor can a colleague without a barrier.
+// review, whoever is walled off. Nor can a colleague without a barrier.
 pub spec fn protects_current_client(
   held: Records,
   verdict: Verdict,
@@ -43,10 +47,12 @@ pub spec fn protects_current_client(
 ) -> Bool {
   is_open = policy.is_open(matter.closed, today)
   if not (is_open and party.role == :opponent and earlier.role == :client) { return true }
+
+  is_kept_apart = verdict.status != :clear or is_among(verdict, matter.walled_off)
   if earlier.name.key == party.name.key or is_same_party(held, party, earlier.name) {
-    if works_on(verdict, matter) { verdict.status == :barred } else { verdict.status != :clear }
+    if works_on(verdict, matter) { verdict.status == :barred } else { is_kept_apart }
   } else if is_in_family(held, party, earlier.name) {
-    if works_on(verdict, matter) { is_held_back(verdict) } else { verdict.status != :clear }
+    if works_on(verdict, matter) { is_held_back(verdict) } else { is_kept_apart }
   } else {
     true
   }
@@ -150,7 +156,8 @@ spec fn doubt_is_reviewed(rules: Policy, verdict: Verdict, found: [Match]) -> Bo
   every one in found {
     if one.link.certainty == :uncertain
         and (one.is_held_by(verdict.barrister)
-          or rules.colleague_status(one.concern, :same_party) != :clear) {
+          or (rules.colleague_status(one.concern, :same_party) != :clear
+            and not is_among(verdict, one.walled_off))) {
       is_held_back(verdict)
     }
   }
@@ -183,7 +190,10 @@ pub spec fn may_bar(rules: Policy, link: Link) -> Bool {
 
 spec fn current_client_is_never_ignored(verdict: Verdict, found: [Match]) -> Bool {
   every one in found {
-    if one.concern == :against_current_client { verdict.status != :clear }
+    if one.concern == :against_current_client {
+      verdict.status != :clear
+        or (is_among(verdict, one.walled_off) and not one.is_held_by(verdict.barrister))
+    }
   }
 }
 
@@ -210,6 +220,8 @@ pub spec fn reasons_follow_matches(rules: Policy, verdict: Verdict, found: [Matc
 pub spec fn effect(rules: Policy, verdict: Verdict, one: Match) -> Status {
   certainty = one.certainty() else return :clear
   is_own = any holder in one.holders { holder.key == verdict.barrister.key }
+  if not is_own and is_among(verdict, one.walled_off) { return :clear }
+
   usual = if is_own {
     rules.own_status(one.concern, certainty)
   } else {

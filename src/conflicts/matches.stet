@@ -23,6 +23,8 @@ pub data Match {
   source: Source,
   // The barristers whose matter or connection it is.
   holders: List<Name>,
+  // Those who are walled off from its matter. It's no part of a snapshot, so no answer rests on it.
+  walled_off: List<Name> = [],
   // This is none if the roles don't clash, as when a client comes back.
   concern: Concern?,
   // The officer's answers that count for it: to "Who is this?", and to "May this barrister act?".
@@ -32,6 +34,10 @@ pub data Match {
 
 pub fn Match.is_held_by(self, barrister: Name) -> Bool {
   @holders.any(holder => holder.key == barrister.key)
+}
+
+pub fn Match.is_walled_off_from(self, barrister: Name) -> Bool {
+  @walled_off.any(name => name.key == barrister.key)
 }
 
 // Takes the officer's answer into account. Returns none if they found it to be someone else.
@@ -71,6 +77,7 @@ pub spec fn Match.is_of_matter(self, matter: Matter, earlier: Party, age: policy
     and shown.role == earlier.role
     and @recorded_name == earlier.name.written
     and @holders == matter.barristers
+    and @walled_off == matter.walled_off
     and @concern == policy.concern_of_roles(@party.role, earlier.role, age)
 }
 
@@ -78,6 +85,7 @@ spec fn Match.is_of_connection(self, barrister: Barrister, connection: Connectio
   @source == :connection(connection.tie)
     and @recorded_name == connection.name.written
     and @holders == [barrister.name]
+    and @walled_off.is_empty()
     and @concern == policy.concern_of_tie(connection.tie)
 }
 
@@ -85,6 +93,7 @@ spec fn Match.is_of_person(self, barrister: Barrister) -> Bool {
   @source == :in_person
     and @recorded_name == barrister.name.written
     and @holders == [barrister.name]
+    and @walled_off.is_empty()
     and @concern == :involved_in_person
 }
 
@@ -242,6 +251,7 @@ fn in_matter(search: Search, party: Party, matter: Matter, age: policy.Age) -> L
         role: earlier.role,
       }),
       holders: matter.barristers,
+      walled_off: matter.walled_off,
       concern: policy.concern_of_roles(party.role, earlier.role, age),
     }
   })

@@ -76,7 +76,7 @@ table Row                 | own: Int | colleague: Int | is_fixed: Bool {
 data Mention { entity: Int, role: Role }
 
 // A day is a number such as 20270107.
-data Case { holders: List<Int>, parties: List<Mention>, closed: Int? }
+data Case { holders: List<Int>, walled_off: List<Int>, parties: List<Mention>, closed: Int? }
 data Interest { holder: Int, entity: Int, tie: Tie }
 data ChangedRow { row: Row, own: Int, colleague: Int }
 
@@ -109,6 +109,11 @@ fn draw_policy_changes(edit rng: random.Rng) -> List<ChangedRow> {
   rows.map(row => ChangedRow { row, own: 2 + rng.below(2), colleague: rng.below(3) })
 }
 
+// A name may be repeated, and may be one of the matter's own barristers.
+fn draw_walls(edit rng: random.Rng) -> List<Int> {
+  List.filled_by(pick(edit rng, [0, 0, 0, 1, 2, 3]), _ => rng.below(members.size))
+}
+
 fn World.draw_any(edit rng: random.Rng) -> World {
   // With fewer names to go round, more of them are linked.
   cast = rng.sample(everyone, 4 + rng.below(entities.size - 3))
@@ -119,6 +124,7 @@ fn World.draw_any(edit rng: random.Rng) -> World {
     parties,
     cases: List.filled_by(rng.below(4), _ => Case {
       holders: rng.sample([0, 1, 2], pick(edit rng, [1, 1, 2, 3])),
+      walled_off: draw_walls(edit rng),
       parties: draw_mentions(edit rng, cast, 1 + rng.below(3)),
       closed: if rng.below(4) == 0 { none } else { draw_day(edit rng, [-1, 0, 1, 6, 10, 30]) },
     }),
@@ -270,7 +276,10 @@ table row_of_tie(tie: Tie) -> Row {
 }
 
 // A place in the records, and what it would mean if a party were found there.
-data Place { entity: Int, label: Text, holders: List<Int>, row: Row }
+data Place { entity: Int, label: Text, holders: List<Int>, walled_off: List<Int> = [], row: Row }
+
+// Nobody can be shielded from their own matter.
+fn Place.shields(self, member: Int) -> Bool { @walled_off.has(member) and not @holders.has(member) }
 
 fn World.places(self, role: Role) -> List<Place> {
   var places = List<Place>()
@@ -280,6 +289,7 @@ fn World.places(self, role: Role) -> List<Place> {
         entity: earlier.entity,
         label: "{earlier.role.name} in M-{at}",
         holders: case.holders,
+        walled_off: case.walled_off,
         row: @row_of_case(role, earlier.role, case),
       })
     }
@@ -333,7 +343,10 @@ fn World.findings(self) -> List<Finding> {
     linked = @possible_links(party.entity)
     for place in @places(party.role).filter(one => linked.has(one.entity)) {
       certainty = @certainty(party.entity, place.entity)
-      marks = List.filled_by(members.size, at => @mark(certainty, place.row, place.holders.has(at)))
+      marks = List.filled_by(members.size, at => {
+        if place.shields(at) { 0 } else { @mark(certainty, place.row, place.holders.has(at)) }
+      })
+
       Place { entity, label, holders, .. } = place
       found.push(Finding { party, entity, label, holders, certainty, marks })
     }
@@ -424,6 +437,7 @@ fn World.screen(self, notes: [Text], edit rng: random.Rng, sheet: Form? = none) 
     counsel = case.holders.map(holder => members[holder][..])
     var one = matter("M-{at}", counsel, [], case.closed.map(day => written_day(day)) else "")
     one.parties = spelled_parties(case.parties, notes, edit rng)
+    one.walled_off = case.walled_off.map(member => name(members[member]))
     supplied.matters.push(one)
   }
 
@@ -546,14 +560,17 @@ test "the model's names are similar just when it says so, whatever their notes" 
 // A match as it stands: its entry in a report that had no sheet, less the number, and its concern.
 data Stood { entry: Text, row: Row, holders: List<Int> }
 
+fn World.place_of(self, finding: Finding) -> Place {
+  @places(finding.party.role).first_where(one => one.label == finding.label)
+    else panic("every match is of a place")
+}
+
 fn World.standing(self, screened: Screening) -> List<Stood> {
   listed = officer.report(screened).cut_text("\n\nBarristers\n").0
   entries = listed.split_text("\n[").map(entry => Text(entry.cut(']').1 else ""))
   found = findings_of(screened)
   List.filled_by(found.size, at => {
-    place = @places(found[at].party.role).first_where(one => one.label == found[at].label)
-      else panic("every match is of a place")
-    Stood { entry: entries[at + 1], row: place.row, holders: found[at].holders }
+    Stood { entry: entries[at + 1], row: @place_of(found[at]).row, holders: found[at].holders }
   })
 }
 
@@ -582,6 +599,7 @@ fn Asked.question(self, found: Match) -> Question {
 data Outcome { marks: List<Int>, standing: List<Asked> = [], open: List<(Asked, Int)> = [] }
 
 fn World.outcome(self, screened: Screening, said: Map<Asked, Text>) -> Outcome {
+  places = findings_of(screened).map(finding => @place_of(finding))
   var outcome = Outcome { marks: List.filled(members.size, 0) }
   for at, stood in @standing(screened) {
     var certainty = screened.matches[at].link.certainty
@@ -596,6 +614,7 @@ fn World.outcome(self, screened: Screening, said: Map<Asked, Text>) -> Outcome {
       asked = may_act(member, stood, certainty)
       var mark = @mark(certainty.name, stood.row, asked.is_own)
       if certainty != :uncertain { outcome.standing.push(asked) }
+      if places[at].shields(member) { continue }
       if certainty != :uncertain and mark == 2 {
         if said.get(asked) is some(word) {
           mark = mark_names.find(word.replace("may_act", "clear")) else panic("it's a mark")
@@ -638,12 +657,16 @@ fn World.draw_answers(self, edit rng: random.Rng, edit said: Map<Asked, Text>, e
 // Changes the date, the policy or some of the records, but not the parties.
 fn World.changed(self, edit rng: random.Rng) -> World {
   other = World.draw(edit rng)
-  match rng.below(6) {
+  match rng.below(7) {
     0 => World { ..self, today: other.today, lookback_years: other.lookback_years }
     1 => World { ..self, family_can_bar: not @family_can_bar, changed_rows: other.changed_rows }
     2 => World { ..self, renamed: other.renamed }
     3 => World { ..self, owns: @owns + other.owns }
     4 => World { ..self, cases: @cases + other.cases, interests: other.interests }
+    5 => World {
+      ..self,
+      cases: @cases.map(case => Case { ..case, walled_off: draw_walls(edit rng) }),
+    }
     else => World { ..self, cases: @cases.map(case => Case { ..case, holders: [rng.below(3)] }) }
   }
 }

@@ -195,7 +195,10 @@ pub fn takes_ruling(rules: Policy, barrister: Name, found: Match) -> Bool {
 fn status_by_policy(rules: Policy, barrister: Name, found: Match) -> Status {
   certainty = found.certainty() else return :clear
   if found.is_held_by(barrister) {
+    // No barrier cures a conflict of their own, even if the records wall them off from it.
     rules.own_status(found.concern, certainty)
+  } else if found.is_walled_off_from(barrister) {
+    :clear
   } else {
     rules.colleague_status(found.concern, certainty)
   }

@@ -1,0 +1,73 @@
+// Barristers who are walled off from a matter.
+import ./chambers { Chambers, Records }
+import ./helpers { barrister, date, family, instruction, matter, name, zenith_records }
+import ./inquirer
+import ./policy { Status }
+import ./screening { Screening }
+
+// Ben Cole is walled off from Asha Rao's matter, and Clara Okafor isn't.
+fn walled_records() -> Records {
+  var held = zenith_records()
+  held.barristers.push(barrister("Clara Okafor"))
+  held.matters[0].walled_off = [name("Ben Cole")]
+  held
+}
+
+fn against(held: Records, opponent: Str = "Zenith Marine Ltd") -> Screening {
+  screening.screen(Chambers.new(held), instruction("Quill Foods Ltd", opponent))
+}
+
+fn marks(screened: Screening) -> List<Status> { screened.verdicts.map(verdict => verdict.status) }
+
+test "a barrister who's walled off is clear, as if there were no such matter" {
+  screened = against(walled_records())
+  expect marks(screened) == [:barred, :clear, :needs_barrier]
+
+  no_matters = against(Records { ..walled_records(), matters: [] })
+  expect inquirer.report(screened).lines()[2..4] == inquirer.report(no_matters).lines()[2..4]
+}
+
+test "each matter needs its own barrier" {
+  var held = walled_records()
+  held.matters.push(matter("2026/2", ["Clara Okafor"], [("Zenith Marine Ltd", :client)]))
+  expect marks(against(held)) == [:barred, :needs_barrier, :barred]
+  expect against(held).verdicts[1].reasons.map(reason => reason.match_index) == [1]
+
+  held.matters[1].walled_off = [name("Ben Cole")]
+  expect marks(against(held)) == [:barred, :clear, :barred]
+}
+
+test "a barrier leaves anyone's connections counting" {
+  var social = walled_records(), office = walled_records()
+  social.barristers[1] = barrister("Ben Cole", [("Zenith Marine Ltd", :social)])
+  expect marks(against(social)) == [:barred, :needs_review, :needs_barrier]
+
+  office.barristers[2] = barrister("Clara Okafor", [("Zenith Marine Ltd", :office)])
+  expect marks(against(office)) == [:barred, :needs_barrier, :barred]
+}
+
+test "a barrister who's a party is barred, though they're walled off from that party's matter" {
+  var held = walled_records()
+  held.matters[0].parties[0].name = name("Ben Cole")
+  expect marks(against(held, "Ben Cole")) == [:barred, :barred, :needs_barrier]
+}
+
+test "an uncertain match still goes to review, but not for whoever is walled off" {
+  expect marks(against(walled_records(), "Zenith Marine plc"))
+    == [:needs_review, :clear, :needs_review]
+}
+
+test "no barrier lifts a bar or a review that comes from one's own matter" {
+  (opponent, closed, expected) = each(
+    ("Zenith Marine Ltd", "2027-01-07", Status.barred),
+    ("Zenith Marine Ltd", "2025-06-30", Status.barred),
+    ("Zenith Marine Ltd", "2010-06-30", Status.needs_review),
+    ("Zenith Marine plc", "2027-01-07", Status.needs_review),
+    ("Orbit plc", "2027-01-07", Status.needs_review),
+  )
+
+  var held = Records { ..walled_records(), families: [family("Orbit plc", ["Zenith Marine Ltd"])] }
+  held.matters[0].closed = date(closed)
+  held.matters[0].walled_off = held.barristers.map(member => member.name)
+  expect marks(against(held, opponent)) == [expected, :clear, :clear]
+}
