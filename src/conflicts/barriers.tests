@@ -2,6 +2,7 @@
 import ./chambers { Chambers, Records }
 import ./helpers { barrister, date, family, instruction, matter, name, zenith_records }
 import ./inquirer
+import ./officer
 import ./policy { Status }
 import ./screening { Screening }
 
@@ -70,4 +71,53 @@ test "no barrier lifts a bar or a review that comes from one's own matter" {
   held.matters[0].closed = date(closed)
   held.matters[0].walled_off = held.barristers.map(member => member.name)
   expect marks(against(held, opponent)) == [expected, :clear, :clear]
+}
+
+test "the officer sees the match, and who is walled off from it" {
+  expect officer.report(against(walled_records())) == """
+    CONFIDENTIAL: for the conflicts officer only
+    Instruction: Quill Foods Ltd v Zenith Marine Ltd, screened as of 2027-01-07
+
+    Matches
+    [1] Zenith Marine Ltd (opponent): same party
+      Zenith Marine Ltd: client in 2026/1, Case 2026/1 (Asha Rao; open)
+
+    Barristers
+    Asha Rao: barred
+      [1] barred: own matter 2026/1: acting against a current client
+    Ben Cole: clear
+      no match affects this barrister
+      walled off from 2026/1
+    Clara Okafor: needs a barrier
+      [1] needs a barrier: colleague's matter 2026/1: acting against a current client
+
+    """
+}
+
+test "a barrier is shown once if its matter has any match, and can't forge a line" {
+  var held = walled_records()
+  held.matters += [
+    matter("twice", ["Asha Rao"], [("Zenith Marine Ltd", :client), ("Quill Foods Ltd", :opponent)]),
+    matter("unmatched", ["Asha Rao"], [("Baltic Grain GmbH", :client)]),
+    matter("harmless\nForged: clear", ["Asha Rao"], [("Quill Foods Ltd", :client)]),
+  ]
+
+  for edit one in held.matters { one.walled_off = [name("Ben Cole"), name("BEN COLE")] }
+  screened = against(held)
+  expect officer.explanation(screened, screened.verdicts[1]).lines() == [
+    "  no match affects this barrister",
+    "  walled off from twice",
+    "  walled off from harmless\u{fffd}Forged: clear",
+    "  walled off from 2026/1",
+  ]
+}
+
+test "the officer is told that a barrier from one's own matter has no effect" {
+  var held = walled_records()
+  held.matters[0].walled_off = [name("Asha Rao")]
+  screened = against(held)
+  expect officer.explanation(screened, screened.verdicts[0]).lines() == [
+    "  [1] barred: own matter 2026/1: acting against a current client",
+    "  walled off from 2026/1, which has no effect on their own matter",
+  ]
 }

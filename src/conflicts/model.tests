@@ -487,7 +487,8 @@ test "only a barrister who is listed twice or a slip in the roles is refused" (s
 
 test "the officer is shown each reason once, with the one that sets the mark first" (seed: u64) {
   var rng = random.new(seed)
-  screened = World.draw(edit rng).screen([], edit rng)
+  world = World.draw(edit rng)
+  screened = world.screen([], edit rng)
   found = findings_of(screened)
   var expected = List<Text>()
   for member, written in members {
@@ -499,6 +500,11 @@ test "the officer is shown each reason once, with the one that sets the mark fir
         whose = if finding.holders.has(member) { "own" } else { "colleague's" }
         expected.push("  [{at + 1}] {Status.all[mark].phrase}: {whose} ")
       }
+    }
+
+    walled = found.filter(finding => world.place_of(finding).walled_off.has(member))
+    for reference in Set.of(walled.filter_map(finding => finding.label.words().last())) {
+      expected.push("  walled off from {reference}")
     }
   }
 

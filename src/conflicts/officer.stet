@@ -3,6 +3,7 @@ import printf
 import ./answers { Answer }
 import ./lapses { Standing }
 import ./matches { Match }
+import ./names { Name }
 import ./policy { Policy }
 import ./screening { Reason, Screening, Verdict }
 import ./search { Certainty }
@@ -34,13 +35,35 @@ pub fn report(screened: Screening) -> Text {
   text
 }
 
-// Gives a line for each reason, with the most serious first. `verdict` is one of `screened`'s.
+// Gives a line for each reason, with the most serious first, and then for each barrier that's in
+// place. `verdict` is one of `screened`'s.
 pub fn explanation(screened: Screening, verdict: Verdict) -> Text {
+  describe_reasons(screened, verdict) + describe_barriers(screened.matches, verdict.barrister)
+}
+
+fn describe_reasons(screened: Screening, verdict: Verdict) -> Text {
   if verdict.reasons.is_empty() { return line("  no match affects this barrister") }
   verdict.reasons
     .sorted_by(reason => -Int(reason.status))
     .map(reason => describe_reason(screened, verdict, reason))
     .join("")
+}
+
+fn describe_barriers(found: [Match], barrister: Name) -> Text {
+  var text = "", references = Set<Text>()
+  for one in found {
+    :matter(earlier) = one.source else continue
+    if not one.is_walled_off_from(barrister) or not references.add(earlier.reference) { continue }
+    caveat = if one.is_held_by(barrister) {
+      ", which has no effect on their own matter"
+    } else {
+      ""
+    }
+
+    text.add(line("  walled off from {earlier.reference}{caveat}"))
+  }
+
+  text
 }
 
 fn describe_match(rules: Policy, number: Int, found: Match) -> Text {
