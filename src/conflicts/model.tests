@@ -729,3 +729,34 @@ test "two rounds of answers finish any review, and lift no bar or barrier" (seed
     }
   }
 }
+
+test "a barrier only drops that barrister's reasons from a colleague's matter" (seed: u64) {
+  var rng = random.new(seed)
+  var world = World.draw(edit rng), said = Map<Asked, Text>()
+  var form = worksheet.form(world.screen([], edit rng))
+  world.draw_answers(edit rng, edit said, edit form)
+  sheet: Form? = if rng.below(2) == 0 { none } else { form }
+  before = world.screen([], edit rng, sheet)
+  found = findings_of(before)
+
+  for at, case in world.cases {
+    member = rng.below(members.size)
+    var walled = copy world
+    walled.cases[at].walled_off.push(member)
+    after = walled.screen([], edit rng, sheet)
+    for other, was in before.verdicts {
+      if other != member or case.holders.has(member) {
+        expect after.verdicts[other] == was
+      } else {
+        expect after.verdicts[other].reasons
+          == was.reasons.filter(reason => not found[reason.match_index].label.ends_with(" M-{at}"))
+      }
+    }
+
+    // The list of matches, and what has lapsed, stay as they were.
+    expect officer.report(after).cut_text("\nBarristers\n").0.lines().filter(is_not_caveat)
+      == officer.report(before).cut_text("\nBarristers\n").0.lines().filter(is_not_caveat)
+  }
+}
+
+fn is_not_caveat(line: Str) -> Bool { not line.starts_with("    This has no effect") }
