@@ -91,8 +91,12 @@ def review():
 
     regulars = [matter(f"R-{n}", barristers[n % 120], "Zyxwick Ltd", "Vysh") for n in range(600)]
     policy = {"current_client_involved": {"own": "needs_review", "colleague": "needs_review"}}
-    with open("busy.json", "w") as file:
-        json.dump({**records, "matters": matters + regulars, "policy": policy}, file)
+
+    def write_records():
+        with open("busy.json", "w") as file:
+            json.dump({**records, "matters": matters + regulars, "policy": policy}, file)
+
+    write_records()
     parties = [{"name": "Quyx", "role": "client"}, {"name": "Zyxwick plc", "role": "witness"}]
     with open("new.json", "w") as file:
         json.dump({"name": "New", "date": "2027-01-07", "parties": parties}, file)
@@ -101,6 +105,17 @@ def review():
     assert fill_in(run("worksheet", "sheet.json"), "may_act") == (2 * 120, 600 * 120)
     assert run("inquirer", "sheet.json").count(": clear\n") == 120
     assert run("officer", "sheet.json").count("(Jo Hart, 2027-01-08)") == 600 * 121
+
+    # With all 120 walled off from each, only a matter's own barrister's answer still has an effect.
+    for one in regulars:
+        one["walled_off"] = barristers
+    write_records()
+    report = run("officer", "sheet.json")
+    assert report.count("  walled off from R-") == 600 * 120
+    assert report.count("no effect on their own matter") == 600
+    assert report.count("This has no effect") == 600 * 119
+    assert report.count(": clear\n") == 120 and "Lapsed" not in report
+    assert fill_in(run("worksheet", "sheet.json"), "may_act") == (0, 0)
 
 
 review()
