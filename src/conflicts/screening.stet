@@ -1,4 +1,6 @@
 // Screens an instruction, and marks each barrister.
+part proofs/marks
+
 import ./chambers { Chambers }
 import ./guarantees {
   finds_nothing, has_own_ground, is_close_to, is_fair, is_held_back, mark_follows_reasons,
@@ -73,6 +75,8 @@ pub fn screen(chambers: Chambers, instruction: Instruction) -> Screening {
     every matter in held.matters {
       every earlier in matter.parties { sees_through_names(held, result, party, earlier, matter) }
     }
+  } by {
+    nobody_escapes(chambers, result)
   }
 
   claim every at, verdict in result.verdicts {
@@ -88,6 +92,8 @@ pub fn screen(chambers: Chambers, instruction: Instruction) -> Screening {
         every earlier in matter.parties { reviews_likeness(held, verdict, party, earlier, matter) }
       }
     }
+  } by {
+    no_likeness_is_cleared(chambers, result)
   }
 
   // A bar always rests on the barrister's own records, and never on a colleague's or on a likeness.
