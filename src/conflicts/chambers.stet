@@ -135,6 +135,9 @@ pub fn Chambers.new(take supplied: Records) -> Chambers {
   // Records are accepted just when they hang together, and nothing in them is dropped.
   claim succeeds == hangs_together(old supplied)
   claim if succeeds { result.records == old supplied }
+  claim if succeeds {
+    identical(result.register, Register.new(result.records.former_names, result.records.families))
+  }
 
   if supplied.barristers.is_empty() { fail Mistake.no_barristers }
 

@@ -15,7 +15,7 @@ spec fn works_on(verdict: Verdict, matter: Matter) -> Bool {
   any name in matter.barristers { name.key == verdict.barrister.key }
 }
 
-spec fn is_among(verdict: Verdict, walled_off: [Name]) -> Bool {
+pub spec fn is_among(verdict: Verdict, walled_off: [Name]) -> Bool {
   any name in walled_off { name.key == verdict.barrister.key }
 }
 

@@ -106,7 +106,7 @@ spec fn Match.is_linked_to(self, search: Search, name: Name) -> Bool {
   search.link_to(name) returns _ and search.link_to(name) == @link
 }
 
-spec fn covers_matter(
+pub spec fn covers_matter(
   found: [Match],
   search: Search,
   party: Party,
@@ -122,7 +122,7 @@ spec fn covers_matter(
   }
 }
 
-spec fn covers_private_life(
+pub spec fn covers_private_life(
   found: [Match],
   search: Search,
   party: Party,
@@ -141,7 +141,7 @@ spec fn covers_private_life(
 }
 
 // True if `found` has a match for each name in the records that the search links to the party.
-spec fn covers(
+pub spec fn covers(
   found: [Match],
   chambers: Chambers,
   today: time.Date,
@@ -156,13 +156,13 @@ spec fn covers(
     }
 }
 
-spec fn Match.is_from_matter(self, search: Search, matter: Matter, age: policy.Age) -> Bool {
+pub spec fn Match.is_from_matter(self, search: Search, matter: Matter, age: policy.Age) -> Bool {
   any earlier in matter.parties {
     @is_linked_to(search, earlier.name) and @is_of_matter(matter, earlier, age)
   }
 }
 
-spec fn Match.is_from_private_life(self, search: Search, barrister: Barrister) -> Bool {
+pub spec fn Match.is_from_private_life(self, search: Search, barrister: Barrister) -> Bool {
   (@is_linked_to(search, barrister.name) and @is_of_person(barrister))
     or any connection in barrister.connections {
       @is_linked_to(search, connection.name) and @is_of_connection(barrister, connection)
