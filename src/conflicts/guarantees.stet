@@ -184,7 +184,7 @@ spec fn bar_is_personal(rules: Policy, verdict: Verdict, found: [Match]) -> Bool
   }
 }
 
-pub spec fn may_bar(rules: Policy, link: Link) -> Bool {
+spec fn may_bar(rules: Policy, link: Link) -> Bool {
   link.certainty == :same_party or (link.certainty == :same_family and rules.family_can_bar)
 }
 

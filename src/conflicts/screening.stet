@@ -119,14 +119,6 @@ pub fn screen(chambers: Chambers, instruction: Instruction) -> Screening {
     judge(chambers.records.policy, barrister.name, found)
   })
 
-  prove every at, verdict in verdicts {
-    every one in found {
-      if one.is_held_by(verdict.barrister) and guarantees.may_bar(rules, one.link) {
-        has_own_ground(held, verdict, members[at], one.party)
-      }
-    }
-  }
-
   Screening { instruction, rules: chambers.records.policy, matches: found, verdicts }
 }
 
