@@ -29,6 +29,30 @@ away. So such a barrister's name is there, though nothing says that they're a pa
 The command exits with 0 after any report, 1 for a mistake in a file, 2 for a wrong command line or
 a file that can't be read, and 3 if output was lost.
 
+## Recording a barrier
+In the demo, Dafydd Pryce needs a barrier because of Asha Rao's matter. Once he's locked out of its
+papers, add him to that matter's `walled_off` in the records, and run the check again.
+
+    "reference": "2026/114",
+    "barristers": ["Asha Rao KC"],
+    "walled_off": ["Dafydd Pryce"],
+
+That matter's matches no longer count against him, so his mark comes from his other reasons, and he
+has none. The inquirer is told that he's clear, in the usual words. The officer's report still lists
+the match, and says:
+
+    Dafydd Pryce: clear
+      no match affects this barrister
+      walled off from 2026/114
+
+- Write names as in the matter's `barristers`. One that's repeated counts once. If one isn't in the
+  list of barristers, the records are refused, and the officer is told the name and the reference.
+- Each matter has its own list. A connection has none, so a colleague's still counts.
+- **No barrier cures a barrister's own conflict.** If a matter walls off one of its own barristers,
+  it counts against them as before, and the officer's report says that the barrier has no effect.
+- A sheet doesn't ask whether a barrister may act because of a match that no longer counts against
+  them. Changing `walled_off` makes no answer lapse.
+
 ## A review, from start to finish
 In the demo, Ben Cole and Clara Okafor need review.
 
@@ -122,7 +146,7 @@ Copy the two files in demo/. A field marked `?` can be left out, and an unknown 
 | The records | |
 |-|-|
 | `barristers` | Each has a `name` and `connections`?. A connection has a `name` and a `tie`: `financial`, `office`, `relative` or `social` |
-| `matters` | Each has a `reference`, a `name`, its `barristers`, its `parties` and the date that it `closed`? |
+| `matters` | Each has a `reference`, a `name`, its `barristers`, its `parties`, the date that it `closed`? and the barristers who are `walled_off`? |
 | `former_names`? | Each has a `name`, and the list of what it was `formerly` |
 | `families`? | Each has a `parent` and its `subsidiaries`. List a subsidiary as a parent to go deeper |
 | `policy`? | See below |
@@ -145,7 +169,8 @@ refused if two of them have the same name once the known titles at the start and
 at the end are set aside, and the officer is told both names. So they are if one's second name is
 another's name, as with "Asha Cole (formerly Asha Rao)" beside "Asha Rao KC".
 - **When someone takes silk,** or gains any title, change their one entry in `barristers`, and
-  change their name in each of their matters, open or closed, to match. Don't add a second entry.
+  change their name in each of their matters, open or closed, and in each `walled_off`, to match.
+  Don't add a second entry.
 - **If two real people share a name,** tell them apart by a middle name or a note in brackets, as in
   "Asha Meena Rao KC" or "Asha Rao (2019 call)".
 - **A second name that only leads to another barrister indirectly isn't noticed.** "Asha Cole
@@ -244,10 +269,10 @@ pub fn reply(records_json: [u8], instruction_json: [u8]) -> Text {
 }
 ```
 To make an instruction from values, pass an `Offer` to `Instruction.new`. It and `Chambers.new`
-refuse the same slips as the command. `screened.verdicts` has each barrister's `status` and
-`reasons`. For one barrister's words, call `officer.explanation(screened, verdict)` or
-`inquirer.explanation(verdict.status)`. A screening, a sheet, and any failure to read a file are
-confidential.
+refuse the same slips as the command, and a `Matter` has `walled_off` too. `screened.verdicts` has
+each barrister's `status` and `reasons`. For one barrister's words, call
+`officer.explanation(screened, verdict)` or `inquirer.explanation(verdict.status)`. A screening, a
+sheet, and any failure to read a file are confidential.
 
 For a review, with the modules `worksheet` and `sheets`:
 
@@ -267,10 +292,12 @@ For any records and any policy, whenever a screening without a sheet finishes:
 - Former names and families are followed to any depth, so a party is matched under each of its names
   and as each company in its family. A match is certain just when the names are the same, or the
   clerk's records join them.
-- Every match is of a real matter, connection or barrister, and lists that record's own barristers.
-  If nothing in the records is linked to any party, everyone is clear.
+- Every match is of a real matter, connection or barrister, and lists that record's own barristers
+  and whoever is walled off from it. If nothing in the records is linked to any party, everyone is
+  clear.
 - If the opponent is a current client, under any recorded name, that client's barristers are barred.
-  If it's in that client's family, they at least need review. Either way, no colleague is clear.
+  If it's in that client's family, they at least need review. That's so even if they're walled off.
+  Either way, no colleague is clear unless they're walled off from that matter.
 - A name that's similar to the party, or to any recorded spelling of a name in its family, is
   matched. So are the relatives of a look-alike outside the family, and names similar to those.
 - A barrister with an uncertain match in their own matter, or any match among their connections,
@@ -281,6 +308,9 @@ For any records and any policy, whenever a screening without a sheet finishes:
   own matter, or with `family_can_bar`, is in the family of one of those. A likeness never bars.
 - A barrister's reasons are the matches that affect them, each once. Their mark is that of the most
   serious reason, and is clear just when there's none.
+- A colleague's matter is never a reason for a barrister who's walled off from it.
+- Walling a barrister off from a matter changes nobody else's mark. They keep every reason that
+  comes from elsewhere, or from a matter of their own, and gain none.
 
 With any sheet that's accepted:
 - It was made for an instruction with this name and these clients.
@@ -288,12 +318,13 @@ With any sheet that's accepted:
   the same party, role, certainty, route, recorded name, source, barristers and concern. Putting the
   route and the concern into words is only tested.
 - A match that no answer lists in that way means just what it did, for every barrister.
-- Every bar and barrier that's found without the sheet is still a reason, and the barrister's mark is
-  at least that serious.
+- Every bar and need for a barrier that's found without the sheet is still a reason, and the
+  barrister's mark is at least that serious.
 - If it has no answers, the marks are the same as without it. Which questions count as blank is only
   tested.
-- Nobody is barred by a colleague's match, or given a barrier for their own. A barrister's mark is
-  still that of their most serious reason.
+- Nobody is barred by a colleague's match, or given a barrier for their own. A colleague's matter is
+  still no reason for someone who's walled off from it, and a barrister's mark is still that of
+  their most serious reason.
 
 With a sheet or without, the inquirer's report depends on the barristers' names and marks alone, so
 nothing in it is taken from a matter or an answer's words. The inquirer's command writes that report
@@ -307,14 +338,15 @@ Of two names, and of records and instructions once they've been read:
 - Records are accepted, whole, just when they have a barrister, no reference is repeated, no
   barrister is listed twice by one name or by a former name, with or without titles and honours,
   nobody's second name is another's name, and every matter has a party, a client if it has an
-  opponent, and at least one barrister, all of them listed. Finding the titles, honours and second
-  names is only tested.
+  opponent, and at least one barrister, and names only listed ones, in `walled_off` too. Finding the
+  titles, honours and second names is only tested.
 - An instruction is accepted, whole, just when no client has the same name as an opponent. Which
   spellings count as the same is only tested.
 
 The claims on a screening are on `screen`, in the terms of guarantees.stet and kinship.stet. They
 use the code's own idea of which names are the same or similar, which concern two roles raise, and
-what the policy makes of it. Those on a sheet are on `review`, and in safeguards.stet.
+what the policy makes of it. Those on a sheet are on `review`, and in safeguards.stet. The one that
+compares screenings with and without a barrier is in barriers.stet.
 
 ## What's only tested
 - Which names are the same or similar. This is a judgment, and a name that's different enough will
@@ -327,7 +359,7 @@ what the policy makes of it. Those on a sheet are on `review`, and in safeguards
   uncertain matches. The same goes for the lookback period and the rest of the policy's table. Whole
   screenings are compared with a plain model, match by match and reason by reason, and then again
   with notes all through the records. It draws every role, shared matters, barristers who are
-  parties, trading names and changed policies.
+  parties, trading names, barriers and changed policies.
 - That a link is followed past two similar names, from either end, and to a trading name that only
   the former names or families give. Such chains are drawn at random.
 - That a whole screening finds all that it would if names were read only as they're written. Drawn
@@ -335,6 +367,9 @@ what the policy makes of it. Those on a sheet are on `review`, and in safeguards
 - Which questions a sheet asks, that each answer has its effect and is kept, what's listed as lapsed,
   and that a sheet is accepted as it was printed. Reviews are compared with the plain model while
   the records, the policy and the date change, with answers to questions that weren't asked too.
+- That with a sheet, too, a barrier changes no other mark or reason, and that it makes no answer
+  lapse. Drawn reviews are run with and without one more barrier.
+- That records in which nobody is walled off give the reports and sheets that they used to.
 - That two rounds of answers leave nobody in review, and that a sheet's other mistakes are refused.
 - That a second name of only legal forms or honours isn't a reading.
 - Reading the files, that each report shows the marks that were given, the rest of the officer's
@@ -343,3 +378,4 @@ what the policy makes of it. Those on a sheet are on `review`, and in safeguards
   seconds and 320 MB, or 16 seconds and 650 MB with a note beside every party. The time grows with
   the matters times the size of the party's family, and of the families of its look-alikes.
   A sheet that asks all 120 about each of 600 matches adds under a second and about 75 MB.
+  Each 100,000 names in `walled_off` add about a third of a second and 100 MB.

@@ -329,3 +329,17 @@ test "a repeated barrier counts once, and an empty list is the same as none" wit
     expect run_command("inquirer records new").stdout.contains("\nBen Cole: {mark}\n")
   })
 }
+
+test "README.md's barrier ends as it says" with scenarios {
+  with_demo(() => {
+    counsel = `"barristers": ["Asha Rao KC"],`
+    write_file(
+      "records",
+      demo_records.replace(counsel, counsel + `"walled_off": ["Dafydd Pryce"],`),
+    )
+    expect run_command("officer records new").stdout
+      .ends_with("Pryce: clear\n  no match affects this barrister\n  walled off from 2026/114\n")
+    expect run_command("inquirer records new").stdout
+      .ends_with("Pryce: clear\n  Our check found nothing to prevent this barrister from acting.\n")
+  })
+}
