@@ -1,0 +1,84 @@
+# Reviews
+
+## 2027-01-07, of 63a364e
+I read the code, and ran the built command on:
+- about 100 pairs of names, the edges of the lookback period, odd policies and odd `walled_off`;
+- files that are cut short, doubled, swapped, linked, piped, not UTF-8, or that repeat a field;
+- 75,000 drawn pairs of names with and without notes, and 30,000 names of stray marks and brackets;
+- 1,200 drawn sets of records, each reordered, reviewed in two rounds, and given one more barrier;
+- test/large.py's records, with large instructions.
+
+Nothing panicked, nothing leaked to the inquirer, and I found no fault in barriers or sheets.
+
+Unless a case says otherwise, chambers is Asha Rao, Ben Cole and Clara Okafor, with the default
+policy. Asha has one open matter. The instruction is dated 2027-01-07, and is for Quill Foods Ltd.
+
+### Bugs, worst first
+**1. A dot, hyphen or space inside a word hides a current client, if the other name has more words.**
+
+| Asha's client | Opponent: all three are **clear** | Opponent: all three need review |
+|-|-|-|
+| E.ON Energy Ltd | EON UK plc | E.ON UK plc |
+| HSBC Bank plc | H.S.B.C. | HSBC |
+| Walmart Stores Inc | Wal-Mart | Walmart |
+| JPMorgan Chase Bank | JP Morgan Chase | JPMorgan Chase |
+| Maria DeSouza | Ms De Souza | Ms DeSouza |
+
+The middle column should need review too. It has the same letters as the last, in spellings that a
+solicitor could well send. README.md says that added words make a similar name, and SPEC.md that an
+uncertain match is never silently cleared. README.md's warnings are about different words, and not
+punctuation. The program finds no match, and clears Asha to oppose her own client. The family is
+lost too: if her client is Npower Ltd, a subsidiary of E.ON Energy Ltd, she's clear against "EON".
+
+**2. An instruction with many parties takes a minute or more.** With test/large.py's first records
+and the first 25 companies of its group as opponents, `officer` took 89 seconds on an idle machine.
+The group's parent alone takes 5, and has the same family, so seconds should do. A group action with
+2,000 clients, none with a family, took 59 seconds. Each step of a review screens them all again.
+README.md's account of the time doesn't mention the number of parties.
+
+**3. A trading name is dropped if its entry has an empty list.** Asha's client is Bright Sparks, the
+opponent is Acme Ltd, and the records have:
+
+    "former_names": [{"name": "Acme Ltd t/a Bright Sparks", "formerly": []}]
+
+All three should need review, as they do with `"formerly": ["Old Ltd"]`, since NOTES.md says that a
+trading name counts "wherever in the former names and families it's written". Or else the entry is a
+slip, which rule 7 refuses. The records are accepted, and all three are clear. The same goes for a
+`parent` of that name with `"subsidiaries": []`.
+
+**4. A note can hide a match if a name has "Aka" twice.** This is contrived. Against "Aka Zenith",
+a client "Aka Major Aka" sends all three to review. By rule 8, so should "Aka Major Aka formerly
+Vulcan Pumps Ltd", but all three are clear.
+
+### Gaps for the owner to decide
+These look deliberate, or no rule forbids them. I saw each, and each could hurt.
+- **One person listed twice can now go from barred to clear.** "Asha Cole (formerly Rao)" is accepted
+  beside "Asha Rao", and needs a barrier to oppose her own client. Once the clerk records that
+  barrier, she's clear. If the bar is a financial interest, she's clear at once. README.md says only
+  that a bar becomes a barrier. "A. Rao", "Rao, Asha" and "Asha Rao KC (Hon)" are accepted too.
+- **An arbitrator's colleagues are clear to appear before them.** Asha's open matter has both sides
+  as `interested`, as README.md advises. Asked to act for one against the other, Ben and Clara are
+  clear, with no barrier.
+- **A matter may have one name as both client and opponent,** though an instruction may not. If the
+  opponent's name was pasted over the client's, everyone is clear to oppose the real client.
+- **An instruction may oppose its own client under a former name.** If Zenith Marine Ltd, the
+  opponent, was formerly Quill Foods Ltd, the officer isn't told.
+- **A second name in a matter links no other matter.** Ben's old client is "Zenith Marine Ltd
+  (formerly Harcourt Ltd)", and Asha's is Harcourt Ltd. Against Zenith Marine Ltd, Asha is clear.
+- **A joint venture doesn't link its owners,** as in README.md's Acme and Orbit, where all are clear.
+- **These pairs don't match, and everyone is clear.** README.md gives the first four.
+
+  | | |
+  |-|-|
+  | Brigadier John Okafor | General John Okafor |
+  | Jane Okafor FRS | Jane Mary Okafor |
+  | AJP Taylor | Alan Taylor, or even Alan John Percivale Taylor |
+  | BP plc | British Petroleum |
+  | HMRC | Commissioners for HM Revenue and Customs |
+  | John Smith and 2 others | John Paul Smith |
+  | R (Miller and Cherry) | Gina Miller |
+  | Bob Smith | R. Smith |
+  | Mohammed Ali | Muhammad Aly |
+  | Zenith Limted | Zenith Marine Ltd |
+- **An answer outlives a change of opponent.** Asha's client is a witness, and the officer answers
+  `may_act`. With another opponent under the same instruction name, that sheet still clears her.
