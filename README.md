@@ -286,67 +286,74 @@ from code, fill in the form's `questions` and pass it to `Sheet.new`. A match's 
 the officer's answer into account, and `lapses.standings(reviewed)` says what has lapsed.
 
 ## What's proved
-For any records and any policy, whenever a screening without a sheet finishes:
-- Every barrister gets one mark, and every party is looked for in every matter and connection, and
-  among the barristers.
+These rules are proved for any records and any policy. They rest on two things that are only tested:
+- **Which names are the same or similar.** If the check doesn't see that two names are alike, it
+  finds no match, and no rule below stops a barrister from being marked clear.
+- **The policy's table and the lookback period.** The bar on opposing a current client is proved.
+  That the other rows give the marks shown, such as a bar for a recent client, isn't.
+
+Finding matches:
+- Every party is looked for in every matter and connection, and among the barristers.
 - Former names and families are followed to any depth, so a party is matched under each of its names
-  and as each company in its family. A match is certain just when the names are the same, or the
-  clerk's records join them.
-- Every match is of a real matter, connection or barrister, and lists that record's own barristers
-  and whoever is walled off from it. If nothing in the records is linked to any party, everyone is
-  clear.
+  and as each company in its family. Until the officer answers, a match is certain just when the
+  names are the same, or the former names and families join them.
+- A name is matched if it's similar to the party's, or to any recorded name in the party's family.
+  If that look-alike is outside the family, its own former names and family are matched too, and so
+  are names similar to those.
+- Every match is of a real matter, connection or barrister, and has that record's own barristers and
+  whoever is walled off from it.
+
+Marks, without a sheet:
+- Every barrister gets one mark. Their reasons are the matches that affect them, each once. Their
+  mark is that of the most serious reason, and is clear just when there's none.
 - If the opponent is a current client, under any recorded name, that client's barristers are barred.
   If it's in that client's family, they at least need review. That's so even if they're walled off.
   Either way, no colleague is clear unless they're walled off from that matter.
-- A name that's similar to the party, or to any recorded spelling of a name in its family, is
-  matched. So are the relatives of a look-alike outside the family, and names similar to those.
-- A barrister with an uncertain match in their own matter, or any match among their connections,
-  needs review or is barred. So does a colleague whom an uncertain match would affect if confirmed.
-- A match that bars a barrister leaves them barred, whatever else is found. No concern of their own
-  leaves them clear or needing only a barrier.
+- A barrister needs review or is barred if a party matches them or one of their connections, or if a
+  match in their own matter is uncertain or raises a concern. A barrier is never enough.
+- A colleague needs review or is barred if an uncertain match would affect them once confirmed.
 - A barrister is only barred if a party is that barrister, is their own connection or is in their
-  own matter, or with `family_can_bar`, is in the family of one of those. A likeness never bars.
-- A barrister's reasons are the matches that affect them, each once. Their mark is that of the most
-  serious reason, and is clear just when there's none.
+  own matter, or with `family_can_bar`, is in the family of one of those. A similar name never bars.
 - A colleague's matter is never a reason for a barrister who's walled off from it.
-- Walling a barrister off from a matter changes nobody else's mark. They keep every reason that
-  comes from elsewhere, or from a matter of their own, and gain none.
+- Walling a barrister off from a matter changes nobody else's mark. That barrister keeps every reason
+  that comes from elsewhere, or from a matter of their own, and gains none.
 
 With any sheet that's accepted:
-- It was made for an instruction with this name and these clients.
+- It was made for an instruction with this name and these clients. The other parties and the date
+  may have changed.
 - The matches are the ones found without it. An answer only counts for a match that it lists with
-  the same party, role, certainty, route, recorded name, source, barristers and concern. Putting the
-  route and the concern into words is only tested.
-- A match that no answer lists in that way means just what it did, for every barrister.
-- Every bar and need for a barrier that's found without the sheet is still a reason, and the
-  barrister's mark is at least that serious.
+  the same party, role, certainty, route, recorded name, source, barristers and concern. Any other
+  match means just what it did. Putting the route and the concern into words is only tested.
+- Every bar and need for a barrier that's found without the sheet is still a reason, and a
+  barrister's mark is still that of their most serious reason.
 - If it has no answers, the marks are the same as without it. Which questions count as blank is only
   tested.
 - Nobody is barred by a colleague's match, or given a barrier for their own. A colleague's matter is
-  still no reason for someone who's walled off from it, and a barrister's mark is still that of
-  their most serious reason.
+  still no reason for someone who's walled off from it.
+
+Within those limits, what an answer does to the matches that it lists is only tested. That includes
+that a confirmed match goes by the policy, and that one barrister's `may_act` clears nobody else.
 
 With a sheet or without, the inquirer's report depends on the barristers' names and marks alone, so
-nothing in it is taken from a matter or an answer's words. The inquirer's command writes that report
-unchanged, and words a mistake in a file in one of three fixed ways. That it prints nothing else is
-only tested.
+nothing in it is taken from a matter or an answer's words. The inquirer's command prints that report
+unchanged. Its message for a mistake in a file is one of three fixed sentences, but that no details
+are printed beside that message is only tested.
 
-Of two names, and of records and instructions once they've been read:
-- Names that are similar as they're written stay so, whatever other readings they have.
-- Names that have no notes and are similar stay so with notes, provided that setting the notes aside
-  gives those names back, and neither is only "R". Finding the notes is only tested.
-- Records are accepted, whole, just when they have a barrister, no reference is repeated, no
-  barrister is listed twice by one name or by a former name, with or without titles and honours,
-  nobody's second name is another's name, and every matter has a party, a client if it has an
-  opponent, and at least one barrister, and names only listed ones, in `walled_off` too. Finding the
-  titles, honours and second names is only tested.
-- An instruction is accepted, whole, just when no client has the same name as an opponent. Which
-  spellings count as the same is only tested.
+Names, and files once they've been read:
+- Two names that are similar as they're written stay so, however else they can be read.
+- Two similar names that have no notes stay similar when notes are added, unless one is only "R".
+  That's proved where the notes are found and set aside correctly. Finding them is only tested.
+- An instruction is accepted, with nothing dropped, just when no client has an opponent's name.
+- Records are accepted, with nothing dropped, just when all of these hold:
+  - They list a barrister, and no reference is repeated.
+  - No barrister is listed twice by one name, by a former name or by a second name, with or without
+    titles and honours. Finding the titles, honours and second names is only tested.
+  - Every matter has a party, a barrister, and a client if it has an opponent. It names only listed
+    barristers, in `walled_off` too.
 
-The claims on a screening are on `screen`, in the terms of guarantees.stet and kinship.stet. They
-use the code's own idea of which names are the same or similar, which concern two roles raise, and
-what the policy makes of it. Those on a sheet are on `review`, and in safeguards.stet. The one that
-compares screenings with and without a barrier is in barriers.stet.
+The claims on a screening are on `screen`, in the terms of guarantees.stet and kinship.stet. Those on
+a sheet are on `review`, and in safeguards.stet. The one that compares screenings with and without a
+barrier is in barriers.stet.
 
 ## What's only tested
 - Which names are the same or similar. This is a judgment, and a name that's different enough will
