@@ -82,3 +82,87 @@ These look deliberate, or no rule forbids them. I saw each, and each could hurt.
   | Zenith Limted | Zenith Marine Ltd |
 - **An answer outlives a change of opponent.** Asha's client is a witness, and the officer answers
   `may_act`. With another opponent under the same instruction name, that sheet still clears her.
+
+## 2027-01-07, second review, of 607327a
+The code hasn't changed since the review above, so its findings stand, and the same defaults apply.
+I read the code, and tried:
+- a party that reaches one record in two ways, answers that contradict each other, and records or
+  dates that change after an answer;
+- second names in the former names and families, circular families, and a barrister who's a party;
+- about 125 more pairs of names, in both directions: acronyms, abbreviations, accents and nicknames;
+- 6,000 drawn sets of former names and families, each given one more entry and searched from both
+  ends. No match was lost, and only joint ventures made the two ends differ;
+- odd dates and numbers, nulls, a byte order mark, deep nesting, and control characters in a name;
+- a client with 5,000 matters through a whole review, 4,000 companies named "Acme (No. n) Ltd", a
+  chain of 1,000 former names, and a name of 100,000 words. No run took over 3 seconds;
+- README.md's library example, and answering a sheet from code.
+
+Nothing panicked. I found one bug.
+
+### Bug
+**1. "Who is this?" can hide the link that matters, so a true answer clears a real conflict.**
+Asha's client is Orbit plc, the opponent is "Zenith Marine", and the records have:
+
+    "families": [{"parent": "Orbit plc", "subsidiaries": ["Zenith Marina Ltd", "Zenith Marine Ltd"]}]
+
+The sheet has one question, with one match, whose route is "looks like Zenith **Marina** Ltd", "is a
+subsidiary of Orbit plc". Zenith Marine Ltd is nowhere in the sheet or the officer's report. The
+officer finds that the opponent isn't the marina, and answers `different`. All three are then clear,
+and Asha may oppose her current client's subsidiary. With the two subsidiaries listed the other way
+round, the sheet names Zenith Marine Ltd.
+
+The officer should be shown the likeness to Zenith Marine Ltd before anyone is cleared, in either
+order. By SPEC.md and rule 1, an uncertain match is never silently cleared, and nobody saw this one.
+
+A former name is hidden in the same way, with no order to change. Asha's client is Zenith Tankers
+Ltd, the opponent is "Zenith Ltd (in liquidation)", and the records have:
+
+    "former_names": [{"name": "Zenith Ltd", "formerly": ["Zenith Tankers Ltd"]}]
+
+The sheet and the report say only "looks like Zenith Tankers Ltd", and are byte for byte what they
+are without that entry. They should say that Zenith Ltd was formerly her client: against plain
+"Zenith Ltd" she's barred. If the officer answered `different` before the clerk recorded the former
+name, nothing lapses and nothing more is asked, and Asha stays clear to oppose her own current client.
+The same goes if Zenith Ltd is recorded as her client's parent.
+
+### Gaps for the owner to decide
+These look deliberate, or no rule forbids them. I saw each, and each could hurt.
+- **A barrister's own lawsuit counts as a colleague's matter.** Asha's client is Ben Cole himself,
+  against Zenith Marine Ltd. Asked to act for Zenith Marine Ltd, his own opponent, Ben needs only a
+  barrier, and is clear once he's walled off. The officer's report doesn't say that he's a party.
+- **A recorded second name is lost if "Ltd" is left off.** A subsidiary is listed as "Acme Ltd t/a
+  Bright Sparks", and Asha's client is Bright Sparks. She needs review against "Acme Ltd", but is
+  clear against "Acme" or "Acme Ltd in liquidation". The same goes for "formerly". Nor do two second
+  names in one name match, as in "Acme Ltd (formerly Harcourt Ltd) t/a Bright Sparks". This follows
+  NOTES.md's rule on two similar names, but README.md doesn't warn the clerk.
+- **Answers may contradict the former names.** Ben's client, Zenith Marine Ltd, was formerly Asha's
+  client, Harcourt Ltd. For the opponent "Zenith Marine", `same_party` for his and `different` for
+  hers are accepted with no warning. He's barred, and she needs only a barrier.
+- **The officer's `barred` can lapse into clear overnight.** The opponent was a witness in Asha's
+  matter, which closed on 2021-01-07, and the officer bars her. With the instruction dated a day
+  later, she's clear. The officer's report does list the answer as lapsed.
+- **An instruction needs no opponent.** Asha's client is Zenith Marine Ltd. If "Quill Foods Ltd v
+  Zenith Marine Ltd" leaves that party out, or enters it as a second client, all three are clear.
+- **Acronyms have limits that README.md doesn't give.** An earlier ticket left acronyms as built.
+
+  | Opponent | Asha's client: all need review | Asha's client: all are **clear** |
+  |-|-|-|
+  | BOC | Bank of China | Bank of China Ltd |
+  | BoS | Bank of Scotland | Bank of Scotland plc |
+  | IBM UK Ltd | International Business Machines Ltd | International Business Machines UK Ltd |
+  | MoD | Ministry of Defence | UK Ministry of Defence |
+- **These pairs don't match either.**
+
+  | | |
+  |-|-|
+  | Jenny, Cathy, Debbie or Danny Smith | Jennifer, Catherine, Deborah or Daniel Smith |
+  | Smith Bros Ltd | Smith Brothers Ltd |
+  | Dept for Transport | Department for Transport |
+  | 3 Rivers Ltd | Three Rivers Ltd |
+  | Allianz SE | Allianz Insurance plc |
+  | Mr Justice Smith | Sir John Smith |
+  | Jane Smith (née Jones) | Jane Mary Jones |
+  | Acme Ltd (formerly called Harcourt Ltd), or "previously" | Harcourt Marine Ltd |
+- **One party with a common name can be slow.** With test/large.py's matters, and 200 groups of 25
+  that each have a "… Capital Ltd", the opponent "Capital Group Ltd" took 35 seconds. README.md does
+  say that the time grows with the families of look-alikes.
