@@ -283,3 +283,25 @@ test "a legal form after AKA isn't a second name" {
   expect statuses_for_pair("Studio AKA Ltd", "Baltic Grain Ltd") == [:clear, :clear]
   expect statuses_for_pair("Studio AKA Ltd", "Studio AKA plc") == [:needs_review, :needs_review]
 }
+
+test "a dot, hyphen or space inside a word doesn't hide a current client" {
+  (a, b) = each(
+    ("E.ON Energy Ltd", "EON UK plc"),
+    ("HSBC Bank plc", "H.S.B.C."),
+    ("Walmart Stores Inc", "Wal-Mart"),
+    ("JPMorgan Chase Bank", "JP Morgan Chase"),
+    ("Maria DeSouza", "Ms De Souza"),
+  )
+
+  expect statuses_for_pair(a, b) == [:needs_review, :needs_review]
+  expect statuses_for_pair("Walmart Stores Inc", "Mart Foods Ltd") == [:clear, :clear]
+}
+
+test "a dot inside a word doesn't hide a current client's parent" {
+  supplied = Records {
+    ..with_matters([matter("M-1", ["Asha Rao"], [("Npower Ltd", :client)])]),
+    families: [family("E.ON Energy Ltd", ["Npower Ltd"])],
+  }
+
+  expect statuses(supplied, "Quill Foods Ltd", "EON") == [:needs_review, :needs_review]
+}
