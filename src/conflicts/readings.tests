@@ -212,3 +212,36 @@ test "a first name may be only a legal form, and a second may have its words in 
   expect_match("Peter Marsh t/a JP (Plumbing) Ltd", "JP Plumbing Services")
   expect_match("Maria Costa (formerly Sá)", "Maria Sá")
 }
+
+// Half of these are words that a key rewrites, or that a comparison may set aside.
+const vocabulary = "Walmart Okafor Jane Mary HSBC Shipping Stores Eon Müller 24seven "
+  + "Limited Ltd plc Company Group UK of Dr Major OBE"
+
+fn draw_words(edit rng: random.Rng, count: Int) -> List<Str> {
+  rng.sample(vocabulary.words().list(), count)
+}
+
+// Breaks up some of the words that are in `other` too, each in any number of places.
+fn broken_up(edit rng: random.Rng, words: [Str], other: [Str]) -> Text {
+  var text = ""
+  for word in words {
+    gaps = if other.has(word) and rng.below(3) > 0 { ["", "", "", ".", "-", " ", ". "] } else { [] }
+    for c in word.chars { text.add("{c}{rng.choice(gaps) else ""}") }
+    text.add(" ")
+  }
+
+  text
+}
+
+test "names that match still do if the words that they share are broken up in one" (seed: u64) {
+  var rng = random.new(seed)
+  for _ in 0..30 {
+    cast = draw_words(edit rng, 5)
+    (a, b) = (rng.sample(cast, 1 + rng.below(4)), rng.sample(cast, 1 + rng.below(4)))
+    if not name(a.join(" ")).resembles(name(b.join(" "))) { continue }
+
+    broken = broken_up(edit rng, a, b)
+    expect_match(broken, b.join(" "))
+    expect_match(with_notes(edit rng, broken), with_notes(edit rng, b.join(" ")))
+  }
+}
