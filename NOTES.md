@@ -69,6 +69,8 @@
   "AG Smith", is similar to every Smith, and "Captain S.A. Okafor" still loses its title.
 - Dotted letters that spell an honour are read both as one and as initials at the end of a name, and
   only as initials elsewhere. So "Okafor, J.P." is similar to every Okafor, but "J.P. Okafor" isn't.
+- If a name's pieces spell several words of another, it's compared with all of those closed up, and
+  with each alone. Both names may have broken words, and a leading "The" may be a piece.
 - A link that the clerk recorded wins over a likeness, so sister companies with similar names are
   family, and not an uncertain match.
 - A barred barrister stays barred if they also have an uncertain match. The officer sees both.

@@ -4,6 +4,7 @@ part proofs/readings
 import text_search
 import unicode
 import ./notes
+import ./runs
 import ./similarity { Profile }
 
 // Two names stand for the same party if they have the same key.
@@ -16,6 +17,8 @@ pub type Name {
   pub readonly bare_keys: List<Text>,
   // Each way to read the name, starting with the way that it's written.
   readings: List<Profile>,
+  // A reading has no leading "the", but "The Works" has to be able to spell "TheWorks".
+  has_article: Bool,
 }
 
 pub Name is Shown {
@@ -35,13 +38,15 @@ pub fn Name.of(written: Str) -> Name? {
     name.written == written
       and name.key == key_of(words_in(folded(written)))
       and name.readings.has(profile_of(name.key))
+      and name.has_article == words_in(folded(written)).has("the")
   }
 
   // It has each reading, and no others.
   claim if result is some(name) { are_readings_of(name.readings, folded(written)) }
 
   text = folded(written)
-  key = key_of(words_in(text))
+  words = words_in(text)
+  key = key_of(words)
   if key.is_empty() { return none }
 
   var keys = List<Text>()
@@ -66,6 +71,7 @@ pub fn Name.of(written: Str) -> Name? {
     key,
     bare_keys: bare_keys_of(text, key),
     readings: keys.map(one => profile_of(one)),
+    has_article: words.has("the"),
   }
 }
 
@@ -274,7 +280,43 @@ fn is_telling(key: Str) -> Bool { not key.is_empty() and key != "r" }
 
 // Returns whether the two may be one party. The order doesn't matter.
 pub fn Name.resembles(self, other: Name) -> Bool {
-  @readings.any(mine => other.readings.any(theirs => similarity.are_similar(mine, theirs)))
+  @readings.any(mine => other.has_reading_like(mine))
+    or @resembles_closed_up(other)
+    or other.resembles_closed_up(self)
+}
+
+fn Name.has_reading_like(self, reading: Profile) -> Bool {
+  @readings.any(own => similarity.are_similar(reading, own))
+}
+
+// True if it's like the other once neighbouring words are run together to spell the other's.
+fn Name.resembles_closed_up(self, other: Name) -> Bool {
+  @readings.any(mine => other.readings.any(theirs => {
+    mine.sieve.may_spell_word_of(theirs.sieve)
+      and (other.is_spelled_by([], mine, theirs)
+        or (@has_article and other.is_spelled_by(["the"], mine, theirs)))
+  }))
+}
+
+// `own` is one of this name's readings, which may have broken words too.
+fn Name.is_spelled_by(self, article: [Str], broken: Profile, own: Profile) -> Bool {
+  ways = closed_up(article, broken, own)
+  most_closed = ways.first() else return false
+  ways.any(way => @has_reading_like(way))
+    or closed_up([], own, most_closed).any(way => similarity.are_similar(most_closed, way))
+}
+
+// Returns the readings that `broken` gains when its words are run together to spell `other`'s.
+fn closed_up(article: [Str], broken: Profile, other: Profile) -> List<Profile> {
+  wanted = other.key.split(' ').list() + other.long_key.split(' ').list()
+  var keys = List<Text>()
+  for key in [broken.key[..], broken.long_key[..]] {
+    for words in runs.closed_up(article + key.split(' ').list(), wanted) {
+      add_keys(edit keys, words.join(" "), key_of(words))
+    }
+  }
+
+  keys.map(key => profile_of(key))
 }
 
 // Each row is a way to write a word, and the way that keys have it. A phrase has to come before any

@@ -98,7 +98,17 @@ test "dotted letters are an honour only at the end, and are still initials there
   expect not resemble("Jane K.C. Okafor", "Jane Mary Okafor")
   expect not resemble("Okafor, A.J.P.", "Alan Tom Okafor")
   expect not resemble("Jane Okafor K C", "Jane Mary Okafor")
-  expect not resemble("K.C.", "Jane Okafor KC")
+  expect not resemble("K.C.", "Jane Okafor QC")
+}
+
+test "words are run together only to spell a word of the other name exactly" {
+  expect resemble("KC", "Jane Okafor KC") and resemble("K.C.", "Jane Okafor KC")
+  expect resemble("The Works", "TheWorks Retail Ltd")
+  expect resemble("Coop JP Morgan", "Co-op JPMorgan Bank")
+  expect resemble("Wal-Mart Stores Europe", "Walmarts Stores (a Walmart subsidiary)")
+  expect not resemble("A. Jones", "Thea Mary Jones")
+  expect not resemble("Wal-Mart", "Walmark Stores Inc")
+  expect not resemble("Wal-Mart Bakery", "Walmart Stores Inc")
 }
 
 test "a word that's set aside in one reading still counts in another" {
@@ -154,6 +164,7 @@ fn only_as_written(written: Str) -> Name {
     key: plain,
     bare_keys: [plain],
     readings: [Profile.of(plain, written_out(plain))],
+    has_article: false,
   }
 }
 

@@ -1,5 +1,6 @@
 // When two different names may be the same party. It errs toward saying yes, since a needless
 // review costs minutes and a missed conflict can cost a case.
+import ./runs { Sieve }
 import ./typos { Spelling }
 
 // All that comparisons need to know of a name, worked out once.
@@ -9,7 +10,9 @@ pub type Profile {
   // The same, with each word that may be a surname and no other title, if that makes a difference.
   other_words: List<Word>?,
   joined: Spelling,
-  key: Text,
+  pub readonly key: Text,
+  pub readonly long_key: Text,
+  pub readonly sieve: Sieve,
   // If no word tells it from others, as in "international group ltd", all but its legal form.
   generic_words: List<Text>?,
   // The whole name without spaces, with its legal form abbreviated and written out.
@@ -110,6 +113,8 @@ pub fn Profile.of(key: Str, long_key: Str) -> Profile {
     },
     joined: Spelling.of(distinctive.join("")),
     key,
+    long_key,
+    sieve: Sieve.of(if long_key == key { [key] } else { [key, long_key] }),
     generic_words: if telling.is_empty() { copy without_last_form(all) } else { none },
     short_whole: run_together(key),
     long_whole: run_together(long_key),

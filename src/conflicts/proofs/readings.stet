@@ -40,6 +40,7 @@ spec fn only_adds_notes(noted: Str, plain: Str) -> Bool {
     or (has_no_notes(plain)
       and is_telling(key_of(words_in(plain)))
       and notes.may_have_note(noted)
+      and (words_in(noted).has("the") or not words_in(plain).has("the"))
       and any reading in notes.set_aside(noted) { have_same_keys(reading, plain) })
 }
 
