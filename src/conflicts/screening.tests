@@ -305,3 +305,15 @@ test "a dot inside a word doesn't hide a current client's parent" {
 
   expect statuses(supplied, "Quill Foods Ltd", "EON") == [:needs_review, :needs_review]
 }
+
+test "a common short form doesn't hide a current client" {
+  (a, b) = each(
+    ("Smith Bros Ltd", "Smith Brothers Ltd"),
+    ("Dept for Transport", "Department for Transport"),
+    ("Acme Mgmt. Ltd", "Acme Management Europe Ltd"),
+    ("Acme Svcs Ltd", "Acme Services Ltd"),
+  )
+
+  expect statuses_for_pair(a, b) == [:needs_review, :needs_review]
+  expect statuses_for_pair("Smith Bros Ltd", "Okafor Brothers Ltd") == [:clear, :clear]
+}
