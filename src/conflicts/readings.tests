@@ -245,3 +245,35 @@ test "names that match still do if the words that they share are broken up in on
     expect_match(with_notes(edit rng, broken), with_notes(edit rng, b.join(" ")))
   }
 }
+
+// This list is README.md's, and not the code's.
+const short_forms: List<(Text, Text)> = [
+  ("Brothers", "Bros"),
+  ("Department", "Dept"),
+  ("Management", "Mgmt"),
+  ("Services", "Svcs"),
+]
+
+fn shortened(edit rng: random.Rng, written: Str) -> Text {
+  var text = Text(written)
+  for (long, short) in short_forms {
+    text = text.replace(long, pick(edit rng, [long, short, "{short}.", short.upper_ascii()]))
+  }
+
+  text
+}
+
+test "names that match still do with short forms in either or both" (seed: u64) {
+  var rng = random.new(seed)
+  near_misses = "Brother Departmnet Managment Service".words().list()
+  for _ in 0..30 {
+    cast = draw_words(edit rng, 2)
+      + rng.sample(short_forms.map(form => form.0[..]), 3)
+      + rng.sample(near_misses, 1)
+    a = rng.sample(cast, 1 + rng.below(4)).join(" ")
+    b = rng.sample(cast, 1 + rng.below(4)).join(" ")
+    if not name(a).resembles(name(b)) { continue }
+
+    expect_match(shortened(edit rng, a), with_notes(edit rng, shortened(edit rng, b)))
+  }
+}
