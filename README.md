@@ -220,6 +220,8 @@ To change a row, name it in the policy. `own` is `needs_review` or `barred`, and
   confirmed. Translations and other alphabets aren't recognized, so list those as former names.
 - **A dot, hyphen or space inside a word** hides no match, so long as the pieces spell a word of the
   other name exactly. So "Wal-Mart" is like "Walmart Stores Inc", but not "Walmark Stores Inc".
+- **Bros, Dept, Mgmt and Svcs** are like Brothers, Department, Management and Services. Other short
+  forms and nicknames can be missed, such as Mfg for Manufacturing or Jenny for Jennifer.
 - **Initials and acronyms** have limits. Initials that are run together count if there are two, or
   three with no vowel, so "JR Hartley" is like "John Hartley", but "AJP Taylor" isn't like "Alan
   Taylor". An acronym of two letters only stands for a name with a legal form, so "BP plc" is like

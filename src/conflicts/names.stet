@@ -115,10 +115,13 @@ spec fn is_key_of(one: Str, text: Str, key: Str) -> Bool {
 }
 
 spec fn is_key_as_spelled(one: Str, text: Str, key: Str) -> Bool {
-  one == key
-    or one == undotted_key(text, key)
-    or similarity.without_honours(key, undotted_key(text, key)) == one
+  is_short_or_full(one, key)
+    or is_short_or_full(one, undotted_key(text, key))
+    or (similarity.without_honours(key, undotted_key(text, key)) is some(plain)
+      and is_short_or_full(one, plain))
 }
+
+spec fn is_short_or_full(one: Str, key: Str) -> Bool { one == key or in_full(key) == one }
 
 fn profile_of(key: Str) -> Profile { Profile.of(key, written_out(key)) }
 
@@ -142,9 +145,35 @@ fn add_keys(edit keys: List<Text>, text: Str, key: Str) {
   }
 
   undotted = undotted_key(text, key)
+  add_short_and_full(edit keys, key)
+  add_short_and_full(edit keys, undotted)
+  if similarity.without_honours(key, undotted) is some(plain) {
+    add_short_and_full(edit keys, plain)
+  }
+}
+
+fn add_short_and_full(edit keys: List<Text>, key: Str) {
+  claim every one: Text {
+    keys.has(one) == ((old keys).has(one) or is_short_or_full(one, key))
+  }
+
   _ = keys.push_unique(key)
-  _ = keys.push_unique(undotted)
-  if similarity.without_honours(key, undotted) is some(plain) { _ = keys.push_unique(plain) }
+  if in_full(key) is some(full) { _ = keys.push_unique(full) }
+}
+
+// Unlike `abbreviations`, these only make two names similar.
+table full_word(word: Str) -> Str? {
+  "bros" => "brothers"
+  "dept" => "department"
+  "mgmt" => "management"
+  "svcs" => "services"
+  else   => none
+}
+
+// Returns the key with its short forms written out, or none if it has none.
+fn in_full(key: Str) -> Text? {
+  if key.split(' ').all(word => full_word(word) is none) { return none }
+  key.split(' ').map(word => Text(full_word(word) else word)).join(" ")
 }
 
 fn undotted_key(text: Str, key: Str) -> Text {
