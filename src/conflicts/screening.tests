@@ -317,3 +317,31 @@ test "a common short form doesn't hide a current client" {
   expect statuses_for_pair(a, b) == [:needs_review, :needs_review]
   expect statuses_for_pair("Smith Bros Ltd", "Okafor Brothers Ltd") == [:clear, :clear]
 }
+
+fn for_bright_sparks() -> Records {
+  with_matters([matter("M-1", ["Asha Rao"], [("Bright Sparks", :client)])])
+}
+
+test "a recorded name's second names are all linked" {
+  (subsidiary, opponent) = each(
+    ("Acme Ltd t/a Bright Sparks", "Acme Ltd"),
+    ("Acme Ltd t/a Bright Sparks", "Acme"),
+    ("Acme Ltd t/a Bright Sparks", "Acme Ltd in liquidation"),
+    ("Acme Ltd (formerly Harcourt Ltd) t/a Bright Sparks", "Harcourt Ltd"),
+  )
+
+  supplied = Records { ..for_bright_sparks(), families: [family("Orbit plc", [subsidiary])] }
+  expect statuses(supplied, "Quill Foods Ltd", opponent) == [:needs_review, :needs_review]
+}
+
+test "a recorded second name counts, though its entry has an empty list" {
+  var supplied = for_bright_sparks()
+  if each(true, false) {
+    supplied.former_names = [renaming("Acme Ltd t/a Bright Sparks", [])]
+  } else {
+    supplied.families = [family("Acme Ltd t/a Bright Sparks", [])]
+  }
+
+  expect statuses(supplied, "Quill Foods Ltd", "Acme Ltd") == [:needs_review, :needs_review]
+  expect statuses(supplied, "Quill Foods Ltd", "Vale Bakery Ltd") == [:clear, :clear]
+}
