@@ -210,3 +210,62 @@ test "a chain is followed from either end, just when it has at most two similar 
     }
   }
 }
+
+fn draw_company(edit rng: random.Rng, cast: [Str]) -> Text {
+  pick(edit rng, cast)
+    + pick(edit rng, ["", " Ltd", " Ltd", " plc", " Ltd (Jersey)", " Marine Ltd"])
+}
+
+// The same facts twice: with second names, and with each of those as a former name instead.
+data Twins { with_marks: Chain = Chain {}, with_former_names: Chain = Chain {} }
+
+// Returns a name with up to two second names, and its first name alone.
+fn Twins.draw_name(edit self, edit rng: random.Rng, cast: [Str]) -> (Text, Text) {
+  first = draw_company(edit rng, cast)
+  var whole = first
+  for _ in 0..rng.below(3) {
+    (mark, second) = (pick(edit rng, second_name_marks), draw_company(edit rng, cast))
+    whole.add(pick(edit rng, [" {mark} {second}", " ({mark} {second})"]))
+    @with_former_names.renamings.push(renaming(first, [second]))
+  }
+
+  (whole, first)
+}
+
+fn Twins.draw(edit rng: random.Rng, cast: [Str]) -> Twins {
+  var twins = Twins {}
+  for _ in 0..=rng.below(4) {
+    (whole, first) = twins.draw_name(edit rng, cast)
+    listed = List.filled_by(rng.below(2), _ => twins.draw_name(edit rng, cast))
+    (wholes, firsts) = (listed.map(one => one.0[..]), listed.map(one => one.1[..]))
+    if rng.below(2) == 0 {
+      twins.with_marks.renamings.push(renaming(whole, wholes))
+      twins.with_former_names.renamings.push(renaming(first, firsts))
+    } else {
+      twins.with_marks.families.push(family(whole, wholes))
+      twins.with_former_names.families.push(family(first, firsts))
+    }
+  }
+
+  twins
+}
+
+test "recorded second names link all that former names would, but never for certain" (seed: u64) {
+  var rng = random.new(seed)
+  cast = rng.sample(stems.words().list(), 4 + rng.below(9))
+  Twins { with_marks, with_former_names } = Twins.draw(edit rng, cast)
+  book = Register.new(with_marks.renamings, with_marks.families)
+  plain_book = Register.new(with_former_names.renamings, with_former_names.families)
+  others = List.filled_by(20, _ => name(draw_company(edit rng, cast)))
+  for party in others[..8] {
+    (search, plain) = (Search.new(book, party), Search.new(plain_book, party))
+    linked = others.filter(other => plain.link_to(other) is not none)
+    missed = linked.filter(other => search.link_to(other) is none)
+    expect missed.map(other => "{party} to {other}") == []
+    for other in linked {
+      if party.key != other.key and (book.find(party) is none or book.find(other) is none) {
+        expect search.link_to(other)?.certainty == :uncertain
+      }
+    }
+  }
+}
