@@ -47,6 +47,9 @@
   Names that differ only in their notes don't count toward the two, but make the link uncertain.
   So the trading name of a party or a relative counts, wherever in the former names and families
   it's written.
+- A second name in the former names or families counts as a former name between two similar names.
+  Recorded names that share one are linked through it. One that's only in a matter, a connection or
+  the instruction is a reading of that name, and links no others.
 - If the former names and families spell one name in several ways, each spelling's notes count.
 - A "t/a" inside brackets is read both ways: as ending with the brackets, and as running to the end
   of the name. A trading name can have notes of its own, and one that's only "R" isn't used.

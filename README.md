@@ -240,6 +240,9 @@ party, so they bar nobody, and reports show names as they were written.
   is also a reading of its own.
 - When more words follow, so do "t/as", "aka", "a.k.a.", "also known as", "formerly", "formerly
   known as", "on the application of" and "oao", in brackets or out. Only whole words count.
+- In the former names and families, a name's second names are all linked as former names would be,
+  but only as uncertain matches. If a subsidiary is "Acme Ltd t/a Bright Sparks", "Acme" may be
+  Bright Sparks. To record no more than that, give the name an entry with an empty list.
 - In a name that begins with "R" and then a bracket, what that first bracket holds is a reading too,
   so "R (Miller)" is like "Gina Miller". No other bracket is one, as in "The King (Miller)".
 - A reading that would be empty, or only "R", isn't used. So "R (Miller)" isn't like "R (Okafor)".

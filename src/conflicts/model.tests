@@ -242,10 +242,21 @@ fn World.possible_links(self, party: Int) -> List<Int> {
     + @kin_past_notes(party)
     + everyone.filter(one => @is_registered(one) and are_namesakes(one, party))
   past_one = near + @look_alikes(near, certain).flat_map(twin => @kin_past_notes(twin))
+
+  // A look-alike's two names are tied, so a likeness to either leads on to the other.
+  near_stems = near.flat_map(one => entities[one].1)
+  other_names = @look_alikes(near, certain).flat_map(twin => {
+    stems = entities[twin].1
+    stems.filter(stem => stems.any(alike => alike != stem and near_stems.has(alike)))
+  })
+
+  by_other_name = everyone.filter(entity => entities[entity].1.any(stem => other_names.has(stem)))
   twins = @look_alikes(past_one, certain)
+    + by_other_name.filter(twin => @is_registered(twin) and not certain.has(twin))
   past_two = twins + twins.flat_map(twin => @kin_past_notes(twin))
   everyone.filter(entity => {
     past_one.any(one => are_similar(one, entity))
+      or by_other_name.has(entity)
       or past_two.any(one => one == entity or are_namesakes(one, entity))
   })
 }

@@ -265,6 +265,29 @@ fn honour_at_end(pieces: [Str]) -> (Text, Size)? {
   none
 }
 
+// If the name has any second names, returns its first name and each of those, in lower case.
+pub fn Name.parts(self) -> List<Name> {
+  text = folded(@written)
+  if not notes.may_have_note(text) { return [] }
+  seconds = notes.second_names(text)
+  if seconds.is_empty() { return [] }
+
+  all = notes.bare_names(text) + notes.before_second_names(text) + seconds
+  Set.of(all.map(one => Text(one.trim())))
+    .keys()
+    .filter(one => notes.second_names(one).is_empty())
+    .filter_map(one => Name.of(one))
+    .filter(one => is_telling(one.key))
+}
+
+// Returns its key, and then its keys without notes.
+pub fn Name.keys(self) -> List<Text> { [@key] + @bare_keys }
+
+// True if the two are the same, with their notes or without.
+pub fn Name.is_namesake_of(self, other: Name) -> Bool {
+  @keys().any(key => key == other.key or other.bare_keys.has(key))
+}
+
 // Returns the same name with a key that has no titles or honours, to tell one barrister from
 // another. Its notes are kept. An honour may come before one, as in "Asha Rao KC (2019 call)".
 pub fn Name.untitled(self) -> Name { Name { ..self, key: untitled_key(folded(@written)) } }

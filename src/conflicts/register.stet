@@ -24,11 +24,18 @@ pub type Entry {
   pub readonly name: Name,
   // Each way that it was written. They share a key, but brackets and dots give them other readings.
   pub readonly spellings: List<Name> = [],
+  // The first name and the second names of each spelling that has both.
+  pub readonly parts: List<Name> = [],
   edges: List<(Relation, Id)> = [],
 }
 
-// Namesakes are names that are the same once their notes are set aside. Each has a :similar_name
-// edge to and from the first of them.
+// Returns the names that the entry gives, none of which has a second name.
+pub fn Entry.single_names(self) -> [Name] {
+  if @parts.is_empty() { @spellings } else { @parts }
+}
+
+// Namesakes are names that are the same once their notes are set aside, or of which one is, or has,
+// a second name of the other. Each has a :similar_name edge to and from the first of them.
 pub type Register {
   pub readonly entries: List<Entry> = [],
   id_by_key: Map<Text, Id> = Map(),
@@ -79,6 +86,13 @@ pub fn Register.new(renamings: [Renaming], families: [Family]) -> Register {
     register.add_family(family)
   }
 
+  // Second names are linked even if nothing is listed under them.
+  alone = renamings.filter(one => one.formerly.is_empty()).map(one => one.name)
+    + families.filter(one => one.subsidiaries.is_empty()).map(one => one.parent)
+  for name in alone {
+    if not name.parts().is_empty() { _ = register.enter(name) }
+  }
+
   register
 }
 
@@ -118,6 +132,10 @@ fn Register.enter(edit self, name: Name) -> Id {
   if not @entries[id].spellings.has(name) {
     @entries[id].spellings.push(name)
     for bare_key in name.bare_keys { @add_namesake(id, bare_key) }
+    for one in name.parts() {
+      for key in Set.of(one.keys()) { @add_namesake(id, key) }
+      @entries[id].parts.push(one)
+    }
   }
 
   id
@@ -146,28 +164,33 @@ fn Register.add_entry(edit self, name: Name) -> Id {
 
 pub fn Register.find(self, name: Name) -> Id? { @id_by_key.get(name.key) }
 
-// Returns the name's own entry, if it has one, and then its namesakes.
-pub fn Register.find_namesakes(self, name: Name) -> List<Id> {
-  claim every id in result { Int(id) < @entries.size }
-  claim if @find(name) is some(id) { result.has(id) }
+// Returns the name's own entry, if it has one, and then its namesakes and theirs.
+pub fn Register.find_namesakes(self, name: Name) -> List<Relative> {
+  claim @has_entries(result)
+  claim if @find(name) is some(id) {
+    any one in result { one.id == id }
+  }
 
-  var found = List<Id>(), seen = Set<Id>(), at: Size = 0, bare_keys = copy name.bare_keys
+  var found = List<Relative>(), seen = Set<Id>(), at: Size = 0, keys = copy name.bare_keys
   if @find(name) is some(id) {
-    found.push(id)
+    found.push(Relative { id })
     _ = seen.add(id)
 
     // A search follows only one of an entry's spellings, so each has to find the same namesakes.
-    for spelling in @entries[id].spellings { bare_keys.extend(spelling.bare_keys) }
+    for spelling in @entries[id].spellings { keys.extend(spelling.bare_keys) }
   }
 
-  known = bare_keys.flat_map(key => [@id_by_key.get(key), @first_by_bare_key.get(key)])
+  keys.push(name.key)
+  known = keys.flat_map(key => [@id_by_key.get(key), @first_by_bare_key.get(key)])
   for one in known {
-    if one is some(id) and seen.add(id) { found.push(id) }
+    if one is some(id) and seen.add(id) { found.push(Relative { id }) }
   }
 
   while at < found.size {
-    for (relation, id) in @entries[found[at]].edges {
-      if relation == :similar_name and seen.add(id) { found.push(id) }
+    for (relation, id) in @entries[found[at].id].edges {
+      if relation == :similar_name and seen.add(id) {
+        found.push(Relative { id, came_from: (at, relation) })
+      }
     }
 
     at += 1
@@ -176,11 +199,30 @@ pub fn Register.find_namesakes(self, name: Name) -> List<Id> {
   found
 }
 
+// Returns the steps from `name` to one of its `namesakes`, by way of any name that joins them.
+pub fn Register.route_to_namesake(
+  self,
+  name: Name,
+  namesakes: [Relative],
+  to: Relative,
+) -> List<Step> {
+  var steps = List<Step>(), last = to
+  while @entries[last.id].name.key != name.key {
+    entry = @entries[last.id]
+    steps.push(Step { relation: :similar_name, to: entry.name.written })
+    if entry.spellings.any(spelling => spelling.resembles(name)) { break }
+    (previous, _) = last.came_from else break
+    last = namesakes[previous]
+  }
+
+  steps.reversed()
+}
+
 pub type Relative {
   pub readonly id: Id,
-  pub readonly is_same_party: Bool,
+  pub readonly is_same_party: Bool = true,
   // The position of the relative that led to this one. It's none for the start.
-  came_from: (Size, Relation)?,
+  came_from: (Size, Relation)? = none,
 }
 
 // Returns `start`, then its other names, and then the rest of its family under all of their names.
@@ -206,7 +248,7 @@ pub fn Register.relatives(self, start: Id, past_notes: Bool = false) -> List<Rel
       and relative.is_same_party == are_same_party(@recorded, key, @key_of(relative))
   }
 
-  var found: List<Relative> = [Relative { id: start, is_same_party: true, came_from: none }]
+  var found: List<Relative> = [Relative { id: start }]
   proof kinship.reaches_itself(@recorded, none, key)
   @spread(edit found, none, past_notes)
   spec own = found

@@ -23,8 +23,11 @@ pub type Search {
   // The other names and the family of each registered name that looks like one of those. Without
   // these, one misspelling would hide a whole family.
   doubtful: Map<Text, Lead>,
+  // The rest of the names that second names join to such a look-alike. These go by the key of the
+  // whole name that has them.
+  second_names: Map<Text, Lead>,
   // The names that a link can end at, but can't leave by a likeness. Each is here under its key
-  // both with and without its notes.
+  // both with and without its notes, and under those of its second names.
   distant: Map<Text, Trail>,
   // What the register was made from.
   pub readonly recorded: ProofOnly<List<Edge>>,
@@ -45,9 +48,11 @@ pub fn Search.new(book: Register, party: Name) -> Search {
   claim result.party == party and result.recorded == book.recorded
 
   certain = certain_leads(book, party)
-  doubtful = doubtful_leads(book, party, certain)
-  distant = distant_trails(book, certain, doubtful)
-  Search { party, certain, doubtful, distant, recorded: proof_only(book.recorded) }
+  behind_notes = leads_behind_notes(book, party, certain)
+  doubtful = doubtful_leads(book, certain, behind_notes)
+  second_names = second_name_leads(book, certain, behind_notes)
+  distant = distant_trails(book, certain, doubtful, second_names)
+  Search { party, certain, doubtful, second_names, distant, recorded: proof_only(book.recorded) }
 }
 
 fn certain_leads(book: Register, party: Name) -> Map<Text, Lead> {
@@ -89,7 +94,12 @@ fn certain_leads(book: Register, party: Name) -> Map<Text, Lead> {
   leads
 }
 
-fn doubtful_leads(book: Register, party: Name, certain: Map<Text, Lead>) -> Map<Text, Lead> {
+fn doubtful_leads(
+  book: Register,
+  certain: Map<Text, Lead>,
+  behind_notes: Map<Text, Lead>,
+) -> Map<Text, Lead> {
+  proved require are_doubtful(behind_notes, book.recorded)
   claim are_doubtful(result, book.recorded)
   claim every edge in book.recorded {
     if not certain.has(edge.to.key) and has_like(certain, edge.to) {
@@ -97,11 +107,7 @@ fn doubtful_leads(book: Register, party: Name, certain: Map<Text, Lead>) -> Map<
     }
   }
 
-  // These would be certain if no name had a note, so their look-alikes are followed too.
-  var behind_notes = namesake_leads(book, party, certain), walked = Set<register.Id>()
-  follow_namesakes(edit behind_notes, edit walked, book, party, [], certain)
-
-  var leads = behind_notes
+  var leads = behind_notes, walked = Map<register.Id, List<Step>>()
   for at, entry in book.entries {
     invariant every done in book.entries[..at] {
       certain.has(done.name.key)
@@ -121,19 +127,79 @@ fn doubtful_leads(book: Register, party: Name, certain: Map<Text, Lead>) -> Map<
   leads
 }
 
-// The register may give the party a trading name that the instruction leaves out.
-fn namesake_leads(book: Register, party: Name, certain: Map<Text, Lead>) -> Map<Text, Lead> {
+// These would be certain if no name had a note and second names were former names, so their
+// look-alikes are followed too.
+fn leads_behind_notes(book: Register, party: Name, certain: Map<Text, Lead>) -> Map<Text, Lead> {
   claim are_doubtful(result, book.recorded)
 
-  var leads = Map<Text, Lead>()
-  for id in book.find_namesakes(party) {
-    entry = book.entries[id]
+  // The register may give the party a trading name that the instruction leaves out.
+  var leads = Map<Text, Lead>(), walked = Map<register.Id, List<Step>>()
+  namesakes = book.find_namesakes(party)
+  for namesake in namesakes {
+    entry = book.entries[namesake.id]
     if certain.has(entry.name.key) { continue }
-    link = Link { certainty: :uncertain, steps: [looks_like(entry.name)] }
+    link = Link { certainty: :uncertain, steps: book.route_to_namesake(party, namesakes, namesake) }
     leads[entry.name.key] = Lead { spellings: entry.spellings, link }
   }
 
+  follow_namesakes(edit leads, edit walked, book, party, [], certain)
   leads
+}
+
+fn second_name_leads(
+  book: Register,
+  certain: Map<Text, Lead>,
+  behind_notes: Map<Text, Lead>,
+) -> Map<Text, Lead> {
+  var leads = Map<Text, Lead>(), seen = Set<Text>()
+  for entry in book.entries {
+    key = entry.name.key
+    if entry.parts.is_empty() or seen.has(key) or certain.has(key) or behind_notes.has(key) {
+      continue
+    }
+
+    // Each name that looks alike leads to all of the others, so two of them are enough.
+    var alike = List<Name>()
+    for namesake in book.find_namesakes(entry.name) {
+      whole = book.entries[namesake.id]
+      _ = seen.add(whole.name.key)
+      for name in whole.single_names() {
+        if alike.size == 2 or alike.any(other => other.is_namesake_of(name)) { continue }
+        lead = lead_like(certain, name) else lead_like(behind_notes, name) else continue
+        add_other_names(
+          edit leads,
+          book,
+          whole.name,
+          name,
+          lead.link.steps + [looks_like(whole.name)],
+        )
+        alike.push(name)
+      }
+    }
+  }
+
+  leads
+}
+
+// `steps` lead to `whole`, which is `alike` or has it as a part. That name is left out, since a
+// look-alike of a look-alike needn't be like the party.
+fn add_other_names(
+  edit leads: Map<Text, Lead>,
+  book: Register,
+  whole: Name,
+  alike: Name,
+  steps: [Step],
+) {
+  namesakes = book.find_namesakes(whole)
+  for namesake in namesakes {
+    entry = book.entries[namesake.id]
+    onward = book.route_to_namesake(whole, namesakes, namesake)
+    link = Link { certainty: :uncertain, steps: steps + onward }
+    edit lead = leads.get_or_insert(entry.name.key, Lead { spellings: [], link })
+    for name in entry.single_names() {
+      if not name.is_namesake_of(alike) { _ = lead.spellings.push_unique(name) }
+    }
+  }
 }
 
 // Finds each registered name that looks like a lead, and its relatives. These aren't leads, since
@@ -142,12 +208,17 @@ fn distant_trails(
   book: Register,
   certain: Map<Text, Lead>,
   doubtful: Map<Text, Lead>,
+  second_names: Map<Text, Lead>,
 ) -> Map<Text, Trail> {
-  var trails = Map<Text, Trail>(), relatives = Map<Text, Lead>(), walked = Set<register.Id>()
+  var trails = Map<Text, Trail>(), relatives = Map<Text, Lead>()
+  var walked = Map<register.Id, List<Step>>()
   for entry in book.entries {
     if certain.has(entry.name.key) { continue }
     for name in entry.spellings {
-      link = link_by_likeness(certain, name) else link_by_likeness(doubtful, name) else continue
+      link = link_by_likeness(certain, name)
+        else link_by_likeness(doubtful, name)
+        else link_by_likeness(second_names, name)
+        else continue
       add_trails(edit trails, entry.spellings, link.steps)
       follow_namesakes(edit relatives, edit walked, book, name, link.steps, certain)
       break
@@ -155,6 +226,16 @@ fn distant_trails(
   }
 
   for _, lead in relatives { add_trails(edit trails, lead.spellings, lead.link.steps) }
+  for at, entry in book.entries {
+    if entry.parts.is_empty() { continue }
+    steps = walked.get(register.Id.at(book.entries, at))
+      else relatives.get(entry.name.key)?.link.steps
+      else continue
+    for key in entry.parts.flat_map(one => one.keys()) {
+      _ = trails.get_or_insert(key, Trail { key: entry.name.key, steps })
+    }
+  }
+
   trails
 }
 
@@ -166,10 +247,11 @@ fn add_trails(edit trails: Map<Text, Trail>, spellings: [Name], steps: [Step]) {
   }
 }
 
-// Adds the relatives of `name` and of each of its namesakes. `steps` lead to `name`.
+// Adds the relatives of `name` and of each of its namesakes. `steps` lead to `name`, and `walked`
+// keeps those to each name whose relatives have been added.
 fn follow_namesakes(
   edit leads: Map<Text, Lead>,
-  edit walked: Set<register.Id>,
+  edit walked: Map<register.Id, List<Step>>,
   book: Register,
   name: Name,
   steps: [Step],
@@ -182,12 +264,12 @@ fn follow_namesakes(
 
   starts = book.find_namesakes(name)
   for at, start in starts {
-    invariant every done in starts[..at] { walked.has(done) }
+    invariant every done in starts[..at] { walked.has(done.id) }
 
-    if not walked.add(start) { continue }
-    namesake = book.entries[start].name
-    last: List<Step> = if namesake.key == name.key { [] } else { [looks_like(namesake)] }
-    add_relatives(edit leads, book, start, steps + last, certain)
+    if walked.has(start.id) { continue }
+    route = steps + book.route_to_namesake(name, starts, start)
+    add_relatives(edit leads, book, start.id, route, certain)
+    walked[start.id] = route
   }
 }
 
@@ -225,14 +307,19 @@ fn add_relatives(
   }
 }
 
-// A name doesn't count as a look-alike of its own lead.
 fn link_by_likeness(leads: Map<Text, Lead>, name: Name) -> Link? {
   claim if has_like(leads, name) { result is not none }
 
+  lead = try lead_like(leads, name)
+  Link { certainty: :uncertain, steps: lead.link.steps + [looks_like(name)] }
+}
+
+// A name doesn't count as a look-alike of its own lead.
+fn lead_like(leads: Map<Text, Lead>, name: Name) -> read Lead? {
+  claim if has_like(leads, name) { result is not none }
+
   for key, lead in leads {
-    if lead.spellings.any(spelling => spelling.resembles(name)) and key != name.key {
-      return Link { certainty: :uncertain, steps: lead.link.steps + [looks_like(name)] }
-    }
+    if lead.spellings.any(spelling => spelling.resembles(name)) and key != name.key { return lead }
   }
 
   none
@@ -259,8 +346,12 @@ pub fn Search.link_to(self, name: Name) -> Link? {
   if link_by_likeness(@certain, name) is some(link) { return link }
   if @doubtful.get(name.key) is some(lead) { return lead.link }
   if link_by_likeness(@doubtful, name) is some(link) { return link }
-  trail = try (@distant.get(name.key)
-    else @distant.get(try name.bare_keys.first_where(key => @distant.has(key))))
+  link_by_trail(@distant, name) else link_by_likeness(@second_names, name)
+}
+
+fn link_by_trail(trails: Map<Text, Trail>, name: Name) -> Link? {
+  trail = try (trails.get(name.key)
+    else trails.get(try name.bare_keys.first_where(key => trails.has(key))))
   last: List<Step> = if trail.key == name.key { [] } else { [looks_like(name)] }
   Link { certainty: :uncertain, steps: trail.steps + last }
 }

@@ -123,7 +123,22 @@ test "notes neither pass a likeness along nor unite a joint venture's owners" {
   expect search.link_to(name("Quill Ltd"))?.certainty == :uncertain
   expect search.link_to(name("Orbit plc")) is none
   expect search.link_to(name("Vale Bakery"))?.certainty == :uncertain
-  expect Search.new(book, name("Bolt plc")).link_to(name("Vale Bakery")) is none
+  expect Search.new(book, name("Bolt plc")).link_to(name("Vale Bakery"))?.certainty == :uncertain
+}
+
+test "a likeness is passed from one of a recorded name's parts only to the others" {
+  book = Register.new([], [family("Orbit plc", ["Acme Ltd t/a Bolt"])])
+  (near, far) = each(("Acme", "Bolt"), ("Bolt", "Acme"))
+  search = Search.new(book, name("{near} Shipping"))
+  expect search.link_to(name("{far} Freight"))?.certainty == :uncertain
+  expect search.link_to(name("{near} Freight")) is none
+}
+
+test "a link through a second name shows the name that has it" {
+  book = Register.new([renaming("Acme Ltd t/a Bolt", [])], [family("Orbit plc", ["Bolt"])])
+  found = Search.new(book, name("Acme Ltd")).link_to(name("Orbit plc"))
+  expect found.map(one => one.steps.map(step => step.to))
+    == ["Acme Ltd t/a Bolt", "Bolt", "Orbit plc"]
 }
 
 test "a relative's trading name counts, though only a namesake of the relative has it" {

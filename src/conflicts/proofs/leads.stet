@@ -40,12 +40,12 @@ spec fn keeps_keys(leads: Map<Text, Lead>, before: Map<Text, Lead>) -> Bool {
 }
 
 spec fn have_been_walked(
-  walked: Set<register.Id>,
+  walked: Map<register.Id, List<Step>>,
   leads: Map<Text, Lead>,
   certain: Map<Text, Lead>,
   book: Register,
 ) -> Bool {
-  every id in walked {
+  every id, _ in walked {
     book.entries.get(Int(id)) is some(entry)
       and has_relatives(leads, certain, book.recorded, entry.name.key)
   }
