@@ -31,7 +31,8 @@
 15. Walling a barrister off from a matter changes nobody else's mark, and none of their own reasons
     that come from elsewhere.
 16. Records in which nobody is walled off give the reports and sheets that they gave before barriers
-    could be recorded.
+    could be recorded, apart from the matches, routes and reviews that have been added since.
+17. An answer never clears a link of one likeness that the officer wasn't shown.
 
 ## Other rules
 - The default policy is the table in README.md. It isn't a statement of the Bar's code of conduct.
@@ -110,6 +111,10 @@
 - A sheet's instruction has to have exactly the same name. Its clients may be in any order, and in
   any spelling that counts as the same name.
 - Spellings that count as the same name share a "Who is this?", as do a party's several roles.
+- A link of one likeness may also pass through notes and recorded second names. Each of those steps
+  reads "looks like" too. A likeness is shown with one way to it and one way on from it.
+- A likeness between two names that the records tie to each other and to the party isn't a route.
+  Nor is one that only passes through the same name with another note.
 - Matches that are alike in all but their number are listed once, and share their answers.
 - A question with a blank answer and a blank reason is unanswered, even if it has an author or a
   date. A reason with no answer is refused, as is an answer that lists no match.

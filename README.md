@@ -116,6 +116,13 @@ its match:
 | May this barrister act? | their own certain or confirmed matches that send them to review | `may_act`, `barred` |
 | May this barrister act? | the same, of their colleagues' matches | `may_act`, `needs_barrier` |
 
+- **An uncertain match shows every link of one likeness,** with any former names and family ties on
+  either side of it. If Orbit plc owns Zenith Marina Ltd and Zenith Marine Ltd, "Zenith Marine" has
+  two routes to Orbit. The report has a line for each, and the sheet has the rest under
+  `other_routes`. It's one question, so answer `different` only if none of them holds.
+- **Of links that need two likenesses, at most one is shown,** and none if the match has a link of
+  one. `different` clears those too. A difference of note or a recorded second name doesn't count
+  toward the two, unless notes and ties already join the names in another way.
 - A match that's `different` affects nobody. A confirmed one goes by the policy, so it may bar, or
   still call for review. No answer adds a former name or a family tie, so matches to a look-alike's
   relatives have their own questions.
@@ -128,10 +135,10 @@ its match:
 
 ### When the facts change
 An answer covers only the matches that it lists, as they stood. It lapses for a match that's gone,
-whose concern has changed, or whose entry under Matches has changed in more than its number. A
-changed or new match is unanswered, and the answer still counts for its other matches. The officer's
-report lists what has lapsed. `worksheet` keeps such an answer, and marks it `lapsed`. It counts
-again if its match goes back to just what it was.
+whose concern has changed, or whose entry under Matches has changed in more than its number, as when
+it gains a route. A changed or new match is unanswered, and the answer still counts for its other
+matches. The officer's report lists what has lapsed. `worksheet` keeps such an answer, and marks it
+`lapsed`. It counts again if its match goes back to just what it was.
 
 ### Mistakes in a sheet
 The officer is told what's wrong, and the inquirer gets fixed words. A sheet is refused if:

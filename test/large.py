@@ -46,7 +46,7 @@ with open("records.json", "w") as file:
     json.dump(records, file)
 
 
-def check(opponent, first_three, the_rest):
+def check(opponent, first_three, the_rest, look_alikes=()):
     parties = [{"name": "Jocsyn Hawks", "role": "client"}, {"name": opponent, "role": "opponent"}]
     with open("new.json", "w") as file:
         json.dump({"name": "New", "date": "2027-01-07", "parties": parties}, file)
@@ -62,13 +62,15 @@ def check(opponent, first_three, the_rest):
         assert marks == first_three + [the_rest] * 117, marks
         for secret in ["SECRET-1", "SECRET-2", "SECRET-3", "Foxwysk", "Wyvex", "Hawkes"]:
             assert (secret in report) == (reader == "officer"), secret
+        for name in look_alikes:
+            assert (f"{opponent} looks like {name}," in report) == (reader == "officer"), name
 
     with ThreadPoolExecutor() as pool:
         list(pool.map(check_report, ["officer", "inquirer"]))
 
 
 check("Wyvex Limited", ["barred", "needs review", "needs review"], "needs a barrier")
-check("Wyvax", ["needs review"] * 3, "needs review")
+check("Wyvax", ["needs review"] * 3, "needs review", group)
 
 
 def review():
@@ -129,4 +131,4 @@ records["families"][-1]["parent"] += " (listed in London)"
 with open("records.json", "w") as file:
     json.dump(records, file)
 
-check("Wyvex Limited (in receivership)", ["needs review"] * 3, "needs review")
+check("Wyvex Limited (in receivership)", ["needs review"] * 3, "needs review", group)

@@ -857,10 +857,16 @@ test "notes anywhere in the records hide no link of one likeness from the office
     for at, stood in world.standing(screened) {
       one = screened.matches[at]
       (party, entity) = (entity_of(one.party.name.written), entity_of(one.recorded_name))
-      if world.are_family(party, entity) { continue }
+
+      // Where notes and ties already join two names, a second way past several notes needn't be
+      // shown.
+      joined = world.kin_past_notes(party)
+        + everyone.filter(other => other == party or are_namesakes(other, party))
+      if joined.has(entity) { continue }
       routes = routes_in(stood, one.party.name.written)
-      hidden = world.likenesses(party, entity)
-        .filter(((near, far)) => not routes.any(route => compares(route, near, far)))
+      hidden = world.likenesses(party, entity).filter(
+        ((near, far)) => not joined.has(far) and not routes.any(route => compares(route, near, far))
+      )
       expect hidden.map(((near, far)) => (entities[near].0, entities[far].0, stood.entry)) == []
     }
   }

@@ -103,7 +103,6 @@ fn describe_lapses(standing: Standing) -> Text {
 
 // The facts come from a snapshot alone, so they can't change while an answer still counts.
 fn entry(found: Snapshot, certainty: Certainty?) -> Text {
-  route = found.route.join(", which ")
   holders = found.barristers.join(", ")
   place = match found.source {
     :matter(earlier) => {
@@ -115,7 +114,10 @@ fn entry(found: Snapshot, certainty: Certainty?) -> Text {
   }
 
   var text = line("{found.party} ({found.role.phrase}): {certainty_phrase(certainty)}")
-  if not route.is_empty() { text.add(line("  {found.party} {route}")) }
+  for route in [found.route] + (found.other_routes else []) {
+    if not route.is_empty() { text.add(line("  {found.party} {route.join(", which ")}")) }
+  }
+
   text + line("  {found.recorded_name}: {place}")
 }
 

@@ -16,6 +16,16 @@ pub table Relation | phrase: Str {
   similar_name     | "looks like"
 }
 
+pub fn Relation.reversed(self) -> Relation {
+  match self {
+    :former_name => :later_name
+    :later_name => :former_name
+    :parent => :subsidiary
+    :subsidiary => :parent
+    :similar_name => :similar_name
+  }
+}
+
 pub data Step { relation: Relation, to: Text }
 
 pub type Id = index of Register.entries
@@ -269,6 +279,39 @@ pub fn Register.relatives(self, start: Id, past_notes: Bool = false) -> List<Rel
     or every relative in owners { reaches(@recorded, :parent, key, @key_of(relative)) }
   @spread(edit found, :subsidiary, past_notes)
   found
+}
+
+// Returns all that ties, notes and second names lead to from `name`. An entry may come up more than
+// once, and the way that has only ties comes first.
+pub fn Register.surroundings(self, name: Name) -> List<Relative> {
+  var all: List<Relative> = if @find(name) is some(id) { @relatives(id) } else { [] }
+  for past_notes in [false, true] {
+    var found = @find_namesakes(name)
+    @spread(edit found, none, past_notes)
+    @spread(edit found, :parent, past_notes)
+    @spread(edit found, :subsidiary, past_notes)
+
+    offset = all.size
+    all += found.map(one => Relative {
+      ..one,
+      came_from: one.came_from.map(((at, relation)) => (Size(offset + at), relation)),
+    })
+  }
+
+  all
+}
+
+// Returns each step from a name to one of its `surroundings`. The first is to its own entry, or to
+// a namesake.
+pub fn way_to(surroundings: [Relative], to: Relative) -> List<(Relation, Id)> {
+  var way = List<(Relation, Id)>(), last = to
+  while last.came_from is some((previous, relation)) {
+    way.push((relation, last.id))
+    last = surroundings[previous]
+  }
+
+  way.push((:similar_name, last.id))
+  way.reversed()
 }
 
 // Returns the key of each name that the party has had, including this one.

@@ -4,11 +4,13 @@ part proofs/leads
 import ./kinship { Edge, are_family, are_same_party, is_like, is_look_alike }
 import ./names { Name }
 import ./register { Register, Step }
+import ./routes { Finder }
 
 pub type Certainty = same_party | same_family | uncertain
 
 // `steps` lead from the party's name to the one in the records, and are empty if they're the same.
-pub data Link { certainty: Certainty, steps: List<Step> }
+// An uncertain link has another route for each other likeness that would be enough by itself.
+pub data Link { certainty: Certainty, steps: List<Step>, other_routes: List<List<Step>> = [] }
 
 type Lead { spellings: List<Name>, link: Link }
 
@@ -29,6 +31,7 @@ pub type Search {
   // The names that a link can end at, but can't leave by a likeness. Each is here under its key
   // both with and without its notes, and under those of its second names.
   distant: Map<Text, Trail>,
+  finder: Finder,
   // What the register was made from.
   pub readonly recorded: ProofOnly<List<Edge>>,
 }
@@ -52,7 +55,16 @@ pub fn Search.new(book: Register, party: Name) -> Search {
   doubtful = doubtful_leads(book, certain, behind_notes)
   second_names = second_name_leads(book, certain, behind_notes)
   distant = distant_trails(book, certain, doubtful, second_names)
-  Search { party, certain, doubtful, second_names, distant, recorded: proof_only(book.recorded) }
+  finder = Finder.new(book, party)
+  Search {
+    party,
+    certain,
+    doubtful,
+    second_names,
+    distant,
+    finder,
+    recorded: proof_only(book.recorded),
+  }
 }
 
 fn certain_leads(book: Register, party: Name) -> Map<Text, Lead> {
@@ -343,6 +355,20 @@ pub fn Search.link_to(self, name: Name) -> Link? {
 
   proof kinship.same_party_is_family(@recorded, @party.key)
   if @certain.get(name.key) is some(lead) { return lead.link }
+  first = try @first_uncertain_link(name)
+
+  // An answer on an earlier sheet lists `first`, so that's kept unless there's more to show.
+  all = @finder.routes_to(name)
+  if all.all(route => routes.likenesses(route) == routes.likenesses(first.steps)) { return first }
+  Link { certainty: :uncertain, steps: all[0], other_routes: copy all[1..] }
+}
+
+fn Search.first_uncertain_link(self, name: Name) -> Link? {
+  claim if result is some(link) { link.certainty == :uncertain }
+  claim if has_like(@certain, name) or @doubtful.has(name.key) or has_like(@doubtful, name) {
+    result is not none
+  }
+
   if link_by_likeness(@certain, name) is some(link) { return link }
   if @doubtful.get(name.key) is some(lead) { return lead.link }
   if link_by_likeness(@doubtful, name) is some(link) { return link }

@@ -3,6 +3,7 @@
 // A sheet lists these, and an answer only counts for a match whose snapshot is still equal.
 import ./matches { Match, Source }
 import ./records { Role }
+import ./register { Step }
 import ./search { Certainty, Link }
 
 pub data Snapshot {
@@ -10,6 +11,8 @@ pub data Snapshot {
   role: Role,
   certainty: Certainty,
   route: List<Text>,
+  // This is none if there's just one, so that a sheet leaves it out.
+  other_routes: List<List<Text>>? = none,
   recorded_name: Text,
   source: Source,
   barristers: List<Text>,
@@ -20,7 +23,8 @@ pub spec fn Snapshot.is_of(self, found: Match, certainty: Certainty) -> Bool {
   @party == found.party.name.written
     and @role == found.party.role
     and @certainty == certainty
-    and @route == route_of(found.link)
+    and @route == in_words(found.link.steps)
+    and @other_routes == other_routes_of(found.link)
     and @recorded_name == found.recorded_name
     and @source == found.source
     and @barristers == found.holders.map(holder => holder.written)
@@ -34,7 +38,8 @@ pub fn Snapshot.of(found: Match, certainty: Certainty) -> Snapshot {
     party: found.party.name.written,
     role: found.party.role,
     certainty,
-    route: route_of(found.link),
+    route: in_words(found.link.steps),
+    other_routes: other_routes_of(found.link),
     recorded_name: found.recorded_name,
     source: found.source,
     barristers: found.holders.map(holder => holder.written),
@@ -42,4 +47,8 @@ pub fn Snapshot.of(found: Match, certainty: Certainty) -> Snapshot {
   }
 }
 
-fn route_of(link: Link) -> List<Text> { link.steps.map(step => "{step.relation.phrase} {step.to}") }
+fn in_words(route: [Step]) -> List<Text> { route.map(step => "{step.relation.phrase} {step.to}") }
+
+fn other_routes_of(link: Link) -> List<List<Text>>? {
+  if link.other_routes.is_empty() { none } else { link.other_routes.map(route => in_words(route)) }
+}

@@ -1,0 +1,173 @@
+// Finds every link of one likeness between a party and a recorded name, for the officer to see.
+//
+// Such a link is a path from each of the two, whose ends look alike. A path follows ties, notes and
+// second names, none of which uses up a likeness.
+import ./names { Name }
+import ./register { Id, Register, Relation, Relative, Step }
+
+// A name on a path, with what the register knows of it. `relation` leads to it from the one before.
+type Stop {
+  relation: Relation?,
+  name: read Name,
+  id: Id?,
+  spellings: [Name] = [],
+  parts: [Name] = [],
+}
+
+type Stops = List<Stop> where it.size > 0
+
+pub type Finder {
+  book: read Register,
+  // The path to each name that the party reaches, starting with its own.
+  paths: List<Stops>,
+  // Whether ties alone lead there, for each of those that's registered.
+  is_certain: Map<Id, Bool>,
+  // For each entry of the register, the positions of the paths whose ends look like it.
+  approaches: List<List<Size>> = [],
+}
+
+pub fn Finder.new(book: Register, party: Name) -> Finder {
+  var paths: List<Stops> = [[Stop.first(book, party)]], is_certain = Map<Id, Bool>()
+  if book.find(party) is some(id) { is_certain[id] = true }
+
+  reached = book.surroundings(party)
+  for relative in reached {
+    if is_certain.has(relative.id) { continue }
+    path = path_to(book, party, reached, relative)
+    is_certain[relative.id] = path.all(stop => stop.relation != :similar_name)
+    paths.push(path)
+  }
+
+  var finder = Finder { book, paths, is_certain }
+  finder.approaches = List.filled_by(book.entries.size, at => {
+    finder.approaches_to(Stop.at(book, Id.at(book.entries, at), none))
+  })
+
+  finder
+}
+
+fn Finder.approaches_to(self, far: Stop) -> List<Size> {
+  // A recorded link wins over a likeness, even if the party only reaches the two past a note.
+  var family = Set<Id>(), namesakes = Set<Id>()
+  if far.id is some(id) and @is_certain.get(id) is some(is_certain) {
+    if is_certain { return [] }
+    family = Set.of(@book.relatives(id).map(one => one.id))
+    namesakes = Set.of(@book.find_namesakes(far.name).map(one => one.id))
+  }
+
+  var found = List<Size>()
+  for at, path in @paths {
+    near = path[path.size - 1]
+    is_recorded = near.id is some(id)
+      and (family.has(id) or (near.relation == :similar_name and namesakes.has(id)))
+      and @is_certain.get(id) == false
+    if not is_recorded and near.looks_like(far) and not is_detour(path, far) { found.push(at) }
+  }
+
+  found
+}
+
+// Returns a route for each likeness, with the shortest first.
+pub fn Finder.routes_to(self, name: Name) -> List<List<Step>> {
+  start = Stop.first(@book, name)
+  var routes = @routes_by(@approaches_to(start), [start]), seen = Set<Id>()
+  reached = @book.surroundings(name)
+  for relative in reached {
+    approaches = @approaches[Int(relative.id)]
+    if approaches.is_empty() or relative.id == start.id or not seen.add(relative.id) { continue }
+    routes += @routes_by(approaches, path_to(@book, name, reached, relative))
+  }
+
+  // In the records' order, moving an entry would make an answer lapse.
+  routes.sort_by(route => (route.size, route.map(step => (step.to, Int(step.relation)))))
+  routes.dedup()
+  routes
+}
+
+// `back` leads from the recorded name to the one that the `approaches` look like.
+fn Finder.routes_by(self, approaches: [Size], back: Stops) -> List<List<Step>> {
+  keys = Set.of(back.map(stop => stop.name.key))
+  approaches.filter_map(at => {
+    path = @paths[at]
+    near = path[path.size - 1]
+    if path.any(stop => keys.has(stop.name.key)) or is_detour(back, near) { return none }
+
+    var steps = path.filter_map(stop => Step { relation: try stop.relation, to: stop.name.written })
+    twin = try back[back.size - 1].spelling_like(near)
+    steps.push(Step { relation: :similar_name, to: twin })
+    for position, stop in reverse back {
+      relation = stop.relation else continue
+      steps.push(Step { relation: relation.reversed(), to: back[position - 1].name.written })
+    }
+
+    steps
+  })
+}
+
+fn path_to(book: Register, name: Name, reached: [Relative], to: Relative) -> Stops {
+  from book, name
+
+  var path: Stops = [Stop.first(book, name)]
+  for (relation, id) in register.way_to(reached, to) {
+    if id == path[0].id { continue }
+    stop = Stop.at(book, id, relation)
+
+    // The register joins namesakes through the first of them, which needn't be shown.
+    is_past_first = path.size > 1
+      and relation == :similar_name
+      and path[path.size - 1].relation == :similar_name
+      and stop.any_name(one => path[path.size - 2].has_namesake(one))
+    if is_past_first { path[path.size - 1] = stop } else { path.push(stop) }
+  }
+
+  path
+}
+
+// True if the path's last step is only to a namesake, and the name before looks like `other` too.
+// It's no detour if it goes in by one of a name's parts and out by another, since those are tied.
+fn is_detour(path: [Stop], other: Stop) -> Bool {
+  [before, last] = path.last_items(2) else return false
+  last.relation == :similar_name
+    and before.looks_like(other)
+    and last.parts.all(one => before.has_namesake(one) or not other.resembles(one))
+}
+
+fn Stop.first(book: Register, name: Name) -> Stop {
+  id = book.find(name) else return Stop { relation: none, name, id: none }
+  Stop { ..Stop.at(book, id, none), name }
+}
+
+fn Stop.at(book: Register, id: Id, relation: Relation?) -> Stop {
+  entry = book.entries[id]
+  Stop { relation, name: entry.name, id, spellings: entry.spellings, parts: entry.parts }
+}
+
+fn Stop.looks_like(self, other: Stop) -> Bool {
+  other.spelling_like(self) is not none and @name.key != other.name.key
+}
+
+fn Stop.spelling_like(self, other: Stop) -> Str? {
+  if other.resembles(@name) { return @name.written }
+  @spellings.first_where(one => one.written != @name.written and other.resembles(one))?.written
+}
+
+fn Stop.resembles(self, name: Name) -> Bool {
+  @name.resembles(name)
+    or @spellings.any(one => one.written != @name.written and one.resembles(name))
+}
+
+fn Stop.has_namesake(self, name: Name) -> Bool { @any_name(one => one.is_namesake_of(name)) }
+
+fn Stop.any_name(self, holds: fn(Name) -> Bool) -> Bool {
+  holds(@name) or @spellings.any(holds) or @parts.any(holds)
+}
+
+// Returns the two sides of each likeness on the route. The first is none if it's the party.
+pub fn likenesses(route: [Step]) -> List<(Text?, Text)> {
+  var found = List<(Text?, Text)>()
+  for at, step in route {
+    if step.relation == :similar_name { found.push((route[..at].last()?.to, step.to)) }
+  }
+
+  found
+}
