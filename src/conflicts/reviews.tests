@@ -394,3 +394,52 @@ test "a sheet from when a match had just one route still counts" {
   desk.held.families[0].subsidiaries.push(name("Zenith Marine Ltd"))
   expect desk.marks() == all_in_review
 }
+
+// Asha acts for `litigant` against Zenith Marine Ltd.
+fn lawsuit(litigant: Str = "Ben Cole", closed: Str = "") -> Records {
+  roles: List<(Str, records.Role)> = [(litigant, :client), ("Zenith Marine Ltd", :opponent)]
+  Records { ..with_clara(), matters: [matter("2026/1", ["Asha Rao"], roles, closed)] }
+}
+
+fn for_zenith(held: Records) -> Desk {
+  var desk = Desk.new(held, "Vale Bakery Ltd")
+  desk.offer.parties[0].name = name("Zenith Marine Ltd")
+  desk.form.clients = [name("Zenith Marine Ltd")]
+  _ = desk.reprint()
+  desk
+}
+
+const as_party = "May Ben Cole act, given that they are or may be a party to these matters?"
+
+test "a barrister is asked about their own lawsuit, even if they're walled off from it" {
+  is_walled_off = each(false, true)
+  var held = lawsuit()
+  if is_walled_off { held.matters[0].walled_off = [name("Ben Cole")] }
+
+  var desk = for_zenith(held)
+  expect desk.marks() == [:needs_review, :needs_review, :needs_barrier]
+  expect desk.reprint() == ["May Asha Rao act, given these matches of their own?", as_party]
+
+  desk.answer(1, "needs_barrier")
+  expect desk.marks() fails sheets.Mistake.in_question(2, _, :not_offered([:may_act, :barred]))
+  desk.answer(1, "barred")
+  expect desk.marks() == [:needs_review, :barred, :needs_barrier]
+  desk.answer(1, "may_act")
+  left: Status = if is_walled_off { :clear } else { :needs_barrier }
+  expect desk.marks() == [:needs_review, left, :needs_barrier] and desk.lapsed() == []
+}
+
+test "a barrister's lawsuit counts though the roles don't clash, until it's past" {
+  litigant = each("Ben Cole", "Mr Benjamin Cole")
+  for closed in ["", "2021-01-07"] {
+    expect Desk.new(lawsuit(litigant, closed), "Zenith Marine Ltd").marks()
+      == [:clear, :needs_review, :clear]
+  }
+
+  for closed in ["2021-01-06", "2010-01-01"] {
+    expect Desk.new(lawsuit(litigant, closed), "Zenith Marine Ltd").marks()
+      == [:clear, :clear, :clear]
+  }
+
+  expect Desk.new(lawsuit(litigant), "Vale Bakery Ltd").marks() == [:clear, :clear, :clear]
+}
