@@ -332,30 +332,27 @@ fn is_telling(key: Str) -> Bool { not key.is_empty() and key != "r" }
 
 // Returns whether the two may be one party. The order doesn't matter.
 pub fn Name.resembles(self, other: Name) -> Bool {
-  @readings.any(mine => other.has_reading_like(mine))
+  @readings.any(mine => other.readings.any(theirs => similarity.are_similar(mine, theirs)))
     or @resembles_closed_up(other)
     or other.resembles_closed_up(self)
 }
 
-fn Name.has_reading_like(self, reading: Profile) -> Bool {
-  @readings.any(own => similarity.are_similar(reading, own))
-}
-
 // True if it's like the other once neighbouring words are run together to spell the other's.
 fn Name.resembles_closed_up(self, other: Name) -> Bool {
-  @readings.any(mine => other.readings.any(theirs => {
-    mine.sieve.may_spell_word_of(theirs.sieve)
-      and (other.is_spelled_by([], mine, theirs)
-        or (@has_article and other.is_spelled_by(["the"], mine, theirs)))
+  @readings.any(mine => other.readings.any(spelled => {
+    mine.sieve.may_spell_word_of(spelled.sieve) and other.readings.any(theirs => {
+      is_similar_closed_up([], mine, spelled, theirs)
+        or (@has_article and is_similar_closed_up(["the"], mine, spelled, theirs))
+    })
   }))
 }
 
-// `own` is one of this name's readings, which may have broken words too.
-fn Name.is_spelled_by(self, article: [Str], broken: Profile, own: Profile) -> Bool {
-  ways = closed_up(article, broken, own)
+// `spelled` and `other` are readings of one name, which may have broken words too.
+fn is_similar_closed_up(article: [Str], broken: Profile, spelled: Profile, other: Profile) -> Bool {
+  ways = closed_up(article, broken, spelled)
   most_closed = ways.first() else return false
-  ways.any(way => @has_reading_like(way))
-    or closed_up([], own, most_closed).any(way => similarity.are_similar(most_closed, way))
+  ways.any(way => similarity.are_similar(way, other))
+    or closed_up([], other, most_closed).any(way => similarity.are_similar(most_closed, way))
 }
 
 // Returns the readings that `broken` gains when its words are run together to spell `other`'s.

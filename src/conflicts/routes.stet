@@ -49,7 +49,7 @@ pub fn Finder.new(book: Register, party: Name) -> Finder {
 fn Finder.approaches_to(self, far: Stop) -> List<Size> {
   // A recorded link wins over a likeness, even if the party only reaches the two past a note.
   var family = Set<Id>(), namesakes = Set<Id>()
-  if far.id is some(id) and @is_certain.get(id) is some(is_certain) {
+  if @book.find(far.name) is some(id) and @is_certain.get(id) is some(is_certain) {
     if is_certain { return [] }
     family = Set.of(@book.relatives(id).map(one => one.id))
     namesakes = Set.of(@book.find_namesakes(far.name).map(one => one.id))

@@ -24,13 +24,41 @@ pub proof fn notes_hide_no_likeness(a: Str, noted_a: Str, b: Str, noted_b: Str) 
 
   notes_only_add_readings(a, noted_a)
   notes_only_add_readings(b, noted_b)
+  if Name.of(a) is some(plain_one)
+      and Name.of(noted_a) is some(one)
+      and Name.of(b) is some(plain_other)
+      and Name.of(noted_b) is some(other) {
+    more_readings_hide_nothing(plain_one, one, plain_other, other)
+  }
+}
+
+proof fn more_readings_hide_nothing(plain_one: Name, one: Name, plain_other: Name, other: Name) {
+  claim if reads_as(one, plain_one)
+      and reads_as(other, plain_other)
+      and plain_one.resembles(plain_other) {
+    one.resembles(other)
+  }
+
+  closing_up_still_works(plain_one, one, plain_other, other)
+  closing_up_still_works(plain_other, other, plain_one, one)
+}
+
+proof fn closing_up_still_works(plain_one: Name, one: Name, plain_other: Name, other: Name) {
+  claim if reads_as(one, plain_one)
+      and reads_as(other, plain_other)
+      and plain_one.resembles_closed_up(plain_other) {
+    one.resembles_closed_up(other)
+  }
+}
+
+spec fn reads_as(name: Name, plain: Name) -> Bool {
+  (name.has_article or not plain.has_article)
+    and every reading in plain.readings { name.readings.has(reading) }
 }
 
 proof fn notes_only_add_readings(plain: Str, noted: Str) {
   claim if Name.of(plain) is some(without) and Name.of(noted) is some(name) {
-    if only_adds_notes(folded(noted), folded(plain)) {
-      every reading in without.readings { name.readings.has(reading) }
-    }
+    if only_adds_notes(folded(noted), folded(plain)) { reads_as(name, without) }
   }
 }
 
