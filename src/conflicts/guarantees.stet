@@ -131,6 +131,32 @@ pub spec fn reviews_likeness(
   is_held_back(verdict) or not works_on(verdict, matter) or not is_doubtful
 }
 
+// True if a party to the matter has, or looks like, the barrister's name, or has a former one.
+pub spec fn is_party_to(held: Records, barrister: Name, matter: Matter) -> Bool {
+  edges = kinship.edges_of(held.former_names, held.families)
+  any party in matter.parties {
+    party.name.key == barrister.key
+      or are_same_party(edges, barrister.key, party.name.key)
+      or kinship.is_like(barrister, party.name)
+  }
+}
+
+// A barrister is held back from an instruction that may involve anyone in a current or recent
+// lawsuit of theirs, whatever the roles, and whoever is walled off.
+pub spec fn reviews_own_lawsuit(
+  held: Records,
+  verdict: Verdict,
+  party: Party,
+  earlier: Party,
+  matter: Matter,
+  today: time.Date,
+) -> Bool {
+  is_held_back(verdict)
+    or held.policy.age(matter.closed, today) == :past
+    or not is_party_to(held, verdict.barrister, matter)
+    or not (is_in_family(held, party, earlier.name) or may_be_party(held, party, earlier.name))
+}
+
 // True if the search links its party to no name in any matter, to no connection and to no
 // barrister.
 pub spec fn finds_nothing(search: Search, held: Records) -> Bool {

@@ -5,7 +5,7 @@ import ./chambers { Chambers }
 import ./guarantees {
   finds_nothing, has_own_ground, is_close_to, is_fair, is_held_back, mark_follows_reasons,
   protects_current_client, reasons_follow_matches, reviews_doubt, reviews_likeness,
-  sees_through_names,
+  reviews_own_lawsuit, sees_through_names,
 }
 import ./matches { Match }
 import ./names { Name }
@@ -94,6 +94,16 @@ pub fn screen(chambers: Chambers, instruction: Instruction) -> Screening {
     }
   } by {
     no_likeness_is_cleared(chambers, result)
+  }
+
+  claim every verdict in result.verdicts {
+    every party in instruction.parties {
+      every matter in held.matters {
+        every earlier in matter.parties {
+          reviews_own_lawsuit(held, verdict, party, earlier, matter, instruction.date)
+        }
+      }
+    }
   }
 
   // A bar always rests on the barrister's own records, and never on a colleague's or on a likeness.
