@@ -1,11 +1,9 @@
 # Notes
 
 ## Open questions
-- **What should happen if a barrister is walled off from their own matter?** The ticket on barriers
-  says that a matter's matches don't count against whoever is walled off from it, but rules 1, 2 and
-  4 outrank that. So the records are accepted, the matter counts against its own barristers as
-  before, and the officer's report says that the barrier has no effect. That goes for a review of
-  their own too, since it may end in a bar. Such records could be refused as a slip instead.
+- **Does a barrister's former name count as theirs when it's a party to a matter?** The ticket speaks
+  only of a name that's the same as or similar to a barrister's. By rule 6, their former names count
+  too, and so do their recorded second names. A company in their family doesn't.
 
 ## Rules that must always hold
 1. An uncertain name match goes to review, and is never silently cleared. Only the officer's answer
@@ -14,7 +12,8 @@
 3. The inquirer's explanation never contains another matter's name, parties or reference number. The
    report still lists every barrister, even one who is a party to another matter.
 4. Nobody may act against their own current client, whatever the policy says.
-5. Nobody is barred by a colleague's case or connection.
+5. Nobody is barred by a colleague's case or connection, unless they may be a party to that case and
+   the officer bars them.
 6. A party can't escape the check behind a former name or another company in its family.
 7. A slip in the records is refused, and never read as "no conflict".
 8. If two names match without their notes, they still match with a note on either or both, unless
@@ -33,6 +32,7 @@
 16. Records in which nobody is walled off give the reports and sheets that they gave before barriers
     could be recorded, apart from the matches, routes and reviews that have been added since.
 17. An answer never clears a link of one likeness that the officer wasn't shown.
+18. Being walled off never spares a barrister the review for a matter in which they're a party.
 
 ## Other rules
 - The default policy is the table in README.md. It isn't a statement of the Bar's code of conduct.
@@ -101,6 +101,9 @@
 - A colleague's matter doesn't count against a barrister who's in its `walled_off`, even if it would
   send them to review. That goes for an uncertain match too, since it wouldn't affect them once it
   was confirmed. It still sends the matter's own barristers to review, and the sheet asks who it is.
+  Rule 18 is the one exception.
+- Records that wall a barrister off from their own matter are accepted. It counts against them as
+  before, even for a review, and the officer is told that the barrier has no effect.
 - Under a barrister's reasons, the officer is told once of each matter that they're walled off from
   and that has a match, even a harmless one or one that was found to be different.
 - `walled_off` has to name barristers as the list of barristers does. A repeated name counts once.
@@ -123,6 +126,8 @@
 - Two answers to one question for one match are refused even if they agree, or have lapsed.
 - An answer to "May this barrister act?" lapses if the match is confirmed as something else or is no
   longer confirmed, or if the barrister is no longer listed by that name, as after taking silk.
+- The question on a barrister's own lawsuits is apart from their others, even for the same match. It
+  lists the names and roles under which they appear, and that answer alone lapses if those change.
 - If a change of policy means that a match no longer sends a barrister to review, their answer has
   no effect on it, but hasn't lapsed. The officer's report says so.
 - `worksheet` prints the answered questions first, in their order, even those that have lapsed. It

@@ -50,8 +50,18 @@ the match, and says:
 - Each matter has its own list. A connection has none, so a colleague's still counts.
 - **No barrier cures a barrister's own conflict.** If a matter walls off one of its own barristers,
   it counts against them as before, and the officer's report says that the barrier has no effect.
+- Nor does a barrier spare them the review for a matter to which they're a party.
 - A sheet doesn't ask whether a barrister may act because of a match that no longer counts against
   them. Changing `walled_off` makes no answer lapse.
+
+## A barrister's own lawsuit
+If a party to a current or recent matter, in any role, has a barrister's name or a similar one, every
+match in that matter sends that barrister to review, unless it's answered `different`. That's besides
+their other reasons, whether or not the roles clash, and even if they're walled off. Their former
+names count too. Nobody else's mark changes, and the inquirer gets the usual words. The officer sees:
+
+    Ben Cole: needs review
+      [1] needs review: colleague's matter 2026/1: Ben Cole may be a party, as Mr Benjamin Cole (client)
 
 ## A review, from start to finish
 In the demo, Ben Cole and Clara Okafor need review.
@@ -115,6 +125,7 @@ its match:
 | Who is this? | one party's uncertain matches to one recorded name | `different`, `same_party`, `same_family` |
 | May this barrister act? | their own certain or confirmed matches that send them to review | `may_act`, `barred` |
 | May this barrister act? | the same, of their colleagues' matches | `may_act`, `needs_barrier` |
+| May this barrister act? | certain or confirmed matches in a matter to which they may be a party | `may_act`, `barred` |
 
 - **An uncertain match shows every link of one likeness,** with any former names and family ties on
   either side of it. If Orbit plc owns Zenith Marina Ltd and Zenith Marine Ltd, "Zenith Marine" has

@@ -2,8 +2,9 @@
 import time
 import ./names { Name }
 
-// "Who is this?", or "May this barrister act?" of either kind of match.
-pub type Topic = identity | own_matches_of(Name) | colleagues_matches_for(Name)
+// "Who is this?", or "May this barrister act?" of their own matches, of their colleagues', or of
+// those in matters to which they may be a party.
+pub type Topic = identity | own_matches_of(Name) | colleagues_matches_for(Name) | lawsuits_of(Name)
 
 pub table Decision | meaning: Str {
   different        | "someone else, so the match affects nobody"
@@ -18,7 +19,7 @@ pub table Decision | meaning: Str {
 pub fn Topic.offers(self, decision: Decision) -> Bool {
   match self {
     :identity => decision is :different | :same_party | :same_family
-    :own_matches_of(_) => decision is :may_act | :barred
+    :own_matches_of(_) | :lawsuits_of(_) => decision is :may_act | :barred
     :colleagues_matches_for(_) => decision is :may_act | :needs_barrier
   }
 }
@@ -30,6 +31,7 @@ pub fn Topic.is_same_as(self, other: Topic) -> Bool {
     :identity => other is :identity
     :own_matches_of(one) => other is :own_matches_of(two) and one.key == two.key
     :colleagues_matches_for(one) => other is :colleagues_matches_for(two) and one.key == two.key
+    :lawsuits_of(one) => other is :lawsuits_of(two) and one.key == two.key
   }
 }
 

@@ -53,6 +53,8 @@ pub Mistake is Shown {
 pub type Chambers { pub readonly records: Records, pub readonly register: Register }
   // Every matter is somebody's own.
   claim every matter in @records.matters { is_assigned(matter, @records.barristers) }
+  // A reference picks out one matter.
+  claim @records.matters.all_distinct(matter => matter.reference)
   // Whoever acts against someone acts for someone.
   claim every matter in @records.matters { has_client_if_opposed(matter) }
   // No two barristers have the same name, so nobody's connection counts as another's own.

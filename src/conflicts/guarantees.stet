@@ -2,11 +2,11 @@
 import time
 import ./chambers { Records }
 import ./kinship { are_family, are_same_party }
-import ./matches { Match }
+import ./matches { Ground, Match }
 import ./names { Name }
 import ./policy { Policy, Status }
 import ./records { Barrister, Matter, Party }
-import ./screening { Screening, Verdict }
+import ./screening { Reason, Screening, Verdict }
 import ./search { Certainty, Link, Search }
 
 pub spec fn is_held_back(verdict: Verdict) -> Bool { verdict.status is :needs_review | :barred }
@@ -230,20 +230,54 @@ pub spec fn mark_follows_reasons(verdict: Verdict) -> Bool {
       or any reason in verdict.reasons { reason.status == verdict.status })
 }
 
-// Each match that affects the barrister is a reason, just once, and there are no other reasons.
+// Each match is a reason just once for each ground on which it affects the barrister, and there are
+// no other reasons.
 pub spec fn reasons_follow_matches(rules: Policy, verdict: Verdict, found: [Match]) -> Bool {
   reasons = verdict.reasons
   (every reason in reasons {
-    found.get(reason.match_index) is some(one) and reason.status == effect(rules, verdict, one)
+    found.get(reason.match_index) is some(one)
+      and reason.status == effect(rules, verdict, one, reason.ground)
   })
-    and (every at, one in found {
-      effect(rules, verdict, one) == :clear or any reason in reasons { reason.match_index == at }
-    })
-    and every at in 1..reasons.size { reasons[at - 1].match_index < reasons[at].match_index }
+    and has_reasons_on(:policy, rules, verdict, found)
+    and has_reasons_on(:lawsuit, rules, verdict, found)
+    and every at in 1..reasons.size { comes_before(reasons[at - 1], reasons[at]) }
 }
 
-// What a match means for a barrister, with whatever answers it has.
-pub spec fn effect(rules: Policy, verdict: Verdict, one: Match) -> Status {
+spec fn has_reasons_on(ground: Ground, rules: Policy, verdict: Verdict, found: [Match]) -> Bool {
+  every at, one in found {
+    effect(rules, verdict, one, ground) == :clear
+      or any reason in verdict.reasons { reason.match_index == at and reason.ground == ground }
+  }
+}
+
+spec fn comes_before(one: Reason, other: Reason) -> Bool {
+  if one.ground == other.ground {
+    one.match_index < other.match_index
+  } else {
+    one.ground == :policy
+  }
+}
+
+// What a match means for a barrister on one ground, with whatever answers it has.
+pub spec fn effect(rules: Policy, verdict: Verdict, one: Match, ground: Ground) -> Status {
+  if ground == :lawsuit {
+    effect_of_lawsuit(verdict, one)
+  } else {
+    effect_by_policy(rules, verdict, one)
+  }
+}
+
+// Neither the roles, the policy nor a barrier comes into it.
+spec fn effect_of_lawsuit(verdict: Verdict, one: Match) -> Status {
+  certainty = one.certainty() else return :clear
+  if not one.is_in_lawsuit_of(verdict.barrister) { return :clear }
+
+  ruling = one.ruling_for(verdict.barrister, :lawsuit)
+  if ruling is none or certainty == :uncertain { return :needs_review }
+  if ruling == :may_act { :clear } else { :barred }
+}
+
+spec fn effect_by_policy(rules: Policy, verdict: Verdict, one: Match) -> Status {
   certainty = one.certainty() else return :clear
   is_own = any holder in one.holders { holder.key == verdict.barrister.key }
   if not is_own and is_among(verdict, one.walled_off) { return :clear }
@@ -254,7 +288,7 @@ pub spec fn effect(rules: Policy, verdict: Verdict, one: Match) -> Status {
     rules.colleague_status(one.concern, certainty)
   }
 
-  ruling = one.ruling_for(verdict.barrister)
+  ruling = one.ruling_for(verdict.barrister, :policy)
   if ruling is none or certainty == :uncertain or usual != :needs_review { return usual }
   if ruling == :may_act { :clear } else if is_own { :barred } else { :needs_barrier }
 }

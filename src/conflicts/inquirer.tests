@@ -26,5 +26,11 @@ test "a connection can't be told from a matter" {
 
 test "a barrister who is a party to another matter is listed like any other" {
   own_case = matter("M-1", ["Asha Rao"], [("Acme Ltd", :client), ("Ben Cole", :opponent)])
-  expect told(barrister("Asha Rao"), [own_case]) == barred_and_barrier
+  expect told(barrister("Asha Rao"), [own_case]) == """
+    Asha Rao: barred
+      This barrister is unable to act. We can't give the reason.
+    Ben Cole: needs review
+      Our conflicts officer must look further before we can answer.
+
+    """
 }

@@ -13,7 +13,12 @@ pub fn standings(screened: Screening) -> List<Standing> {
   for one in screened.matches {
     if one.identity is some(answer) { counting[Snapshot.of(one, :uncertain)] = [answer] }
     if not one.rulings.is_empty() and one.certainty() is some(certainty) {
-      counting[Snapshot.of(one, certainty)] = one.rulings
+      counting[Snapshot.of(one, certainty)] =
+        one.rulings.filter(ruling => ruling.topic is not :lawsuits_of(_))
+      for ruling in one.rulings {
+        if ruling.topic is not :lawsuits_of(_) { continue }
+        counting[Snapshot.under(ruling.topic, one, certainty)] = [ruling]
+      }
     }
   }
 

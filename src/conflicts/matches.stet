@@ -3,6 +3,7 @@ import json { Json }
 import time
 import ./answers { Answer, Decision, Topic }
 import ./chambers { Chambers, Records }
+import ./litigants { Litigant, Member }
 import ./names { Name }
 import ./policy { Concern }
 import ./records { Barrister, Connection, Instruction, Matter, Party, Role, Tie }
@@ -25,6 +26,8 @@ pub data Match {
   holders: List<Name>,
   // Those who are walled off from its matter. It's no part of a snapshot, so no answer rests on it.
   walled_off: List<Name> = [],
+  // Those who are, or may be, parties to its matter, if that's current or recent.
+  litigants: List<Litigant> = [],
   // This is none if the roles don't clash, as when a client comes back.
   concern: Concern?,
   // The officer's answers that count for it: to "Who is this?", and to "May this barrister act?".
@@ -40,6 +43,19 @@ pub fn Match.is_walled_off_from(self, barrister: Name) -> Bool {
   @walled_off.any(name => name.key == barrister.key)
 }
 
+pub fn Match.is_in_lawsuit_of(self, barrister: Name) -> Bool {
+  @litigants.any(one => one.barrister.key == barrister.key)
+}
+
+// Says that the barrister is or may be a party, and under what name, for each name that they have.
+pub fn Match.lawsuit_phrases(self, barrister: Name) -> List<Text> {
+  @litigants.filter_map(one => {
+    if one.barrister.key != barrister.key { return none }
+    verb = if one.is_certain { "is" } else { "may be" }
+    "{one.barrister} {verb} a party, as {one.party.name} ({one.party.role.phrase})"
+  })
+}
+
 // Takes the officer's answer into account. Returns none if they found it to be someone else.
 pub fn Match.certainty(self) -> Certainty? {
   if @link.certainty != :uncertain { return @link.certainty }
@@ -51,17 +67,24 @@ pub fn Match.certainty(self) -> Certainty? {
   }
 }
 
-// True if `topic` is the "May this barrister act?" under which this match would be listed for them.
+// True if `topic` is a "May this barrister act?" under which this match would be listed for them.
 pub fn Match.comes_under(self, topic: Topic, barrister: Name) -> Bool {
   match topic {
     :identity => false
     :own_matches_of(name) => name.key == barrister.key and @is_held_by(barrister)
     :colleagues_matches_for(name) => name.key == barrister.key and not @is_held_by(barrister)
+    :lawsuits_of(name) => name.key == barrister.key and @is_in_lawsuit_of(barrister)
   }
 }
 
-pub fn Match.ruling_for(self, barrister: Name) -> Decision? {
-  @rulings.first_where(ruling => @comes_under(ruling.topic, barrister))?.decision
+// A match can count against a barrister twice: as the policy says, and as a party to its matter.
+pub type Ground = policy | lawsuit
+
+pub fn Match.ruling_for(self, barrister: Name, ground: Ground) -> Decision? {
+  @rulings.first_where(ruling => {
+    @comes_under(ruling.topic, barrister)
+      and (ruling.topic is :lawsuits_of(_)) == (ground == :lawsuit)
+  })?.decision
 }
 
 pub spec fn Match.is_unanswered(self) -> Bool { @identity is none and @rulings.is_empty() }
@@ -215,7 +238,26 @@ pub fn find(chambers: Chambers, instruction: Instruction) -> List<Match> {
     found.append(of_party(chambers, instruction.date, party, search))
   }
 
-  found
+  with_litigants(chambers, instruction.date, found)
+}
+
+// Each matter that has a match is looked through once, however many it has.
+fn with_litigants(chambers: Chambers, today: time.Date, found: [Match]) -> List<Match> {
+  held = chambers.records
+  members = held.barristers.map(barrister => Member.of(chambers.register, barrister.name))
+  matched = Set.of(found.map(one => one.reference()))
+  var by_reference = Map<Text?, List<Litigant>>()
+  for matter in held.matters {
+    if matched.has(matter.reference) and held.policy.age(matter.closed, today) != :past {
+      by_reference[matter.reference] = litigants.among(members, matter.parties)
+    }
+  }
+
+  found.map(one => Match { ..one, litigants: by_reference.get(one.reference()) else [] })
+}
+
+fn Match.reference(self) -> Text? {
+  if @source is :matter(shown) { shown.reference } else { none }
 }
 
 fn of_party(chambers: Chambers, today: time.Date, party: Party, search: Search) -> List<Match> {

@@ -261,10 +261,14 @@ fn World.possible_links(self, party: Int) -> List<Int> {
   })
 }
 
+fn World.is_past(self, case: Case) -> Bool {
+  (case.closed else @today) + (@lookback_years else 6) * 10000 < @today
+}
+
 fn World.row_of_case(self, now: Role, earlier: Role, case: Case) -> Row {
   closed = case.closed else @today
   is_current = closed >= @today
-  is_past = closed + (@lookback_years else 6) * 10000 < @today
+  is_past = @is_past(case)
   if now == earlier and now is :client | :opponent { return :harmless }
   if now == :opponent and earlier == :client {
     if is_current { return :against_current_client }
@@ -287,7 +291,24 @@ table row_of_tie(tie: Tie) -> Row {
 }
 
 // A place in the records, and what it would mean if a party were found there.
-data Place { entity: Int, label: Text, holders: List<Int>, walled_off: List<Int> = [], row: Row }
+data Place {
+  entity: Int,
+  label: Text,
+  holders: List<Int>,
+  walled_off: List<Int> = [],
+  row: Row,
+  // All of the matter's parties, if it's current or recent.
+  live_parties: List<Mention> = [],
+}
+
+// Returns each of the place's parties who may be the member, and whether they certainly are.
+fn World.appearances(self, member: Int, place: Place) -> List<(Mention, Bool)> {
+  bridges = namesakes.filter(((a, b)) => @is_registered(a) and @is_registered(b))
+  names = World { ..self, renamed: @renamed + bridges }.closure(member, false)
+  place.live_parties
+    .filter(party => names.any(one => are_similar(one, party.entity)))
+    .map(party => (party, @closure(member, false).has(party.entity)))
+}
 
 // Nobody can be shielded from their own matter.
 fn Place.shields(self, member: Int) -> Bool { @walled_off.has(member) and not @holders.has(member) }
@@ -302,6 +323,7 @@ fn World.places(self, role: Role) -> List<Place> {
         holders: case.holders,
         walled_off: case.walled_off,
         row: @row_of_case(role, earlier.role, case),
+        live_parties: if @is_past(case) { [] } else { case.parties },
       })
     }
   }
@@ -330,6 +352,8 @@ data Finding {
   holders: List<Int>,
   certainty: Text,
   marks: List<Int>,
+  // The members whom it also sends to review, as parties to its matter.
+  litigants: List<Int> = [],
 }
 
 fn World.certainty(self, party: Int, entity: Int) -> Str {
@@ -359,7 +383,8 @@ fn World.findings(self) -> List<Finding> {
       })
 
       Place { entity, label, holders, .. } = place
-      found.push(Finding { party, entity, label, holders, certainty, marks })
+      litigants = everyone[..members.size].filter(at => not @appearances(at, place).is_empty())
+      found.push(Finding { party, entity, label, holders, certainty, marks, litigants })
     }
   }
 
@@ -367,7 +392,8 @@ fn World.findings(self) -> List<Finding> {
 }
 
 fn worst_mark(found: [Finding], member: Int) -> Int {
-  found.map(finding => finding.marks[member]).max() else 0
+  as_party = if found.any(finding => finding.litigants.has(member)) { 2 } else { 0 }
+  max(found.map(finding => finding.marks[member]).max() else 0, as_party)
 }
 
 // Looks past any note that `spelled` added.
@@ -392,7 +418,11 @@ fn findings_of(screened: Screening) -> List<Finding> {
 
   for member, verdict in screened.verdicts {
     for reason in verdict.reasons {
-      found[reason.match_index].marks[member] += Int(reason.status)
+      edit finding = found[reason.match_index]
+      match reason.ground {
+        :policy => finding.marks[member] += Int(reason.status)
+        :lawsuit => finding.litigants.push(member)
+      }
     }
   }
 
@@ -506,10 +536,13 @@ test "the officer is shown each reason once, with the one that sets the mark fir
     expected.push("{written}: {Status.all[worst_mark(found, member)].phrase}")
     if worst_mark(found, member) == 0 { expected.push("  no match affects this barrister") }
     for mark in reverse 1..=3 {
-      for at, finding in found {
-        if finding.marks[member] != mark { continue }
-        whose = if finding.holders.has(member) { "own" } else { "colleague's" }
-        expected.push("  [{at + 1}] {Status.all[mark].phrase}: {whose} ")
+      for is_as_party in [false, true] {
+        for at, finding in found {
+          as_party = if finding.litigants.has(member) { 2 } else { 0 }
+          if mark != (if is_as_party { as_party } else { finding.marks[member] }) { continue }
+          whose = if finding.holders.has(member) { "own" } else { "colleague's" }
+          expected.push("  [{at + 1}] {Status.all[mark].phrase}: {whose} ")
+        }
       }
     }
 
@@ -592,7 +625,14 @@ fn World.standing(self, screened: Screening) -> List<Stood> {
 }
 
 // A question on one match. `member` is none for "Who is this?".
-data Asked { member: Int?, is_own: Bool, stood: Stood, certainty: Certainty }
+data Asked {
+  member: Int?,
+  is_own: Bool,
+  stood: Stood,
+  certainty: Certainty,
+  // How the member appears in the matter, if that's what the question is about.
+  as_party: List<(Mention, Bool)>? = none,
+}
 
 fn who_is(stood: Stood) -> Asked {
   Asked { member: none, is_own: false, stood, certainty: :uncertain }
@@ -605,15 +645,37 @@ fn may_act(member: Int, stood: Stood, certainty: Certainty) -> Asked {
 fn Asked.question(self, found: Match) -> Question {
   about: Topic = match @member {
     none => :identity
+    some(at) if @as_party is not none => :lawsuits_of(name(members[at]))
     some(at) if @is_own => :own_matches_of(name(members[at]))
     some(at) => :colleagues_matches_for(name(members[at]))
   }
 
-  Question { about, matches: [Snapshot.of(found, @certainty)] }
+  lawsuit = @as_party.map(all => all.map(((party, is_certain)) => {
+    (who, verb) = (members[@member else 0], if is_certain { "is" } else { "may be" })
+    "{who} {verb} a party, as {entities[party.entity].0} ({party.role.phrase})"
+  }))
+
+  Question { about, matches: [Snapshot { ..Snapshot.of(found, @certainty), lawsuit }] }
 }
 
 // The marks, the answers that haven't lapsed, and the open questions with their matches' positions.
 data Outcome { marks: List<Int>, standing: List<Asked> = [], open: List<(Asked, Int)> = [] }
+
+// `usual` is the mark if there's no answer.
+fn Outcome.add(edit self, asked: Asked, at: Int, usual: Int, said: Map<Asked, Text>) {
+  var mark = usual
+  if asked.certainty != :uncertain { @standing.push(asked) }
+  if asked.certainty != :uncertain and mark == 2 {
+    if said.get(asked) is some(word) {
+      mark = mark_names.find(word.replace("may_act", "clear")) else panic("it's a mark")
+    } else {
+      @open.push((asked, at))
+    }
+  }
+
+  member = asked.member else panic("it's about a barrister")
+  @marks[member] = max(@marks[member], mark)
+}
 
 fn World.outcome(self, screened: Screening, said: Map<Asked, Text>) -> Outcome {
   places = findings_of(screened).map(finding => @place_of(finding))
@@ -628,19 +690,19 @@ fn World.outcome(self, screened: Screening, said: Map<Asked, Text>) -> Outcome {
     }
 
     for member in 0..members.size {
-      asked = may_act(member, stood, certainty)
-      var mark = @mark(certainty.name, stood.row, asked.is_own)
-      if certainty != :uncertain { outcome.standing.push(asked) }
-      if places[at].shields(member) { continue }
-      if certainty != :uncertain and mark == 2 {
-        if said.get(asked) is some(word) {
-          mark = mark_names.find(word.replace("may_act", "clear")) else panic("it's a mark")
-        } else {
-          outcome.open.push((asked, at))
-        }
+      usual = may_act(member, stood, certainty)
+      by_policy = if places[at].shields(member) {
+        0
+      } else {
+        @mark(certainty.name, stood.row, usual.is_own)
       }
 
-      outcome.marks[member] = max(outcome.marks[member], mark)
+      outcome.add(usual, at, by_policy, said)
+
+      as_party = @appearances(member, places[at])
+      if not as_party.is_empty() {
+        outcome.add(Asked { ..usual, is_own: true, as_party }, at, 2, said)
+      }
     }
   }
 
@@ -651,13 +713,16 @@ fn World.outcome(self, screened: Screening, said: Map<Asked, Text>) -> Outcome {
 // Answers some questions that a sheet would ask, and more that it wouldn't.
 fn World.draw_answers(self, edit rng: random.Rng, edit said: Map<Asked, Text>, edit form: Form) {
   screened = @screen([], edit rng)
+  places = findings_of(screened).map(finding => @place_of(finding))
   for at, stood in @standing(screened) {
-    for _ in 0..8 {
+    for _ in 0..11 {
       (member, certainty) = (rng.below(members.size), pick(edit rng, Certainty.all))
-      asked = match rng.below(8) {
+      as_party = @appearances(member, places[at])
+      asked = match rng.below(11) {
         0 => who_is(stood)
         1 => Asked { ..who_is(stood), certainty }
         2 => Asked { member, is_own: not stood.holders.has(member), stood, certainty }
+        3..=5 => Asked { member, is_own: true, stood, certainty, as_party }
         else => may_act(member, stood, certainty)
       }
 
@@ -759,8 +824,10 @@ test "a barrier only drops that barrister's reasons from a colleague's matter" (
       if other != member or case.holders.has(member) {
         expect after.verdicts[other] == was
       } else {
-        expect after.verdicts[other].reasons
-          == was.reasons.filter(reason => not found[reason.match_index].label.ends_with(" M-{at}"))
+        expect after.verdicts[other].reasons == was.reasons.filter(
+          reason => reason.ground == :lawsuit
+            or not found[reason.match_index].label.ends_with(" M-{at}")
+        )
       }
     }
 

@@ -75,6 +75,10 @@ fn describe_match(rules: Policy, number: Int, found: Match) -> Text {
         and not screening.takes_ruling(rules, barrister, found) {
       text.add(line("    This has no effect, since the match doesn't send them to review"))
     }
+
+    if ruling.topic is :lawsuits_of(barrister) {
+      for phrase in found.lawsuit_phrases(barrister) { text.add(line("    {phrase}")) }
+    }
   }
 
   text
@@ -83,7 +87,8 @@ fn describe_match(rules: Policy, number: Int, found: Match) -> Text {
 fn describe_answer(answer: Answer) -> Text {
   question = match answer.topic {
     :identity => Text("Who is this?")
-    :own_matches_of(barrister) | :colleagues_matches_for(barrister) => "May {barrister} act?"
+    :own_matches_of(barrister) | :colleagues_matches_for(barrister) | :lawsuits_of(barrister) =>
+      "May {barrister} act?"
   }
 
   line("{question} {answer.decision.name} ({answer.author}, {answer.date}): {answer.reason}")
@@ -96,6 +101,7 @@ fn describe_lapses(standing: Standing) -> Text {
   for at in standing.lapsed {
     listed = standing.reply.matches[at]
     text.add("- " + entry(listed, listed.certainty) + line("  concern: {listed.concern}"))
+    for phrase in (listed.lawsuit else []) { text.add(line("  {phrase}")) }
   }
 
   text
@@ -130,10 +136,15 @@ fn describe_reason(screened: Screening, verdict: Verdict, reason: Reason) -> Tex
     :in_person => "name"
   }
 
-  (concern, certainty) = (found.concern_phrase(), found.certainty())
+  certainty = found.certainty()
   doubt = if certainty == :same_party { "" } else { " ({certainty_phrase(certainty)})" }
+  concern = match reason.ground {
+    :policy => found.concern_phrase()
+    :lawsuit => found.lawsuit_phrases(verdict.barrister).join("; ")
+  }
+
   is_ruled = reason.status != :needs_review
-    and screening.takes_ruling(screened.rules, verdict.barrister, found)
+    and screening.takes_ruling(screened.rules, verdict.barrister, found, reason.ground)
   mark = reason.status.phrase + if is_ruled { " by the officer's answer" } else { "" }
   line("  [{reason.match_index + 1}] {mark}: {whose} {record}: {concern}{doubt}")
 }

@@ -443,3 +443,65 @@ test "a barrister's lawsuit counts though the roles don't clash, until it's past
 
   expect Desk.new(lawsuit(litigant), "Vale Bakery Ltd").marks() == [:clear, :clear, :clear]
 }
+
+test "the officer is told under what name a barrister is, or may be, a party" {
+  (litigant, verb) = each(
+    ("BEN COLE", "is"),
+    ("Ben Marsh", "is"),
+    ("Mr Benjamin Cole", "may be"),
+    ("Mr Benjamin Marsh", "may be"),
+    ("Kestrel Mediation", "may be"),
+  )
+
+  former_names: List<register.Renaming> = [
+    renaming("Ben Cole", ["Ben Marsh"]),
+    renaming("Ben Cole t/a Kestrel Mediation", []),
+  ]
+  var desk = for_zenith(Records { ..lawsuit(litigant), former_names })
+  told = "Ben Cole {verb} a party, as {litigant} (client)"
+  reviewed = desk.reviewed()
+  expect officer.explanation(reviewed, reviewed.verdicts[1]).lines() == [
+    "  [1] needs review: colleague's matter 2026/1: {told}",
+    "  [1] needs a barrier: colleague's matter 2026/1: acting for a current opponent",
+  ]
+
+  expect desk.form.questions[1].matches[0].lawsuit == [told]
+  desk.answer(1, "barred")
+  report = officer.report(desk.reviewed())
+  expect report.contains("  May Ben Cole act? barred{signed}\n    {told}\n")
+  expect report.contains("[1] barred by the officer's answer: colleague's matter 2026/1: {told}\n")
+}
+
+test "who a party is has to be settled before a barrister's lawsuit is asked about" {
+  var desk = Desk.new(lawsuit())
+  expect desk.marks() == [:needs_review, :needs_review, :clear] and desk.reprint().size == 1
+  desk.answer(0, "different")
+  expect desk.marks() == [:clear, :clear, :clear]
+  word = each("same_party", "same_family")
+  desk.answer(0, word)
+  expect desk.marks() == [:clear, :needs_review, :clear] and desk.reprint() == [word, as_party]
+}
+
+test "an answer on a lawsuit replaces no other review, and no other answer replaces it" {
+  var held = lawsuit()
+  held.matters[0].barristers = [name(each("Ben Cole", "Asha Rao"))]
+  held.policy.for_current_opponent = Rule { own: :needs_review, colleague: :needs_review }
+  var desk = for_zenith(held)
+  expect desk.reprint()[2] == as_party
+
+  first = each(1, 2)
+  desk.answer(first, "may_act")
+  expect desk.marks() == all_in_review
+  desk.answer(3 - first, "may_act")
+  expect desk.marks() == [:needs_review, :clear, :needs_review] and desk.lapsed() == []
+}
+
+test "only the answer on a lawsuit lapses if the barrister is named in it another way" {
+  var desk = for_zenith(lawsuit("B. Cole"))
+  for at in 0..2 { desk.answer(at, "may_act") }
+  expect desk.marks() == [:clear, :needs_barrier, :needs_barrier]
+
+  desk.held = lawsuit()
+  expect desk.marks() == [:clear, :needs_review, :needs_barrier]
+  expect desk.lapsed() == ["May Ben Cole act? may_act"]
+}

@@ -1,7 +1,7 @@
 // What no sheet can do. Each of these holds a review against the screening that had no sheet.
 import ./chambers { Chambers }
 import ./guarantees { effect, mark_follows_reasons, reasons_follow_matches }
-import ./matches { Match }
+import ./matches { Ground, Match }
 import ./policy { Policy }
 import ./records { Instruction }
 import ./screening { Screening, Verdict, review, screen }
@@ -67,12 +67,15 @@ pub proof fn answers_only_settle_reviews(
   }
 }
 
-// Nobody is barred by a colleague's match, or given a barrier for their own.
+// Nobody is barred by a colleague's match, or given a barrier for their own. Being a party to its
+// matter counts as their own.
 pub proof fn bars_stay_personal(chambers: Chambers, instruction: Instruction, sheet: Sheet) {
   claim if review(chambers, instruction, sheet) returns after {
     every verdict in after.verdicts {
       every reason in verdict.reasons {
-        is_own = after.matches[reason.match_index].is_held_by(verdict.barrister)
+        one = after.matches[reason.match_index]
+        is_own = one.is_held_by(verdict.barrister)
+          or (reason.ground == :lawsuit and one.is_in_lawsuit_of(verdict.barrister))
         if is_own { reason.status != :needs_barrier } else { reason.status != :barred }
       }
     }
@@ -97,8 +100,11 @@ proof fn for_one_barrister(
   claim is_safeguarded(was, now, before, sheet)
 
   prove every at, one in before {
-    if effect(rules, was, one) is :barred | :needs_barrier or not is_listed(before, at, sheet) {
-      effect(rules, now, after[at]) == effect(rules, was, one)
+    every ground: Ground {
+      if effect(rules, was, one, ground) is :barred | :needs_barrier
+          or not is_listed(before, at, sheet) {
+        effect(rules, now, after[at], ground) == effect(rules, was, one, ground)
+      }
     }
   }
 
@@ -116,7 +122,7 @@ proof fn reasons_carry_over(
   require found.size == others.size and mark_follows_reasons(one)
   require reasons_follow_matches(rules, one, found) and reasons_follow_matches(rules, other, others)
   claim every reason in one.reasons {
-    if effect(rules, other, others[reason.match_index]) == reason.status {
+    if effect(rules, other, others[reason.match_index], reason.ground) == reason.status {
       other.reasons.has(reason)
     }
   }

@@ -7,7 +7,7 @@ import ./guarantees {
   protects_current_client, reasons_follow_matches, reviews_doubt, reviews_likeness,
   reviews_own_lawsuit, sees_through_names,
 }
-import ./matches { Match }
+import ./matches { Ground, Match }
 import ./names { Name }
 import ./policy { Policy, Status }
 import ./records { Instruction }
@@ -15,7 +15,7 @@ import ./search { Search }
 import ./sheets { Reply, Sheet }
 
 // What one match means for one barrister. `match_index` is a position in the screening's matches.
-pub data Reason { match_index: Size, status: Status }
+pub data Reason { match_index: Size, status: Status, ground: Ground = :policy }
 
 // `status` is that of the most serious reason.
 pub data Verdict { barrister: Name, status: Status, reasons: List<Reason> }
@@ -164,26 +164,37 @@ fn judge(rules: Policy, barrister: Name, found: [Match]) -> Verdict {
   // The mark is the most serious that any match calls for.
   claim result.barrister == barrister
   claim every one in found {
-    Int(status_from(rules, barrister, one)) <= Int(result.status)
+    every ground: Ground {
+      Int(status_from(rules, barrister, one, ground)) <= Int(result.status)
+    }
   }
 
-  claim result.status == :clear
-    or any one in found { status_from(rules, barrister, one) == result.status }
+  claim result.status == :clear or any one in found {
+    any ground: Ground { status_from(rules, barrister, one, ground) == result.status }
+  }
+
   claim if every one in found { one.is_unanswered() } { is_fair(rules, result, found) }
   claim mark_follows_reasons(result) and reasons_follow_matches(rules, result, found)
 
-  var worst: Status = :clear, reasons = List<Reason>()
-  for match_index, one in found {
-    status = status_from(rules, barrister, one)
-    if status != :clear { reasons.push(Reason { match_index, status }) }
-    if Int(status) > Int(worst) { worst = status }
-  }
-
+  reasons =
+    reasons_on(:policy, rules, barrister, found) + reasons_on(:lawsuit, rules, barrister, found)
+  worst: Status = reasons.max_by(reason => Int(reason.status))?.status else :clear
   Verdict { barrister, status: worst, reasons }
 }
 
-fn status_from(rules: Policy, barrister: Name, found: Match) -> Status {
-  if found.ruling_for(barrister) is some(decision) and takes_ruling(rules, barrister, found) {
+fn reasons_on(ground: Ground, rules: Policy, barrister: Name, found: [Match]) -> List<Reason> {
+  var reasons = List<Reason>()
+  for match_index, one in found {
+    status = status_from(rules, barrister, one, ground)
+    if status != :clear { reasons.push(Reason { match_index, status, ground }) }
+  }
+
+  reasons
+}
+
+fn status_from(rules: Policy, barrister: Name, found: Match, ground: Ground) -> Status {
+  if found.ruling_for(barrister, ground) is some(decision)
+      and takes_ruling(rules, barrister, found, ground) {
     match decision {
       :may_act => :clear
       :needs_barrier => :needs_barrier
@@ -191,18 +202,26 @@ fn status_from(rules: Policy, barrister: Name, found: Match) -> Status {
       :different | :same_party | :same_family => panic("a ruling doesn't say who someone is")
     }
   } else {
-    status_by_policy(rules, barrister, found)
+    status_before_ruling(rules, barrister, found, ground)
   }
 }
 
 // A ruling only replaces a review, and never one that comes from doubt about who this is.
-pub fn takes_ruling(rules: Policy, barrister: Name, found: Match) -> Bool {
-  found.certainty() != :uncertain and status_by_policy(rules, barrister, found) == :needs_review
+pub fn takes_ruling(
+  rules: Policy,
+  barrister: Name,
+  found: Match,
+  ground: Ground = :policy,
+) -> Bool {
+  found.certainty() != :uncertain
+    and status_before_ruling(rules, barrister, found, ground) == :needs_review
 }
 
-fn status_by_policy(rules: Policy, barrister: Name, found: Match) -> Status {
+fn status_before_ruling(rules: Policy, barrister: Name, found: Match, ground: Ground) -> Status {
   certainty = found.certainty() else return :clear
-  if found.is_held_by(barrister) {
+  if ground == :lawsuit {
+    if found.is_in_lawsuit_of(barrister) { :needs_review } else { :clear }
+  } else if found.is_held_by(barrister) {
     // No barrier cures a conflict of their own, even if the records wall them off from it.
     rules.own_status(found.concern, certainty)
   } else if found.is_walled_off_from(barrister) {

@@ -2,7 +2,7 @@
 import json
 import time
 import unicode
-import ./answers { Answer, Decision }
+import ./answers { Answer, Decision, Topic }
 import ./forms { Form, Question }
 import ./matches { Match }
 import ./names { Name }
@@ -175,13 +175,30 @@ pub fn Sheet.with_answers(self, found: Match, members: [Barrister]) -> Match {
 
   // Whether a barrister may act is asked of a match as it was confirmed.
   certainty = one.certainty() else return one
-  if certainty != :uncertain
-      and @answers_by_match.get(Snapshot.of(found, certainty)) is some(given) {
-    one.rulings =
-      given.filter(answer => members.any(member => found.comes_under(answer.topic, member.name)))
+  if certainty == :uncertain { return one }
+  if @answers_by_match.get(Snapshot.of(found, certainty)) is some(given) {
+    one.rulings = given.filter(answer => {
+      answer.topic is not :lawsuits_of(_)
+        and members.any(member => found.comes_under(answer.topic, member.name))
+    })
   }
 
+  one.rulings += members.filter_map(member => @ruling_on_lawsuit(member.name, found, certainty))
   one
+}
+
+fn Sheet.ruling_on_lawsuit(
+  self,
+  barrister: Name,
+  found: Match,
+  certainty: Certainty,
+) -> Frozen<Answer>? {
+  claim if result is some(answer) { @lists(answer, found, certainty) }
+
+  if not found.is_in_lawsuit_of(barrister) { return none }
+  topic = Topic.lawsuits_of(barrister)
+  given = try @answers_by_match.get(Snapshot.under(topic, found, certainty))
+  given.first_where(answer => answer.topic.is_same_as(topic))
 }
 
 // Fails unless the sheet was made for an instruction with this name and these clients.

@@ -1,6 +1,7 @@
 // A match as it stands: its concern, and all that its entry in the officer's report is made from.
 //
 // A sheet lists these, and an answer only counts for a match whose snapshot is still equal.
+import ./answers { Topic }
 import ./matches { Match, Source }
 import ./records { Role }
 import ./register { Step }
@@ -17,6 +18,8 @@ pub data Snapshot {
   source: Source,
   barristers: List<Text>,
   concern: Text,
+  // How the barrister appears in the matter. Only a question on their lawsuits has this.
+  lawsuit: List<Text>? = none,
 }
 
 pub spec fn Snapshot.is_of(self, found: Match, certainty: Certainty) -> Bool {
@@ -45,6 +48,17 @@ pub fn Snapshot.of(found: Match, certainty: Certainty) -> Snapshot {
     barristers: found.holders.map(holder => holder.written),
     concern: found.concern_phrase(),
   }
+}
+
+// Returns the match as a question on `topic` lists it.
+pub fn Snapshot.under(topic: Topic, found: Match, certainty: Certainty) -> Snapshot {
+  claim result.is_of(found, certainty) and result.lawsuit == lawsuit_under(topic, found)
+
+  Snapshot { ..Snapshot.of(found, certainty), lawsuit: lawsuit_under(topic, found) }
+}
+
+pub fn lawsuit_under(topic: Topic, found: Match) -> List<Text>? {
+  if topic is :lawsuits_of(barrister) { found.lawsuit_phrases(barrister) } else { none }
 }
 
 fn in_words(route: [Step]) -> List<Text> { route.map(step => "{step.relation.phrase} {step.to}") }

@@ -57,18 +57,24 @@ fn who_is_this(found: [Match]) -> List<Question> {
 fn may_they_act(verdict: Verdict, found: [Match]) -> List<Question> {
   if verdict.status == :barred { return [] }
 
-  var own = List<Snapshot>(), colleagues = List<Snapshot>()
+  as_party = Topic.lawsuits_of(verdict.barrister)
+  var own = List<Snapshot>(), colleagues = List<Snapshot>(), lawsuits = List<Snapshot>()
   for reason in verdict.reasons {
     one = found[reason.match_index]
     certainty = one.certainty() else panic("a match that's someone else is no reason")
     if reason.status != :needs_review or certainty == :uncertain { continue }
-    edit listed = if one.is_held_by(verdict.barrister) { own } else { colleagues }
-    listed.push(Snapshot.of(one, certainty))
+    if reason.ground == :lawsuit {
+      lawsuits.push(Snapshot.under(as_party, one, certainty))
+    } else {
+      edit listed = if one.is_held_by(verdict.barrister) { own } else { colleagues }
+      listed.push(Snapshot.of(one, certainty))
+    }
   }
 
   [
     ask(:own_matches_of(verdict.barrister), own),
     ask(:colleagues_matches_for(verdict.barrister), colleagues),
+    ask(as_party, lawsuits),
   ].filter_map(question => question)
 }
 
@@ -89,5 +95,7 @@ fn wording(topic: Topic, first: Snapshot) -> Text {
       "Who is this? The instruction has {first.party}, and the records have {first.recorded_name}."
     :own_matches_of(barrister) => "May {barrister} act, given these matches of their own?"
     :colleagues_matches_for(barrister) => "May {barrister} act, given these matches of colleagues?"
+    :lawsuits_of(barrister) =>
+      "May {barrister} act, given that they are or may be a party to these matters?"
   }
 }
