@@ -6,9 +6,9 @@ import time
 import ./chambers { Chambers, Records }
 import ./guarantees { is_among, mark_follows_reasons, reasons_follow_matches }
 import ./matches { Match }
-import ./policy { Age, Status }
+import ./policy { Age }
 import ./records { Barrister, Instruction, Matter }
-import ./screening { Screening, Verdict, screen }
+import ./screening { Reason, Screening, Verdict, screen }
 import ./search { Search }
 
 spec fn differ_only_in_barriers(held: Records, changed: Records) -> Bool {
@@ -45,15 +45,17 @@ spec fn are_alike(one: Match, other: Match) -> Bool {
     and one.concern == other.concern
 }
 
-spec fn has_reason(verdict: Verdict, found: [Match], one: Match, status: Status) -> Bool {
+spec fn has_reason(verdict: Verdict, found: [Match], one: Match, wanted: Reason) -> Bool {
   any reason in verdict.reasons {
-    reason.status == status
+    reason.status == wanted.status
+      and reason.ground == wanted.ground
       and found.get(reason.match_index) is some(again)
       and are_alike(one, again)
   }
 }
 
-// A reason only goes if it's a colleague's matter that the change walls this barrister off from.
+// A reason only goes if it's a colleague's matter that the change walls this barrister off from,
+// and never if it's that they're a party.
 spec fn reasons_stand(
   was: Verdict,
   before: [Match],
@@ -64,8 +66,10 @@ spec fn reasons_stand(
 ) -> Bool {
   every reason in was.reasons {
     before.get(reason.match_index) is some(one)
-      and (has_reason(now, after, one, reason.status)
-        or (is_newly_walled_off(was, one, held, changed) and not one.is_held_by(was.barrister)))
+      and (has_reason(now, after, one, reason)
+        or (reason.ground == :policy
+          and is_newly_walled_off(was, one, held, changed)
+          and not one.is_held_by(was.barrister)))
   }
 }
 

@@ -176,6 +176,13 @@ pub spec fn is_fair(rules: Policy, verdict: Verdict, found: [Match]) -> Bool {
     and own_concern_outranks_barrier(verdict, found)
     and bar_is_personal(rules, verdict, found)
     and current_client_is_never_ignored(verdict, found)
+    and lawsuit_is_reviewed(verdict, found)
+}
+
+spec fn lawsuit_is_reviewed(verdict: Verdict, found: [Match]) -> Bool {
+  every one in found {
+    if one.is_in_lawsuit_of(verdict.barrister) { is_held_back(verdict) }
+  }
 }
 
 spec fn doubt_is_reviewed(rules: Policy, verdict: Verdict, found: [Match]) -> Bool {
@@ -210,7 +217,7 @@ spec fn bar_is_personal(rules: Policy, verdict: Verdict, found: [Match]) -> Bool
   }
 }
 
-spec fn may_bar(rules: Policy, link: Link) -> Bool {
+pub spec fn may_bar(rules: Policy, link: Link) -> Bool {
   link.certainty == :same_party or (link.certainty == :same_family and rules.family_can_bar)
 }
 

@@ -1,7 +1,7 @@
 // Finds the barristers who are, or may be, parties to a matter.
 import ./kinship { Edge, are_same_party, is_like }
 import ./names { Name }
-import ./records { Party }
+import ./records { Barrister, Party }
 import ./register { Register }
 
 pub data Litigant { barrister: Name, party: Party, is_certain: Bool }
@@ -14,7 +14,14 @@ pub type Member {
   other_names: List<Name>,
 }
 
-pub fn Member.of(book: Register, name: Name) -> Member {
+pub fn members_of(book: Register, barristers: [Barrister]) -> List<Member> {
+  claim result.size == barristers.size
+  claim every at, member in result { member.stands_for(book.recorded, barristers[at].name) }
+
+  barristers.map(barrister => Member.of(book, barrister.name))
+}
+
+fn Member.of(book: Register, name: Name) -> Member {
   claim result.stands_for(book.recorded, name)
 
   own = book.surroundings(name).filter(one => one.is_same_party).map(one => one.id)

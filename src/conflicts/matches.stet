@@ -1,4 +1,6 @@
 // Finds each place in the records where a party to a new instruction appears, or may appear.
+part proofs/lawsuits
+
 import json { Json }
 import time
 import ./answers { Answer, Decision, Topic }
@@ -220,6 +222,7 @@ pub fn find(chambers: Chambers, instruction: Instruction) -> List<Match> {
   }
 
   claim every one in result { one.is_unanswered() }
+  claim every one in result { one.has_its_litigants(chambers, instruction.date) }
 
   var found = List<Match>()
   for at, party in instruction.parties {
@@ -238,18 +241,46 @@ pub fn find(chambers: Chambers, instruction: Instruction) -> List<Match> {
     found.append(of_party(chambers, instruction.date, party, search))
   }
 
-  with_litigants(chambers, instruction.date, found)
+  whole = with_litigants(chambers, instruction.date, found)
+  prove every party in instruction.parties {
+    covers(whole, chambers, instruction.date, party, Search.new(chambers.register, party.name))
+  } by {
+    still_covers(
+      whole,
+      found,
+      chambers,
+      instruction.date,
+      party,
+      Search.new(chambers.register, party.name),
+    )
+  }
+
+  whole
 }
 
 // Each matter that has a match is looked through once, however many it has.
 fn with_litigants(chambers: Chambers, today: time.Date, found: [Match]) -> List<Match> {
+  claim differ_only_in_litigants(result, found)
+  claim every one in result { one.has_its_litigants(chambers, today) }
+
   held = chambers.records
-  members = held.barristers.map(barrister => Member.of(chambers.register, barrister.name))
+  members = litigants.members_of(chambers.register, held.barristers)
   matched = Set.of(found.map(one => one.reference()))
   var by_reference = Map<Text?, List<Litigant>>()
-  for matter in held.matters {
-    if matched.has(matter.reference) and held.policy.age(matter.closed, today) != :past {
-      by_reference[matter.reference] = litigants.among(members, matter.parties)
+  for at, matter in held.matters {
+    invariant not by_reference.has(none)
+    invariant every done in held.matters[..at] {
+      not matched.has(done.reference)
+        or (by_reference.get(done.reference) is some(listed)
+          and are_litigants(listed, members, done.parties, held.policy.age(done.closed, today)))
+    }
+
+    if not matched.has(matter.reference) { continue }
+    is_past = held.policy.age(matter.closed, today) == :past
+    by_reference[matter.reference] = if is_past {
+      []
+    } else {
+      litigants.among(members, matter.parties)
     }
   }
 

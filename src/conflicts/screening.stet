@@ -1,16 +1,19 @@
 // Screens an instruction, and marks each barrister.
 part proofs/marks
 
-import ./chambers { Chambers }
+import time
+import ./chambers { Chambers, Records }
 import ./guarantees {
   finds_nothing, has_own_ground, is_close_to, is_fair, is_held_back, mark_follows_reasons,
   protects_current_client, reasons_follow_matches, reviews_doubt, reviews_likeness,
   reviews_own_lawsuit, sees_through_names,
 }
+import ./kinship
+import ./litigants
 import ./matches { Ground, Match }
 import ./names { Name }
 import ./policy { Policy, Status }
-import ./records { Instruction }
+import ./records { Instruction, Matter, Party }
 import ./search { Search }
 import ./sheets { Reply, Sheet }
 
@@ -59,6 +62,8 @@ pub fn screen(chambers: Chambers, instruction: Instruction) -> Screening {
         }
       }
     }
+  } by {
+    no_matter_is_overlooked(chambers, result)
   }
 
   claim every at, verdict in result.verdicts {
@@ -68,6 +73,8 @@ pub fn screen(chambers: Chambers, instruction: Instruction) -> Screening {
         if link is not none { is_held_back(verdict) }
       }
     }
+  } by {
+    no_connection_is_overlooked(chambers, result)
   }
 
   // Nobody escapes behind a former name or another company in their family.
@@ -83,6 +90,8 @@ pub fn screen(chambers: Chambers, instruction: Instruction) -> Screening {
     every party in instruction.parties {
       if is_close_to(held, party, members[at]) { is_held_back(verdict) }
     }
+  } by {
+    nobody_close_is_cleared(chambers, result)
   }
 
   // A likeness is never cleared, even if it's to a former name or to a company in the family.
@@ -96,6 +105,7 @@ pub fn screen(chambers: Chambers, instruction: Instruction) -> Screening {
     no_likeness_is_cleared(chambers, result)
   }
 
+  // No barrier spares a barrister the review for their own lawsuit.
   claim every verdict in result.verdicts {
     every party in instruction.parties {
       every matter in held.matters {
@@ -104,12 +114,16 @@ pub fn screen(chambers: Chambers, instruction: Instruction) -> Screening {
         }
       }
     }
+  } by {
+    no_litigant_is_cleared(chambers, result)
   }
 
   // A bar always rests on the barrister's own records, and never on a colleague's or on a likeness.
   claim every at, verdict in result.verdicts {
     verdict.status != :barred
       or any party in instruction.parties { has_own_ground(held, verdict, members[at], party) }
+  } by {
+    bars_have_own_grounds(chambers, result)
   }
 
   // Every match comes from the records, so without a link to them, everyone is clear.
@@ -122,6 +136,8 @@ pub fn screen(chambers: Chambers, instruction: Instruction) -> Screening {
     finds_nothing(Search.new(chambers.register, party.name), chambers.records)
   } {
     result.matches.is_empty() and every verdict in result.verdicts { verdict.status == :clear }
+  } by {
+    nothing_is_made_up(chambers, result)
   }
 
   found = matches.find(chambers, instruction)
@@ -183,6 +199,20 @@ fn judge(rules: Policy, barrister: Name, found: [Match]) -> Verdict {
 }
 
 fn reasons_on(ground: Ground, rules: Policy, barrister: Name, found: [Match]) -> List<Reason> {
+  claim every reason in result {
+    reason.ground == ground
+      and reason.status != :clear
+      and found.get(reason.match_index) is some(one)
+      and reason.status == status_from(rules, barrister, one, ground)
+  }
+
+  claim every at, one in found {
+    status_from(rules, barrister, one, ground) == :clear
+      or any reason in result { reason.match_index == at }
+  }
+
+  claim every at in 1..result.size { result[at - 1].match_index < result[at].match_index }
+
   var reasons = List<Reason>()
   for match_index, one in found {
     status = status_from(rules, barrister, one, ground)

@@ -1,4 +1,4 @@
-// Two of `screen`'s claims, which are easier to prove apart from the rest.
+// `screen`'s longer claims, which are easier to prove one at a time.
 part of screening
 
 spec fn is_judged(chambers: Chambers, screened: Screening) -> Bool {
@@ -7,6 +7,177 @@ spec fn is_judged(chambers: Chambers, screened: Screening) -> Bool {
     and every verdict in screened.verdicts {
       is_fair(chambers.records.policy, verdict, screened.matches)
     }
+}
+
+spec fn marks_everyone(held: Records, screened: Screening) -> Bool {
+  screened.verdicts.size == held.barristers.size
+    and every at, verdict in screened.verdicts { verdict.barrister == held.barristers[at].name }
+}
+
+proof fn no_matter_is_overlooked(chambers: Chambers, screened: Screening) {
+  spec held = chambers.records
+
+  require is_judged(chambers, screened)
+
+  claim every verdict in screened.verdicts {
+    every party in screened.instruction.parties {
+      every matter in held.matters {
+        every earlier in matter.parties {
+          if Search.new(chambers.register, party.name) returns search
+              and search.link_to(earlier.name) returns link {
+            protects_current_client(
+              held, verdict, party, earlier, matter, screened.instruction.date,
+            ) and reviews_doubt(verdict, link, matter)
+          }
+        }
+      }
+    }
+  }
+
+  prove every verdict in screened.verdicts {
+    every party in screened.instruction.parties {
+      every matter in held.matters {
+        heeds_matter(
+          held,
+          verdict,
+          Search.new(chambers.register, party.name),
+          party,
+          matter,
+          screened.instruction.date,
+        )
+      }
+    }
+  } by {
+    matter_is_heeded(
+      held,
+      screened,
+      verdict,
+      Search.new(chambers.register, party.name),
+      party,
+      matter,
+    )
+  }
+}
+
+spec fn heeds_matter(
+  held: Records,
+  verdict: Verdict,
+  search: Search,
+  party: Party,
+  matter: Matter,
+  today: time.Date,
+) -> Bool {
+  every earlier in matter.parties {
+    protects_current_client(held, verdict, party, earlier, matter, today)
+      and reviews_doubt(verdict, search.link_to(earlier.name), matter)
+  }
+}
+
+spec fn is_search_for(search: Search, held: Records, party: Party) -> Bool {
+  search.party == party.name
+    and search.recorded == kinship.edges_of(held.former_names, held.families)
+}
+
+proof fn matter_is_heeded(
+  held: Records,
+  screened: Screening,
+  verdict: Verdict,
+  search: Search,
+  party: Party,
+  matter: Matter,
+) {
+  spec today = screened.instruction.date
+  spec age = held.policy.age(matter.closed, today)
+
+  require is_search_for(search, held, party), is_fair(held.policy, verdict, screened.matches)
+  require matches.covers_matter(screened.matches, search, party, matter, age)
+
+  claim heeds_matter(held, verdict, search, party, matter, today)
+}
+
+proof fn no_connection_is_overlooked(chambers: Chambers, screened: Screening) {
+  require is_judged(chambers, screened), marks_everyone(chambers.records, screened)
+
+  claim every at, verdict in screened.verdicts {
+    every party in screened.instruction.parties {
+      every connection in chambers.records.barristers[at].connections {
+        link = Search.new(chambers.register, party.name).link_to(connection.name)
+        if link is not none { is_held_back(verdict) }
+      }
+    }
+  }
+}
+
+proof fn nobody_close_is_cleared(chambers: Chambers, screened: Screening) {
+  spec held = chambers.records
+
+  require is_judged(chambers, screened), marks_everyone(held, screened)
+
+  claim every at, verdict in screened.verdicts {
+    every party in screened.instruction.parties {
+      if is_close_to(held, party, held.barristers[at]) { is_held_back(verdict) }
+    }
+  }
+}
+
+proof fn bars_have_own_grounds(chambers: Chambers, screened: Screening) {
+  spec held = chambers.records
+
+  require is_judged(chambers, screened), marks_everyone(held, screened)
+
+  claim every at, verdict in screened.verdicts {
+    verdict.status != :barred or any party in screened.instruction.parties {
+      has_own_ground(held, verdict, held.barristers[at], party)
+    }
+  }
+
+  prove every at, verdict in screened.verdicts {
+    every one in screened.matches {
+      if one.is_held_by(verdict.barrister) and guarantees.may_bar(held.policy, one.link) {
+        has_own_ground(held, verdict, held.barristers[at], one.party)
+      }
+    }
+  } by {
+    match_is_own_ground(
+      chambers,
+      screened.instruction.date,
+      Search.new(chambers.register, one.party.name),
+      one,
+      verdict,
+      at,
+    )
+  }
+}
+
+proof fn match_is_own_ground(
+  chambers: Chambers,
+  today: time.Date,
+  search: Search,
+  one: Match,
+  verdict: Verdict,
+  at: Size,
+) {
+  spec held = chambers.records
+
+  require at < held.barristers.size, verdict.barrister == held.barristers[at].name
+  require is_search_for(search, held, one.party), one.is_real(chambers, today, search)
+  require one.is_held_by(verdict.barrister), guarantees.may_bar(held.policy, one.link)
+
+  claim has_own_ground(held, verdict, held.barristers[at], one.party)
+}
+
+proof fn nothing_is_made_up(chambers: Chambers, screened: Screening) {
+  require is_judged(chambers, screened)
+
+  claim if every party in screened.instruction.parties {
+    finds_nothing(Search.new(chambers.register, party.name), chambers.records)
+  } {
+    screened.matches.is_empty()
+  }
+
+  prove every one in screened.matches {
+    not finds_nothing(Search.new(chambers.register, one.party.name), chambers.records)
+  }
 }
 
 proof fn nobody_escapes(chambers: Chambers, screened: Screening) {
@@ -33,4 +204,63 @@ proof fn no_likeness_is_cleared(chambers: Chambers, screened: Screening) {
       }
     }
   }
+}
+
+proof fn no_litigant_is_cleared(chambers: Chambers, screened: Screening) {
+  spec held = chambers.records
+  spec today = screened.instruction.date
+
+  require is_judged(chambers, screened), marks_everyone(held, screened)
+
+  claim every verdict in screened.verdicts {
+    every party in screened.instruction.parties {
+      every matter in held.matters {
+        every earlier in matter.parties {
+          reviews_own_lawsuit(held, verdict, party, earlier, matter, today)
+        }
+      }
+    }
+  }
+
+  prove every at, verdict in screened.verdicts {
+    every matter in held.matters {
+      every one in screened.matches {
+        knows_of_lawsuit(held, verdict.barrister, one, matter, today)
+      }
+    }
+  } by {
+    litigant_is_listed(chambers, at, one, matter, today)
+  }
+}
+
+spec fn knows_of_lawsuit(
+  held: Records,
+  barrister: Name,
+  one: Match,
+  matter: Matter,
+  today: time.Date,
+) -> Bool {
+  one.is_in_lawsuit_of(barrister)
+    or not (one.source is :matter(shown) and shown.reference == matter.reference)
+    or held.policy.age(matter.closed, today) == :past
+    or not guarantees.is_party_to(held, barrister, matter)
+}
+
+proof fn litigant_is_listed(
+  chambers: Chambers,
+  at: Size,
+  one: Match,
+  matter: Matter,
+  today: time.Date,
+) {
+  spec held = chambers.records
+
+  require at < held.barristers.size,
+    held.matters.has(matter),
+    one.has_its_litigants(chambers, today)
+
+  claim knows_of_lawsuit(held, held.barristers[at].name, one, matter, today)
+
+  spec members = litigants.members_of(chambers.register, held.barristers)
+  prove members[at].stands_for(chambers.register.recorded, held.barristers[at].name)
 }
