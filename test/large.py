@@ -119,6 +119,14 @@ def review():
     assert report.count(": clear\n") == 120 and "Lapsed" not in report
     assert fill_in(run("worksheet", "sheet.json"), "may_act") == (0, 0)
 
+    # A barrister who turns out to be a witness in all of them is asked once more.
+    for one in regulars:
+        one["parties"].append({"name": f"Dr {barristers[7]}", "role": "witness"})
+    write_records()
+    assert fill_in(run("worksheet", "sheet.json"), "barred") == (1, 600)
+    told = run("inquirer", "sheet.json")
+    assert told.count(": clear\n") == 119 and f"{barristers[7]}: barred\n" in told
+
 
 review()
 
