@@ -260,7 +260,4 @@ proof fn litigant_is_listed(
     one.has_its_litigants(chambers, today)
 
   claim knows_of_lawsuit(held, held.barristers[at].name, one, matter, today)
-
-  spec members = litigants.members_of(chambers.register, held.barristers)
-  prove members[at].stands_for(chambers.register.recorded, held.barristers[at].name)
 }

@@ -40,6 +40,8 @@ proof fn more_readings_hide_nothing(plain_one: Name, one: Name, plain_other: Nam
   }
 
   closing_up_still_works(plain_one, one, plain_other, other)
+
+  // Either name may be the broken one.
   closing_up_still_works(plain_other, other, plain_one, one)
 }
 
