@@ -329,32 +329,37 @@ Finding matches:
   whoever is walled off from it.
 
 Marks, without a sheet:
-- Every barrister gets one mark. Their reasons are the matches that affect them, each once. Their
-  mark is that of the most serious reason, and is clear just when there's none.
+- Every barrister gets one mark. Their reasons are the matches that affect them: each once by the
+  policy, and once if they may be a party to its matter. Their mark is that of the most serious
+  reason, and is clear just when there's none.
 - If the opponent is a current client, under any recorded name, that client's barristers are barred.
   If it's in that client's family, they at least need review. That's so even if they're walled off.
   Either way, no colleague is clear unless they're walled off from that matter.
 - A barrister needs review or is barred if a party matches them or one of their connections, or if a
   match in their own matter is uncertain or raises a concern. A barrier is never enough.
+- The same goes if a current or recent matter has a match, and has a party with their name, a former
+  one or one that's similar to their listed name. That's so even if they're walled off.
 - A colleague needs review or is barred if an uncertain match would affect them once confirmed.
 - A barrister is only barred if a party is that barrister, is their own connection or is in their
   own matter, or with `family_can_bar`, is in the family of one of those. A similar name never bars.
-- A colleague's matter is never a reason for a barrister who's walled off from it.
+- A colleague's matter is never a reason for a barrister who's walled off from it, except that they
+  may be a party to it.
 - Walling a barrister off from a matter changes nobody else's mark. That barrister keeps every reason
-  that comes from elsewhere, or from a matter of their own, and gains none.
+  that comes from elsewhere, from a matter of their own or from being a party, and gains none.
 
 With any sheet that's accepted:
 - It was made for an instruction with this name and these clients. The other parties and the date
   may have changed.
 - The matches are the ones found without it. An answer only counts for a match that it lists with
-  the same party, role, certainty, route, recorded name, source, barristers and concern. Any other
-  match means just what it did. Putting the route and the concern into words is only tested.
+  the same party, role, certainty, routes, recorded name, source, barristers and concern. Any other
+  match means just what it did. Putting the routes and the concern into words is only tested.
 - Every bar and need for a barrier that's found without the sheet is still a reason, and a
   barrister's mark is still that of their most serious reason.
 - If it has no answers, the marks are the same as without it. Which questions count as blank is only
   tested.
 - Nobody is barred by a colleague's match, or given a barrier for their own. A colleague's matter is
-  still no reason for someone who's walled off from it.
+  still no reason for someone who's walled off from it. For both, being a party to the matter, or
+  perhaps being one, counts as a reason of their own.
 
 Within those limits, what an answer does to the matches that it lists is only tested. That includes
 that a confirmed match goes by the policy, and that one barrister's `may_act` clears nobody else.
@@ -385,6 +390,12 @@ barrier is in barriers.stet.
   be missed.
 - That notes, second names and R's applicant are found, and that titles, honours and dotted legal
   forms are set aside. They're drawn at random and added to names that match.
+- That breaking up a word, or shortening one of the four, hides no match. These are drawn too.
+- That recorded second names link all that former names would. Drawn records are searched both ways.
+- That every link of one likeness is shown, by a true route. Drawn reports are compared with the
+  plain model, with notes and without.
+- That a barrister is found as a party by a likeness to a former name or by a recorded second name,
+  that nobody else is, and that the answer lapses if they come to be named another way.
 - That no known title or honour splits one barrister in two, or makes one of two. They're drawn at
   random and added to listed names and former names.
 - That a note in the former names or families hides no match, and that there are no needless
@@ -401,13 +412,15 @@ barrier is in barriers.stet.
   the records, the policy and the date change, with answers to questions that weren't asked too.
 - That with a sheet, too, a barrier changes no other mark or reason, and that it makes no answer
   lapse. Drawn reviews are run with and without one more barrier.
-- That records in which nobody is walled off give the reports and sheets that they used to.
+- That an empty `walled_off` changes nothing, and that a sheet with one route to a match still counts.
 - That two rounds of answers leave nobody in review, and that a sheet's other mistakes are refused.
 - That a second name of only legal forms or honours isn't a reading.
 - Reading the files, that each report shows the marks that were given, the rest of the officer's
   report, and the route that it shows for each match.
 - Size. 120 barristers, 50,000 matters and a party with a family of 500 companies take about 6
-  seconds and 320 MB, or 16 seconds and 650 MB with a note beside every party. The time grows with
+  seconds and 400 MB, or 14 seconds and 770 MB with a note beside every party. The time grows with
   the matters times the size of the party's family, and of the families of its look-alikes.
   A sheet that asks all 120 about each of 600 matches adds under a second and about 75 MB.
-  Each 100,000 names in `walled_off` add about a third of a second and 100 MB.
+  Each 100,000 names in `walled_off` add about a third of a second and 120 MB.
+  A party that looks like 500 companies in one family has 500 routes to each match there. For 1,000
+  such matches, that adds half a second, and makes a report of 37 MB.
