@@ -265,14 +265,15 @@ fn honour_at_end(pieces: [Str]) -> (Text, Size)? {
   none
 }
 
-// If the name has any second names, returns its first name and each of those, in lower case.
+// If the name has any second names, returns its first name and each of those, in lower case. Each
+// is one of its readings, so whatever resembles a part resembles the whole.
 pub fn Name.parts(self) -> List<Name> {
   text = folded(@written)
   if not notes.may_have_note(text) { return [] }
   seconds = notes.second_names(text)
   if seconds.is_empty() { return [] }
 
-  all = notes.bare_names(text) + notes.before_second_names(text) + seconds
+  all = notes.bare_names(text) + seconds
   Set.of(all.map(one => Text(one.trim())))
     .keys()
     .filter(one => notes.second_names(one).is_empty())

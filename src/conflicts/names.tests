@@ -266,3 +266,11 @@ test "in a whole screening, other readings only add matches, and only uncertain 
     }
   }
 }
+
+test "whatever resembles a part of a name resembles the whole" {
+  whole = name(each(awkward_names) + " t/a Bolt")
+  expect awkward_names.filter(written => {
+    other = name(written)
+    whole.parts().any(one => one.resembles(other)) and not whole.resembles(other)
+  }) == []
+}
