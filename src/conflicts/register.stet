@@ -141,11 +141,9 @@ fn Register.enter(edit self, name: Name) -> Id {
   id = @find(name) else @add_entry(name)
   if not @entries[id].spellings.has(name) {
     @entries[id].spellings.push(name)
-    for bare_key in name.bare_keys { @add_namesake(id, bare_key) }
-    for one in name.parts() {
-      for key in Set.of(one.keys()) { @add_namesake(id, key) }
-      @entries[id].parts.push(one)
-    }
+    parts = name.parts()
+    for key in Set.of(name.keys() + parts.flat_map(one => one.keys())) { @add_namesake(id, key) }
+    @entries[id].parts += parts
   }
 
   id

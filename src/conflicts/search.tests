@@ -134,6 +134,16 @@ test "a likeness is passed from one of a recorded name's parts only to the other
   expect search.link_to(name("{near} Freight")) is none
 }
 
+test "a second name is linked to an entry that differs from it only in brackets" {
+  book = Register.new(
+    [renaming("Acme Ltd t/a Bolt Leeds", ["Quill Ltd"])],
+    [family("Orbit plc", ["Bolt (Leeds)"])],
+  )
+
+  (party, recorded) = each(("Orbit", "Quill"), ("Quill", "Orbit"))
+  expect Search.new(book, name(party)).link_to(name(recorded))?.certainty == :uncertain
+}
+
 test "a link through a second name shows the name that has it" {
   book = Register.new([renaming("Acme Ltd t/a Bolt", [])], [family("Orbit plc", ["Bolt"])])
   found = Search.new(book, name("Acme Ltd")).link_to(name("Orbit plc"))
