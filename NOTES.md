@@ -116,6 +116,7 @@
 - Spellings that count as the same name share a "Who is this?", as do a party's several roles.
 - A link of one likeness may also pass through notes and recorded second names. Each of those steps
   reads "looks like" too. A likeness is shown with one way to it and one way on from it.
+- A link of one likeness takes the place of a roundabout one, and an answer that lists that lapses.
 - A likeness between two names that the records tie to each other and to the party isn't a route.
   Nor is one that only passes through the same name with another note.
 - Matches that are alike in all but their number are listed once, and share their answers.
