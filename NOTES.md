@@ -1,38 +1,34 @@
 # Notes
 
-## Open questions
-- **Does a barrister's former name count as theirs when it's a party to a matter?** The ticket speaks
-  only of a name that's the same as or similar to a barrister's. By rule 6, their former names count
-  too, and so do their recorded second names. A company in their family doesn't.
-
 ## Rules that must always hold
 1. An uncertain name match goes to review, and is never silently cleared. Only the officer's answer
-   to "Who is this?" settles it, and the officer's report still shows it.
-2. A personal bar can't be cured by an information barrier.
-3. The inquirer's explanation never contains another matter's name, parties or reference number. The
-   report still lists every barrister, even one who is a party to another matter.
+   to "Who is this?" settles it, and the officer's report still shows it. That answer never clears a
+   link of one likeness that the officer wasn't shown.
+2. A personal bar can't be cured by an information barrier. Nor does being walled off spare a
+   barrister the review for a matter to which they may be a party.
+3. The inquirer's explanation never contains another matter's name, parties or reference number, and
+   gives no sign that there was a review. The report still lists every barrister, even one who is a
+   party to another matter.
 4. Nobody may act against their own current client, whatever the policy says.
 5. Nobody is barred by a colleague's case or connection, unless they may be a party to that case and
    the officer bars them.
 6. A party can't escape the check behind a former name or another company in its family.
-7. A slip in the records is refused, and never read as "no conflict".
-8. If two names match without their notes, they still match with a note on either or both, unless
-   setting the notes aside leaves nothing or only "R".
+7. A file that has one of the mistakes under "What's refused" in README.md is refused whole, and is
+   never read as "no conflict". The slips under "When "clear" may be wrong" are accepted.
+8. If two names match without their notes, they still match with a note on either or both. There are
+   two exceptions: a name that's nothing or only "R" without its notes, and a name that itself has
+   two of the words that can begin a second name, as "Aka Major Aka" does.
 9. Another reading of a name only adds matches. One that's found without that reading is still
    found, and is just as certain.
 10. Adding a known title or honour never splits one barrister into two colleagues.
 11. An answer never affects a match that it doesn't list, or one that has changed since the question
-    was asked.
+    was asked. So a sheet with no answers gives the same marks as no sheet.
 12. No sheet lifts a bar, or removes the need for a barrier, that comes from a match that's certain
     without it.
-13. A sheet with no answers gives the same marks as no sheet.
-14. The inquirer's report gives no sign that there was a review.
-15. Walling a barrister off from a matter changes nobody else's mark, and none of their own reasons
+13. Walling a barrister off from a matter changes nobody else's mark, and none of their own reasons
     that come from elsewhere.
-16. Records in which nobody is walled off give the reports and sheets that they gave before barriers
-    could be recorded, apart from the matches, routes and reviews that have been added since.
-17. An answer never clears a link of one likeness that the officer wasn't shown.
-18. Being walled off never spares a barrister the review for a matter in which they're a party.
+14. A sheet that an earlier version printed is still accepted, and each of its answers counts while
+    its match is just as it's listed.
 
 ## Other rules
 - The default policy is the table in README.md. It isn't a statement of the Bar's code of conduct.
@@ -77,6 +73,8 @@
   with each alone. Both names may have broken words, and a leading "The" may be a piece.
 - A link that the clerk recorded wins over a likeness, so sister companies with similar names are
   family, and not an uncertain match.
+- A barrister's former names and recorded second names count for their own lawsuit. A company in
+  their family doesn't.
 - A barred barrister stays barred if they also have an uncertain match. The officer sees both.
 - A matter has to name its barristers as the list of barristers does, and references are unique. So
   someone who has left chambers stays on the list for as long as their matters do.
@@ -101,7 +99,7 @@
 - A colleague's matter doesn't count against a barrister who's in its `walled_off`, even if it would
   send them to review. That goes for an uncertain match too, since it wouldn't affect them once it
   was confirmed. It still sends the matter's own barristers to review, and the sheet asks who it is.
-  Rule 18 is the one exception.
+  Being a party (rule 2) is the one exception.
 - Records that wall a barrister off from their own matter are accepted. It counts against them as
   before, even for a review, and the officer is told that the barrier has no effect.
 - Under a barrister's reasons, the officer is told once of each matter that they're walled off from
