@@ -1,10 +1,9 @@
 // Barristers who are walled off from a matter.
-import ./chambers { Chambers, Records }
-import ./helpers { barrister, date, family, instruction, matter, name, zenith_records }
+import ./chambers { Records }
+import ./helpers { against, barrister, date, family, marks, matter, name, zenith_records }
 import ./inquirer
 import ./officer
 import ./policy { Status }
-import ./screening { Screening }
 
 // Ben Cole is walled off from Asha Rao's matter, and Clara Okafor isn't.
 fn walled_records() -> Records {
@@ -13,12 +12,6 @@ fn walled_records() -> Records {
   held.matters[0].walled_off = [name("Ben Cole")]
   held
 }
-
-fn against(held: Records, opponent: Str = "Zenith Marine Ltd") -> Screening {
-  screening.screen(Chambers.new(held), instruction("Quill Foods Ltd", opponent))
-}
-
-fn marks(screened: Screening) -> List<Status> { screened.verdicts.map(verdict => verdict.status) }
 
 test "a barrister who's walled off is clear, as if there were no such matter" {
   screened = against(walled_records())

@@ -1,12 +1,14 @@
 // Helpers that the library's tests share.
 import random
 import time
-import ./chambers { Records }
-import ./forms { Question }
+import ./chambers { Chambers, Records }
+import ./forms { Form, Question }
 import ./names { Name }
-import ./policy { Policy, Rule }
+import ./policy { Policy, Rule, Status }
 import ./records { Barrister, Connection, Instruction, Matter, Offer, Party, Role, Tie }
 import ./register { Family, Renaming }
+import ./screening { Screening }
+import ./worksheet
 
 pub fn name(written: Str) -> Name { Name.of(written) else panic("a test's name has a letter") }
 
@@ -89,4 +91,21 @@ pub fn relative_records() -> Records {
 
 pub fn answered(question: Question, answer: Str) -> Question {
   Question { ..question, answer, author: "Jo Hart", date: "2027-01-08", reason: "I checked." }
+}
+
+pub fn screen_for(held: Records, client: Str, opponent: Str) -> Screening {
+  screening.screen(Chambers.new(held), instruction(client, opponent))
+}
+
+// Screens an instruction from Quill Foods Ltd.
+pub fn against(held: Records, opponent: Str = "Zenith Marine Ltd") -> Screening {
+  screen_for(held, "Quill Foods Ltd", opponent)
+}
+
+// Returns the first sheet for such an instruction.
+pub fn asked(held: Records, opponent: Str) -> Form { worksheet.form(against(held, opponent)) }
+
+// Returns each barrister's mark, in the order in which they're listed.
+pub fn marks(screened: Screening) -> List<Status> {
+  screened.verdicts.map(verdict => verdict.status)
 }

@@ -1,15 +1,9 @@
 import ./chambers { Records }
-import ./helpers { barrister, family, instruction, matter, renaming }
+import ./helpers { against, barrister, family, marks, matter, renaming, screen_for }
 import ./records { Matter }
 
 fn with_matters(matters: [Matter]) -> Records {
   Records { barristers: [barrister("Asha Rao"), barrister("Ben Cole")], matters: copy matters }
-}
-
-// Returns Asha's status, and then Ben's.
-fn statuses(supplied: Records, client: Str, opponent: Str) -> List<Status> {
-  screen(Chambers.new(supplied), instruction(client, opponent)).verdicts
-    .map(verdict => verdict.status)
 }
 
 fn acme_case(closed: Str = "") -> Matter {
@@ -17,20 +11,21 @@ fn acme_case(closed: Str = "") -> Matter {
 }
 
 test "strangers and returning clients are clear" {
-  expect statuses(with_matters([]), "Quill", "Vale") == [:clear, :clear]
-  expect statuses(with_matters([acme_case()]), "Quill", "Vale") == [:clear, :clear]
-  expect statuses(with_matters([acme_case()]), "Acme Ltd", "Bolt plc") == [:clear, :clear]
+  expect marks(screen_for(with_matters([]), "Quill", "Vale")) == [:clear, :clear]
+  expect marks(screen_for(with_matters([acme_case()]), "Quill", "Vale")) == [:clear, :clear]
+  expect marks(screen_for(with_matters([acme_case()]), "Acme Ltd", "Bolt plc")) == [:clear, :clear]
 }
 
 test "one's own client is a bar, and a colleague's needs a barrier" {
-  expect statuses(with_matters([acme_case()]), "Quill", "ACME LIMITED") == [:barred, :needs_barrier]
-  expect statuses(with_matters([acme_case("2015-01-01")]), "Quill", "Acme Ltd")
+  expect marks(screen_for(with_matters([acme_case()]), "Quill", "ACME LIMITED"))
+    == [:barred, :needs_barrier]
+  expect marks(screen_for(with_matters([acme_case("2015-01-01")]), "Quill", "Acme Ltd"))
     == [:needs_review, :clear]
 }
 
 test "a leader and a junior are both barred" {
   led = matter("M-1", ["Asha Rao", "Ben Cole"], [("Acme Ltd", :client)])
-  expect statuses(with_matters([led]), "Quill", "Acme Ltd") == [:barred, :barred]
+  expect marks(screen_for(with_matters([led]), "Quill", "Acme Ltd")) == [:barred, :barred]
 }
 
 test "a middle name, a note or a surname that's also a title tells two barristers apart" {
@@ -39,7 +34,7 @@ test "a middle name, a note or a surname that's also a title tells two barrister
     supplied.barristers.push(barrister(other))
   }
 
-  expect statuses(supplied, "Quill Foods Ltd", "Zenith Ltd")
+  expect marks(against(supplied, "Zenith Ltd"))
     == [Status.barred] + List.filled(5, Status.needs_barrier)
 }
 
@@ -57,8 +52,8 @@ test "no slip in the role of a matter's only client leaves its barrister free to
     ("Vale", each(others)),
   ]
   supplied = with_matters([matter("M-1", ["Asha Rao"], roles[..each(1..=3)])])
-  marks = statuses(supplied, "Quill Foods Ltd", "Zenith Ltd") catch _ { return }
-  expect marks[0] == :needs_review
+  found = marks(against(supplied, "Zenith Ltd")) catch _ { return }
+  expect found[0] == :needs_review
 }
 
 test "an arbitrator's matter has neither a client nor an opponent" {
@@ -67,20 +62,19 @@ test "an arbitrator's matter has neither a client nor an opponent" {
     ["Asha Rao"],
     [("Zenith Ltd", :interested), ("Baltic Grain GmbH", :interested)],
   )
-  expect statuses(with_matters([arbitration]), "Quill Foods Ltd", "Zenith Ltd")
-    == [:needs_review, :clear]
+  expect marks(against(with_matters([arbitration]), "Zenith Ltd")) == [:needs_review, :clear]
 }
 
 test "a barrier against a colleague's matter doesn't lift a bar, in either order" {
   bens = matter("M-2", ["Ben Cole"], [("Vale", :client), ("Quill", :opponent)])
   supplied = with_matters(each([acme_case(), bens], [bens, acme_case()]))
-  expect statuses(supplied, "Quill", "Acme Ltd") == [:barred, :needs_review]
+  expect marks(screen_for(supplied, "Quill", "Acme Ltd")) == [:barred, :needs_review]
 }
 
 test "a similar name goes to review, however old or harmless the matter" {
-  expect statuses(with_matters([acme_case()]), "Quill", "Acne Ltd")
+  expect marks(screen_for(with_matters([acme_case()]), "Quill", "Acne Ltd"))
     == [:needs_review, :needs_review]
-  expect statuses(with_matters([acme_case("1990-01-01")]), "Acne Ltd", "Vale")
+  expect marks(screen_for(with_matters([acme_case("1990-01-01")]), "Acne Ltd", "Vale"))
     == [:needs_review, :clear]
 }
 
@@ -91,8 +85,8 @@ test "a former name bars, and a sister company goes to review" {
     families: [family("Orbit plc", ["Zenith Ltd", "Vale Ltd"])],
   }
 
-  expect statuses(supplied, "Quill", "Zenith Ltd") == [:barred, :needs_barrier]
-  expect statuses(supplied, "Quill", "Vale Ltd") == [:needs_review, :needs_barrier]
+  expect marks(screen_for(supplied, "Quill", "Zenith Ltd")) == [:barred, :needs_barrier]
+  expect marks(screen_for(supplied, "Quill", "Vale Ltd")) == [:needs_review, :needs_barrier]
 }
 
 test "a joint venture doesn't link its owners, though it looks like one of them" {
@@ -107,7 +101,7 @@ test "a joint venture doesn't link its owners, though it looks like one of them"
     ],
   }
 
-  expect statuses(supplied, "Quill", opponent) == [expected, expected]
+  expect marks(screen_for(supplied, "Quill", opponent)) == [expected, expected]
 }
 
 test "a client may oppose its own former name or its parent" {
@@ -117,29 +111,29 @@ test "a client may oppose its own former name or its parent" {
     families: [family("Orbit plc", ["Zenith Ltd"])],
   }
 
-  expect statuses(supplied, "Zenith Ltd", "Acme Ltd") == [:barred, :needs_barrier]
-  expect statuses(supplied, "Zenith Ltd", "Orbit plc") == [:needs_review, :needs_barrier]
+  expect marks(screen_for(supplied, "Zenith Ltd", "Acme Ltd")) == [:barred, :needs_barrier]
+  expect marks(screen_for(supplied, "Zenith Ltd", "Orbit plc")) == [:needs_review, :needs_barrier]
 }
 
 test "connections and a barrister's own name are screened" {
   asha = barrister("Asha Rao", [("Acme Ltd", :financial), ("Bolt plc", :office), ("Vale", :social)])
   supplied = Records { barristers: [asha, barrister("Ben Cole")], matters: [] }
-  expect statuses(supplied, "Acme Ltd", "Quill") == [:barred, :clear]
-  expect statuses(supplied, "Quill", "Bolt plc") == [:barred, :needs_barrier]
-  expect statuses(supplied, "Quill", "Vale") == [:needs_review, :clear]
-  expect statuses(supplied, "Quill", "Ben Cole") == [:needs_barrier, :barred]
+  expect marks(screen_for(supplied, "Acme Ltd", "Quill")) == [:barred, :clear]
+  expect marks(screen_for(supplied, "Quill", "Bolt plc")) == [:barred, :needs_barrier]
+  expect marks(screen_for(supplied, "Quill", "Vale")) == [:needs_review, :clear]
+  expect marks(screen_for(supplied, "Quill", "Ben Cole")) == [:needs_barrier, :barred]
 }
 
 // Screens an instruction against `opponent`, when Asha has an open matter for `client`.
 fn opposing(client: Str, opponent: Str) -> Screening {
   supplied = with_matters([matter("M-1", ["Asha Rao"], [(client, :client)])])
-  screen(Chambers.new(supplied), instruction("Quill Foods Ltd", opponent))
+  against(supplied, opponent)
 }
 
-// Returns Asha's status and Ben's, which don't depend on which of the names is her client's.
-fn statuses_for_pair(a: Str, b: Str) -> List<Status> {
-  found = opposing(a, b).verdicts.map(verdict => verdict.status)
-  expect opposing(b, a).verdicts.map(verdict => verdict.status) == found
+// Returns Asha's mark and Ben's, which don't depend on which of the names is her client's.
+fn marks_for_pair(a: Str, b: Str) -> List<Status> {
+  found = marks(opposing(a, b))
+  expect marks(opposing(b, a)) == found
   found
 }
 
@@ -152,7 +146,7 @@ test "a note beside each name doesn't hide a current client" {
     ("Acme Shipping (UK) Ltd", "Acme Shipping (Europe) Ltd"),
   )
 
-  expect statuses_for_pair(a, b) == [:needs_review, :needs_review]
+  expect marks_for_pair(a, b) == [:needs_review, :needs_review]
   for (client, opponent) in [(a, b), (b, a)] {
     expect opposing(client, opponent).matches.map(
       found => (found.link.certainty.name, found.recorded_name[..], found.party.name.written[..])
@@ -161,21 +155,19 @@ test "a note beside each name doesn't hide a current client" {
 }
 
 test "the same name with the same note is still the same party" {
-  expect statuses_for_pair("Acme Shipping (UK) Ltd", "ACME SHIPPING (UK) LIMITED")
+  expect marks_for_pair("Acme Shipping (UK) Ltd", "ACME SHIPPING (UK) LIMITED")
     == [:barred, :needs_barrier]
 }
 
 test "a note in common isn't a match, and nor is the Crown" {
-  expect statuses_for_pair(
-    "Acme Shipping Ltd (First Defendant)",
-    "Vale Bakery Ltd (First Defendant)",
-  ) == [:clear, :clear]
-  expect statuses_for_pair("R (Miller)", "R (Okafor)") == [:clear, :clear]
+  expect marks_for_pair("Acme Shipping Ltd (First Defendant)", "Vale Bakery Ltd (First Defendant)")
+    == [:clear, :clear]
+  expect marks_for_pair("R (Miller)", "R (Okafor)") == [:clear, :clear]
 }
 
 test "the applicant in a case of the Crown's is a possible match" {
   crown_case = each("R (Miller)", "R (oao Miller)", "The King (on the application of Miller)")
-  expect statuses_for_pair("Gina Miller", crown_case) == [:needs_review, :needs_review]
+  expect marks_for_pair("Gina Miller", crown_case) == [:needs_review, :needs_review]
 }
 
 test "a second name doesn't hide a current client, and isn't hidden" {
@@ -191,7 +183,7 @@ test "a second name doesn't hide a current client, and isn't hidden" {
     ("R (Miller)", "Miller"),
   )
 
-  expect statuses_for_pair(a, b) == [:needs_review, :needs_review]
+  expect marks_for_pair(a, b) == [:needs_review, :needs_review]
 }
 
 test "the words that begin a second name aren't a match" {
@@ -203,7 +195,7 @@ test "the words that begin a second name aren't a match" {
     ("Osaka Marine Ltd", "Baltic Marine Ltd"),
   )
 
-  expect statuses_for_pair(a, b) == [:clear, :clear]
+  expect marks_for_pair(a, b) == [:clear, :clear]
 }
 
 test "notes don't hide a connection to the opponent's parent" {
@@ -215,7 +207,7 @@ test "notes don't hide a connection to the opponent's parent" {
     families: [family(names[1 - at], ["Zenith Shipping Ltd"])],
   }
 
-  expect statuses(supplied, "Quill Foods Ltd", "Zenith Shipping Ltd") == [:clear, :needs_review]
+  expect marks(against(supplied, "Zenith Shipping Ltd")) == [:clear, :needs_review]
 }
 
 test "an honour, a title or a dotted legal form doesn't hide a current client" {
@@ -225,14 +217,14 @@ test "an honour, a title or a dotted legal form doesn't hide a current client" {
     ("Acme Shipping B.V.", "Acme Shipping Europe Ltd"),
   )
 
-  expect statuses_for_pair(a, b) == [:needs_review, :needs_review]
+  expect marks_for_pair(a, b) == [:needs_review, :needs_review]
 }
 
 test "an honour that's written with dots doesn't hide a current client" {
   honoured = each("Jane Okafor K.C.", "Jane Okafor O.B.E.", "Jane Okafor Ph.D.")
-  expect statuses_for_pair("Jane Mary Okafor", honoured) == [:needs_review, :needs_review]
-  expect statuses_for_pair("Jane Okafor", honoured) == [:needs_review, :needs_review]
-  expect statuses_for_pair("Peter Marsh K.C.", honoured) == [:clear, :clear]
+  expect marks_for_pair("Jane Mary Okafor", honoured) == [:needs_review, :needs_review]
+  expect marks_for_pair("Jane Okafor", honoured) == [:needs_review, :needs_review]
+  expect marks_for_pair("Peter Marsh K.C.", honoured) == [:clear, :clear]
 }
 
 test "a word that's mistaken for a title or for filler doesn't hide a current client" {
@@ -245,17 +237,17 @@ test "a word that's mistaken for a title or for filler doesn't hide a current cl
     ("The International Group", "The International Group of P&I Clubs"),
   )
 
-  expect statuses_for_pair(a, b) == [:needs_review, :needs_review]
+  expect marks_for_pair(a, b) == [:needs_review, :needs_review]
 }
 
 test "a title that isn't the first word doesn't hide a current client" {
   (a, b) = each(("The Estate of Mr Smith", "John Smith"), ("Smith, Dr John", "John Paul Smith"))
-  expect statuses_for_pair(a, b) == [:needs_review, :needs_review]
+  expect marks_for_pair(a, b) == [:needs_review, :needs_review]
 }
 
 test "an honour in common isn't a match, and a company's first word isn't a title" {
-  expect statuses_for_pair("Jane Okafor OBE", "Peter Marsh OBE") == [:clear, :clear]
-  expect statuses_for_pair("Major Foods Ltd", "Harcourt Foods Ltd") == [:clear, :clear]
+  expect marks_for_pair("Jane Okafor OBE", "Peter Marsh OBE") == [:clear, :clear]
+  expect marks_for_pair("Major Foods Ltd", "Harcourt Foods Ltd") == [:clear, :clear]
 }
 
 test "a trading name in the families isn't lost when the trader is named without it" {
@@ -265,7 +257,7 @@ test "a trading name in the families isn't lost when the trader is named without
     families: [family("Orbit plc", ["Bolt Ltd t/a Vale Bakery"])],
   }
 
-  expect statuses(supplied, "Quill", opponent) == [:needs_review, :needs_review]
+  expect marks(screen_for(supplied, "Quill", opponent)) == [:needs_review, :needs_review]
 }
 
 test "two similar names with a tie between don't hide a client, from either end" {
@@ -276,12 +268,12 @@ test "two similar names with a tie between don't hide a client, from either end"
     families: [family("Orbit plc", ["Harcourt plc"])],
   }
 
-  expect statuses(supplied, "Quill", opponent) == [:needs_review, :needs_review]
+  expect marks(screen_for(supplied, "Quill", opponent)) == [:needs_review, :needs_review]
 }
 
 test "a legal form after AKA isn't a second name" {
-  expect statuses_for_pair("Studio AKA Ltd", "Baltic Grain Ltd") == [:clear, :clear]
-  expect statuses_for_pair("Studio AKA Ltd", "Studio AKA plc") == [:needs_review, :needs_review]
+  expect marks_for_pair("Studio AKA Ltd", "Baltic Grain Ltd") == [:clear, :clear]
+  expect marks_for_pair("Studio AKA Ltd", "Studio AKA plc") == [:needs_review, :needs_review]
 }
 
 test "a dot, hyphen or space inside a word doesn't hide a current client" {
@@ -293,8 +285,8 @@ test "a dot, hyphen or space inside a word doesn't hide a current client" {
     ("Maria DeSouza", "Ms De Souza"),
   )
 
-  expect statuses_for_pair(a, b) == [:needs_review, :needs_review]
-  expect statuses_for_pair("Walmart Stores Inc", "Mart Foods Ltd") == [:clear, :clear]
+  expect marks_for_pair(a, b) == [:needs_review, :needs_review]
+  expect marks_for_pair("Walmart Stores Inc", "Mart Foods Ltd") == [:clear, :clear]
 }
 
 test "a dot inside a word doesn't hide a current client's parent" {
@@ -303,7 +295,7 @@ test "a dot inside a word doesn't hide a current client's parent" {
     families: [family("E.ON Energy Ltd", ["Npower Ltd"])],
   }
 
-  expect statuses(supplied, "Quill Foods Ltd", "EON") == [:needs_review, :needs_review]
+  expect marks(against(supplied, "EON")) == [:needs_review, :needs_review]
 }
 
 test "a common short form doesn't hide a current client" {
@@ -314,8 +306,8 @@ test "a common short form doesn't hide a current client" {
     ("Acme Svcs Ltd", "Acme Services Ltd"),
   )
 
-  expect statuses_for_pair(a, b) == [:needs_review, :needs_review]
-  expect statuses_for_pair("Smith Bros Ltd", "Okafor Brothers Ltd") == [:clear, :clear]
+  expect marks_for_pair(a, b) == [:needs_review, :needs_review]
+  expect marks_for_pair("Smith Bros Ltd", "Okafor Brothers Ltd") == [:clear, :clear]
 }
 
 fn for_bright_sparks() -> Records {
@@ -331,7 +323,7 @@ test "a recorded name's second names are all linked" {
   )
 
   supplied = Records { ..for_bright_sparks(), families: [family("Orbit plc", [subsidiary])] }
-  expect statuses(supplied, "Quill Foods Ltd", opponent) == [:needs_review, :needs_review]
+  expect marks(against(supplied, opponent)) == [:needs_review, :needs_review]
 }
 
 test "a recorded second name counts, though its entry has an empty list" {
@@ -342,6 +334,6 @@ test "a recorded second name counts, though its entry has an empty list" {
     supplied.families = [family("Acme Ltd t/a Bright Sparks", [])]
   }
 
-  expect statuses(supplied, "Quill Foods Ltd", "Acme Ltd") == [:needs_review, :needs_review]
-  expect statuses(supplied, "Quill Foods Ltd", "Vale Bakery Ltd") == [:clear, :clear]
+  expect marks(against(supplied, "Acme Ltd")) == [:needs_review, :needs_review]
+  expect marks(against(supplied, "Vale Bakery Ltd")) == [:clear, :clear]
 }

@@ -1,12 +1,6 @@
-import ./chambers { Chambers, Records }
-import ./helpers { answered, family, instruction, name, relative_records, zenith_records }
+import ./chambers { Records }
+import ./helpers { answered, asked, family, name, relative_records, zenith_records }
 import ./records { Offer, Party }
-import ./screening
-import ./worksheet
-
-fn asked(supplied: Records, opponent: Str) -> Form {
-  worksheet.form(screening.screen(Chambers.new(supplied), instruction("Quill Foods Ltd", opponent)))
-}
 
 fn zenith_form() -> Form { asked(zenith_records(), "Zenith Marine plc") }
 

@@ -1,10 +1,6 @@
 import json
-import ./chambers { Chambers, Records }
-import ./helpers { barrister, family, instruction, matter, name, relative_records, zenith_records }
-
-fn asked(supplied: Records, opponent: Str) -> Form {
-  form(screening.screen(Chambers.new(supplied), instruction("Quill Foods Ltd", opponent)))
-}
+import ./chambers { Records }
+import ./helpers { asked, barrister, family, matter, name, relative_records, zenith_records }
 
 // Returns each question's words, and how many matches it lists.
 fn outline(supplied: Records, opponent: Str) -> List<Text> {
