@@ -1,14 +1,17 @@
 // Barristers who are walled off from a matter.
 import ./chambers { Records }
-import ./helpers { against, barrister, date, family, marks, matter, name, zenith_records }
+import ./desks { Desk, signed }
+import ./helpers {
+  against, barrister, date, family, marks, matter, name, with_clara, zenith_records,
+}
 import ./inquirer
 import ./officer
-import ./policy { Status }
+import ./policy { Rule, Status }
+import ./worksheet
 
 // Ben Cole is walled off from Asha Rao's matter, and Clara Okafor isn't.
 fn walled_records() -> Records {
-  var held = zenith_records()
-  held.barristers.push(barrister("Clara Okafor"))
+  var held = with_clara()
   held.matters[0].walled_off = [name("Ben Cole")]
   held
 }
@@ -113,4 +116,45 @@ test "the officer is told that a barrier from one's own matter has no effect" {
     "  [1] barred: own matter 2026/1: acting against a current client",
     "  walled off from 2026/1, which has no effect on their own matter",
   ]
+}
+
+test "a barrier takes the place of a question or its answer, which doesn't lapse" {
+  var held = with_clara()
+  held.matters[0].closed = date("2025-06-30")
+  held.matters[0].walled_off = [name("Ben Cole")]
+  held.policy.against_recent_client = Rule { own: :barred, colleague: :needs_review }
+
+  var desk = Desk.new(held, "Zenith Marine Ltd")
+  expect desk.marks() == [:barred, :clear, :needs_review]
+  expect desk.reprint() == ["May Clara Okafor act, given these matches of colleagues?"]
+  desk.answer(0, "needs_barrier")
+  expect desk.marks() == [:barred, :clear, :needs_barrier]
+
+  desk.held.matters[0].walled_off.push(name("Clara Okafor"))
+  expect desk.marks() == [:barred, :clear, :clear] and desk.lapsed() == []
+  expect officer.report(desk.reviewed()).contains("needs_barrier{signed}\n    This has no effect")
+  expect worksheet.form(desk.reviewed()) == desk.form
+
+  // With the barriers down, her answer has its effect again, and Ben has to be asked.
+  desk.held.matters[0].walled_off = []
+  expect desk.marks() == [:barred, :needs_review, :needs_barrier]
+  expect desk.reprint() == ["needs_barrier", "May Ben Cole act, given these matches of colleagues?"]
+}
+
+test "who a party is stays answered when a barrier goes up" {
+  var desk = Desk.new(with_clara())
+  desk.answer(0, "same_party")
+  desk.held.matters[0].walled_off = [name("Ben Cole")]
+  expect desk.marks() == [:barred, :clear, :needs_barrier]
+  expect desk.lapsed() == [] and desk.reprint() == ["same_party"]
+}
+
+test "with everyone walled off, a matter's own barrister is still asked about, and can be barred" {
+  var held = zenith_records()
+  held.matters[0].walled_off = [name("Asha Rao"), name("Ben Cole")]
+  var desk = Desk.new(held)
+  desk.answer(0, "same_family")
+  expect desk.reprint() == ["same_family", "May Asha Rao act, given these matches of their own?"]
+  desk.answer(1, "barred")
+  expect desk.marks() == [:barred, :clear]
 }

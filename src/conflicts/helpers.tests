@@ -80,6 +80,14 @@ pub fn zenith_records() -> Records {
   }
 }
 
+// The same, with Clara Okafor as a third barrister.
+pub fn with_clara() -> Records {
+  Records {
+    ..zenith_records(),
+    barristers: zenith_records().barristers + [barrister("Clara Okafor")],
+  }
+}
+
 // Peter Marsh is Asha Rao's relative, which bars her and sends Ben Cole to review.
 pub fn relative_records() -> Records {
   Records {

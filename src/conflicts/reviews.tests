@@ -1,53 +1,15 @@
-// Whole reviews. Each sheet goes through JSON, as the officer's would.
-import json
-import ./chambers { Chambers, Records }
-import ./forms { Form, Question }
+// Whole reviews: what each answer does, and when it lapses.
+import ./chambers { Records }
+import ./desks { Desk, signed }
+import ./forms { Question }
 import ./helpers {
-  answered, barrister, date, family, matter, name, relative_records, renaming, zenith_records,
+  answered, barrister, date, family, matter, name, relative_records, renaming, with_clara,
+  zenith_records,
 }
 import ./inquirer
 import ./officer
-import ./policy { Rule, Status }
-import ./records { Instruction, Offer, Party }
-import ./register
-import ./screening { Screening }
-import ./sheets { Sheet }
-import ./worksheet
-
-// The three files that the officer works with.
-data Desk { held: Records, offer: Offer, form: Form }
-
-fn Desk.new(held: Records, opponent: Str = "Zenith Marine plc") -> Desk {
-  parties = helpers.instruction("Quill Foods Ltd", opponent).parties
-  offer = Offer { name: "Quill v Zenith", date: date("2027-01-07"), parties }
-  screened = screening.screen(Chambers.new(held), Instruction.new(offer))
-  Desk { held, offer, form: worksheet.form(screened) }
-}
-
-fn Desk.reviewed(self) -> Screening {
-  screening.review(Chambers.new(@held), Instruction.new(@offer), Sheet.from_json(@form.to_json()))
-}
-
-fn Desk.marks(self) -> List<Status> { @reviewed().verdicts.map(verdict => verdict.status) }
-
-// Returns the first line of each answer that the officer's report lists as lapsed.
-fn Desk.lapsed(self) -> List<Text> {
-  report = officer.report(@reviewed())
-  rest = report.cut_text("\nLapsed answers, with their matches as they stood\n").1 else return []
-  rest.lines().filter_map(line => Text(try line.strip_suffix(signed)))
-}
-
-const signed = " (Jo Hart, 2027-01-08): I checked."
-
-fn Desk.answer(edit self, at: Size, word: Str) {
-  @form.questions[at] = answered(@form.questions[at], word)
-}
-
-// Prints the sheet again. Returns each question's answer, or its words if it's open.
-fn Desk.reprint(edit self) -> List<Text> {
-  @form = worksheet.form(@reviewed())
-  @form.questions.map(one => if one.answer.is_empty() { one.question } else { one.answer })
-}
+import ./records { Party }
+import ./sheets
 
 fn zenith_desk(word: Str) -> Desk {
   var desk = Desk.new(zenith_records())
@@ -87,13 +49,6 @@ test "a confirmed family raises a second question, whose answer can't lift a bar
   expect desk.lapsed() == if has_new_policy { [] } else { ["May Asha Rao act? may_act"] }
   expect officer.report(desk.reviewed()).contains("may_act{signed}\n    This has no effect")
     == has_new_policy
-}
-
-fn with_clara() -> Records {
-  Records {
-    ..zenith_records(),
-    barristers: zenith_records().barristers + [barrister("Clara Okafor")],
-  }
 }
 
 fn with_bens_matter() -> Records {
@@ -262,246 +217,4 @@ test "the officer sees each answer beside its match, and what has lapsed" {
       [1] needs a barrier: colleague's matter 2026/1: acting against a current client (same company family)
 
     """
-}
-
-test "a barrier takes the place of a question or its answer, which doesn't lapse" {
-  var held = with_clara()
-  held.matters[0].closed = date("2025-06-30")
-  held.matters[0].walled_off = [name("Ben Cole")]
-  held.policy.against_recent_client = Rule { own: :barred, colleague: :needs_review }
-
-  var desk = Desk.new(held, "Zenith Marine Ltd")
-  expect desk.marks() == [:barred, :clear, :needs_review]
-  expect desk.reprint() == ["May Clara Okafor act, given these matches of colleagues?"]
-  desk.answer(0, "needs_barrier")
-  expect desk.marks() == [:barred, :clear, :needs_barrier]
-
-  desk.held.matters[0].walled_off.push(name("Clara Okafor"))
-  expect desk.marks() == [:barred, :clear, :clear] and desk.lapsed() == []
-  expect officer.report(desk.reviewed()).contains("needs_barrier{signed}\n    This has no effect")
-  expect worksheet.form(desk.reviewed()) == desk.form
-
-  // With the barriers down, her answer has its effect again, and Ben has to be asked.
-  desk.held.matters[0].walled_off = []
-  expect desk.marks() == [:barred, :needs_review, :needs_barrier]
-  expect desk.reprint() == ["needs_barrier", "May Ben Cole act, given these matches of colleagues?"]
-}
-
-test "who a party is stays answered when a barrier goes up" {
-  var desk = Desk.new(with_clara())
-  desk.answer(0, "same_party")
-  desk.held.matters[0].walled_off = [name("Ben Cole")]
-  expect desk.marks() == [:barred, :clear, :needs_barrier]
-  expect desk.lapsed() == [] and desk.reprint() == ["same_party"]
-}
-
-test "with everyone walled off, a matter's own barrister is still asked about, and can be barred" {
-  var held = zenith_records()
-  held.matters[0].walled_off = [name("Asha Rao"), name("Ben Cole")]
-  var desk = Desk.new(held)
-  desk.answer(0, "same_family")
-  expect desk.reprint() == ["same_family", "May Asha Rao act, given these matches of their own?"]
-  desk.answer(1, "barred")
-  expect desk.marks() == [:barred, :clear]
-}
-
-fn for_client(client: Str) -> Records {
-  Records { ..with_clara(), matters: [matter("2026/1", ["Asha Rao"], [(client, :client)])] }
-}
-
-const all_in_review: List<Status> = [:needs_review, :needs_review, :needs_review]
-
-// Returns the routes in the officer's report, which has to have one match.
-fn Desk.routes(self) -> List<Text> {
-  lines = officer.report(@reviewed()).split_text("\n\n").list()[1].lines()
-  lines[2..].filter(line => not line.contains(": ")).map(line => Text(line.trim()))
-}
-
-test "the officer is shown both of two look-alikes, in one question" {
-  subsidiaries = ["Zenith Marina Ltd", "Zenith Marine Ltd"]
-  families: List<register.Family> = [
-    family("Orbit plc", each(copy subsidiaries[..], subsidiaries.reversed())),
-  ]
-  (client, opponent) = each(("Orbit plc", "Zenith Marine"), ("Zenith Marine", "Orbit plc"))
-  var desk = Desk.new(Records { ..for_client(client), families }, opponent)
-  expect desk.marks() == all_in_review and desk.form.questions.size == 1
-  for shown in [desk.form.to_json(), officer.report(desk.reviewed())] {
-    expect subsidiaries.filter(one => not shown.contains(one)) == []
-  }
-
-  desk.answer(0, "different")
-  expect desk.marks() == [:clear, :clear, :clear]
-  desk.answer(0, "same_family")
-  desk.held.families[0].subsidiaries.reverse()
-  expect desk.marks() == [:needs_review, :needs_barrier, :needs_barrier]
-}
-
-test "an answer lapses when its match gains a route" {
-  var desk = Desk.new(for_client("Zenith Tankers Ltd"), "Zenith Ltd (in liquidation)")
-  desk.answer(0, "different")
-  expect desk.marks() == [:clear, :clear, :clear]
-
-  tie = each("was formerly", "is a parent of")
-  if tie == "was formerly" {
-    desk.held.former_names = [renaming("Zenith Ltd", ["Zenith Tankers Ltd"])]
-  } else {
-    desk.held.families = [family("Zenith Ltd", ["Zenith Tankers Ltd"])]
-  }
-
-  expect desk.marks() == all_in_review and desk.lapsed() == ["Who is this? different"]
-  expect desk.routes() == [
-    "Zenith Ltd (in liquidation) looks like Zenith Tankers Ltd",
-    "Zenith Ltd (in liquidation) looks like Zenith Ltd, which {tie} Zenith Tankers Ltd",
-  ]
-}
-
-test "a recorded second name is a route too, but the others who use it aren't" {
-  var desk = Desk.new(for_client("Acme Sparks"), each("Acme", "Acme Ltd"))
-  desk.answer(0, "different")
-  desk.held.former_names =
-    ["Vale Ltd", "Acme Ltd", "Bolt Ltd"].map(trader => { renaming("{trader} t/a Acme Sparks", []) })
-
-  party = desk.offer.parties[1].name
-  expect desk.marks() == all_in_review
-  expect desk.routes() == [
-    "{party} looks like Acme Sparks",
-    "{party} looks like Acme Ltd t/a Acme Sparks, which looks like Acme Sparks",
-  ]
-}
-
-test "a note on the party makes no route of a likeness between sisters" {
-  var held = for_client("Zenith Marine Ltd")
-  held.families = [family("Orbit plc", ["Zenith Marina Ltd", "Zenith Marine Ltd"])]
-  expect Desk.new(held, "Orbit plc (Jersey)").routes()
-    == ["Orbit plc (Jersey) looks like Orbit plc, which is a parent of Zenith Marine Ltd"]
-}
-
-test "a sheet from when a match had just one route still counts" {
-  var desk = Desk.new(for_client("Orbit plc"), "Zenith Marine")
-  desk.held.families = [family("Orbit plc", ["Zenith Marina Ltd"])]
-  desk.form = json.decode_strict<Form>(
-    `{"instruction": "Quill v Zenith", "clients": ["Quill Foods Ltd"], "questions": [{`
-      + `"about": "identity", "matches": [{"party": "Zenith Marine", "role": "opponent", `
-      + `"certainty": "uncertain", `
-      + `"route": ["looks like Zenith Marina Ltd", "is a subsidiary of Orbit plc"], `
-      + `"recorded_name": "Orbit plc", "source": {"matter": {"reference": "2026/1", `
-      + `"matter_name": "Case 2026/1", "closed": null, "role": "client"}}, `
-      + `"barristers": ["Asha Rao"], "concern": "acting against a current client"}], `
-      + `"answer": "different", "author": "Jo Hart", "date": "2027-01-08", "reason": "I checked."}]}`
-  )
-
-  expect desk.marks() == [:clear, :clear, :clear]
-  desk.held.families[0].subsidiaries.push(name("Zenith Marine Ltd"))
-  expect desk.marks() == all_in_review
-}
-
-// Asha acts for `litigant` against Zenith Marine Ltd.
-fn lawsuit(litigant: Str = "Ben Cole", closed: Str = "") -> Records {
-  roles: List<(Str, records.Role)> = [(litigant, :client), ("Zenith Marine Ltd", :opponent)]
-  Records { ..with_clara(), matters: [matter("2026/1", ["Asha Rao"], roles, closed)] }
-}
-
-fn for_zenith(held: Records) -> Desk {
-  var desk = Desk.new(held, "Vale Bakery Ltd")
-  desk.offer.parties[0].name = name("Zenith Marine Ltd")
-  desk.form.clients = [name("Zenith Marine Ltd")]
-  _ = desk.reprint()
-  desk
-}
-
-const as_party = "May Ben Cole act, given that they are or may be a party to these matters?"
-
-test "a barrister is asked about their own lawsuit, even if they're walled off from it" {
-  is_walled_off = each(false, true)
-  var held = lawsuit()
-  if is_walled_off { held.matters[0].walled_off = [name("Ben Cole")] }
-
-  var desk = for_zenith(held)
-  expect desk.marks() == [:needs_review, :needs_review, :needs_barrier]
-  expect desk.reprint() == ["May Asha Rao act, given these matches of their own?", as_party]
-
-  desk.answer(1, "needs_barrier")
-  expect desk.marks() fails sheets.Mistake.in_question(2, _, :not_offered([:may_act, :barred]))
-  desk.answer(1, "barred")
-  expect desk.marks() == [:needs_review, :barred, :needs_barrier]
-  desk.answer(1, "may_act")
-  left: Status = if is_walled_off { :clear } else { :needs_barrier }
-  expect desk.marks() == [:needs_review, left, :needs_barrier] and desk.lapsed() == []
-}
-
-test "a barrister's lawsuit counts though the roles don't clash, until it's past" {
-  litigant = each("Ben Cole", "Mr Benjamin Cole")
-  for closed in ["", "2021-01-07"] {
-    expect Desk.new(lawsuit(litigant, closed), "Zenith Marine Ltd").marks()
-      == [:clear, :needs_review, :clear]
-  }
-
-  for closed in ["2021-01-06", "2010-01-01"] {
-    expect Desk.new(lawsuit(litigant, closed), "Zenith Marine Ltd").marks()
-      == [:clear, :clear, :clear]
-  }
-
-  expect Desk.new(lawsuit(litigant), "Vale Bakery Ltd").marks() == [:clear, :clear, :clear]
-}
-
-test "the officer is told under what name a barrister is, or may be, a party" {
-  (litigant, verb) = each(
-    ("BEN COLE", "is"),
-    ("Ben Marsh", "is"),
-    ("Mr Benjamin Cole", "may be"),
-    ("Mr Benjamin Marsh", "may be"),
-    ("Kestrel Mediation", "may be"),
-  )
-
-  former_names: List<register.Renaming> = [
-    renaming("Ben Cole", ["Ben Marsh"]),
-    renaming("Ben Cole t/a Kestrel Mediation", []),
-  ]
-  var desk = for_zenith(Records { ..lawsuit(litigant), former_names })
-  told = "Ben Cole {verb} a party, as {litigant} (client)"
-  reviewed = desk.reviewed()
-  expect officer.explanation(reviewed, reviewed.verdicts[1]).lines() == [
-    "  [1] needs review: colleague's matter 2026/1: {told}",
-    "  [1] needs a barrier: colleague's matter 2026/1: acting for a current opponent",
-  ]
-
-  expect desk.form.questions[1].matches[0].lawsuit == [told]
-  desk.answer(1, "barred")
-  report = officer.report(desk.reviewed())
-  expect report.contains("  May Ben Cole act? barred{signed}\n    {told}\n")
-  expect report.contains("[1] barred by the officer's answer: colleague's matter 2026/1: {told}\n")
-}
-
-test "who a party is has to be settled before a barrister's lawsuit is asked about" {
-  var desk = Desk.new(lawsuit())
-  expect desk.marks() == [:needs_review, :needs_review, :clear] and desk.reprint().size == 1
-  desk.answer(0, "different")
-  expect desk.marks() == [:clear, :clear, :clear]
-  word = each("same_party", "same_family")
-  desk.answer(0, word)
-  expect desk.marks() == [:clear, :needs_review, :clear] and desk.reprint() == [word, as_party]
-}
-
-test "an answer on a lawsuit replaces no other review, and no other answer replaces it" {
-  var held = lawsuit()
-  held.matters[0].barristers = [name(each("Ben Cole", "Asha Rao"))]
-  held.policy.for_current_opponent = Rule { own: :needs_review, colleague: :needs_review }
-  var desk = for_zenith(held)
-  expect desk.reprint()[2] == as_party
-
-  first = each(1, 2)
-  desk.answer(first, "may_act")
-  expect desk.marks() == all_in_review
-  desk.answer(3 - first, "may_act")
-  expect desk.marks() == [:needs_review, :clear, :needs_review] and desk.lapsed() == []
-}
-
-test "only the answer on a lawsuit lapses if the barrister is named in it another way" {
-  var desk = for_zenith(lawsuit("B. Cole"))
-  for at in 0..2 { desk.answer(at, "may_act") }
-  expect desk.marks() == [:clear, :needs_barrier, :needs_barrier]
-
-  desk.held = lawsuit()
-  expect desk.marks() == [:clear, :needs_review, :needs_barrier]
-  expect desk.lapsed() == ["May Ben Cole act? may_act"]
 }
