@@ -1,7 +1,7 @@
 // Barristers who are, or may be, parties to a matter.
 import ./chambers { Records }
 import ./desks { Desk, all_in_review, signed }
-import ./helpers { matter, name, renaming, with_clara }
+import ./helpers { against, family, marks, matter, name, renaming, with_clara }
 import ./officer
 import ./policy { Rule, Status }
 import ./records
@@ -83,6 +83,31 @@ test "the officer is told under what name a barrister is, or may be, a party" {
   report = officer.report(desk.reviewed())
   expect report.contains("  May Ben Cole act? barred{signed}\n    {told}\n")
   expect report.contains("[1] barred by the officer's answer: colleague's matter 2026/1: {told}\n")
+}
+
+test "a barrister's recorded second name counts, but a company that they own doesn't" {
+  owner = Records { ..lawsuit("Kestrel Ltd"), families: [family("Ben Cole", ["Kestrel Ltd"])] }
+  expect marks(against(owner)) == [:clear, :clear, :clear]
+
+  trader = Records {
+    ..lawsuit("Kestrel Ltd"),
+    former_names: [renaming("Ben Cole t/a Kestrel", [])],
+  }
+
+  expect marks(against(trader)) == [:clear, :needs_review, :clear]
+}
+
+test "two barristers in one lawsuit have a question each" {
+  var held = lawsuit()
+  held.matters[0].parties.push(records.Party { name: name("Dr Clara Okafor"), role: :witness })
+  var desk = Desk.new(held, "Zenith Marine Ltd")
+  expect desk.marks() == [:clear, :needs_review, :needs_review]
+  expect desk.reprint() == [as_party, as_party.replace("Ben Cole", "Clara Okafor")]
+
+  desk.answer(0, "may_act")
+  expect desk.marks() == [:clear, :clear, :needs_review]
+  desk.answer(1, "barred")
+  expect desk.marks() == [:clear, :clear, :barred]
 }
 
 test "who a party is has to be settled before a barrister's lawsuit is asked about" {

@@ -8,7 +8,7 @@ import ./helpers {
 }
 import ./inquirer
 import ./officer
-import ./records { Party }
+import ./records { Party, Role }
 import ./sheets
 
 fn zenith_desk(word: Str) -> Desk {
@@ -121,6 +121,16 @@ test "an answer lapses if only the concern changes" {
   desk.answer(0, "different")
   desk.offer.date = date("2027-02-01")
   expect desk.marks() == [:needs_review, :needs_review]
+}
+
+test "the officer's bar lapses into clear once its matter is past" {
+  roles: List<(Str, Role)> = [("Vale Bakery Ltd", :client), ("Zenith Marine Ltd", :witness)]
+  held = Records { ..with_clara(), matters: [matter("2026/1", ["Asha Rao"], roles, "2021-01-07")] }
+  var desk = Desk.new(held, "Zenith Marine Ltd")
+  desk.answer(0, "barred")
+  expect desk.marks() == [:barred, :clear, :clear]
+  desk.offer.date = date("2027-01-08")
+  expect desk.marks() == [:clear, :clear, :clear] and desk.lapsed() == ["May Asha Rao act? barred"]
 }
 
 test "an answer lapses once the records make its match certain" {

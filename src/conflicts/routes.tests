@@ -35,6 +35,42 @@ test "the officer is shown both of two look-alikes, in one question" {
   expect desk.marks() == [:needs_review, :needs_barrier, :needs_barrier]
 }
 
+test "an answer outlasts a change in the order of its routes, but not the loss of one" {
+  subsidiaries = ["Zenith Marina Ltd", "Zenith Marine Ltd", "Zenith Marine plc"]
+  held = Records { ..for_client("Orbit plc"), families: [family("Orbit plc", subsidiaries)] }
+  var desk = Desk.new(held, "Zenith Marine")
+  expect desk.form.questions is [question]
+    and question.matches is [listed]
+    and not listed.route.is_empty()
+    and listed.other_routes?.size == 2
+
+  desk.answer(0, "different")
+  expect desk.marks() == [:clear, :clear, :clear]
+  desk.held.families[0].subsidiaries.reverse()
+  expect desk.marks() == [:clear, :clear, :clear]
+  desk.held.families[0].subsidiaries.retain(one => one.written != "Zenith Marina Ltd")
+  expect desk.marks() == all_in_review and desk.lapsed() == ["Who is this? different"]
+}
+
+test "a link of one likeness takes the place of a link of two" {
+  held = Records {
+    ..for_client("Orbit plc"),
+    former_names: [renaming("Zenith Ltd", ["Harcourt Ltd"])],
+    families: [family("Orbit plc", ["Harcourt plc"])],
+  }
+
+  var desk = Desk.new(held, "Zenith")
+  roundabout = "Zenith looks like Zenith Ltd, which was formerly Harcourt Ltd, "
+    + "which looks like Harcourt plc, which is a subsidiary of Orbit plc"
+  expect desk.routes() == [roundabout]
+  desk.answer(0, "different")
+  expect desk.marks() == [:clear, :clear, :clear]
+
+  desk.held.families[0].subsidiaries.push(name("Zenith plc"))
+  expect desk.marks() == all_in_review and desk.lapsed() == ["Who is this? different"]
+  expect desk.routes() == ["Zenith looks like Zenith plc, which is a subsidiary of Orbit plc"]
+}
+
 test "an answer lapses when its match gains a route" {
   var desk = Desk.new(for_client("Zenith Tankers Ltd"), "Zenith Ltd (in liquidation)")
   desk.answer(0, "different")

@@ -65,6 +65,15 @@ test "an arbitrator's matter has neither a client nor an opponent" {
   expect marks(against(with_matters([arbitration]), "Zenith Ltd")) == [:needs_review, :clear]
 }
 
+test "an arbitrator's colleagues are clear to act in the same dispute" {
+  sides: List<(Str, records.Role)> = [
+    ("Quill Foods Ltd", :interested),
+    ("Zenith Marine Ltd", :interested),
+  ]
+  supplied = Records { ..helpers.with_clara(), matters: [matter("2026/1", ["Asha Rao"], sides)] }
+  expect marks(against(supplied)) == [:needs_review, :clear, :clear]
+}
+
 test "a barrier against a colleague's matter doesn't lift a bar, in either order" {
   bens = matter("M-2", ["Ben Cole"], [("Vale", :client), ("Quill", :opponent)])
   supplied = with_matters(each([acme_case(), bens], [bens, acme_case()]))
