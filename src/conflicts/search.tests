@@ -183,13 +183,13 @@ table Spelled  | likenesses: Int {
 // None of these is like another, or begins with a letter that "t/a" could be the initial of.
 const stems = "Bolt Vale Quill Zenith Orbit Kestrel Harcourt Marsh Foxglove Juniper Willow Dunmore"
 
+// What a register is made from.
+data Ties { renamings: List<Renaming> = [], families: List<Family> = [] }
+
+fn Ties.register(self) -> Register { Register.new(@renamings, @families) }
+
 // Up to four companies, each of which is a former name or the parent of the one before.
-data Chain {
-  ends: List<Text> = [],
-  renamings: List<Renaming> = [],
-  families: List<Family> = [],
-  likenesses: Int = 0,
-}
+data Chain { ends: List<Text> = [], ties: Ties = Ties {}, likenesses: Int = 0 }
 
 fn Chain.draw(edit rng: random.Rng) -> Chain {
   var chain = Chain {}
@@ -201,7 +201,7 @@ fn Chain.draw(edit rng: random.Rng) -> Chain {
       :with_a_note => pick(edit rng, ["{plain} (Jersey)", "{plain} {mark} {words[2]}"])
       :misspelled => "{words[0]} plc"
       :as_it_trades => {
-        chain.renamings.push(renaming("{plain} {mark} {words[1]}", [words[2]]))
+        chain.ties.renamings.push(renaming("{plain} {mark} {words[1]}", [words[2]]))
         "{words[1]} Ltd"
       }
     }
@@ -210,9 +210,9 @@ fn Chain.draw(edit rng: random.Rng) -> Chain {
     chain.likenesses += spelled.likenesses
     if chain.ends.pop() is some(previous) {
       if rng.below(2) == 0 {
-        chain.renamings.push(renaming(previous, [near]))
+        chain.ties.renamings.push(renaming(previous, [near]))
       } else {
-        chain.families.push(family(near, [previous]))
+        chain.ties.families.push(family(near, [previous]))
       }
     } else {
       chain.ends.push(near)
@@ -228,7 +228,7 @@ test "a chain is followed from either end, just when it has at most two similar 
   var rng = random.new(seed)
   for _ in 0..20 {
     chain = Chain.draw(edit rng)
-    book = Register.new(chain.renamings, chain.families)
+    book = chain.ties.register()
     for ends in [chain.ends, chain.ends.reversed()] {
       is_linked = Search.new(book, name(ends[0])).link_to(name(ends[1])) is not none
       expect (ends, is_linked) == (ends, chain.likenesses <= 2)
@@ -242,7 +242,7 @@ fn draw_company(edit rng: random.Rng, cast: [Str]) -> Text {
 }
 
 // The same facts twice: with second names, and with each of those as a former name instead.
-data Twins { with_marks: Chain = Chain {}, with_former_names: Chain = Chain {} }
+data Twins { with_marks: Ties = Ties {}, with_former_names: Ties = Ties {} }
 
 // Returns a name with up to two second names, and its first name alone.
 fn Twins.draw_name(edit self, edit rng: random.Rng, cast: [Str]) -> (Text, Text) {
@@ -279,8 +279,7 @@ test "recorded second names link all that former names would, but never for cert
   var rng = random.new(seed)
   cast = rng.sample(stems.words().list(), 4 + rng.below(9))
   Twins { with_marks, with_former_names } = Twins.draw(edit rng, cast)
-  book = Register.new(with_marks.renamings, with_marks.families)
-  plain_book = Register.new(with_former_names.renamings, with_former_names.families)
+  (book, plain_book) = (with_marks.register(), with_former_names.register())
   others = List.filled_by(20, _ => name(draw_company(edit rng, cast)))
   for party in others[..8] {
     (search, plain) = (Search.new(book, party), Search.new(plain_book, party))
