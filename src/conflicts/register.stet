@@ -7,14 +7,18 @@ import ./names { Name }
 pub data Renaming { name: Name, formerly: List<Name> }
 pub data Family { parent: Name, subsidiaries: List<Name> }
 
-// How one name leads to the next. `phrase` goes between them.
+// How one name leads to the next. `phrase` goes between them. The first four are ties, which the
+// clerk recorded. The last two read the same, but only a likeness counts toward a link's two.
 pub table Relation | phrase: Str {
   former_name      | "was formerly"
   later_name       | "was later"
   parent           | "is a subsidiary of"
   subsidiary       | "is a parent of"
-  similar_name     | "looks like"
+  namesake         | "looks like"
+  likeness         | "looks like"
 }
+
+pub fn Relation.is_tie(self) -> Bool { self is not :namesake | :likeness }
 
 pub fn Relation.reversed(self) -> Relation {
   match self {
@@ -22,7 +26,7 @@ pub fn Relation.reversed(self) -> Relation {
     :later_name => :former_name
     :parent => :subsidiary
     :subsidiary => :parent
-    :similar_name => :similar_name
+    :namesake | :likeness => self
   }
 }
 
@@ -45,7 +49,7 @@ pub fn Entry.single_names(self) -> [Name] {
 }
 
 // Namesakes are names that are the same once their notes are set aside, or of which one is, or has,
-// a second name of the other. Each has a :similar_name edge to and from the first of them.
+// a second name of the other. Each has a :namesake edge to and from the first of them.
 pub type Register {
   pub readonly entries: List<Entry> = [],
   id_by_key: Map<Text, Id> = Map(),
@@ -62,7 +66,7 @@ pub type Register {
   claim every _, id in @first_by_bare_key { Int(id) < @entries.size }
   // All that was recorded is here, and nothing else is, apart from the edges between namesakes.
   claim every edge in @recorded {
-    edge.relation != :similar_name
+    edge.relation.is_tie()
       and @id_by_key.get(edge.from.key) is some(from)
       and @id_by_key.get(edge.to.key) is some(to)
       and @entries[from].edges.has((edge.relation, to))
@@ -72,7 +76,7 @@ pub type Register {
   claim every entry in @entries {
     every (relation, to) in entry.edges {
       Int(to) < @entries.size
-        and (relation == :similar_name or any edge in @recorded {
+        and (relation == :namesake or any edge in @recorded {
           edge.from.key == entry.name.key
             and edge.relation == relation
             and edge.to.key == @entries[to].name.key
@@ -125,7 +129,7 @@ fn Register.add_family(edit self, family: Family) {
 }
 
 fn Register.add_edge(edit self, from: Name, relation: Relation, to: Name) {
-  proved require relation != :similar_name
+  proved require relation.is_tie()
   claim @recorded == old @recorded + [Edge { from, relation, to }]
 
   from_id = @enter(from)
@@ -155,8 +159,8 @@ fn Register.add_namesake(edit self, id: Id, bare_key: Str) {
 
   first: Id = @first_by_bare_key.get_or_insert(bare_key, id)
   if first != id {
-    @entries[id].edges.push((:similar_name, first))
-    @entries[first].edges.push((:similar_name, id))
+    @entries[id].edges.push((:namesake, first))
+    @entries[first].edges.push((:namesake, id))
   }
 }
 
@@ -196,7 +200,7 @@ pub fn Register.find_namesakes(self, name: Name) -> List<Relative> {
 
   while at < found.size {
     for (relation, id) in @entries[found[at].id].edges {
-      if relation == :similar_name and seen.add(id) {
+      if relation == :namesake and seen.add(id) {
         found.push(Relative { id, came_from: (at, relation) })
       }
     }
@@ -217,7 +221,7 @@ pub fn Register.route_to_namesake(
   var steps = List<Step>(), last = to
   while @entries[last.id].name.key != name.key {
     entry = @entries[last.id]
-    steps.push(Step { relation: :similar_name, to: entry.name.written })
+    steps.push(Step { relation: :namesake, to: entry.name.written })
     if entry.spellings.any(spelling => spelling.resembles(name)) { break }
     (previous, _) = last.came_from else break
     last = namesakes[previous]
@@ -308,7 +312,7 @@ pub fn way_to(surroundings: [Relative], to: Relative) -> List<(Relation, Id)> {
     last = surroundings[previous]
   }
 
-  way.push((:similar_name, last.id))
+  way.push((:namesake, last.id))
   way.reversed()
 }
 
@@ -386,7 +390,8 @@ fn Register.spread(self, edit found: List<Relative>, direction: Relation?, past_
       is_followed = match relation {
         :former_name | :later_name => true
         :parent | :subsidiary => direction == relation
-        :similar_name => past_notes and at > 0
+        :namesake => past_notes and at > 0
+        :likeness => false
       }
 
       if is_followed and seen.add(id) {

@@ -34,7 +34,7 @@ pub fn Finder.new(book: Register, party: Name) -> Finder {
   for relative in reached {
     if is_certain.has(relative.id) { continue }
     path = path_to(book, party, reached, relative)
-    is_certain[relative.id] = path.all(stop => stop.relation != :similar_name)
+    is_certain[relative.id] = path.all(stop => stop.relation != :namesake)
     paths.push(path)
   }
 
@@ -59,7 +59,7 @@ fn Finder.approaches_to(self, far: Stop) -> List<Size> {
   for at, path in @paths {
     near = path[path.size - 1]
     is_recorded = near.id is some(id)
-      and (family.has(id) or (near.relation == :similar_name and namesakes.has(id)))
+      and (family.has(id) or (near.relation == :namesake and namesakes.has(id)))
       and @is_certain.get(id) == false
     if not is_recorded and near.looks_like(far) and not is_detour(path, far) { found.push(at) }
   }
@@ -79,9 +79,16 @@ pub fn Finder.routes_to(self, name: Name) -> List<List<Step>> {
   }
 
   // In the records' order, moving an entry would make an answer lapse.
-  routes.sort_by(route => (route.size, route.map(step => (step.to, Int(step.relation)))))
-  routes.dedup()
+  routes.sort_by(route => (route.size, as_read(route)))
+  routes.dedup_by(route => as_read(route))
   routes
+}
+
+// A reader can't tell a step to a namesake from a likeness, so they sort and repeat as one.
+fn as_read(route: [Step]) -> List<(Str, Int)> {
+  route.map(step => {
+    (step.to[..], Int(if step.relation.is_tie() { step.relation } else { Relation.likeness }))
+  })
 }
 
 // `back` leads from the recorded name to the one that the `approaches` look like.
@@ -94,7 +101,7 @@ fn Finder.routes_by(self, approaches: [Size], back: Stops) -> List<List<Step>> {
 
     var steps = path.filter_map(stop => Step { relation: try stop.relation, to: stop.name.written })
     twin = try back[back.size - 1].spelling_like(near)
-    steps.push(Step { relation: :similar_name, to: twin })
+    steps.push(Step { relation: :likeness, to: twin })
     for position, stop in reverse back {
       relation = stop.relation else continue
       steps.push(Step { relation: relation.reversed(), to: back[position - 1].name.written })
@@ -114,8 +121,8 @@ fn path_to(book: Register, name: Name, reached: [Relative], to: Relative) -> Sto
 
     // The register joins namesakes through the first of them, which needn't be shown.
     is_past_first = path.size > 1
-      and relation == :similar_name
-      and path[path.size - 1].relation == :similar_name
+      and relation == :namesake
+      and path[path.size - 1].relation == :namesake
       and stop.any_name(one => path[path.size - 2].has_namesake(one))
     if is_past_first { path[path.size - 1] = stop } else { path.push(stop) }
   }
@@ -127,7 +134,7 @@ fn path_to(book: Register, name: Name, reached: [Relative], to: Relative) -> Sto
 // It's no detour if it goes in by one of a name's parts and out by another, since those are tied.
 fn is_detour(path: [Stop], other: Stop) -> Bool {
   [before, last] = path.last_items(2) else return false
-  last.relation == :similar_name
+  last.relation == :namesake
     and before.looks_like(other)
     and last.parts.all(one => before.has_namesake(one) or not other.resembles(one))
 }
@@ -162,11 +169,11 @@ fn Stop.any_name(self, holds: fn(Name) -> Bool) -> Bool {
   holds(@name) or @spellings.any(holds) or @parts.any(holds)
 }
 
-// Returns the two sides of each likeness on the route. The first is none if it's the party.
-pub fn likenesses(route: [Step]) -> List<(Text?, Text)> {
+// Returns the two sides of each "looks like" on the route. The first is none if it's the party.
+pub fn doubts_on(route: [Step]) -> List<(Text?, Text)> {
   var found = List<(Text?, Text)>()
   for at, step in route {
-    if step.relation == :similar_name { found.push((route[..at].last()?.to, step.to)) }
+    if not step.relation.is_tie() { found.push((route[..at].last()?.to, step.to)) }
   }
 
   found

@@ -337,7 +337,7 @@ fn lead_like(leads: Map<Text, Lead>, name: Name) -> read Lead? {
   none
 }
 
-fn looks_like(name: Name) -> Step { Step { relation: :similar_name, to: name.written } }
+fn looks_like(name: Name) -> Step { Step { relation: :likeness, to: name.written } }
 
 // Returns the surest link from the party to `name`, or none if they seem unrelated.
 pub fn Search.link_to(self, name: Name) -> Link? {
@@ -359,7 +359,7 @@ pub fn Search.link_to(self, name: Name) -> Link? {
 
   // An answer on an earlier sheet lists `first`, so that's kept unless there's more to show.
   all = @finder.routes_to(name)
-  if all.all(route => routes.likenesses(route) == routes.likenesses(first.steps)) { return first }
+  if all.all(route => routes.doubts_on(route) == routes.doubts_on(first.steps)) { return first }
   Link { certainty: :uncertain, steps: all[0], other_routes: copy all[1..] }
 }
 
@@ -378,6 +378,7 @@ fn Search.first_uncertain_link(self, name: Name) -> Link? {
 fn link_by_trail(trails: Map<Text, Trail>, name: Name) -> Link? {
   trail = try (trails.get(name.key)
     else trails.get(try name.bare_keys.first_where(key => trails.has(key))))
-  last: List<Step> = if trail.key == name.key { [] } else { [looks_like(name)] }
+  to_namesake = Step { relation: :namesake, to: name.written }
+  last: List<Step> = if trail.key == name.key { [] } else { [to_namesake] }
   Link { certainty: :uncertain, steps: trail.steps + last }
 }
