@@ -30,8 +30,6 @@ pub fn Relation.reversed(self) -> Relation {
   }
 }
 
-pub data Step { relation: Relation, to: Text }
-
 pub type Id = index of Register.entries
 
 pub type Entry {
@@ -211,30 +209,12 @@ pub fn Register.find_namesakes(self, name: Name) -> List<Relative> {
   found
 }
 
-// Returns the steps from `name` to one of its `namesakes`, by way of any name that joins them.
-pub fn Register.route_to_namesake(
-  self,
-  name: Name,
-  namesakes: [Relative],
-  to: Relative,
-) -> List<Step> {
-  var steps = List<Step>(), last = to
-  while @entries[last.id].name.key != name.key {
-    entry = @entries[last.id]
-    steps.push(Step { relation: :namesake, to: entry.name.written })
-    if entry.spellings.any(spelling => spelling.resembles(name)) { break }
-    (previous, _) = last.came_from else break
-    last = namesakes[previous]
-  }
-
-  steps.reversed()
-}
-
+// An entry that a walk has reached. `paths.path_to` finds the way to it.
 pub type Relative {
   pub readonly id: Id,
   pub readonly is_same_party: Bool = true,
-  // The position of the relative that led to this one. It's none for the start.
-  came_from: (Size, Relation)? = none,
+  // The position of the relative that led to this one. It's none where the walk started.
+  pub readonly came_from: (Size, Relation)? = none,
 }
 
 // Returns `start`, then its other names, and then the rest of its family under all of their names.
@@ -301,19 +281,6 @@ pub fn Register.surroundings(self, name: Name) -> List<Relative> {
   }
 
   all
-}
-
-// Returns each step from a name to one of its `surroundings`. The first is to its own entry, or to
-// a namesake.
-pub fn way_to(surroundings: [Relative], to: Relative) -> List<(Relation, Id)> {
-  var way = List<(Relation, Id)>(), last = to
-  while last.came_from is some((previous, relation)) {
-    way.push((relation, last.id))
-    last = surroundings[previous]
-  }
-
-  way.push((:namesake, last.id))
-  way.reversed()
 }
 
 // Returns the key of each name that the party has had, including this one.
@@ -419,15 +386,4 @@ fn Register.spread(self, edit found: List<Relative>, direction: Relation?, past_
   }
 
   proof kinship.stays_inside(@recorded, direction, @keys(found))
-}
-
-// Returns the steps from the first of `relatives` to one of the others.
-pub fn Register.route(self, relatives: [Relative], to: Relative) -> List<Step> {
-  var steps = List<Step>(), last = to
-  while last.came_from is some((previous, relation)) {
-    steps.push(Step { relation, to: @entries[last.id].name.written })
-    last = relatives[previous]
-  }
-
-  steps.reversed()
 }

@@ -1,4 +1,5 @@
 import ./helpers { family, name, renaming }
+import ./paths { path_to, route_along }
 
 // Lists the other names of the party, and then its family.
 fn relatives_of(register: Register, written: Str) -> (Text, Text) {
@@ -29,7 +30,7 @@ test "a family reaches cousins, through their former names" {
   expect relatives_of(register, "Right") == ("", "Left Old Top Under")
 
   relatives = register.relatives(register.find(name("Right")) else panic("it's registered"))
-  route = register.route(relatives, relatives[relatives.size - 1])
+  route = route_along(path_to(register, name("Right"), relatives, relatives[relatives.size - 1]))
   expect route.map(step => "{step.relation.phrase} {step.to}")
     == ["is a subsidiary of Top", "is a parent of Left", "was formerly Old", "is a parent of Under"]
 }

@@ -3,23 +3,13 @@
 // Such a link is a path from each of the two, whose ends look alike. A path follows ties, notes and
 // second names, none of which uses up a likeness.
 import ./names { Name }
-import ./register { Id, Register, Relation, Relative, Step }
-
-// A name on a path, with what the register knows of it. `relation` leads to it from the one before.
-type Stop {
-  relation: Relation?,
-  name: read Name,
-  id: Id?,
-  spellings: [Name] = [],
-  parts: [Name] = [],
-}
-
-type Stops = List<Stop> where it.size > 0
+import ./paths { Route, Step, Stop, Stops, path_to, route_along }
+import ./register { Id, Register, Relation, Relative }
 
 pub type Finder {
   book: read Register,
   // The path to each name that the party reaches, starting with its own.
-  paths: List<Stops>,
+  onward: List<Stops>,
   // Whether ties alone lead there, for each of those that's registered.
   is_certain: Map<Id, Bool>,
   // For each entry of the register, the positions of the paths whose ends look like it.
@@ -27,18 +17,18 @@ pub type Finder {
 }
 
 pub fn Finder.new(book: Register, party: Name) -> Finder {
-  var paths: List<Stops> = [[Stop.first(book, party)]], is_certain = Map<Id, Bool>()
+  var onward: List<Stops> = [[Stop.first(book, party)]], is_certain = Map<Id, Bool>()
   if book.find(party) is some(id) { is_certain[id] = true }
 
   reached = book.surroundings(party)
   for relative in reached {
     if is_certain.has(relative.id) { continue }
-    path = path_to(book, party, reached, relative)
+    path = short_path_to(book, party, reached, relative)
     is_certain[relative.id] = path.all(stop => stop.relation != :namesake)
-    paths.push(path)
+    onward.push(path)
   }
 
-  var finder = Finder { book, paths, is_certain }
+  var finder = Finder { book, onward, is_certain }
   finder.approaches = List.filled_by(book.entries.size, at => {
     finder.approaches_to(Stop.at(book, Id.at(book.entries, at), none))
   })
@@ -56,7 +46,7 @@ fn Finder.approaches_to(self, far: Stop) -> List<Size> {
   }
 
   var found = List<Size>()
-  for at, path in @paths {
+  for at, path in @onward {
     near = path[path.size - 1]
     is_recorded = near.id is some(id)
       and (family.has(id) or (near.relation == :namesake and namesakes.has(id)))
@@ -68,14 +58,14 @@ fn Finder.approaches_to(self, far: Stop) -> List<Size> {
 }
 
 // Returns a route for each likeness, with the shortest first.
-pub fn Finder.routes_to(self, name: Name) -> List<List<Step>> {
+pub fn Finder.routes_to(self, name: Name) -> List<Route> {
   start = Stop.first(@book, name)
   var routes = @routes_by(@approaches_to(start), [start]), seen = Set<Id>()
   reached = @book.surroundings(name)
   for relative in reached {
     approaches = @approaches[Int(relative.id)]
     if approaches.is_empty() or relative.id == start.id or not seen.add(relative.id) { continue }
-    routes += @routes_by(approaches, path_to(@book, name, reached, relative))
+    routes += @routes_by(approaches, short_path_to(@book, name, reached, relative))
   }
 
   // In the records' order, moving an entry would make an answer lapse.
@@ -92,14 +82,14 @@ fn as_read(route: [Step]) -> List<(Str, Int)> {
 }
 
 // `back` leads from the recorded name to the one that the `approaches` look like.
-fn Finder.routes_by(self, approaches: [Size], back: Stops) -> List<List<Step>> {
+fn Finder.routes_by(self, approaches: [Size], back: Stops) -> List<Route> {
   keys = Set.of(back.map(stop => stop.name.key))
   approaches.filter_map(at => {
-    path = @paths[at]
+    path = @onward[at]
     near = path[path.size - 1]
     if path.any(stop => keys.has(stop.name.key)) or is_detour(back, near) { return none }
 
-    var steps = path.filter_map(stop => Step { relation: try stop.relation, to: stop.name.written })
+    var steps = route_along(path)
     twin = try back[back.size - 1].spelling_like(near)
     steps.push(Step { relation: :likeness, to: twin })
     for position, stop in reverse back {
@@ -111,17 +101,15 @@ fn Finder.routes_by(self, approaches: [Size], back: Stops) -> List<List<Step>> {
   })
 }
 
-fn path_to(book: Register, name: Name, reached: [Relative], to: Relative) -> Stops {
+// The register joins namesakes through the first of them, which needn't be shown.
+fn short_path_to(book: Register, name: Name, reached: [Relative], to: Relative) -> Stops {
   from book, name
 
-  var path: Stops = [Stop.first(book, name)]
-  for (relation, id) in register.way_to(reached, to) {
-    if id == path[0].id { continue }
-    stop = Stop.at(book, id, relation)
-
-    // The register joins namesakes through the first of them, which needn't be shown.
+  whole = path_to(book, name, reached, to)
+  var path: Stops = [whole[0]]
+  for stop in whole[1..] {
     is_past_first = path.size > 1
-      and relation == :namesake
+      and stop.relation == :namesake
       and path[path.size - 1].relation == :namesake
       and stop.any_name(one => path[path.size - 2].has_namesake(one))
     if is_past_first { path[path.size - 1] = stop } else { path.push(stop) }
@@ -137,36 +125,6 @@ fn is_detour(path: [Stop], other: Stop) -> Bool {
   last.relation == :namesake
     and before.looks_like(other)
     and last.parts.all(one => before.has_namesake(one) or not other.resembles(one))
-}
-
-fn Stop.first(book: Register, name: Name) -> Stop {
-  id = book.find(name) else return Stop { relation: none, name, id: none }
-  Stop { ..Stop.at(book, id, none), name }
-}
-
-fn Stop.at(book: Register, id: Id, relation: Relation?) -> Stop {
-  entry = book.entries[id]
-  Stop { relation, name: entry.name, id, spellings: entry.spellings, parts: entry.parts }
-}
-
-fn Stop.looks_like(self, other: Stop) -> Bool {
-  other.spelling_like(self) is not none and @name.key != other.name.key
-}
-
-fn Stop.spelling_like(self, other: Stop) -> Str? {
-  if other.resembles(@name) { return @name.written }
-  @spellings.first_where(one => one.written != @name.written and other.resembles(one))?.written
-}
-
-fn Stop.resembles(self, name: Name) -> Bool {
-  @name.resembles(name)
-    or @spellings.any(one => one.written != @name.written and one.resembles(name))
-}
-
-fn Stop.has_namesake(self, name: Name) -> Bool { @any_name(one => one.is_namesake_of(name)) }
-
-fn Stop.any_name(self, holds: fn(Name) -> Bool) -> Bool {
-  holds(@name) or @spellings.any(holds) or @parts.any(holds)
 }
 
 // Returns the two sides of each "looks like" on the route. The first is none if it's the party.

@@ -3,19 +3,20 @@ part proofs/leads
 
 import ./kinship { Edge, are_family, are_same_party, is_like, is_look_alike }
 import ./names { Name }
-import ./register { Register, Step }
+import ./paths { Route, Step, Stop, path_to, route_along }
+import ./register { Register }
 import ./routes { Finder }
 
 pub type Certainty = same_party | same_family | uncertain
 
 // `steps` lead from the party's name to the one in the records, and are empty if they're the same.
 // An uncertain link has another route for each other likeness that would be enough by itself.
-pub data Link { certainty: Certainty, steps: List<Step>, other_routes: List<List<Step>> = [] }
+pub data Link { certainty: Certainty, steps: Route, other_routes: List<Route> = [] }
 
 type Lead { spellings: List<Name>, link: Link }
 
 // The way to the registered name that has `key`.
-type Trail { key: Text, steps: List<Step> }
+type Trail { key: Text, steps: Route }
 
 // The names under which one party may appear. The maps go by a name's key.
 pub type Search {
@@ -99,7 +100,7 @@ fn certain_leads(book: Register, party: Name) -> Map<Text, Lead> {
 
     entry = book.entries[relative.id]
     certainty: Certainty = if relative.is_same_party { :same_party } else { :same_family }
-    link = Link { certainty, steps: book.route(relatives, relative) }
+    link = Link { certainty, steps: route_along(path_to(book, party, relatives, relative)) }
     _ = leads.get_or_insert(entry.name.key, Lead { spellings: entry.spellings, link })
   }
 
@@ -119,7 +120,7 @@ fn doubtful_leads(
     }
   }
 
-  var leads = behind_notes, walked = Map<register.Id, List<Step>>()
+  var leads = behind_notes, walked = Map<register.Id, Route>()
   for at, entry in book.entries {
     invariant every done in book.entries[..at] {
       certain.has(done.name.key)
@@ -145,12 +146,16 @@ fn leads_behind_notes(book: Register, party: Name, certain: Map<Text, Lead>) -> 
   claim are_doubtful(result, book.recorded)
 
   // The register may give the party a trading name that the instruction leaves out.
-  var leads = Map<Text, Lead>(), walked = Map<register.Id, List<Step>>()
+  var leads = Map<Text, Lead>(), walked = Map<register.Id, Route>()
   namesakes = book.find_namesakes(party)
   for namesake in namesakes {
     entry = book.entries[namesake.id]
     if certain.has(entry.name.key) { continue }
-    link = Link { certainty: :uncertain, steps: book.route_to_namesake(party, namesakes, namesake) }
+    link = Link {
+      certainty: :uncertain,
+      steps: route_to_namesake(path_to(book, party, namesakes, namesake)),
+    }
+
     leads[entry.name.key] = Lead { spellings: entry.spellings, link }
   }
 
@@ -205,7 +210,7 @@ fn add_other_names(
   namesakes = book.find_namesakes(whole)
   for namesake in namesakes {
     entry = book.entries[namesake.id]
-    onward = book.route_to_namesake(whole, namesakes, namesake)
+    onward = route_to_namesake(path_to(book, whole, namesakes, namesake))
     link = Link { certainty: :uncertain, steps: steps + onward }
     edit lead = leads.get_or_insert(entry.name.key, Lead { spellings: [], link })
     for name in entry.single_names() {
@@ -223,7 +228,7 @@ fn distant_trails(
   second_names: Map<Text, Lead>,
 ) -> Map<Text, Trail> {
   var trails = Map<Text, Trail>(), relatives = Map<Text, Lead>()
-  var walked = Map<register.Id, List<Step>>()
+  var walked = Map<register.Id, Route>()
   for entry in book.entries {
     if certain.has(entry.name.key) { continue }
     for name in entry.spellings {
@@ -263,7 +268,7 @@ fn add_trails(edit trails: Map<Text, Trail>, spellings: [Name], steps: [Step]) {
 // keeps those to each name whose relatives have been added.
 fn follow_namesakes(
   edit leads: Map<Text, Lead>,
-  edit walked: Map<register.Id, List<Step>>,
+  edit walked: Map<register.Id, Route>,
   book: Register,
   name: Name,
   steps: [Step],
@@ -279,7 +284,7 @@ fn follow_namesakes(
     invariant every done in starts[..at] { walked.has(done.id) }
 
     if walked.has(start.id) { continue }
-    route = steps + book.route_to_namesake(name, starts, start)
+    route = steps + route_to_namesake(path_to(book, name, starts, start))
     add_relatives(edit leads, book, start.id, route, certain)
     walked[start.id] = route
   }
@@ -313,10 +318,18 @@ fn add_relatives(
       entry = book.entries[relative.id]
       key = entry.name.key
       if leads.has(key) or certain.has(key) { continue }
-      link = Link { certainty: :uncertain, steps: steps + book.route(relatives, relative) }
+      path = path_to(book, book.entries[start].name, relatives, relative)
+      link = Link { certainty: :uncertain, steps: steps + route_along(path) }
       leads[key] = Lead { spellings: entry.spellings, link }
     }
   }
+}
+
+// The path is through namesakes alone. Its route goes straight to the last that's like the first.
+fn route_to_namesake(path: [Stop]) -> Route {
+  name = path[0].name
+  start = path.find_last_where(stop => stop.spellings.any(one => one.resembles(name))) else 0
+  route_along(path[start..])
 }
 
 fn link_by_likeness(leads: Map<Text, Lead>, name: Name) -> Link? {
@@ -379,6 +392,6 @@ fn link_by_trail(trails: Map<Text, Trail>, name: Name) -> Link? {
   trail = try (trails.get(name.key)
     else trails.get(try name.bare_keys.first_where(key => trails.has(key))))
   to_namesake = Step { relation: :namesake, to: name.written }
-  last: List<Step> = if trail.key == name.key { [] } else { [to_namesake] }
+  last: Route = if trail.key == name.key { [] } else { [to_namesake] }
   Link { certainty: :uncertain, steps: trail.steps + last }
 }

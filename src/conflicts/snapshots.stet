@@ -3,8 +3,8 @@
 // A sheet lists these, and an answer only counts for a match whose snapshot is still equal.
 import ./answers { Topic }
 import ./matches { Match, Source }
+import ./paths { Step }
 import ./records { Role }
-import ./register { Step }
 import ./search { Certainty, Link }
 
 pub data Snapshot {

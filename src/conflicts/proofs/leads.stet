@@ -40,7 +40,7 @@ spec fn keeps_keys(leads: Map<Text, Lead>, before: Map<Text, Lead>) -> Bool {
 }
 
 spec fn have_been_walked(
-  walked: Map<register.Id, List<Step>>,
+  walked: Map<register.Id, Route>,
   leads: Map<Text, Lead>,
   certain: Map<Text, Lead>,
   book: Register,
