@@ -219,36 +219,40 @@ pub type Relative {
 
 // Returns `start`, then its other names, and then the rest of its family under all of their names.
 //
-// Two companies are family if one owns the other or they share an owner, at any depth. So the walk
-// goes up and then down, and never up again: a joint venture doesn't unite its owners' families.
-//
 // With `past_notes`, it also steps from a relative to its namesakes, and so nothing that it finds
 // is certain. It doesn't step to the start's own namesakes, since no tie would be on the way.
 pub fn Register.relatives(self, start: Id, past_notes: Bool = false) -> List<Relative> {
   proved require Int(start) < @entries.size
-  spec key = @entries[start].name.key
-
   claim result.size > 0 and result[0].id == start and @has_entries(result)
+  claim @is_family_of(result, @entries[start].name.key, past_notes)
 
-  // Nobody in the family is missed, and the plain walk finds nobody else.
-  claim every other: Text {
-    if are_family(@recorded, key, other) { @keys(result).has(other) }
+  @with_families([Relative { id: start }], past_notes)
+}
+
+// Returns `starts`, then their other names, and then the rest of their families.
+//
+// Two companies are family if one owns the other or they share an owner, at any depth. So the walk
+// goes up and then down, and never up again: a joint venture doesn't unite its owners' families.
+fn Register.with_families(self, starts: [Relative], past_notes: Bool) -> List<Relative> {
+  proved require @has_entries(starts)
+
+  claim starts.is_prefix_of(result) and @has_entries(result)
+  claim if starts is [start] and start.is_same_party {
+    @is_family_of(result, @key_of(start), past_notes)
   }
 
-  claim past_notes or every relative in result {
-    are_family(@recorded, key, @key_of(relative))
-      and relative.is_same_party == are_same_party(@recorded, key, @key_of(relative))
-  }
+  spec key: Text = if starts is [start] { @key_of(start) } else { "" }
+  spec is_plain = not past_notes and starts is [start] and start.is_same_party
 
-  var found: List<Relative> = [Relative { id: start }]
+  var found = copy starts
   proof kinship.reaches_itself(@recorded, none, key)
   @spread(edit found, none, past_notes)
   spec own = found
-  prove past_notes or every relative in own {
+  prove not is_plain or every relative in own {
     relative.is_same_party and are_same_party(@recorded, key, @key_of(relative))
   }
 
-  prove every other: Text {
+  prove not is_plain or every other: Text {
     if are_same_party(@recorded, key, other) { @keys(own).has(other) }
   }
 
@@ -257,7 +261,7 @@ pub fn Register.relatives(self, start: Id, past_notes: Bool = false) -> List<Rel
   proof kinship.same_party_is_family(@recorded, key)
   proof kinship.reaching_is_transitive(@recorded, :parent, key)
 
-  prove past_notes
+  prove not is_plain
     or every relative in owners { reaches(@recorded, :parent, key, @key_of(relative)) }
   @spread(edit found, :subsidiary, past_notes)
   found
@@ -267,12 +271,9 @@ pub fn Register.relatives(self, start: Id, past_notes: Bool = false) -> List<Rel
 // once, and the way that has only ties comes first.
 pub fn Register.surroundings(self, name: Name) -> List<Relative> {
   var all: List<Relative> = if @find(name) is some(id) { @relatives(id) } else { [] }
+  namesakes = @find_namesakes(name)
   for past_notes in [false, true] {
-    var found = @find_namesakes(name)
-    @spread(edit found, none, past_notes)
-    @spread(edit found, :parent, past_notes)
-    @spread(edit found, :subsidiary, past_notes)
-
+    found = @with_families(namesakes, past_notes)
     offset = all.size
     all += found.map(one => Relative {
       ..one,
@@ -302,6 +303,17 @@ pub fn Register.keys_of_party(self, name: Name) -> List<Text> {
   }
 
   keys
+}
+
+// Nobody in the family is missed, and the plain walk finds nobody else.
+pub spec fn Register.is_family_of(self, found: [Relative], key: Str, past_notes: Bool) -> Bool {
+  (every other: Text {
+    if are_family(@recorded, key, other) { @keys(found).has(other) }
+  })
+    and (past_notes or every relative in found {
+      are_family(@recorded, key, @key_of(relative))
+        and relative.is_same_party == are_same_party(@recorded, key, @key_of(relative))
+    })
 }
 
 pub spec fn Register.has_entries(self, found: [Relative]) -> Bool {
