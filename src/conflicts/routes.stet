@@ -1,7 +1,9 @@
-// Finds every link of one likeness between a party and a recorded name, for the officer to see.
+// Chooses the routes that the officer is shown for an uncertain match. It has no say in whether
+// there is a match, which search.stet decides.
 //
-// Such a link is a path from each of the two, whose ends look alike. A path follows ties, notes and
-// second names, none of which uses up a likeness.
+// A search stops at the first link that it finds, but the officer has to see every link of one
+// likeness. Such a link is a path from the party and a path from the recorded name, whose ends look
+// alike. A path follows ties, notes and second names, none of which uses up a likeness.
 import ./names { Name }
 import ./paths { Route, Step, Stop, Stops, path_to, route_along }
 import ./register { Id, Register, Relation, Relative }
@@ -57,8 +59,29 @@ fn Finder.approaches_to(self, far: Stop) -> List<Size> {
   found
 }
 
+// Returns each link of one likeness, unless those add nothing to `found`, the route by which the
+// search reached `name`.
+//
+// That's so if there are none, or if they only go by other ties between the same doubts. A sheet
+// lists routes word for word, so showing other ties would make its answer lapse.
+pub fn Finder.routes_to_show(self, name: Name, take found: Route) -> List<Route> {
+  all = @routes_of_one_likeness(name)
+  doubts = doubts_on(found)
+  if all.all(route => doubts_on(route) == doubts) { [found] } else { all }
+}
+
+// Returns the two sides of each "looks like" on the route. The first is none if it's the party.
+fn doubts_on(route: [Step]) -> List<(Text?, Text)> {
+  var found = List<(Text?, Text)>()
+  for at, step in route {
+    if not step.relation.is_tie() { found.push((route[..at].last()?.to, step.to)) }
+  }
+
+  found
+}
+
 // Returns a route for each likeness, with the shortest first.
-pub fn Finder.routes_to(self, name: Name) -> List<Route> {
+fn Finder.routes_of_one_likeness(self, name: Name) -> List<Route> {
   start = Stop.first(@book, name)
   var routes = @routes_by(@approaches_to(start), [start]), seen = Set<Id>()
   reached = @book.surroundings(name)
@@ -125,14 +148,4 @@ fn is_detour(path: [Stop], other: Stop) -> Bool {
   last.relation == :namesake
     and before.looks_like(other)
     and last.parts.all(one => before.has_namesake(one) or not other.resembles(one))
-}
-
-// Returns the two sides of each "looks like" on the route. The first is none if it's the party.
-pub fn doubts_on(route: [Step]) -> List<(Text?, Text)> {
-  var found = List<(Text?, Text)>()
-  for at, step in route {
-    if not step.relation.is_tie() { found.push((route[..at].last()?.to, step.to)) }
-  }
-
-  found
 }

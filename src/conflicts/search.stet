@@ -368,15 +368,13 @@ pub fn Search.link_to(self, name: Name) -> Link? {
 
   proof kinship.same_party_is_family(@recorded, @party.key)
   if @certain.get(name.key) is some(lead) { return lead.link }
-  first = try @first_uncertain_link(name)
-
-  // An answer on an earlier sheet lists `first`, so that's kept unless there's more to show.
-  all = @finder.routes_to(name)
-  if all.all(route => routes.doubts_on(route) == routes.doubts_on(first.steps)) { return first }
-  Link { certainty: :uncertain, steps: all[0], other_routes: copy all[1..] }
+  found = try @uncertain_link_to(name)
+  shown = @finder.routes_to_show(name, found.steps)
+  Link { certainty: :uncertain, steps: shown[0], other_routes: copy shown[1..] }
 }
 
-fn Search.first_uncertain_link(self, name: Name) -> Link? {
+// This alone decides whether a name outside the party's family is a match.
+fn Search.uncertain_link_to(self, name: Name) -> Link? {
   claim if result is some(link) { link.certainty == :uncertain }
   claim if has_like(@certain, name) or @doubtful.has(name.key) or has_like(@doubtful, name) {
     result is not none
