@@ -2,9 +2,30 @@
 import time
 import ./names { Name }
 
-// "Who is this?", or "May this barrister act?" of their own matches, of their colleagues', or of
-// those in matters to which they may be a party.
+// A match can count against a barrister twice: as the policy says, and as a party to its matter.
+pub type Ground = policy | lawsuit
+
+// "Who is this?", or "May this barrister act?" on one ground. The policy has a question for their
+// own matches and one for their colleagues', since those offer different answers.
 pub type Topic = identity | own_matches_of(Name) | colleagues_matches_for(Name) | lawsuits_of(Name)
+
+// Returns the barrister whom "May this barrister act?" is asked of, and on what ground.
+pub fn Topic.subject(self) -> (read Name, Ground)? {
+  match self {
+    :identity => none
+    :own_matches_of(barrister) | :colleagues_matches_for(barrister) => (barrister, :policy)
+    :lawsuits_of(barrister) => (barrister, :lawsuit)
+  }
+}
+
+pub fn Topic.is_about(self, barrister: Name, ground: Ground) -> Bool {
+  @subject() is some((name, asked_on)) and asked_on == ground and name.key == barrister.key
+}
+
+// Returns each "May this barrister act?", in the order in which a sheet asks them.
+pub fn topics_on(barrister: Name) -> List<Topic> {
+  [:own_matches_of(barrister), :colleagues_matches_for(barrister), :lawsuits_of(barrister)]
+}
 
 pub table Decision | meaning: Str {
   different        | "someone else, so the match affects nobody"

@@ -1,8 +1,9 @@
 // The promises that `screening.screen` is proved to keep, under any policy.
 import time
+import ./answers { Ground }
 import ./chambers { Records }
 import ./kinship { are_family, are_same_party }
-import ./matches { Ground, Match }
+import ./matches { Match }
 import ./names { Name }
 import ./policy { Policy, Status }
 import ./records { Barrister, Matter, Party }

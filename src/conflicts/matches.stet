@@ -3,7 +3,7 @@ part proofs/lawsuits
 
 import json { Json }
 import time
-import ./answers { Answer, Decision, Topic }
+import ./answers { Answer, Decision, Ground, Topic }
 import ./chambers { Chambers, Records }
 import ./litigants { Litigant, Member }
 import ./names { Name }
@@ -69,23 +69,19 @@ pub fn Match.certainty(self) -> Certainty? {
   }
 }
 
-// True if `topic` is a "May this barrister act?" under which this match would be listed for them.
-pub fn Match.comes_under(self, topic: Topic, barrister: Name) -> Bool {
+// True if `topic` is a "May this barrister act?" that could list this match.
+pub fn Match.comes_under(self, topic: Topic) -> Bool {
   match topic {
     :identity => false
-    :own_matches_of(name) => name.key == barrister.key and @is_held_by(barrister)
-    :colleagues_matches_for(name) => name.key == barrister.key and not @is_held_by(barrister)
-    :lawsuits_of(name) => name.key == barrister.key and @is_in_lawsuit_of(barrister)
+    :own_matches_of(barrister) => @is_held_by(barrister)
+    :colleagues_matches_for(barrister) => not @is_held_by(barrister)
+    :lawsuits_of(barrister) => @is_in_lawsuit_of(barrister)
   }
 }
 
-// A match can count against a barrister twice: as the policy says, and as a party to its matter.
-pub type Ground = policy | lawsuit
-
 pub fn Match.ruling_for(self, barrister: Name, ground: Ground) -> Decision? {
   @rulings.first_where(ruling => {
-    @comes_under(ruling.topic, barrister)
-      and (ruling.topic is :lawsuits_of(_)) == (ground == :lawsuit)
+    ruling.topic.is_about(barrister, ground) and @comes_under(ruling.topic)
   })?.decision
 }
 

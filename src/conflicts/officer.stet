@@ -71,14 +71,13 @@ fn describe_match(rules: Policy, number: Int, found: Match) -> Text {
   if found.identity is some(answer) { text.add("  " + describe_answer(answer.value)) }
   for ruling in found.rulings {
     text.add("  " + describe_answer(ruling.value))
-    if ruling.topic is :own_matches_of(barrister) | :colleagues_matches_for(barrister)
-        and not screening.takes_ruling(rules, barrister, found) {
+    (barrister, ground) = ruling.topic.subject() else panic("a ruling is on a barrister")
+    if not screening.takes_ruling(rules, barrister, found, ground) {
       text.add(line("    This has no effect, since the match doesn't send them to review"))
     }
 
-    if ruling.topic is :lawsuits_of(barrister) {
-      for phrase in found.lawsuit_phrases(barrister) { text.add(line("    {phrase}")) }
-    }
+    phrases = snapshots.lawsuit_under(ruling.topic, found) else []
+    for phrase in phrases { text.add(line("    {phrase}")) }
   }
 
   text

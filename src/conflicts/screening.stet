@@ -2,6 +2,7 @@
 part proofs/marks
 
 import time
+import ./answers { Ground }
 import ./chambers { Chambers, Records }
 import ./guarantees {
   finds_nothing, has_own_ground, is_close_to, is_fair, is_held_back, mark_follows_reasons,
@@ -10,7 +11,7 @@ import ./guarantees {
 }
 import ./kinship
 import ./litigants
-import ./matches { Ground, Match }
+import ./matches { Match }
 import ./names { Name }
 import ./policy { Policy, Status }
 import ./records { Instruction, Matter, Party }
@@ -18,7 +19,7 @@ import ./search { Search }
 import ./sheets { Reply, Sheet }
 
 // What one match means for one barrister. `match_index` is a position in the screening's matches.
-pub data Reason { match_index: Size, status: Status, ground: Ground = :policy }
+pub data Reason { match_index: Size, status: Status, ground: Ground }
 
 // `status` is that of the most serious reason.
 pub data Verdict { barrister: Name, status: Status, reasons: List<Reason> }
@@ -237,12 +238,7 @@ fn status_from(rules: Policy, barrister: Name, found: Match, ground: Ground) -> 
 }
 
 // A ruling only replaces a review, and never one that comes from doubt about who this is.
-pub fn takes_ruling(
-  rules: Policy,
-  barrister: Name,
-  found: Match,
-  ground: Ground = :policy,
-) -> Bool {
+pub fn takes_ruling(rules: Policy, barrister: Name, found: Match, ground: Ground) -> Bool {
   found.certainty() != :uncertain
     and status_before_ruling(rules, barrister, found, ground) == :needs_review
 }

@@ -179,7 +179,8 @@ pub fn Sheet.with_answers(self, found: Match, members: [Barrister]) -> Match {
   if @answers_by_match.get(Snapshot.of(found, certainty)) is some(given) {
     one.rulings = given.filter(answer => {
       answer.topic is not :lawsuits_of(_)
-        and members.any(member => found.comes_under(answer.topic, member.name))
+        and found.comes_under(answer.topic)
+        and members.any(member => answer.topic.is_about(member.name, :policy))
     })
   }
 

@@ -57,25 +57,17 @@ fn who_is_this(found: [Match]) -> List<Question> {
 fn may_they_act(verdict: Verdict, found: [Match]) -> List<Question> {
   if verdict.status == :barred { return [] }
 
-  as_party = Topic.lawsuits_of(verdict.barrister)
-  var own = List<Snapshot>(), colleagues = List<Snapshot>(), lawsuits = List<Snapshot>()
-  for reason in verdict.reasons {
-    one = found[reason.match_index]
-    certainty = one.certainty() else panic("a match that's someone else is no reason")
-    if reason.status != :needs_review or certainty == :uncertain { continue }
-    if reason.ground == :lawsuit {
-      lawsuits.push(Snapshot.under(as_party, one, certainty))
-    } else {
-      edit listed = if one.is_held_by(verdict.barrister) { own } else { colleagues }
-      listed.push(Snapshot.of(one, certainty))
-    }
-  }
-
-  [
-    ask(:own_matches_of(verdict.barrister), own),
-    ask(:colleagues_matches_for(verdict.barrister), colleagues),
-    ask(as_party, lawsuits),
-  ].filter_map(question => question)
+  in_review = verdict.reasons.filter(reason => reason.status == :needs_review)
+  answers.topics_on(verdict.barrister).filter_map(topic => {
+    ask(topic, in_review.filter_map(reason => {
+      one = found[reason.match_index]
+      certainty = one.certainty() else panic("a match that's someone else is no reason")
+      is_asked = certainty != :uncertain
+        and topic.is_about(verdict.barrister, reason.ground)
+        and one.comes_under(topic)
+      if is_asked { Snapshot.under(topic, one, certainty) } else { none }
+    }))
+  })
 }
 
 // Returns none if there's nothing to ask about.
