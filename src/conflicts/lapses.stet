@@ -11,14 +11,11 @@ pub data Standing { reply: read Reply, lapsed: List<Size> }
 pub fn standings(screened: Screening) -> List<Standing> {
   var counting = Map<Snapshot, List<Frozen<Answer>>>()
   for one in screened.matches {
-    if one.identity is some(answer) { counting[Snapshot.of(one, :uncertain)] = [answer] }
-    if not one.rulings.is_empty() and one.certainty() is some(certainty) {
-      counting[Snapshot.of(one, certainty)] =
-        one.rulings.filter(ruling => ruling.topic is not :lawsuits_of(_))
-      for ruling in one.rulings {
-        if ruling.topic is not :lawsuits_of(_) { continue }
-        counting[Snapshot.under(ruling.topic, one, certainty)] = [ruling]
-      }
+    if one.identity is some(answer) { counting[Snapshot.of(one, :identity)] = [answer] }
+    if one.rulings.is_empty() { continue }
+    for listed in take snapshots.for_rulings(one) {
+      rulings = one.rulings.filter(ruling => listed.suits(ruling.topic, one))
+      counting[listed] = rulings
     }
   }
 

@@ -67,7 +67,7 @@ fn describe_barriers(found: [Match], barrister: Name) -> Text {
 }
 
 fn describe_match(rules: Policy, number: Int, found: Match) -> Text {
-  var text = "[{number}] " + entry(Snapshot.of(found, found.link.certainty), found.certainty())
+  var text = "[{number}] " + entry(Snapshot.of(found, :identity), found.certainty())
   if found.identity is some(answer) { text.add("  " + describe_answer(answer.value)) }
   for ruling in found.rulings {
     text.add("  " + describe_answer(ruling.value))

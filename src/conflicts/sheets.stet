@@ -169,37 +169,30 @@ pub fn Sheet.with_answers(self, found: Match, members: [Barrister]) -> Match {
 
   var one = found
   if one.link.certainty == :uncertain {
-    given = @answers_by_match.get(Snapshot.of(found, :uncertain)) else return one
+    given = @answers_by_match.get(Snapshot.of(found, :identity)) else return one
     one.identity = given.first_where(answer => answer.topic is :identity)
   }
 
-  // Whether a barrister may act is asked of a match as it was confirmed.
-  certainty = one.certainty() else return one
-  if certainty == :uncertain { return one }
-  if @answers_by_match.get(Snapshot.of(found, certainty)) is some(given) {
-    one.rulings = given.filter(answer => {
-      answer.topic is not :lawsuits_of(_)
-        and found.comes_under(answer.topic)
-        and members.any(member => answer.topic.is_about(member.name, :policy))
-    })
-  }
-
-  one.rulings += members.filter_map(member => @ruling_on_lawsuit(member.name, found, certainty))
+  one.rulings = snapshots.for_rulings(one).flat_map(listed => @rulings_on(listed, found, members))
   one
 }
 
-fn Sheet.ruling_on_lawsuit(
+// Returns the answers to "May this barrister act?" that count for `found`, and list it as `listed`.
+fn Sheet.rulings_on(
   self,
-  barrister: Name,
+  listed: Snapshot,
   found: Match,
-  certainty: Certainty,
-) -> Frozen<Answer>? {
-  claim if result is some(answer) { @lists(answer, found, certainty) }
+  members: [Barrister],
+) -> List<Frozen<Answer>> {
+  claim every answer in result { was_given_for(@replies, answer, listed) }
 
-  if not found.is_in_lawsuit_of(barrister) { return none }
-  topic = Topic.lawsuits_of(barrister)
-  given = try @answers_by_match.get(Snapshot.under(topic, found, certainty))
-  given.first_where(answer => answer.topic.is_same_as(topic))
+  given = @answers_by_match.get(listed) else return []
+  given.filter(answer => {
+    found.comes_under(answer.topic)
+      and listed.suits(answer.topic, found)
+      and answer.topic.subject() is some((barrister, _))
+      and members.any(member => member.name.key == barrister.key)
+  })
 }
 
 // Fails unless the sheet was made for an instruction with this name and these clients.

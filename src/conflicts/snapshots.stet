@@ -34,8 +34,51 @@ pub spec fn Snapshot.is_of(self, found: Match, certainty: Certainty) -> Bool {
     and @concern == found.concern_phrase()
 }
 
-pub fn Snapshot.of(found: Match, certainty: Certainty) -> Snapshot {
-  claim result.is_of(found, certainty)
+// Returns the match as a question on `topic` lists it. "Who is this?" lists it as it was found, and
+// "May this barrister act?" as it was confirmed.
+pub fn Snapshot.of(found: Match, topic: Topic) -> Snapshot {
+  claim if topic is :identity {
+    result.is_of(found, found.link.certainty)
+  } else {
+    found.certainty() is some(confirmed) and result.is_of(found, confirmed)
+  }
+
+  claim result.suits(topic, found)
+
+  certainty = if topic is :identity {
+    found.link.certainty
+  } else {
+    found.certainty() else panic("nobody is asked about a match that's someone else")
+  }
+
+  snapshot(found, certainty, lawsuit_under(topic, found))
+}
+
+// Returns each way in which "May this barrister act?" can list the match, or nothing if it isn't
+// certain or confirmed. One does for everyone on the policy's ground, and each party has their own.
+pub fn for_rulings(found: Match) -> List<Snapshot> {
+  claim every listed in result {
+    found.certainty() is some(confirmed) and listed.is_of(found, confirmed)
+  }
+
+  certainty = found.certainty() else return []
+  if certainty == :uncertain { return [] }
+
+  var lawsuits: List<List<Text>?> = [none], seen = Set<Text>()
+  for one in found.litigants {
+    if seen.add(one.barrister.key) { lawsuits.push(found.lawsuit_phrases(one.barrister)) }
+  }
+
+  lawsuits.map(lawsuit => snapshot(found, certainty, lawsuit))
+}
+
+// True if, of the match's snapshots for rulings, this is the one that a question on `topic` lists.
+pub fn Snapshot.suits(self, topic: Topic, found: Match) -> Bool {
+  @lawsuit == lawsuit_under(topic, found)
+}
+
+fn snapshot(found: Match, certainty: Certainty, take lawsuit: List<Text>?) -> Snapshot {
+  claim result.is_of(found, certainty) and result.lawsuit == old lawsuit
 
   Snapshot {
     party: found.party.name.written,
@@ -47,16 +90,11 @@ pub fn Snapshot.of(found: Match, certainty: Certainty) -> Snapshot {
     source: found.source,
     barristers: found.holders.map(holder => holder.written),
     concern: found.concern_phrase(),
+    lawsuit,
   }
 }
 
-// Returns the match as a question on `topic` lists it.
-pub fn Snapshot.under(topic: Topic, found: Match, certainty: Certainty) -> Snapshot {
-  claim result.is_of(found, certainty) and result.lawsuit == lawsuit_under(topic, found)
-
-  Snapshot { ..Snapshot.of(found, certainty), lawsuit: lawsuit_under(topic, found) }
-}
-
+// Returns how the barrister appears in the match's matter, if that's what `topic` asks about.
 pub fn lawsuit_under(topic: Topic, found: Match) -> List<Text>? {
   if topic is :lawsuits_of(barrister) { found.lawsuit_phrases(barrister) } else { none }
 }

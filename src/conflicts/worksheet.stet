@@ -51,7 +51,7 @@ fn who_is_this(found: [Match]) -> List<Question> {
   found
     .filter(one => one.certainty() == :uncertain)
     .group_by(one => (one.party.name.key, one.recorded_key))
-    .filter_map((_, group) => ask(:identity, group.map(one => Snapshot.of(one, :uncertain))))
+    .filter_map((_, group) => ask(:identity, group.map(one => Snapshot.of(one, :identity))))
 }
 
 fn may_they_act(verdict: Verdict, found: [Match]) -> List<Question> {
@@ -61,11 +61,10 @@ fn may_they_act(verdict: Verdict, found: [Match]) -> List<Question> {
   answers.topics_on(verdict.barrister).filter_map(topic => {
     ask(topic, in_review.filter_map(reason => {
       one = found[reason.match_index]
-      certainty = one.certainty() else panic("a match that's someone else is no reason")
-      is_asked = certainty != :uncertain
+      is_asked = one.certainty() != :uncertain
         and topic.is_about(verdict.barrister, reason.ground)
         and one.comes_under(topic)
-      if is_asked { Snapshot.under(topic, one, certainty) } else { none }
+      if is_asked { Snapshot.of(one, topic) } else { none }
     }))
   })
 }

@@ -145,5 +145,8 @@ pub fn question_for(asked: Asked, found: Match) -> Question {
     "{who} {verb} a party, as {entities[party.entity].0} ({party.role.phrase})"
   }))
 
-  Question { about, matches: [Snapshot { ..Snapshot.of(found, asked.certainty), lawsuit }] }
+  Question {
+    about,
+    matches: [Snapshot { ..Snapshot.of(found, :identity), certainty: asked.certainty, lawsuit }],
+  }
 }
