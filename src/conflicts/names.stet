@@ -6,6 +6,7 @@ import unicode
 import ./notes
 import ./runs
 import ./similarity { Profile }
+import ./vocabulary
 
 // Two names stand for the same party if they have the same key.
 pub type Name {
@@ -117,7 +118,7 @@ spec fn is_key_of(one: Str, text: Str, key: Str) -> Bool {
 spec fn is_key_as_spelled(one: Str, text: Str, key: Str) -> Bool {
   is_short_or_full(one, key)
     or is_short_or_full(one, undotted_key(text, key))
-    or (similarity.without_honours(key, undotted_key(text, key)) is some(plain)
+    or (vocabulary.without_honours(key, undotted_key(text, key)) is some(plain)
       and is_short_or_full(one, plain))
 }
 
@@ -147,7 +148,7 @@ fn add_keys(edit keys: List<Text>, text: Str, key: Str) {
   undotted = undotted_key(text, key)
   add_short_and_full(edit keys, key)
   add_short_and_full(edit keys, undotted)
-  if similarity.without_honours(key, undotted) is some(plain) {
+  if vocabulary.without_honours(key, undotted) is some(plain) {
     add_short_and_full(edit keys, plain)
   }
 }
@@ -178,7 +179,7 @@ fn in_full(key: Str) -> Text? {
 
 fn undotted_key(text: Str, key: Str) -> Text {
   if not text.has('.') { return key }
-  key_of(words_in(with_dotted_joined(dotted_words_in(text), similarity.is_legal_form)))
+  key_of(words_in(with_dotted_joined(dotted_words_in(text), vocabulary.is_legal_form)))
 }
 
 // They may be written out, or with dots. It's false if there are no words at all.
@@ -196,7 +197,7 @@ pub fn has_only_forms_or_honours(text: Str) -> Bool {
 }
 
 fn is_form_or_honour(word: Str) -> Bool {
-  similarity.is_legal_form(word) or similarity.is_honour(word)
+  vocabulary.is_legal_form(word) or vocabulary.is_honour(word)
 }
 
 // If "bv" is known, turns "b.v." or "b. v." into it. It leaves "u.s.a." alone, even if "sa" is.
@@ -213,7 +214,7 @@ fn with_dotted_joined(pieces: [Str], is_known: fn(Str) -> Bool) -> Text {
 
 // Returns the longest that the first pieces spell, and how many of them it takes.
 fn known_word_at_start(pieces: [Str], is_known: fn(Str) -> Bool) -> (Text, Size)? {
-  most_pieces = max(similarity.longest_legal_form, similarity.longest_honour)
+  most_pieces = max(vocabulary.longest_legal_form, vocabulary.longest_honour)
   var letters = "", longest: (Text, Size)? = none
   for at, piece in pieces.first_items(most_pieces) {
     letters.add(piece.replace(".", ""))
@@ -237,7 +238,7 @@ fn with_honours_joined(text: Str) -> Text? {
       has_honour = true
     } else {
       word = key_of(words_in(pieces[pieces.size - 1]))
-      if not similarity.may_follow_name(word) { break }
+      if not vocabulary.around_a_person.after.has(word) { break }
       last_words.push(word)
       _ = pieces.pop()
     }
@@ -255,11 +256,11 @@ fn pieces_of_name(text: Str) -> List<Str> {
 // takes. The first piece is never part of one, since there would be no name for it to follow.
 fn honour_at_end(pieces: [Str]) -> (Text, Size)? {
   var letters = ""
-  for count in 1..min(pieces.size, similarity.longest_honour + 1) {
+  for count in 1..min(pieces.size, vocabulary.longest_honour + 1) {
     piece = pieces[pieces.size - count]
     if count > 1 and not piece.has('.') { break }
     letters = piece.replace(".", "") + letters
-    if similarity.is_honour(letters) { return (letters, count) }
+    if vocabulary.is_honour(letters) { return (letters, count) }
   }
 
   none
@@ -315,7 +316,7 @@ fn untitled_key(text: Str) -> Text {
     while honour_at_end(pieces) is some((_, count)) { pieces.truncate(pieces.size - count) }
   }
 
-  key_of(similarity.untitled(words_in(pieces.join(" "))))
+  key_of(vocabulary.titles_and_honours.strip(words_in(pieces.join(" "))))
 }
 
 // A key has a space where the name has punctuation. The others have nothing there, so that "B.V."

@@ -2,6 +2,7 @@
 // review costs minutes and a missed conflict can cost a case.
 import ./runs { Sieve }
 import ./typos { Spelling }
+import ./vocabulary { common_words, connectives, filler, is_legal_form, legal_forms, words_of }
 
 // All that comparisons need to know of a name, worked out once.
 pub type Profile {
@@ -31,28 +32,6 @@ type Word {
 
 const letters_per_typo = 4
 
-const titles = word_set(
-  "mr mrs ms miss mx dr doctor prof professor sir dame lord lady baron baroness rev hon messrs"
-)
-
-// Unlike `titles`, these are only set aside from a name that has no legal form.
-const ranks = word_set("captain major colonel sergeant inspector pc dc councillor cllr judge")
-const honours = word_set("mbe obe cbe dbe kbe mp jp phd frcs kc qc")
-pub const longest_honour: Size = honours.map(honour => honour.size).max() else 0
-
-const connectives = word_set("the and of for in")
-const legal_forms = word_set("ltd plc llp llc lp cic inc corp co gmbh ag sa sarl spa bv nv pty pte")
-pub const longest_legal_form: Size = legal_forms.map(form => form.size).max() else 0
-
-const common_words = word_set(
-  "holding holdings group international uk council borough kc qc esq jr sr deceased estate"
-    + " executors trustees liquidation administration others ors another anor"
-)
-
-// These are in the lists above, but may be all that two ways to write a name have in common.
-const surnames = word_set("baron borough council dame doctor holding hon lady lord sa")
-const filler = titles.union(connectives).union(legal_forms).union(common_words).difference(surnames)
-
 // Short forms that aren't simply the start of the name, as Chris is of Christopher.
 const formal_names = first_word_by_word([
   "alexander sandy",
@@ -80,10 +59,6 @@ const formal_names = first_word_by_word([
   "william bill billy",
 ])
 
-fn word_set(words: Str) -> Set<Text> { Set.of(words_of(words)) }
-
-fn words_of(text: Str) -> List<Text> { text.split(' ').map(word => Text(word)) }
-
 fn first_word_by_word(rows: [Str]) -> Map<Text, Text> {
   var firsts = Map<Text, Text>()
   for row in rows {
@@ -99,7 +74,7 @@ pub fn Profile.of(key: Str, long_key: Str) -> Profile {
   all = words_of(key)
   significant = without(all, connectives)
   named = without(significant, legal_forms)
-  distinctive = without(without_titles(named), common_words)
+  distinctive = without(vocabulary.plain_titles.strip(named), common_words)
   telling = all.filter(word => not filler.has(word))
 
   // Too many people share two initials, so only a company's acronym can be that short.
@@ -133,72 +108,12 @@ fn without(words: [Text], unwanted: Set<Text>) -> List<Text> {
   if kept.is_empty() { copy words } else { kept }
 }
 
-// Only leading words count as titles, and never the last, since Lord is a surname too.
-fn without_titles(words: [Text]) -> [Text] {
-  var start: Size = 0
-  while start + 1 < words.size and titles.has(words[start]) { start += 1 }
-  words[start..]
-}
-
 fn without_last_form(words: [Text]) -> [Text] {
   if words.size > 1 and is_legal_form(words[words.size - 1]) {
     words[..words.size - 1]
   } else {
     words
   }
-}
-
-pub fn is_legal_form(word: Str) -> Bool { legal_forms.has(word) }
-pub fn is_honour(word: Str) -> Bool { honours.has(word) }
-
-// Returns a person's name without the titles and ranks at its start or the honours at its end.
-// Unlike `without_honours`, it keeps "Jr" and the like, and doesn't take Pedro Sá for a company.
-pub fn untitled(words: [Text]) -> [Text] {
-  var start: Size = 0, end = words.size
-  while end > 1 and is_honour(words[end - 1]) { end -= 1 }
-  while start + 1 < end and is_title(words[start]) { start += 1 }
-  words[start..end]
-}
-
-// "The" may come between two titles, as in "Professor the Lord Okafor".
-fn is_title(word: Str) -> Bool { titles.has(word) or ranks.has(word) or word == "the" }
-
-// Returns `key` without the ranks at its start and the honours at its end, or none if it has none
-// or is a company's. `undotted_key` is the same, but with any "b v" that was written "B.V." as
-// "bv".
-pub fn without_honours(key: Str, undotted_key: Str) -> Text? {
-  words = words_of(key)
-  (start, end) = bounds_of_name(words)
-  has_any =
-    words[..start].any(word => ranks.has(word)) or words[end..].any(word => honours.has(word))
-  if not has_any or words.any(word => is_legal_form(word)) or has_dotted_form(undotted_key) {
-    return none
-  }
-
-  words[start..end].join(" ")
-}
-
-// Dotted letters that begin a name may be initials, as in "Captain S.A. Okafor", and don't count.
-fn has_dotted_form(undotted_key: Str) -> Bool {
-  words = words_of(undotted_key)
-  (start, end) = bounds_of_name(words)
-  words[min(start + 1, end - 1)..end].any(word => is_legal_form(word))
-}
-
-// The end is found first, and a word is always left, so that "Mr Judge OBE" keeps his surname.
-fn bounds_of_name(words: [Text]) -> (Size, Size) {
-  var start: Size = 0, end = words.size
-  while end > 1 and may_follow_name(words[end - 1]) { end -= 1 }
-  while start + 1 < end and may_precede_name(words[start]) { start += 1 }
-  (start, end)
-}
-
-fn may_precede_name(word: Str) -> Bool {
-  ranks.has(word) or titles.has(word) or connectives.has(word)
-}
-
-pub fn may_follow_name(word: Str) -> Bool {
-  honours.has(word) or common_words.has(word) or connectives.has(word)
 }
 
 // A word that's already an abbreviation goes in whole, as HM does in HMRC.

@@ -1,5 +1,6 @@
 import random
 import ./helpers { name, pick }
+import ./vocabulary { honours, ranks, titles }
 
 fn similar(a: Str, b: Str) -> Bool {
   answer = name(a).resembles(name(b))
@@ -92,13 +93,13 @@ fn dropped_words() -> List<Text> {
 
 test "adding words to a name never hides it, whatever its own words are" (seed: u64) {
   var rng = random.new(seed)
-  vocabulary = dropped_words() + List.filled(10, Text("Okafor")) + ["J", "Jane", "Shipping"]
+  pool = dropped_words() + List.filled(10, Text("Okafor")) + ["J", "Jane", "Shipping"]
   var missed = List<(Text, Text)>()
   for _ in 0..50 {
-    var words = List.filled_by(1 + rng.below(3), _ => pick(edit rng, vocabulary))
+    var words = List.filled_by(1 + rng.below(3), _ => pick(edit rng, pool))
     short = words.join(" ")
     for _ in 0..=rng.below(3) {
-      words.insert(rng.below(words.size + 1), pick(edit rng, vocabulary + ["Kestrel"]))
+      words.insert(rng.below(words.size + 1), pick(edit rng, pool + ["Kestrel"]))
     }
 
     long = words.join(" ")
