@@ -1,8 +1,9 @@
 // The name of a person or an organization, and how two names compare.
 part proofs/readings
 
-import text_search
 import unicode
+import ./dotted { honour_at_end, pieces_of_name, undotted_key, with_honours_joined }
+import ./folding { folded, is_in_word, key_of, with_legal_forms_in_full, words_in }
 import ./notes
 import ./runs
 import ./similarity { Profile }
@@ -124,7 +125,7 @@ spec fn is_key_as_spelled(one: Str, text: Str, key: Str) -> Bool {
 
 spec fn is_short_or_full(one: Str, key: Str) -> Bool { one == key or in_full(key) == one }
 
-fn profile_of(key: Str) -> Profile { Profile.of(key, written_out(key)) }
+fn profile_of(key: Str) -> Profile { Profile.of(key, with_legal_forms_in_full(key)) }
 
 // Adds the keys of `text`, both with and without the dots in its honours.
 fn add_readings(edit keys: List<Text>, text: Str, key: Str) {
@@ -175,95 +176,6 @@ table full_word(word: Str) -> Str? {
 fn in_full(key: Str) -> Text? {
   if key.split(' ').all(word => full_word(word) is none) { return none }
   key.split(' ').map(word => Text(full_word(word) else word)).join(" ")
-}
-
-fn undotted_key(text: Str, key: Str) -> Text {
-  if not text.has('.') { return key }
-  key_of(words_in(with_dotted_joined(dotted_words_in(text), vocabulary.is_legal_form)))
-}
-
-// They may be written out, or with dots. It's false if there are no words at all.
-pub fn has_only_forms_or_honours(text: Str) -> Bool {
-  joined = with_dotted_joined(pieces_of_name(text), is_form_or_honour)
-
-  // With two spaces between words, one that's repeated is abbreviated both times.
-  var padded = " {words_in(joined).join("  ")} "
-  for (long, short) in abbreviations {
-    padded = padded.replace(" {long.replace(" ", "  ")} ", " {short} ")
-  }
-
-  words = padded.trim_prefix(" the ").words().list()
-  not words.is_empty() and words.all(is_form_or_honour)
-}
-
-fn is_form_or_honour(word: Str) -> Bool {
-  vocabulary.is_legal_form(word) or vocabulary.is_honour(word)
-}
-
-// If "bv" is known, turns "b.v." or "b. v." into it. It leaves "u.s.a." alone, even if "sa" is.
-fn with_dotted_joined(pieces: [Str], is_known: fn(Str) -> Bool) -> Text {
-  var joined = "", at: Size = 0
-  while at < pieces.size {
-    (word, count) = known_word_at_start(pieces[at..], is_known) else (Text(pieces[at]), 1)
-    joined.add("{word} ")
-    at += count
-  }
-
-  joined
-}
-
-// Returns the longest that the first pieces spell, and how many of them it takes.
-fn known_word_at_start(pieces: [Str], is_known: fn(Str) -> Bool) -> (Text, Size)? {
-  most_pieces = max(vocabulary.longest_legal_form, vocabulary.longest_honour)
-  var letters = "", longest: (Text, Size)? = none
-  for at, piece in pieces.first_items(most_pieces) {
-    letters.add(piece.replace(".", ""))
-    if is_known(letters) { longest = (letters, at + 1) }
-    if not piece.has('.') { break }
-  }
-
-  longest
-}
-
-// Turns "okafor o.b.e. k. c. deceased" into "okafor obe kc deceased", or returns none if there are
-// no dots or no honours. Letters further forward, as in "k.c. okafor", are initials.
-fn with_honours_joined(text: Str) -> Text? {
-  if not text.has('.') { return none }
-
-  var pieces = pieces_of_name(text), last_words = List<Text>(), has_honour = false
-  while pieces.size > 1 {
-    if honour_at_end(pieces) is some((honour, count)) {
-      last_words.push(honour)
-      pieces.truncate(pieces.size - count)
-      has_honour = true
-    } else {
-      word = key_of(words_in(pieces[pieces.size - 1]))
-      if not vocabulary.around_a_person.after.has(word) { break }
-      last_words.push(word)
-      _ = pieces.pop()
-    }
-  }
-
-  if has_honour { "{pieces.join(" ")} {last_words.reversed().join(" ")}" } else { none }
-}
-
-// A dot by itself is left out.
-fn pieces_of_name(text: Str) -> List<Str> {
-  dotted_words_in(text).filter(piece => piece.chars.any(is_in_word))
-}
-
-// Returns the honour that the last pieces spell, as "k." and "c." do, and how many of them it
-// takes. The first piece is never part of one, since there would be no name for it to follow.
-fn honour_at_end(pieces: [Str]) -> (Text, Size)? {
-  var letters = ""
-  for count in 1..min(pieces.size, vocabulary.longest_honour + 1) {
-    piece = pieces[pieces.size - count]
-    if count > 1 and not piece.has('.') { break }
-    letters = piece.replace(".", "") + letters
-    if vocabulary.is_honour(letters) { return (letters, count) }
-  }
-
-  none
 }
 
 // If the name has any second names, returns its first name and each of those, in lower case. Each
@@ -368,72 +280,4 @@ fn closed_up(article: [Str], broken: Profile, other: Profile) -> List<Profile> {
   }
 
   keys.map(key => profile_of(key))
-}
-
-// Each row is a way to write a word, and the way that keys have it. A phrase has to come before any
-// shorter one that's inside it.
-const abbreviations: List<(Text, Text)> = [
-  ("public limited company", "plc"),
-  ("limited liability partnership", "llp"),
-  ("limited liability company", "llc"),
-  ("community interest company", "cic"),
-  ("limited", "ltd"),
-  ("incorporated", "inc"),
-  ("corporation", "corp"),
-  ("company", "co"),
-  ("p l c", "plc"),
-  ("l l p", "llp"),
-  ("l l c", "llc"),
-]
-
-fn key_of(words: [Text]) -> Text {
-  start = if words.size > 1 and words[0] == "the" { 1 } else { 0 }
-  var padded = " {words[start..].join(" ")} "
-  for (long, short) in abbreviations { padded = padded.replace(" {long} ", " {short} ") }
-  padded.trim()
-}
-
-fn written_out(key: Str) -> Text {
-  var padded = " {key} "
-  for (long, short) in abbreviations { padded = padded.replace(" {short} ", " {long} ") }
-  padded.trim()
-}
-
-// Drops case and accents, but keeps the punctuation that splits words.
-fn folded(written: Str) -> Text {
-  // These go first, since normalizing would turn some of them into letters or spaces.
-  var visible = ""
-  for c in written.chars {
-    if not is_ignored(c) { visible.push_char(c) }
-  }
-
-  text_search.fold(unicode.nfkc(visible)).replace("&", " and ")
-}
-
-pub fn words_in(text: Str) -> List<Text> {
-  var words = List<Text>()
-  for word in unicode.split_where(text, c => not is_in_word(c)) {
-    if word.chars.any(c => unicode.is_letter(c) or unicode.is_digit(c)) { words.push(word) }
-  }
-
-  words
-}
-
-// Splits at everything that splits words, apart from dots.
-fn dotted_words_in(text: Str) -> List<Str> {
-  unicode
-    .split_where(text, c => c != '.' and not is_in_word(c))
-    .filter(piece => not piece.is_empty())
-}
-
-// Apostrophes, trade mark signs and invisible characters don't split a word.
-fn is_ignored(c: Char) -> Bool {
-  c is '\'' | '’' | '‘' | 'ʼ' | '´' | '`' | '™' | '®' or unicode.is_default_ignorable(c)
-}
-
-// The marks that folding leaves, such as Hindi's vowel signs, are part of the spelling.
-pub fn is_in_word(c: Char) -> Bool {
-  unicode.is_letter(c)
-    or unicode.is_digit(c)
-    or unicode.category(c) is :nonspacing_mark | :spacing_mark
 }

@@ -1,5 +1,6 @@
 // Finds the notes that court papers put beside a name: brackets, and second names.
-import ./names { is_in_word, words_in }
+import ./dotted
+import ./folding { is_in_word, words_in }
 
 // The words that begin a second name. A mark has to come before any shorter one that it starts
 // with.
@@ -96,7 +97,7 @@ fn without_repeats(readings: [Text]) -> List<Text> {
 // that tell a company from others, as in "jp (plumbing) ltd".
 fn names_nobody(second_name: Str) -> Bool {
   end = second_name.bytes.find_where(byte => byte is '(' | '[') else second_name.size
-  names.has_only_forms_or_honours(second_name[..end])
+  dotted.has_only_forms_or_honours(second_name[..end])
     and words_in(split_by_brackets(second_name[end..])[0]).is_empty()
 }
 
