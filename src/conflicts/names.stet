@@ -3,8 +3,11 @@ part proofs/readings
 
 import unicode
 import ./dotted { honour_at_end, pieces_of_name, undotted_key, with_honours_joined }
-import ./folding { folded, is_in_word, key_of, with_legal_forms_in_full, words_in }
+import ./folding { folded, is_in_word, key_of, words_in }
 import ./notes
+import ./readings {
+  add_title_and_form_variants, are_readings_of, is_telling, profile_of, readings_of,
+}
 import ./runs
 import ./similarity { Profile }
 import ./vocabulary
@@ -51,28 +54,11 @@ pub fn Name.of(written: Str) -> Name? {
   key = key_of(words)
   if key.is_empty() { return none }
 
-  var keys = List<Text>()
-  add_readings(edit keys, text, key)
-  if notes.may_have_note(text) {
-    without_notes = notes.set_aside(text)
-    for at, reading in without_notes {
-      // A reading only ever adds keys, which is what rule 9 in NOTES.md rests on.
-      invariant every one: Text {
-        keys.has(one) == (is_key_of(one, text, key) or is_key_of_any(one, without_notes[..at]))
-      }
-
-      other = key_of(words_in(reading))
-      if not is_telling(other) { continue }
-      add_readings(edit keys, reading, other)
-    }
-  }
-
-  prove every one: Text { keys.has(one) == is_reading(one, text) }
   Name {
     written,
     key,
     bare_keys: bare_keys_of(text, key),
-    readings: keys.map(one => profile_of(one)),
+    readings: readings_of(text, key),
     has_article: words.has("the"),
   }
 }
@@ -87,95 +73,6 @@ fn bare_keys_of(text: Str, key: Str) -> List<Text> {
   }
 
   keys
-}
-
-spec fn are_readings_of(readings: [Profile], text: Str) -> Bool {
-  (every one: Text {
-    if is_reading(one, text) { readings.has(profile_of(one)) }
-  })
-    and every reading in readings {
-      any one: Text { is_reading(one, text) and reading == profile_of(one) }
-    }
-}
-
-// True if `one` is a key of `text` as it's written, or with its notes set aside.
-spec fn is_reading(one: Str, text: Str) -> Bool {
-  is_key_of(one, text, key_of(words_in(text)))
-    or (notes.may_have_note(text) and is_key_of_any(one, notes.set_aside(text)))
-}
-
-spec fn is_key_of_any(one: Str, texts: [Text]) -> Bool {
-  any text in texts {
-    is_telling(key_of(words_in(text))) and is_key_of(one, text, key_of(words_in(text)))
-  }
-}
-
-spec fn is_key_of(one: Str, text: Str, key: Str) -> Bool {
-  is_key_as_spelled(one, text, key)
-    or (with_honours_joined(text) is some(joined)
-      and is_key_as_spelled(one, joined, key_of(words_in(joined))))
-}
-
-spec fn is_key_as_spelled(one: Str, text: Str, key: Str) -> Bool {
-  is_short_or_full(one, key)
-    or is_short_or_full(one, undotted_key(text, key))
-    or (vocabulary.without_honours(key, undotted_key(text, key)) is some(plain)
-      and is_short_or_full(one, plain))
-}
-
-spec fn is_short_or_full(one: Str, key: Str) -> Bool { one == key or in_full(key) == one }
-
-fn profile_of(key: Str) -> Profile { Profile.of(key, with_legal_forms_in_full(key)) }
-
-// Adds the keys of `text`, both with and without the dots in its honours.
-fn add_readings(edit keys: List<Text>, text: Str, key: Str) {
-  claim every one: Text {
-    keys.has(one) == ((old keys).has(one) or is_key_of(one, text, key))
-  }
-
-  add_keys(edit keys, text, key)
-  if with_honours_joined(text) is some(joined) {
-    add_keys(edit keys, joined, key_of(words_in(joined)))
-  }
-}
-
-// Adds the key of `text`, and its keys without a legal form's dots and without honours. Those never
-// replace the first, since "S.A." or "JP" may be someone's initials.
-fn add_keys(edit keys: List<Text>, text: Str, key: Str) {
-  claim every one: Text {
-    keys.has(one) == ((old keys).has(one) or is_key_as_spelled(one, text, key))
-  }
-
-  undotted = undotted_key(text, key)
-  add_short_and_full(edit keys, key)
-  add_short_and_full(edit keys, undotted)
-  if vocabulary.without_honours(key, undotted) is some(plain) {
-    add_short_and_full(edit keys, plain)
-  }
-}
-
-fn add_short_and_full(edit keys: List<Text>, key: Str) {
-  claim every one: Text {
-    keys.has(one) == ((old keys).has(one) or is_short_or_full(one, key))
-  }
-
-  _ = keys.push_unique(key)
-  if in_full(key) is some(full) { _ = keys.push_unique(full) }
-}
-
-// Unlike `abbreviations`, these only make two names similar.
-table full_word(word: Str) -> Str? {
-  "bros" => "brothers"
-  "dept" => "department"
-  "mgmt" => "management"
-  "svcs" => "services"
-  else   => none
-}
-
-// Returns the key with its short forms written out, or none if it has none.
-fn in_full(key: Str) -> Text? {
-  if key.split(' ').all(word => full_word(word) is none) { return none }
-  key.split(' ').map(word => Text(full_word(word) else word)).join(" ")
 }
 
 // If the name has any second names, returns its first name and each of those, in lower case. Each
@@ -241,9 +138,6 @@ pub fn Name.keys_without_punctuation(self) -> List<Text> {
   [@key, key_of(words_in(text.replace(".", ""))), key_of(words_in(closed_up))]
 }
 
-// R is the Crown, which would make every "R (Miller)" match every "R (Okafor)".
-fn is_telling(key: Str) -> Bool { not key.is_empty() and key != "r" }
-
 // Returns whether the two may be one party. The order doesn't matter.
 pub fn Name.resembles(self, other: Name) -> Bool {
   @readings.any(mine => other.readings.any(theirs => similarity.are_similar(mine, theirs)))
@@ -275,7 +169,7 @@ fn closed_up(article: [Str], broken: Profile, other: Profile) -> List<Profile> {
   var keys = List<Text>()
   for key in [broken.key[..], broken.long_key[..]] {
     for words in runs.closed_up(article + key.split(' ').list(), wanted) {
-      add_keys(edit keys, words.join(" "), key_of(words))
+      add_title_and_form_variants(edit keys, words.join(" "), key_of(words))
     }
   }
 

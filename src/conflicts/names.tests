@@ -163,7 +163,7 @@ fn only_as_written(written: Str) -> Name {
     written,
     key: plain,
     bare_keys: [plain],
-    readings: [Profile.of(plain, with_legal_forms_in_full(plain))],
+    readings: [Profile.of(plain, folding.with_legal_forms_in_full(plain))],
     has_article: false,
   }
 }

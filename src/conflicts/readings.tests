@@ -214,11 +214,11 @@ test "a first name may be only a legal form, and a second may have its words in 
 }
 
 // Half of these are words that a key rewrites, or that a comparison may set aside.
-const vocabulary = "Walmart Okafor Jane Mary HSBC Shipping Stores Eon Müller 24seven "
+const word_pool = "Walmart Okafor Jane Mary HSBC Shipping Stores Eon Müller 24seven "
   + "Limited Ltd plc Company Group UK of Dr Major OBE"
 
 fn draw_words(edit rng: random.Rng, count: Int) -> List<Str> {
-  rng.sample(vocabulary.words().list(), count)
+  rng.sample(word_pool.words().list(), count)
 }
 
 // Breaks up some of the words that are in `other` too, each in any number of places.
