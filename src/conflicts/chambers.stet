@@ -1,6 +1,7 @@
 // A chambers' records, once they're known to hang together.
 import json { Json }
 import ./kinship
+import ./listings { untitled, untitled_first_keys, untitled_second_keys }
 import ./names { Name }
 import ./policy { Policy }
 import ./records { Barrister, Matter }
@@ -106,13 +107,13 @@ spec fn is_none_of(name: Name, others: [Name], edges: [kinship.Edge]) -> Bool {
 
 spec fn second_names_are_unlisted(barristers: [Barrister]) -> Bool {
   every one in barristers {
-    every key in one.name.untitled_second_keys() { is_nobody_else(key, one.name, barristers) }
+    every key in untitled_second_keys(one.name) { is_nobody_else(key, one.name, barristers) }
   }
 }
 
 spec fn is_nobody_else(key: Text, name: Name, barristers: [Barrister]) -> Bool {
   every other in barristers {
-    other.name.key == name.key or not other.name.untitled_first_keys().has(key)
+    other.name.key == name.key or not untitled_first_keys(other.name).has(key)
   }
 }
 
@@ -196,7 +197,7 @@ fn check_second_names(barristers: [Barrister]) {
   claim succeeds == second_names_are_unlisted(barristers)
 
   for one in barristers {
-    for key in one.name.untitled_second_keys() { check_second_name(key, one.name, barristers) }
+    for key in untitled_second_keys(one.name) { check_second_name(key, one.name, barristers) }
   }
 }
 
@@ -204,20 +205,20 @@ fn check_second_name(key: Text, name: Name, barristers: [Barrister]) {
   claim succeeds == is_nobody_else(key, name, barristers)
 
   for other in barristers {
-    if other.name.untitled_first_keys().has(key) and other.name.key != name.key {
+    if untitled_first_keys(other.name).has(key) and other.name.key != name.key {
       fail Mistake.barrister_is_second_name(other.name.written, name.written)
     }
   }
 }
 
 fn untitled_barristers(barristers: [Barrister]) -> List<Name> {
-  barristers.map(barrister => barrister.name.untitled())
+  barristers.map(barrister => untitled(barrister.name))
 }
 
 fn untitled_renamings(renamings: [Renaming]) -> List<Renaming> {
   renamings.map(renaming => Renaming {
-    name: renaming.name.untitled(),
-    formerly: renaming.formerly.map(former => former.untitled()),
+    name: untitled(renaming.name),
+    formerly: renaming.formerly.map(former => untitled(former)),
   })
 }
 

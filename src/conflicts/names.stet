@@ -2,15 +2,12 @@
 part proofs/readings
 
 import unicode
-import ./dotted { honour_at_end, pieces_of_name, undotted_key, with_honours_joined }
+import ./broken_words { is_similar_closed_up }
+import ./dotted { undotted_key, with_honours_joined }
 import ./folding { folded, is_in_word, key_of, words_in }
 import ./notes
-import ./readings {
-  add_title_and_form_variants, are_readings_of, is_telling, profile_of, readings_of,
-}
-import ./runs
+import ./readings { are_readings_of, is_telling, profile_of, readings_of }
 import ./similarity { Profile }
-import ./vocabulary
 
 // Two names stand for the same party if they have the same key.
 pub type Name {
@@ -99,34 +96,8 @@ pub fn Name.is_namesake_of(self, other: Name) -> Bool {
   @keys().any(key => key == other.key or other.bare_keys.has(key))
 }
 
-// Returns the same name with a key that has no titles or honours, to tell one barrister from
-// another. Its notes are kept. An honour may come before one, as in "Asha Rao KC (2019 call)".
-pub fn Name.untitled(self) -> Name { Name { ..self, key: untitled_key(folded(@written)) } }
-
-// Returns such a key for the whole name, and for what comes before any second name.
-pub fn Name.untitled_first_keys(self) -> List<Text> {
-  text = folded(@written)
-  untitled_keys([text] + notes.before_second_names(text))
-}
-
-// Returns such a key for each name that follows "formerly", "aka" or the like.
-pub fn Name.untitled_second_keys(self) -> List<Text> {
-  untitled_keys(notes.second_names(folded(@written)))
-}
-
-fn untitled_keys(texts: [Text]) -> List<Text> {
-  texts.map(text => untitled_key(text)).filter(key => not key.is_empty())
-}
-
-fn untitled_key(text: Str) -> Text {
-  var pieces = List<Str>()
-  for part in unicode.split_where(text, c => c is '(' | ')' | '[' | ']') {
-    pieces.extend(pieces_of_name(part))
-    while honour_at_end(pieces) is some((_, count)) { pieces.truncate(pieces.size - count) }
-  }
-
-  key_of(vocabulary.titles_and_honours.strip(words_in(pieces.join(" "))))
-}
+// Returns the same name under another key, for a register that has to go by that key.
+internal fn Name.filed_under(self, key: Str) -> Name { Name { ..self, key } }
 
 // A key has a space where the name has punctuation. The others have nothing there, so that "B.V."
 // shares one with "BV", and "Co-op" with "Coop".
@@ -153,25 +124,4 @@ fn Name.resembles_closed_up(self, other: Name) -> Bool {
         or (@has_article and is_similar_closed_up(["the"], mine, spelled, theirs))
     })
   }))
-}
-
-// `spelled` and `other` are readings of one name, which may have broken words too.
-fn is_similar_closed_up(article: [Str], broken: Profile, spelled: Profile, other: Profile) -> Bool {
-  ways = closed_up(article, broken, spelled)
-  most_closed = ways.first() else return false
-  ways.any(way => similarity.are_similar(way, other))
-    or closed_up([], other, most_closed).any(way => similarity.are_similar(most_closed, way))
-}
-
-// Returns the readings that `broken` gains when its words are run together to spell `other`'s.
-fn closed_up(article: [Str], broken: Profile, other: Profile) -> List<Profile> {
-  wanted = other.key.split(' ').list() + other.long_key.split(' ').list()
-  var keys = List<Text>()
-  for key in [broken.key[..], broken.long_key[..]] {
-    for words in runs.closed_up(article + key.split(' ').list(), wanted) {
-      add_title_and_form_variants(edit keys, words.join(" "), key_of(words))
-    }
-  }
-
-  keys.map(key => profile_of(key))
 }
