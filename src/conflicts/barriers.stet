@@ -4,7 +4,7 @@ part proofs/recurrence
 
 import time
 import ./chambers { Chambers, Records }
-import ./guarantees { is_among, mark_follows_reasons, reasons_follow_matches }
+import ./fairness { is_among, mark_follows_reasons, reasons_follow_matches }
 import ./matches { Match }
 import ./policy { Age }
 import ./records { Barrister, Instruction, Matter }

@@ -1,7 +1,7 @@
 // What no sheet can do. Each of these holds a review against the screening that had no sheet.
 import ./answers { Ground }
 import ./chambers { Chambers }
-import ./guarantees { effect, mark_follows_reasons, reasons_follow_matches }
+import ./fairness { effect, mark_follows_reasons, reasons_follow_matches }
 import ./matches { Match }
 import ./policy { Policy }
 import ./records { Instruction }

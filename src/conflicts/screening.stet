@@ -4,10 +4,10 @@ part proofs/marks
 import time
 import ./answers { Ground }
 import ./chambers { Chambers, Records }
+import ./fairness { is_fair, is_held_back, mark_follows_reasons, reasons_follow_matches }
 import ./guarantees {
-  finds_nothing, has_own_ground, is_close_to, is_fair, is_held_back, mark_follows_reasons,
-  protects_current_client, reasons_follow_matches, reviews_doubt, reviews_likeness,
-  reviews_own_lawsuit, sees_through_names,
+  finds_nothing, has_own_ground, is_close_to, protects_current_client, reviews_doubt,
+  reviews_likeness, reviews_own_lawsuit, sees_through_names,
 }
 import ./kinship
 import ./litigants

@@ -133,7 +133,7 @@ proof fn bars_have_own_grounds(chambers: Chambers, screened: Screening) {
 
   prove every at, verdict in screened.verdicts {
     every one in screened.matches {
-      if one.is_held_by(verdict.barrister) and guarantees.may_bar(held.policy, one.link) {
+      if one.is_held_by(verdict.barrister) and fairness.may_bar(held.policy, one.link) {
         has_own_ground(held, verdict, held.barristers[at], one.party)
       }
     }
@@ -161,7 +161,7 @@ proof fn match_is_own_ground(
 
   require at < held.barristers.size, verdict.barrister == held.barristers[at].name
   require is_search_for(search, held, one.party), one.is_real(chambers, today, search)
-  require one.is_held_by(verdict.barrister), guarantees.may_bar(held.policy, one.link)
+  require one.is_held_by(verdict.barrister), fairness.may_bar(held.policy, one.link)
 
   claim has_own_ground(held, verdict, held.barristers[at], one.party)
 }
