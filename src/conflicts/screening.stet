@@ -1,21 +1,11 @@
 // Screens an instruction, and marks each barrister.
-part proofs/marks
-
-import time
 import ./answers { Ground }
-import ./chambers { Chambers, Records }
-import ./fairness { is_fair, is_held_back, mark_follows_reasons, reasons_follow_matches }
-import ./guarantees {
-  finds_nothing, has_own_ground, is_close_to, protects_current_client, reviews_doubt,
-  reviews_likeness, reviews_own_lawsuit, sees_through_names,
-}
-import ./kinship
-import ./litigants
+import ./chambers { Chambers }
+import ./fairness { is_fair, mark_follows_reasons, reasons_follow_matches }
 import ./matches { Match }
 import ./names { Name }
 import ./policy { Policy, Status }
-import ./records { Instruction, Matter, Party }
-import ./search { Search }
+import ./records { Instruction }
 import ./sheets { Reply, Sheet }
 
 // What one match means for one barrister. `match_index` is a position in the screening's matches.
@@ -34,8 +24,8 @@ pub type Screening {
   pub readonly replies: List<Reply> = [],
 }
 
+// These claims tie each mark to the matches. guarantees.stet goes on from them to the records.
 pub fn screen(chambers: Chambers, instruction: Instruction) -> Screening {
-  spec held = chambers.records
   spec members = chambers.records.barristers
   spec rules = chambers.records.policy
 
@@ -48,97 +38,6 @@ pub fn screen(chambers: Chambers, instruction: Instruction) -> Screening {
   // The officer acts on the reasons, so they have to say what the mark does.
   claim every verdict in result.verdicts {
     mark_follows_reasons(verdict) and reasons_follow_matches(rules, verdict, result.matches)
-  }
-
-  // These two go back to the records, so they also say that nothing in them is overlooked.
-  claim every verdict in result.verdicts {
-    every party in instruction.parties {
-      every matter in chambers.records.matters {
-        every earlier in matter.parties {
-          if Search.new(chambers.register, party.name) returns search
-              and search.link_to(earlier.name) returns link {
-            protects_current_client(held, verdict, party, earlier, matter, instruction.date)
-              and reviews_doubt(verdict, link, matter)
-          }
-        }
-      }
-    }
-  } by {
-    no_matter_is_overlooked(chambers, result)
-  }
-
-  claim every at, verdict in result.verdicts {
-    every party in instruction.parties {
-      every connection in members[at].connections {
-        link = Search.new(chambers.register, party.name).link_to(connection.name)
-        if link is not none { is_held_back(verdict) }
-      }
-    }
-  } by {
-    no_connection_is_overlooked(chambers, result)
-  }
-
-  // Nobody escapes behind a former name or another company in their family.
-  claim every party in instruction.parties {
-    every matter in held.matters {
-      every earlier in matter.parties { sees_through_names(held, result, party, earlier, matter) }
-    }
-  } by {
-    nobody_escapes(chambers, result)
-  }
-
-  claim every at, verdict in result.verdicts {
-    every party in instruction.parties {
-      if is_close_to(held, party, members[at]) { is_held_back(verdict) }
-    }
-  } by {
-    nobody_close_is_cleared(chambers, result)
-  }
-
-  // A likeness is never cleared, even if it's to a former name or to a company in the family.
-  claim every verdict in result.verdicts {
-    every party in instruction.parties {
-      every matter in held.matters {
-        every earlier in matter.parties { reviews_likeness(held, verdict, party, earlier, matter) }
-      }
-    }
-  } by {
-    no_likeness_is_cleared(chambers, result)
-  }
-
-  // No barrier spares a barrister the review for their own lawsuit.
-  claim every verdict in result.verdicts {
-    every party in instruction.parties {
-      every matter in held.matters {
-        every earlier in matter.parties {
-          reviews_own_lawsuit(held, verdict, party, earlier, matter, instruction.date)
-        }
-      }
-    }
-  } by {
-    no_litigant_is_cleared(chambers, result)
-  }
-
-  // A bar always rests on the barrister's own records, and never on a colleague's or on a likeness.
-  claim every at, verdict in result.verdicts {
-    verdict.status != :barred
-      or any party in instruction.parties { has_own_ground(held, verdict, members[at], party) }
-  } by {
-    bars_have_own_grounds(chambers, result)
-  }
-
-  // Every match comes from the records, so without a link to them, everyone is clear.
-  claim every one in result.matches {
-    instruction.parties.has(one.party)
-      and one.is_real(chambers, instruction.date, Search.new(chambers.register, one.party.name))
-  }
-
-  claim if every party in instruction.parties {
-    finds_nothing(Search.new(chambers.register, party.name), chambers.records)
-  } {
-    result.matches.is_empty() and every verdict in result.verdicts { verdict.status == :clear }
-  } by {
-    nothing_is_made_up(chambers, result)
   }
 
   found = matches.find(chambers, instruction)

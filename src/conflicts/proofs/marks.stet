@@ -1,5 +1,5 @@
-// `screen`'s longer claims, which are easier to prove one at a time.
-part of screening
+// Lemmas for the promises in guarantees.stet.
+part of guarantees
 
 spec fn is_judged(chambers: Chambers, screened: Screening) -> Bool {
   matches.find(chambers, screened.instruction) returns _
@@ -14,27 +14,12 @@ spec fn marks_everyone(held: Records, screened: Screening) -> Bool {
     and every at, verdict in screened.verdicts { verdict.barrister == held.barristers[at].name }
 }
 
-proof fn no_matter_is_overlooked(chambers: Chambers, screened: Screening) {
+proof fn every_matter_is_heeded(chambers: Chambers, screened: Screening) {
   spec held = chambers.records
 
   require is_judged(chambers, screened)
 
   claim every verdict in screened.verdicts {
-    every party in screened.instruction.parties {
-      every matter in held.matters {
-        every earlier in matter.parties {
-          if Search.new(chambers.register, party.name) returns search
-              and search.link_to(earlier.name) returns link {
-            protects_current_client(
-              held, verdict, party, earlier, matter, screened.instruction.date,
-            ) and reviews_doubt(verdict, link, matter)
-          }
-        }
-      }
-    }
-  }
-
-  prove every verdict in screened.verdicts {
     every party in screened.instruction.parties {
       every matter in held.matters {
         heeds_matter(
@@ -95,43 +80,12 @@ proof fn matter_is_heeded(
   claim heeds_matter(held, verdict, search, party, matter, today)
 }
 
-proof fn no_connection_is_overlooked(chambers: Chambers, screened: Screening) {
-  require is_judged(chambers, screened), marks_everyone(chambers.records, screened)
-
-  claim every at, verdict in screened.verdicts {
-    every party in screened.instruction.parties {
-      every connection in chambers.records.barristers[at].connections {
-        link = Search.new(chambers.register, party.name).link_to(connection.name)
-        if link is not none { is_held_back(verdict) }
-      }
-    }
-  }
-}
-
-proof fn nobody_close_is_cleared(chambers: Chambers, screened: Screening) {
+proof fn matches_are_own_grounds(chambers: Chambers, screened: Screening) {
   spec held = chambers.records
 
   require is_judged(chambers, screened), marks_everyone(held, screened)
 
   claim every at, verdict in screened.verdicts {
-    every party in screened.instruction.parties {
-      if is_close_to(held, party, held.barristers[at]) { is_held_back(verdict) }
-    }
-  }
-}
-
-proof fn bars_have_own_grounds(chambers: Chambers, screened: Screening) {
-  spec held = chambers.records
-
-  require is_judged(chambers, screened), marks_everyone(held, screened)
-
-  claim every at, verdict in screened.verdicts {
-    verdict.status != :barred or any party in screened.instruction.parties {
-      has_own_ground(held, verdict, held.barristers[at], party)
-    }
-  }
-
-  prove every at, verdict in screened.verdicts {
     every one in screened.matches {
       if one.is_held_by(verdict.barrister) and fairness.may_bar(held.policy, one.link) {
         has_own_ground(held, verdict, held.barristers[at], one.party)
@@ -166,63 +120,13 @@ proof fn match_is_own_ground(
   claim has_own_ground(held, verdict, held.barristers[at], one.party)
 }
 
-proof fn nothing_is_made_up(chambers: Chambers, screened: Screening) {
-  require is_judged(chambers, screened)
-
-  claim if every party in screened.instruction.parties {
-    finds_nothing(Search.new(chambers.register, party.name), chambers.records)
-  } {
-    screened.matches.is_empty()
-  }
-
-  prove every one in screened.matches {
-    not finds_nothing(Search.new(chambers.register, one.party.name), chambers.records)
-  }
-}
-
-proof fn nobody_escapes(chambers: Chambers, screened: Screening) {
-  spec held = chambers.records
-
-  require is_judged(chambers, screened)
-
-  claim every party in screened.instruction.parties {
-    every matter in held.matters {
-      every earlier in matter.parties { sees_through_names(held, screened, party, earlier, matter) }
-    }
-  }
-}
-
-proof fn no_likeness_is_cleared(chambers: Chambers, screened: Screening) {
-  spec held = chambers.records
-
-  require is_judged(chambers, screened)
-
-  claim every verdict in screened.verdicts {
-    every party in screened.instruction.parties {
-      every matter in held.matters {
-        every earlier in matter.parties { reviews_likeness(held, verdict, party, earlier, matter) }
-      }
-    }
-  }
-}
-
-proof fn no_litigant_is_cleared(chambers: Chambers, screened: Screening) {
+proof fn every_litigant_is_listed(chambers: Chambers, screened: Screening) {
   spec held = chambers.records
   spec today = screened.instruction.date
 
   require is_judged(chambers, screened), marks_everyone(held, screened)
 
-  claim every verdict in screened.verdicts {
-    every party in screened.instruction.parties {
-      every matter in held.matters {
-        every earlier in matter.parties {
-          reviews_own_lawsuit(held, verdict, party, earlier, matter, today)
-        }
-      }
-    }
-  }
-
-  prove every at, verdict in screened.verdicts {
+  claim every at, verdict in screened.verdicts {
     every matter in held.matters {
       every one in screened.matches {
         knows_of_lawsuit(held, verdict.barrister, one, matter, today)
@@ -243,7 +147,7 @@ spec fn knows_of_lawsuit(
   one.is_in_lawsuit_of(barrister)
     or not (one.source is :matter(shown) and shown.reference == matter.reference)
     or held.policy.age(matter.closed, today) == :past
-    or not guarantees.is_party_to(held, barrister, matter)
+    or not is_party_to(held, barrister, matter)
 }
 
 proof fn litigant_is_listed(
