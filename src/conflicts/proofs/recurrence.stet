@@ -41,15 +41,6 @@ proof fn private_life_recurs(one: Match, found: [Match], search: Search, barrist
   claim any again in found { are_alike(one, again) and again.walled_off.is_empty() }
 }
 
-proof fn litigants_recur(one: Match, again: Match, today: time.Date, was: Chambers, now: Chambers) {
-  require differ_only_in_barriers(was.records, now.records), identical(was.register, now.register)
-  require one.has_its_litigants(was, today), again.has_its_litigants(now, today)
-  require again.source == one.source
-  require one.source is not :matter(shown)
-    or any matter in was.records.matters { matter.reference == shown.reference }
-  claim one.litigants == again.litigants
-}
-
 proof fn match_recurs(
   one: Match,
   found: [Match],
@@ -68,12 +59,6 @@ proof fn match_recurs(
   require every again in found { again.has_its_litigants(now, today) }
 
   claim recurs(one, found, verdict, held, changed)
-
-  prove every again in found {
-    if again.source == one.source { one.litigants == again.litigants }
-  } by {
-    litigants_recur(one, again, today, was, now)
-  }
 
   prove every at, matter in held.matters {
     if one.is_from_matter(search, matter, held.policy.age(matter.closed, today)) {
