@@ -21,7 +21,8 @@
    two of the words that can begin a second name, as "Aka Major Aka" does.
 9. Another reading of a name only adds matches. One that's found without that reading is still
    found, and is just as certain.
-10. Adding a known title or honour never splits one barrister into two colleagues.
+10. Adding a known title before a name, or a known honour after it, never splits one barrister into
+    two colleagues.
 11. An answer never affects a match that it doesn't list, or one that has changed since the question
     was asked. So a sheet with no answers gives the same marks as no sheet.
 12. No sheet lifts a bar, or removes the need for a barrier, that comes from a match that's certain
