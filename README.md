@@ -389,7 +389,7 @@ These times are for test/large.py's records, which have 120 barristers and 50,00
 - **An instruction with 25 companies of that group took about two minutes, and so did one with 2,000
   clients.**
 - A common name can be slow by itself. With 200 groups of 25 that each had a "… Capital Ltd", the
-  opponent "Capital Group Ltd" took 35 seconds.
+  opponent "Capital Group Ltd" took 35 seconds in one trial, and 90 in another.
 - A sheet that asks all 120 barristers about each of 600 matches adds under a second and about 75 MB.
 - Each 100,000 names in `walled_off` add about a third of a second and 120 MB.
 - A party that looks like 500 companies in one family has 500 routes to each match there. For 1,000
